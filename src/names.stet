@@ -1,0 +1,137 @@
+// Takes a folded name apart, and says how well two names agree.
+
+pub type Gender = male | female
+
+pub data Name {
+  words: List<Text> = [],    // The given name comes first. There are none if the name is missing.
+  gender: Gender? = none,    // This comes from a title, and tells Mr Smith from Mrs Smith.
+  generation: Text? = none,  // Such as "jr".
+}
+
+pub type Agreement = same | similar | unknown | conflicting
+
+const placeholders: List<Text> = ["unknown", "n a", "none", "null", "no name"]
+const neutral_titles: List<Text> = ["dr", "prof", "rev", "mx"]
+const generations: List<Text> = ["jr", "sr", "ii", "iii", "iv"]
+const degrees: List<Text> = ["phd", "md", "esq"]
+
+// In a shorter word, one changed letter usually makes another name, as with Wang and Wong.
+const min_letters_for_typo = 5
+
+table gender_of_title(word: Str) -> Gender? {
+  "mr" or "sir"                     => :male
+  "mrs" or "ms" or "miss" or "dame" => :female
+  else                              => none
+}
+
+// Reads a name that came from `Folding.fold`, such as "dr ann lee" or "smith, john, jr".
+pub fn Name.parse(folded: Str) -> Name {
+  if placeholders.has(folded) { return Name {} }
+
+  var name = Name {}
+  var parts: List<List<Text>> = folded.split(',').map(part => part.words().map(word => "{word}"))
+  for index, edit part in parts {
+    // Before any comma, a word has to be the third to count as a suffix, since Ii is a family name.
+    name.take_suffixes(edit part, words_to_leave: if index == 0 { 2 } else { 0 })
+  }
+
+  for part in parts[1..] { name.words.extend(part) }
+  name.words.extend(parts[0])
+  name.take_titles()
+  name
+}
+
+fn Name.take_suffixes(edit self, edit words: List<Text>, words_to_leave: Size) {
+  while words.size > words_to_leave {
+    last = words[words.size - 1]
+    if generations.has(last) and @generation is none {
+      @generation = last
+    } else if not degrees.has(last) {
+      return
+    }
+
+    words.truncate(words.size - 1)
+  }
+}
+
+fn Name.take_titles(edit self) {
+  while @words.size > 1 {
+    if @gender is none and gender_of_title(@words[0]) is some(gender) {
+      @gender = gender
+    } else if not neutral_titles.has(@words[0]) {
+      return
+    }
+
+    _ = @words.remove(0)
+  }
+}
+
+// Names that agree as `:same` have the same key. It's empty for a missing name.
+pub fn Name.key(self) -> Text { @words.join(" ") }
+
+pub fn compare(a: Name, b: Name) -> Agreement {
+  // Names are never called the same unless every word is.
+  claim if result is :same { a.words == b.words and a.generation == b.generation }
+  claim (result is :unknown) == (a.words.is_empty() or b.words.is_empty())
+
+  if a.words.is_empty() or b.words.is_empty() { return :unknown }
+  if are_both_known_and_unequal(a.gender, b.gender) { return :conflicting }
+  if are_both_known_and_unequal(a.generation, b.generation) { return :conflicting }
+  if a.words == b.words and a.generation == b.generation { return :same }
+
+  // Both ways are tried, so that the order of the rows can't matter.
+  if could_stand_for(a.words, b.words) or could_stand_for(b.words, a.words) { return :similar }
+  :conflicting
+}
+
+fn are_both_known_and_unequal<T: Equal>(a: T?, b: T?) -> Bool {
+  a is some(first) and b is some(second) and first != second
+}
+
+// Whether `short` could be a briefer or mistyped way to write `long`. Only the family name may have
+// a typo, since it's given names, such as Francis and Frances, that tell a household apart.
+fn could_stand_for(short: [Text], long: [Text]) -> Bool {
+  if short.is_empty() or short.size > long.size { return false }
+
+  (given, family) = (long[0], long[long.size - 1])
+  if short.size == 1 { return short[0] == given or short[0] == family }
+  if long.size == 2 and short[0] == family and short[1] == given { return true }
+
+  short_family = short[short.size - 1]
+  words_match(short[0], given)
+    and (short_family == family or is_typo(short_family, family))
+    and middle_names_match(short[1..short.size - 1], long[1..long.size - 1])
+}
+
+// Whether each of `few` matches one of `many`, in order.
+fn middle_names_match(few: [Text], many: [Text]) -> Bool {
+  var matched = 0
+  for word in many {
+    if matched < few.size and words_match(few[matched], word) { matched += 1 }
+  }
+
+  matched == few.size
+}
+
+fn words_match(a: Str, b: Str) -> Bool { a == b or is_initial_of(a, b) or is_initial_of(b, a) }
+
+// A character of three bytes or more, as in Chinese or Korean, is a name and not an initial.
+fn is_initial_of(initial: Str, word: Str) -> Bool {
+  initial.size <= 2 and initial.char_count() == 1 and word.starts_with(initial)
+}
+
+// Whether one letter was changed, added or dropped, or two were swapped. The first and last letters
+// have to agree, which keeps Petrov and Petrova apart.
+fn is_typo(a: Str, b: Str) -> Bool {
+  (x, y) = (a.char_list(), b.char_list())
+  shorter = min(x.size, y.size)
+  if max(x.size, y.size) < min_letters_for_typo { return false }
+  if x.first() != y.first() or x.last() != y.last() { return false }
+
+  var start = 0, end = 0
+  while start < shorter and x[start] == y[start] { start += 1 }
+  while start + end < shorter and x[x.size - 1 - end] == y[y.size - 1 - end] { end += 1 }
+
+  (x_rest, y_rest) = (x[start..x.size - end], y[start..y.size - end])
+  (x_rest.size <= 1 and y_rest.size <= 1) or (x_rest.size == 2 and x_rest.reversed() == y_rest)
+}

@@ -1,0 +1,47 @@
+// Compares two folded names both ways round.
+fn agreement(a: Str, b: Str) -> Agreement {
+  forward = compare(Name.parse(a), Name.parse(b))
+  expect compare(Name.parse(b), Name.parse(a)) == forward
+  forward
+}
+
+test "titles and suffixes are set aside, and the given name comes first" {
+  expected = Name { words: ["john", "smith"], gender: :male, generation: "jr" }
+  written = each("mr john smith jr", "mr john smith, jr", "smith, mr john jr", "smith, mr john, jr")
+  expect Name.parse(written) == expected
+}
+
+test "one name written in different ways is the same" {
+  expect agreement("ann lee", each("lee, ann", "dr ann lee", "ms ann lee", "ann lee, phd")) == :same
+}
+
+test "initials, middle names, order and a typo in the family name are similar" {
+  other = each("j smith", "john q smith", "smith john", "smith", "john", "john smith jr")
+  expect agreement("john smith", other) == :similar
+  expect agreement("john smith", each("john smyth", "john smtih", "john smth")) == :similar
+  expect agreement("john q smith", "j quincy adams smith") == :similar
+}
+
+test "people who could share a household conflict" {
+  expect agreement("john smith", each("jane smith", "joan smith", "k smith")) == :conflicting
+  expect agreement("francis lee", "frances lee") == :conflicting
+  expect agreement("mr smith", "mrs smith") == :conflicting
+  expect agreement("john smith jr", "john smith sr") == :conflicting
+  expect agreement("john a smith", "john b smith") == :conflicting
+  expect agreement("a petrov", "anna petrova") == :conflicting
+}
+
+test "other family names conflict" {
+  expect agreement("li wang", "li wong") == :conflicting
+  expect agreement("john smith", each("john smooth", "john jones", "jones")) == :conflicting
+  expect agreement("山 太郎", "山田 太郎") == :conflicting
+}
+
+test "a missing name neither agrees nor conflicts" {
+  expect agreement(each("", ",", "unknown", "n a"), each("ann lee", "", "unknown")) == :unknown
+}
+
+test "no name conflicts with itself, and order doesn't matter" (a: Text, b: Text) {
+  expect agreement(a, a) is :same | :unknown
+  _ = agreement(a, b)
+}
