@@ -24,6 +24,10 @@ table gender_of_title(word: Str) -> Gender? {
   else                              => none
 }
 
+pub fn is_title(word: Str) -> Bool {
+  gender_of_title(word) is not none or neutral_titles.has(word)
+}
+
 // Reads a name that came from `Folding.fold`, such as "dr ann lee" or "smith, john, jr".
 pub fn Name.parse(folded: Str) -> Name {
   if placeholders.has(folded) { return Name {} }

@@ -1,0 +1,24 @@
+test "rows are numbered as a spreadsheet shows them, trimmed and filled out" {
+  expect parse("\u{feff}Name; Note\r\n Ann ;\"two\nlines\"\r\n\r\nBob\r\n;\r\n") == Sheet {
+    headings: ["Name", "Note"],
+    rows: [
+      SheetRow { number: 2, cells: ["Ann", "two\nlines"] },
+      SheetRow { number: 4, cells: ["Bob", ""] },
+      SheetRow { number: 5, cells: ["", ""] },
+    ],
+  }
+}
+
+test "a semicolon between mailboxes isn't taken for the separator" {
+  expect parse("email\na@x.com; b@x.com\nc@x.com; d@x.com\n").rows[0].cells == ["a@x.com; b@x.com"]
+}
+
+test "a damaged file is refused" {
+  expect parse("") fails InvalidFile { message: "it has no header row" }
+  expect parse("name,phone\nLee, Ann,1\n") fails InvalidFile {
+    message: "row 2 has more cells than the header",
+  }
+
+  expect parse("name\n\"Ann\n") fails InvalidFile { .. }
+  expect parse(concat(["name\nJos", [0xe9]])) fails InvalidFile { .. }
+}
