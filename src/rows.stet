@@ -1,0 +1,109 @@
+// Prepares records for matching. This is the only module that calls Python.
+import ./exports { Field, Record }
+import ./folding { Folding }
+import ./headers { Header, Headers }
+import ./mailboxes
+import ./names { Name }
+import ./phones { CountryCode }
+
+// `key` is the form in which a mailbox or a number is compared, and `problem` says why it has none.
+pub data Value { field: Field, written: Text, key: Text? = none, problem: Text? = none }
+
+pub data Row {
+  source: Text,
+  written_name: Text,
+  name: Name,
+  mailboxes: List<Text>,  // These and the phones are keys, each listed once.
+  phones: List<Text>,
+  values: List<Value>,  // Everything in the row, for the output.
+}
+
+// Returns a row for each record, in the same order. Python is called twice for the whole list.
+pub fn prepare(records: [Record], country: CountryCode?) -> List<Row> {
+  claim if succeeds { result.size == records.size }
+  claim if succeeds {
+    every i in 0..records.size { result[i].source == records[i].source }
+  }
+
+  headers = parse_mailboxes(records)
+  var rows = records.map(record => row_of(record, headers, country))
+
+  // Some programs fill an empty name with the mailbox, which mustn't then count twice.
+  written: List<Text> =
+    rows.map(row => if row.written_name.has('@') { "" } else { row.written_name })
+  :ok(folded) = Folding.fold(written) else fail NoAnswer {}
+  for index, edit row in rows { row.name = Name.parse(folded[index]) }
+  rows
+}
+
+// Parses each different text in the mailbox columns once.
+fn parse_mailboxes(records: [Record]) -> Map<Text, Header> {
+  var distinct = Set<Text>()
+  for record in records {
+    for cell in record.cells {
+      if cell.field is :email { distinct.extend(mailboxes.split_cell(cell.text)) }
+    }
+  }
+
+  texts = distinct.keys()
+  :ok(parsed) = Headers.parse(texts) else fail NoAnswer {}
+  var headers = Map<Text, Header>()
+  for index, text in texts { headers[text] = parsed[index] }
+  headers
+}
+
+// The row's `name` is left for the caller to fill in.
+fn row_of(record: Record, headers: Map<Text, Header>, country: CountryCode?) -> Row {
+  var values = List<Value>(), display_names = List<Text>()
+  for cell in record.cells {
+    match cell.field {
+      :email => for written in mailboxes.split_cell(cell.text) {
+        header = headers.get(written) else panic("every mailbox has been parsed")
+        values.append(mailbox_values(written, header, edit display_names))
+      }
+      :phone => for written in phones.split_cell(cell.text) {
+        values.push(phone_value(written, country))
+      }
+      :name | :other(_) => values.push(Value { field: cell.field, written: cell.text })
+    }
+  }
+
+  // A row with no name takes the one in its mailboxes, as in Ann Lee <ann@example.com>.
+  is_named_by_mailbox = record.name.is_empty() and display_names.size == 1
+  written_name = if is_named_by_mailbox { display_names[0] } else { record.name }
+  name_value = Value { field: :name, written: written_name }
+  if not written_name.is_empty() and not values.has(name_value) { values.insert(0, name_value) }
+
+  Row {
+    source: record.source,
+    written_name,
+    name: Name {},
+    mailboxes: keys_of(values, :email),
+    phones: keys_of(values, :phone),
+    values,
+  }
+}
+
+fn mailbox_values(written: Str, header: Header, edit display_names: List<Text>) -> List<Value> {
+  match mailboxes.interpret(header) {
+    :unusable(problem) => [Value { field: :email, written, problem }]
+    :usable(found) => {
+      for mailbox in found {
+        if not mailbox.display_name.is_empty() { display_names.push_unique(mailbox.display_name) }
+      }
+
+      found.map(mailbox => Value { field: :email, written, key: mailbox.key })
+    }
+  }
+}
+
+fn phone_value(written: Str, country: CountryCode?) -> Value {
+  match phones.interpret(written, country) {
+    :usable(key) => Value { field: :phone, written, key }
+    :unusable(problem) => Value { field: :phone, written, problem }
+  }
+}
+
+fn keys_of(values: [Value], field: Field) -> List<Text> {
+  Set.of(values.filter_map(value => if value.field == field { value.key } else { none })).keys()
+}
