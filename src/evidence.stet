@@ -1,0 +1,113 @@
+// Weighs what two rows have in common.
+import ./names { Agreement }
+import ./rows { Row }
+
+// What a match is worth, by how many rows hold the value.
+pub table Frequency | same_name: Int | similar_name: Int | mailbox: Int | phone: Int {
+  rare              | 50             | 20                | 45           | 40
+  common            | 40             | 15                | 25           | 15
+  widespread        | 35             | 10                | 10           | 10
+}
+
+const firm_score = 80
+const doubtful_score = 45
+
+// The most rows that may hold a value before it's discounted.
+pub type RareLimit = Int where 2 <= it
+
+// How many rows hold each value.
+pub type Census {
+  rare_limit: RareLimit,
+  names: Map<Text, Int> = Map(),
+  mailboxes: Map<Text, Int> = Map(),
+  phones: Map<Text, Int> = Map(),
+}
+
+pub fn Census.of(rows: [Row], rare_limit: RareLimit) -> Census {
+  var census = Census { rare_limit }
+  for row in rows {
+    census.names.increment(row.name.key())
+    for key in row.mailboxes { census.mailboxes.increment(key) }
+    for key in row.phones { census.phones.increment(key) }
+  }
+
+  census
+}
+
+pub fn Census.frequency(self, holders: Int) -> Frequency {
+  if holders <= @rare_limit {
+    :rare
+  } else if holders.ceil_div(3) <= @rare_limit {
+    :common
+  } else {
+    :widespread
+  }
+}
+
+// A mailbox or a phone number that both rows have.
+pub data SharedValue { key: Text, holders: Int, frequency: Frequency }
+
+pub data Evidence {
+  names: Agreement,
+  name_frequency: Frequency,
+  mailbox: SharedValue?,
+  phone: SharedValue?,
+}
+
+// Only the rarest shared mailbox and number count, so two role mailboxes are no better than one.
+pub fn Census.compare(self, a: Row, b: Row) -> Evidence {
+  claim result.names == names.compare(a.name, b.name)
+  claim (result.mailbox is not none) == a.mailboxes.any(key => b.mailboxes.has(key))
+  claim (result.phone is not none) == a.phones.any(key => b.phones.has(key))
+
+  name_holders = max(holders_of(@names, a.name.key()), holders_of(@names, b.name.key()))
+  Evidence {
+    names: names.compare(a.name, b.name),
+    name_frequency: @frequency(name_holders),
+    mailbox: @rarest_shared(a.mailboxes, b.mailboxes, @mailboxes),
+    phone: @rarest_shared(a.phones, b.phones, @phones),
+  }
+}
+
+fn Census.rarest_shared(self, a: [Text], b: [Text], counts: Map<Text, Int>) -> SharedValue? {
+  claim (result is not none) == a.any(key => b.has(key))
+
+  shared = a.filter(key => b.has(key))
+  rarest = try shared.min_by(key => holders_of(counts, key))
+  holders = holders_of(counts, rarest)
+  SharedValue { key: rarest, holders, frequency: @frequency(holders) }
+}
+
+fn holders_of(counts: Map<Text, Int>, key: Str) -> Int {
+  counts.get(key) else panic("the census has counted every row")
+}
+
+pub fn Evidence.score(self) -> Int {
+  for_names = match @names {
+    :same => @name_frequency.same_name
+    :similar => @name_frequency.similar_name
+    :unknown | :conflicting => 0
+  }
+
+  for_names + (@mailbox?.frequency.mailbox else 0) + (@phone?.frequency.phone else 0)
+}
+
+// Whether the rows may be merged.
+pub fn Evidence.is_firm(self) -> Bool {
+  // Whatever the weights are, it takes two kinds of evidence, and three for names that differ.
+  claim if result { @mailbox is not none or @phone is not none }
+  claim if result and @names is not :same { @mailbox is not none and @phone is not none }
+  claim if @names is :conflicting { not result }
+
+  // The same name with a rare mailbox is always enough.
+  claim if @names is :same and @mailbox is some(shared) and shared.frequency is :rare { result }
+
+  @names is not :conflicting and @score() >= firm_score
+}
+
+// Whether a person should look at the rows, if they aren't merged.
+pub fn Evidence.is_notable(self) -> Bool {
+  claim if @is_firm() { result }
+
+  @score() >= doubtful_score
+}

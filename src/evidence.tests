@@ -1,0 +1,49 @@
+import ./helpers { rows_from }
+
+type Verdict = firm | doubtful | unrelated
+
+// Weighs two rows, in a list that also has `copies` of the row `other`.
+fn verdict(a: Str, b: Str, other: Str = "||", copies: Size = 0) -> Verdict {
+  var lines: List<Text> = [a, b]
+  lines.grow_by(copies, other)
+  all = rows_from(lines)
+  evidence = Census.of(all, 4).compare(all[0], all[1])
+  if evidence.is_firm() { :firm } else if evidence.is_notable() { :doubtful } else { :unrelated }
+}
+
+test "the same name is firm with a mailbox or a number, and doubtful alone" {
+  expect verdict("ann lee|m|p", each("ann lee|m|", "ann lee||p", "lee, ann|n m|q")) == :firm
+  expect verdict("ann lee|m|p", "ann lee|n|q") == :doubtful
+}
+
+test "a similar or missing name needs both a mailbox and a number" {
+  name = each("a lee", "")
+  expect verdict("ann lee|m|p", "{name}|m|p") == :firm
+  expect verdict("ann lee|m n|p", "{name}|m n|q") == :doubtful
+}
+
+test "conflicting names are never firm" {
+  expect verdict("ann lee|m|p", each("bob lee|m|p", "bob lee|m|")) == :doubtful
+  expect verdict("ann lee|m|p", "bob lee||p") == :unrelated
+}
+
+test "a number is discounted once more than the limit of rows hold it" {
+  expect verdict("ann lee||p", "ann lee||p", "||p", 2) == :firm
+  expect verdict("ann lee||p", "ann lee||p", "||p", 3) == :doubtful
+}
+
+test "a mailbox is discounted again beyond three times the limit" {
+  expect verdict("ann lee|m|", "bob lee|m|", "|m|", 3) == :unrelated
+  expect verdict("ann lee|m|p", "a lee|m|p", "|m|", 10) == :firm
+  expect verdict("ann lee|m|p", "a lee|m|p", "|m|", 11) == :doubtful
+}
+
+test "a name is discounted too" {
+  expect verdict("ann lee||", "ann lee||", "ann lee||", 3) == :unrelated
+  expect verdict("ann lee||p", "ann lee||p", "ann lee||", 11) == :doubtful
+  expect verdict("ann lee|m|", "ann lee|m|", "ann lee||", 11) == :firm
+}
+
+test "the rarest shared value is the one that counts" {
+  expect verdict("ann lee|info own|", "ann lee|info own|", "|info|", 20) == :firm
+}
