@@ -15,20 +15,22 @@ const doubtful_score = 45
 // The most rows that may hold a value before it's discounted.
 pub type RareLimit = Int where 2 <= it
 
-// How many rows hold each value.
+// The rows that hold each value, in order.
+pub type Holders = Map<Text, List<Size>>
+
 pub type Census {
   rare_limit: RareLimit,
-  names: Map<Text, Int> = Map(),
-  mailboxes: Map<Text, Int> = Map(),
-  phones: Map<Text, Int> = Map(),
+  pub readonly names: Holders = Map(),
+  pub readonly mailboxes: Holders = Map(),
+  pub readonly phones: Holders = Map(),
 }
 
 pub fn Census.of(rows: [Row], rare_limit: RareLimit) -> Census {
   var census = Census { rare_limit }
-  for row in rows {
-    census.names.increment(row.name.key())
-    for key in row.mailboxes { census.mailboxes.increment(key) }
-    for key in row.phones { census.phones.increment(key) }
+  for index, row in rows {
+    census.names.get_or_insert(row.name.key(), []).push(index)
+    for key in row.mailboxes { census.mailboxes.get_or_insert(key, []).push(index) }
+    for key in row.phones { census.phones.get_or_insert(key, []).push(index) }
   }
 
   census
@@ -60,7 +62,7 @@ pub fn Census.compare(self, a: Row, b: Row) -> Evidence {
   claim (result.mailbox is not none) == a.mailboxes.any(key => b.mailboxes.has(key))
   claim (result.phone is not none) == a.phones.any(key => b.phones.has(key))
 
-  name_holders = max(holders_of(@names, a.name.key()), holders_of(@names, b.name.key()))
+  name_holders = max(count_holders(@names, a.name.key()), count_holders(@names, b.name.key()))
   Evidence {
     names: names.compare(a.name, b.name),
     name_frequency: @frequency(name_holders),
@@ -69,17 +71,17 @@ pub fn Census.compare(self, a: Row, b: Row) -> Evidence {
   }
 }
 
-fn Census.rarest_shared(self, a: [Text], b: [Text], counts: Map<Text, Int>) -> SharedValue? {
+fn Census.rarest_shared(self, a: [Text], b: [Text], index: Holders) -> SharedValue? {
   claim (result is not none) == a.any(key => b.has(key))
 
   shared = a.filter(key => b.has(key))
-  rarest = try shared.min_by(key => holders_of(counts, key))
-  holders = holders_of(counts, rarest)
+  rarest = try shared.min_by(key => count_holders(index, key))
+  holders = count_holders(index, rarest)
   SharedValue { key: rarest, holders, frequency: @frequency(holders) }
 }
 
-fn holders_of(counts: Map<Text, Int>, key: Str) -> Int {
-  counts.get(key) else panic("the census has counted every row")
+fn count_holders(index: Holders, key: Str) -> Int {
+  (index.get(key) else panic("the census has counted every row")).size
 }
 
 pub fn Evidence.score(self) -> Int {

@@ -18,3 +18,26 @@ pub fn rows_from(lines: [Text]) -> List<Row> {
 
   built
 }
+
+// A generated row. There are few values of each kind, so that rows often match.
+pub data Sample { name: SampleName, mailbox: SampleValue, phone: SampleValue }
+
+pub table SampleName | text: Str {
+  john               | "john smith"
+  jane               | "jane smith"
+  initial            | "j smith"
+  typo               | "john smyth"
+  missing            | ""
+}
+
+pub table SampleValue | text: Str {
+  first               | "1"
+  second              | "2"
+  both                | "1 2"
+  third               | "3"
+  missing             | ""
+}
+
+pub fn rows_for(samples: [Sample]) -> List<Row> {
+  rows_from(samples.map(row => "{row.name.text}|{row.mailbox.text}|{row.phone.text}"))
+}
