@@ -1,0 +1,55 @@
+import ./helpers { Sample, rows_for, rows_from }
+
+fn merged(lines: [Text], marks: [Pair] = []) -> Outcome {
+  merge(People { rows: rows_from(lines), marks: Set.of(marks) }, 4)
+}
+
+fn Outcome.reasons(self) -> List<(Size, Size, Reason)> {
+  @doubts.map(doubt => (doubt.pair.first, doubt.pair.second, doubt.reason))
+}
+
+test "no rows give no contacts" { expect merged([]).contacts.members.is_empty() }
+
+test "a family's mailbox merges only the rows of one name" {
+  outcome = merged(["ann lee|m|", "bob lee|m|", "lee, ann|m|", "a lee|m|"])
+  expect outcome.contacts.members == [[0, 2], [1], [3]]
+  expect outcome.reasons()
+    == [(0, 3, :too_weak), (0, 1, :conflicting_names), (1, 3, :conflicting_names)]
+}
+
+test "the stronger match wins, wherever its row is" {
+  // John's number is on five rows, so it's worth less than Jane's.
+  others: List<Text> = ["||p", "||p", "||p"]
+  outcome = merged(["john smith|m|p", "j smith|m n|p q", "jane smith|n|q"] + others)
+  expect outcome.contacts.members[..2] == [[0], [1, 2]]
+  expect outcome.reasons() == [(0, 1, :chained)]
+}
+
+test "a mark holds through a third row, and isn't asked about again" {
+  outcome = merged(["ann lee||p", "ann lee|m|p", "ann lee|m|"], [Pair.of(0, 2)])
+  expect outcome.contacts.members == [[0], [1, 2]] and outcome.doubts.is_empty()
+}
+
+test "the rules hold for any rows and marks" (samples: List<Sample>, marked: List<(u8, u8)>) {
+  rows = rows_for(samples)
+  var marks = Set<Pair>()
+  for (a, b) in marked {
+    if a != b and max(a, b) < rows.size { marks.add(Pair.of(a, b)) }
+  }
+
+  outcome = merge(People { rows, marks }, each(2, 4, 100))
+  expect outcome.contacts.members.flat_map(members => members).sorted()
+    == List.filled_by(rows.size, row => row)
+  for members in outcome.contacts.members {
+    expect not marks.any(mark => members.has(mark.first) and members.has(mark.second))
+
+    written = Set.of(members.map(row => rows[row].written_name))
+    expect not (written.has("jane smith") and written.any(name => name.starts_with("john")))
+    if written.size > 1 {
+      expect members.count(row => not rows[row].phones.is_empty()) >= 2
+    }
+  }
+
+  contact_of = outcome.contacts.contact_of
+  expect outcome.doubts.all(doubt => contact_of[doubt.pair.first] != contact_of[doubt.pair.second])
+}
