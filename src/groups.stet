@@ -37,14 +37,20 @@ pub fn Groups.new(people: People) -> Groups {
 
 // Joins the groups of two rows, unless a row of one and a row of the other are different people.
 pub fn Groups.join(edit self, pair: Pair) {
-  (a, b) = (@group_of[pair.first], @group_of[pair.second])
-  if a == b or @hold_different_people(a, b) { return }
+  if not @can_join(pair) { return }
 
   // Moving the smaller group means that no row moves more than log n times.
+  (a, b) = (@group_of[pair.first], @group_of[pair.second])
   (from, to) = if @members[a].size < @members[b].size { (a, b) } else { (b, a) }
   moved = replace(edit @members[from], [])
   for row in moved { @group_of[row] = to }
   @members[to].extend(moved)
+}
+
+// Whether two rows are in separate groups that `join` would put together.
+pub fn Groups.can_join(self, pair: Pair) -> Bool {
+  (a, b) = (@group_of[pair.first], @group_of[pair.second])
+  a != b and not @hold_different_people(a, b)
 }
 
 fn Groups.hold_different_people(self, a: Size, b: Size) -> Bool {

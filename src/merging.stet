@@ -7,25 +7,70 @@ import ./matches { Match }
 pub table Reason    | text: Str {
   too_weak          | "not enough evidence"
   conflicting_names | "the names conflict"
+  ambiguous         | "a row matches someone else at least as well"
   chained           | "other rows of these contacts have conflicting names"
 }
 
 pub data Doubt { pair: Pair, evidence: Evidence, reason: Reason }
 pub data Outcome { contacts: Contacts, doubts: List<Doubt> }
 
+// One end of a firm match, as seen from the other.
+data Partner { row: Size, score: Int }
+
 pub fn merge(people: People, rare_limit: RareLimit) -> Outcome {
   found = matches.find(people.rows, rare_limit)
-  var joined = Groups.new(people)
+  partners = firm_partners(found, people.rows.size)
+  var joined = Groups.new(people), ambiguous = Set<Pair>()
   for each in found {
-    if each.evidence.is_firm() { joined.join(each.pair) }
+    if not each.evidence.is_firm() or not joined.can_join(each.pair) { continue }
+    if is_ambiguous(each, partners, people, joined) {
+      ambiguous.add(each.pair)
+    } else {
+      joined.join(each.pair)
+    }
   }
 
   contacts = Contacts.of(joined.group_of)
-  Outcome { doubts: doubts_among(contacts, people, found), contacts }
+  Outcome { doubts: doubts_among(contacts, people, found, ambiguous), contacts }
+}
+
+fn firm_partners(found: [Match], row_count: Size) -> List<List<Partner>> {
+  var partners = List.filled(row_count, List<Partner>())
+  for each in found {
+    if not each.evidence.is_firm() { continue }
+    score = each.evidence.score()
+    partners[each.pair.first].push(Partner { row: each.pair.second, score })
+    partners[each.pair.second].push(Partner { row: each.pair.first, score })
+  }
+
+  partners
+}
+
+// Whether either row could just as well join a different person. If J Smith matches both John and
+// Jane, only the order of the rows could choose between them, so a reviewer has to.
+fn is_ambiguous(
+  proposed: Match,
+  partners: [List<Partner>],
+  people: People,
+  joined: Groups,
+) -> Bool {
+  Pair { first, second } = proposed.pair
+  score = proposed.evidence.score()
+  [(first, second), (second, first)].any(((row, partner)) => partners[row].any(rival => {
+    rival.row != partner
+      and rival.score >= score
+      and people.are_different(Pair.of(partner, rival.row))
+      and joined.can_join(Pair.of(row, rival.row))
+  }))
 }
 
 // Returns the strongest match between each two contacts, unless a mark has settled the question.
-fn doubts_among(contacts: Contacts, people: People, found: [Match]) -> List<Doubt> {
+fn doubts_among(
+  contacts: Contacts,
+  people: People,
+  found: [Match],
+  ambiguous: Set<Pair>,
+) -> List<Doubt> {
   var settled = Set<Pair>()
   for mark in people.marks {
     settled.add(Pair.of(contacts.contact_of[mark.first], contacts.contact_of[mark.second]))
@@ -36,7 +81,8 @@ fn doubts_among(contacts: Contacts, people: People, found: [Match]) -> List<Doub
     (a, b) = (contacts.contact_of[each.pair.first], contacts.contact_of[each.pair.second])
     if a == b or settled.has(Pair.of(a, b)) { continue }
     settled.add(Pair.of(a, b))
-    doubts.push(Doubt { pair: each.pair, evidence: each.evidence, reason: reason_for(each) })
+    reason = if ambiguous.has(each.pair) { :ambiguous } else { reason_for(each) }
+    doubts.push(Doubt { pair: each.pair, evidence: each.evidence, reason })
   }
 
   doubts

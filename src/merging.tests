@@ -30,6 +30,19 @@ test "a mark holds through a third row, and isn't asked about again" {
   expect outcome.contacts.members == [[0], [1, 2]] and outcome.doubts.is_empty()
 }
 
+const household: List<Text> = ["john smith|m|p", "j smith|m|p", "jane smith|m|p", "jane smith|m|p"]
+
+test "a row that matches two people equally joins neither" {
+  outcome = merged(household)
+  expect outcome.contacts.members == [[0], [1], [2, 3]]
+  expect outcome.reasons() == [(0, 1, :ambiguous), (1, 2, :ambiguous), (0, 2, :conflicting_names)]
+}
+
+test "marking it as different from one of them lets it join the other" {
+  expect merged(household, [Pair.of(1, 2)]).contacts.members == [[0, 1], [2, 3]]
+  expect merged(household, [Pair.of(0, 1)]).contacts.members == [[0], [1, 2, 3]]
+}
+
 test "the rules hold for any rows and marks" (samples: List<Sample>, marked: List<(u8, u8)>) {
   rows = rows_for(samples)
   var marks = Set<Pair>()
