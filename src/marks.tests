@@ -1,0 +1,37 @@
+import ./helpers { rows_from }
+
+fn marks_in(text: Str) -> List<Pair> { parse(text, rows_from(["ann||", "bob||", "=cy||"])) }
+
+fn refusal(text: Str) -> Text {
+  _ = marks_in(text) catch e { return e.message }
+  "accepted"
+}
+
+const header = "row_a,row_b,different,name_a,name_b\n"
+
+test "only the pairs that say yes are marks" {
+  text = """
+    Row_A,row_b,different
+    x.csv:3,x.csv:2,Yes
+    x.csv:2,x.csv:4,no
+    x.csv:3,x.csv:4,
+    """
+  expect marks_in(text) == [Pair.of(0, 1)]
+}
+
+test "a name that was escaped for a spreadsheet still matches" {
+  expect marks_in("{header}x.csv:2,x.csv:4,yes,ann,'=cy") == [Pair.of(0, 2)]
+}
+
+test "a mark that can't be applied is refused" {
+  expect refusal("row_a,row_b\nx.csv:2,x.csv:3") == "it has no `different` column"
+  expect refusal("{header}x.csv:2,x.csv:3,maybe") == "row 2: `different` has to be yes, no or blank"
+  expect refusal("{header}x.csv:2,x.csv:9,yes,ann") == "row 2: the exports have no row x.csv:9"
+  expect refusal("{header}x.csv:2,x.csv:2,yes,ann,ann")
+    == "row 2: a row can't be different from itself"
+}
+
+test "a mark is refused if its row now holds someone else" {
+  expect refusal("{header}x.csv:2,x.csv:3,yes,ann,dee")
+    == `row 2: x.csv:3 is now "bob", and not "dee"`
+}
