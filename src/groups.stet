@@ -18,12 +18,33 @@ pub fn People.are_different(self, pair: Pair) -> Bool {
   @marks.has(pair) or names.compare(@rows[pair.first].name, @rows[pair.second].name) is :conflicting
 }
 
+// No two rows that have the same label are marked as different, or have names that conflict.
+pub spec fn keeps_different_people_apart(people: People, labels: [Size]) -> Bool {
+  labels.size == people.rows.size and every second in 0..labels.size {
+    every first in 0..second {
+      if labels[first] == labels[second] { may_be_together(people, first, second) }
+    }
+  }
+}
+
+spec fn may_be_together(people: People, first: Int, second: Int) -> Bool {
+  0 <= first < second < people.rows.size
+    and not people.marks.has(Pair { first, second })
+    and names.compare(people.rows[first].name, people.rows[second].name) is not :conflicting
+}
+
 // A group is known by one of its rows. The other rows' lists of members are empty.
 pub type Groups {
-  people: read People,
+  pub readonly people: read People,
   pub readonly group_of: List<Size>,
   members: List<List<Size>>,
 }
+  claim @group_of.size == @people.rows.size and @members.size == @people.rows.size
+  claim every row, group in @group_of { group < @members.size and @members[group].has(row) }
+  claim every group, listed in @members {
+    every row in listed { row < @group_of.size and @group_of[row] == group }
+  }
+  claim keeps_different_people_apart(@people, @group_of)
 
 // Puts each row in a group of its own.
 pub fn Groups.new(people: People) -> Groups {
@@ -43,8 +64,17 @@ pub fn Groups.join(edit self, pair: Pair) {
   (a, b) = (@group_of[pair.first], @group_of[pair.second])
   (from, to) = if @members[a].size < @members[b].size { (a, b) } else { (b, a) }
   moved = replace(edit @members[from], [])
-  for row in moved { @group_of[row] = to }
+  relabel(edit @group_of, moved, to)
   @members[to].extend(moved)
+}
+
+fn relabel(edit labels: [Size], moved: [Size], to: Size) {
+  require every row in moved { row < labels.size }
+  claim every row in 0..labels.size {
+    labels[row] == if moved.has(row) { to } else { (old labels)[row] }
+  }
+
+  for row in moved { labels[row] = to }
 }
 
 // Whether two rows are in separate groups that `join` would put together.
@@ -54,5 +84,17 @@ pub fn Groups.can_join(self, pair: Pair) -> Bool {
 }
 
 fn Groups.hold_different_people(self, a: Size, b: Size) -> Bool {
+  require a < @members.size, b < @members.size, a != b
+  claim if not result {
+    every second in 0..@group_of.size {
+      every first in 0..second {
+        if (@group_of[first] == a and @group_of[second] == b)
+            or (@group_of[first] == b and @group_of[second] == a) {
+          may_be_together(@people, first, second)
+        }
+      }
+    }
+  }
+
   @members[a].any(x => @members[b].any(y => @people.are_different(Pair.of(x, y))))
 }
