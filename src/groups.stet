@@ -33,6 +33,41 @@ spec fn may_be_together(people: People, first: Int, second: Int) -> Bool {
     and names.compare(people.rows[first].name, people.rows[second].name) is not :conflicting
 }
 
+// Wherever a label has two names, each of them is tied to another by a phone number. Mailboxes
+// aren't mentioned, so no number of shared ones can meet this.
+pub spec fn joins_names_only_by_phone(rows: [Row], labels: [Size]) -> Bool {
+  labels.size == rows.size and every a in 0..rows.size {
+    every b in 0..rows.size {
+      if labels[a] == labels[b] and rows[a].name.words != rows[b].name.words {
+        is_tied_by_phone(rows, labels, a)
+      }
+    }
+  }
+}
+
+// Whether a row with this row's name and label shares a number with one of another name there.
+spec fn is_tied_by_phone(rows: [Row], labels: [Size], row: Int) -> Bool {
+  labels.size == rows.size and 0 <= row < rows.size and any x in 0..rows.size {
+    any y in 0..rows.size {
+      labels[x] == labels[row]
+        and labels[y] == labels[row]
+        and rows[x].name.words == rows[row].name.words
+        and rows[y].name.words != rows[row].name.words
+        and share_a_phone(rows[x], rows[y])
+    }
+  }
+}
+
+spec fn share_a_phone(a: Row, b: Row) -> Bool {
+  any key in a.phones { b.phones.has(key) }
+}
+
+pub spec fn share_a_name_or_phone(rows: [Row], pair: Pair) -> Bool {
+  pair.second < rows.size
+    and (rows[pair.first].name.words == rows[pair.second].name.words
+      or share_a_phone(rows[pair.first], rows[pair.second]))
+}
+
 // A group is known by one of its rows. The other rows' lists of members are empty.
 pub type Groups {
   pub readonly people: read People,
@@ -45,6 +80,7 @@ pub type Groups {
     every row in listed { row < @group_of.size and @group_of[row] == group }
   }
   claim keeps_different_people_apart(@people, @group_of)
+  claim joins_names_only_by_phone(@people.rows, @group_of)
 
 // Puts each row in a group of its own.
 pub fn Groups.new(people: People) -> Groups {
@@ -58,6 +94,8 @@ pub fn Groups.new(people: People) -> Groups {
 
 // Joins the groups of two rows, unless a row of one and a row of the other are different people.
 pub fn Groups.join(edit self, pair: Pair) {
+  proved require share_a_name_or_phone(@people.rows, pair)
+
   if not @can_join(pair) { return }
 
   // Moving the smaller group means that no row moves more than log n times.
