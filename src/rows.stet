@@ -28,13 +28,14 @@ pub fn prepare(records: [Record], country: CountryCode?) -> List<Row> {
   headers = parse_mailboxes(records)
   var rows = records.map(record => row_of(record, headers, country))
 
-  // Some programs fill an empty name with the mailbox, which mustn't then count twice.
-  written: List<Text> =
-    rows.map(row => if row.written_name.has('@') { "" } else { row.written_name })
+  written = rows.map(row => without_addresses(row.written_name))
   :ok(folded) = Folding.fold(written) else fail NoAnswer {}
   for index, edit row in rows { row.name = Name.parse(folded[index]) }
   rows
 }
+
+// Some programs put the mailbox in the name, and it mustn't then count twice.
+fn without_addresses(name: Str) -> Text { name.words().filter(word => not word.has('@')).join(" ") }
 
 // Parses each different text in the mailbox columns once.
 fn parse_mailboxes(records: [Record]) -> Map<Text, Header> {

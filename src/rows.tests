@@ -24,6 +24,10 @@ test "a mailbox in place of a name isn't a name" {
   expect row_for(each("info@x.com,info@x.com", `,"""info@x.com"" <info@x.com>"`)).name == Name {}
 }
 
+test "a name that has a mailbox beside it still counts" {
+  expect row_for("Ann Lee (lees@x.com)").name.words == ["ann", "lee"]
+}
+
 test "nothing is prepared without Python's answer" {
   Headers.parse.answer_next(:timed_out)
   expect row_for("Ann") fails NoAnswer {}
