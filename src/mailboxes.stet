@@ -37,6 +37,6 @@ pub fn interpret(header: Header) -> Reading {
   // Dots and +tags are kept, since only some hosts ignore them.
   :usable(header.addresses.map(address => Mailbox {
     key: unicode.lower(unicode.nfc("{address.username}@{address.domain}")),
-    display_name: address.display_name,
+    display_name: unicode.trim(address.display_name),
   }))
 }

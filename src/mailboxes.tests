@@ -21,6 +21,10 @@ test "an encoded display name is decoded" {
     == :usable([Mailbox { key: "j@x.com", display_name: "José" }])
 }
 
+test "a display name is trimmed, as it will be when it's read back from a review file" {
+  expect reading(`" Ann " <a@x.com>`) == :usable([Mailbox { key: "a@x.com", display_name: "Ann" }])
+}
+
 test "harmless defects are accepted" {
   expect keys("John Q. Public <j@x.com>") == ["j@x.com"]
   expect keys("JOSÉ@x.com") == ["josé@x.com"]

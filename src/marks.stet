@@ -48,7 +48,7 @@ fn Side.find(self, line: SheetRow, positions: Map<Text, Size>, rows: [Row]) -> S
   position = positions.get(source) else fail problem_in(line, "the exports have no row {source}")
 
   // If an export has been sorted or made again, its row numbers now point at other people.
-  if @name_column is some(name_column) {
+  if @name_column is some(name_column) and not line.cells[name_column].is_empty() {
     (marked_name, name) = (line.cells[name_column], rows[position].written_name)
     if marked_name != name and csv.unescape_formula(marked_name) != name {
       fail problem_in(line, "{source} is now \"{name}\", and not \"{marked_name}\"")

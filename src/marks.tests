@@ -23,6 +23,10 @@ test "a name that was escaped for a spreadsheet still matches" {
   expect marks_in("{header}x.csv:2,x.csv:4,yes,ann,'=cy") == [Pair.of(0, 2)]
 }
 
+test "a pair that's added by hand needs no names" {
+  expect marks_in("{header}x.csv:2,x.csv:3,yes") == [Pair.of(0, 1)]
+}
+
 test "a mark that can't be applied is refused" {
   expect refusal("row_a,row_b\nx.csv:2,x.csv:3") == "it has no `different` column"
   expect refusal("{header}x.csv:2,x.csv:3,maybe") == "row 2: `different` has to be yes, no or blank"
