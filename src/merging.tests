@@ -66,3 +66,23 @@ test "the rules hold for any rows and marks" (samples: List<Sample>, marked: Lis
   contact_of = outcome.contacts.contact_of
   expect outcome.doubts.all(doubt => contact_of[doubt.pair.first] != contact_of[doubt.pair.second])
 }
+
+test "every notable match is merged or put up for review" (samples: List<Sample>) {
+  rows = rows_for(samples)
+  outcome = merge(People { rows, marks: Set() }, 4)
+  contact_of = outcome.contacts.contact_of
+  reviewed = Set.of(
+    outcome.doubts.map(
+      doubt => Pair.of(contact_of[doubt.pair.first], contact_of[doubt.pair.second])
+    )
+  )
+  expect reviewed.size == outcome.doubts.size
+
+  // With no conflicting names, nothing stands in the way of a firm match.
+  has_conflicts = samples.any(sample => sample.name is :jane | :typo)
+  for found in matches.find(rows, 4) {
+    (a, b) = (contact_of[found.pair.first], contact_of[found.pair.second])
+    expect a == b or reviewed.has(Pair.of(a, b))
+    if found.evidence.is_firm() and not has_conflicts { expect a == b }
+  }
+}
