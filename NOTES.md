@@ -12,3 +12,34 @@
 4. A chain of near matches never puts two conflicting names in one contact.
 5. Every value in the output names the row that it came from, and no value is lost.
 6. A run never overwrites a file, and never leaves half a result.
+
+## Other rules
+
+### Exports
+- A row's number is the one that a spreadsheet shows. An export is known by its file's name, or by its path if another export has that name.
+- The separator may be a comma, a semicolon, a tab or a bar. Blank lines aren't rows, but a row of empty cells is, and becomes a contact.
+- The run is refused if an export isn't UTF-8, has broken quotes, has a row longer than its header, has no name, email or phone column, or is listed twice.
+
+### Names
+- Case, Latin accents, punctuation, titles and degrees are ignored, and "Lee, Ann" is Ann Lee.
+- Names are similar if they differ by initials, missing middle names, a missing Jr, the order of two words, or one typo inside a family name of five letters or more. A lone given or family name is similar too.
+- Any other names conflict. That includes nicknames, typos in a given name, Mr against Mrs, and Jr against Sr.
+- A row with no name takes the display name of its mailboxes, if they have just one. "Unknown", "n/a" and an address aren't names.
+
+### Mailboxes and numbers
+- Mailboxes are compared without case. Dots and +tags count.
+- Obsolete syntax and non-ASCII letters are accepted. Any other defect makes the text unreadable, up to the nearest semicolons or line breaks.
+- A number has 7 to 15 digits that aren't all the same. Its extension counts. Without `--country-code`, a national number never matches an international one.
+- An unreadable mailbox or number isn't evidence, but is kept in the output.
+- Only the rarest mailbox and the rarest number that two rows share are scored.
+
+### Review and marks
+- Two contacts are listed once, by their strongest pair of rows, and not at all if a mark separates them.
+- Rows of one name that share only widespread values are each paired with the first of them, and not with one another.
+- review.csv ends with the run's marks, so the next run needs only the latest one. `--marks` may be repeated, and `no` is the same as a blank.
+- A mark is refused if its row doesn't exist, or no longer has the name that the file gives.
+
+### Output
+- Contacts are in the order of their first rows. Each shows its fullest name, its first two mailboxes and numbers (readable ones first), and its first value for any other column.
+- An export's heading that clashes with one of the list's gets `export_` before it.
+- The files begin with a byte-order mark, and a cell that a spreadsheet could run as a formula gets a ' before it.
