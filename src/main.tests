@@ -110,3 +110,58 @@ test "whatever fails, the folder is whole or missing" with scenarios {
 test "of two runs into one folder, only one writes it" with scenarios {
   with_tool(() => check_concurrent("crm.csv -o a", "in/shop.csv -o a", busy: ["can't create a"]))
 }
+
+// Merges the exports into the folder `merged`.
+fn merge_exports(files: [(Str, Str)]) -> CommandResult {
+  for (name, text) in files { write_file(name, text) }
+  run_command("{files.map(file => file.0).join(" ")} --out merged")
+}
+
+fn printed(counts: Str) -> CommandResult {
+  CommandResult { stdout: "{counts} to review, 0 unreadable values\n" }
+}
+
+fn merged_names() -> List<Text> {
+  text = read_file("merged/contacts.csv") else panic("the list wasn't written")
+  csv.rows(text, ',')[1..].map(cells => cells[2])
+}
+
+test "a firm's name doesn't hide the given and family names beside it" with scenarios {
+  books = """
+    Name,First Name,Last Name,Email
+    Acme Ltd,Ann,Lee,info@acme.example
+    Acme Ltd,Bob,Ray,info@acme.example
+    """
+  with_tool(() => {
+    expect merge_exports([("books.csv", books)]) == printed("2 rows, 2 contacts, 1 pair")
+    expect merged_names() == ["Ann Lee", "Bob Ray"]
+    expect lines_of("merged/values.csv").has("2|books.csv:3|name|Acme Ltd||")
+  })
+}
+
+test "a firm's name doesn't hide the Contact Name beside it" with scenarios {
+  books = """
+    Name,Contact Name,Email
+    Acme Ltd,Ann Lee,info@acme.example
+    Acme Ltd,Bob Ray,info@acme.example
+    """
+  people = "Name,Email\nAnn Lee,info@acme.example\nBob Ray,info@acme.example\n"
+  with_tool(() => {
+    expect merge_exports([("books.csv", books), ("crm.csv", people)])
+      == printed("4 rows, 2 contacts, 1 pair")
+    expect merged_names() == ["Ann Lee", "Bob Ray"]
+  })
+}
+
+test "a whole name that agrees with its parts keeps its Jr or Sr" with scenarios {
+  smiths = """
+    Customer,Name,First Name,Last Name,Email
+    C-1,John Smith Jr,John,Smith,smiths@home.example
+    C-2,John Smith Sr,John,Smith,smiths@home.example
+    C-3,"Smith, John, Jr",John,Smith,smiths@home.example
+    """
+  with_tool(() => {
+    expect merge_exports([("crm.csv", smiths)]) == printed("3 rows, 2 contacts, 1 pair")
+    expect merged_names() == ["John Smith Jr", "John Smith Sr"]
+  })
+}
