@@ -1,0 +1,110 @@
+// Writes known people into exports in many ways, and expects the merge to find just those people.
+import csv
+import ./exports
+import ./groups { People }
+import ./merging
+import ./names { Name }
+import ./reports
+import ./rows
+
+// `plain` is the name without accents or punctuation.
+table Person | given: Str | family: Str    | suffix: Str | plain: Str {
+  ann        | "Ann"      | "Lee"          | ""          | "ann lee"
+  bob        | "Bob"      | "Lee"          | ""          | "bob lee"
+  mary       | "Mary Ann" | "Lee"          | ""          | "mary ann lee"
+  annable    | "Ann"      | "Annable"      | ""          | "ann annable"
+  jose       | "José"     | "García-Núñez" | ""          | "jose garcia nunez"
+  son        | "John"     | "Smith"        | "Jr"        | "john smith jr"
+  father     | "John"     | "Smith"        | "Sr"        | "john smith sr"
+}
+
+type Layout =
+  | whole
+  | parts
+  | firm_and_parts
+  | firm_with_family_name_and_parts
+  | firm_with_given_name_and_parts
+  | firm_and_contact
+  | firm_and_contact_and_parts
+  | blank_contact
+  | placeholder_contact
+  | placeholder_parts
+  | whole_and_parts
+  | family_first_and_parts
+  | suffix_only_in_family_name
+  | given_and_family_as_name
+  | given_and_whole
+
+// Returns each column's heading and cell.
+fn Layout.columns(self, person: Person) -> List<(Text, Text)> {
+  (given, family, suffix) = (person.given, person.family, person.suffix)
+  whole = "{given} {family} {suffix}"
+  both: List<(Text, Text)> = [("First Name", given), ("Last Name", family)]
+  parts = both + [("Suffix", suffix)]
+  match self {
+    :whole => [("Name", whole)]
+    :parts => parts
+    :firm_and_parts => parts + [("Name", "Acme Ltd")]
+    :firm_with_family_name_and_parts => parts + [("Name", "Ray & {family}")]
+    :firm_with_given_name_and_parts => parts + [("Name", "{given} Designs")]
+    :firm_and_contact => [("Name", "Acme Ltd"), ("Contact Name", whole)]
+    :firm_and_contact_and_parts => both + [("Name", "Acme Ltd"), ("Contact Name", whole)]
+    :blank_contact => [("Name", whole), ("Contact Name", "")]
+    :placeholder_contact => [("Name", whole), ("Contact Name", "n/a")]
+    :placeholder_parts => [("Name", whole), ("First Name", "n/a"), ("Last Name", "-")]
+    :whole_and_parts => both + [("Name", person.plain)]
+    :family_first_and_parts => both + [("Name", "{family}, {given}, {suffix}")]
+    :suffix_only_in_family_name => [
+      ("Name", "{given} {family}"),
+      ("First Name", given),
+      ("Last Name", "{family} {suffix}"),
+    ]
+    :given_and_family_as_name => [("First name", given), ("Name", family), ("Suffix", suffix)]
+    :given_and_whole => [("First name", given), ("Name", person.plain)]
+  }
+}
+
+// An export of one row. Everyone has the same mailbox.
+data Entry { person: Person, layout: Layout, is_reversed: Bool }
+
+fn Entry.columns(self) -> List<(Text, Text)> {
+  columns = @layout.columns(@person) + [("Email", "info@acme.example")]
+  if @is_reversed { columns.reversed() } else { columns }
+}
+
+fn Entry.export(self) -> Text {
+  var writer = csv.Writer.for_programs(',')
+  writer.write_row(@columns().map(column => column.0))
+  writer.write_row(@columns().map(column => column.1))
+  writer.take_text()
+}
+
+fn check_merge(entries: [Entry]) {
+  var records = List<exports.Record>()
+  for index, entry in entries { records.append(exports.parse("{index}", entry.export())) }
+  prepared = rows.prepare(records, none)
+
+  // The limit is high, so that the mailbox is never discounted.
+  contacts = merging.merge(People { rows: prepared, marks: Set() }, 1000).contacts
+  values = csv.rows(reports.values_csv(prepared, contacts), ',')
+  for index, entry in entries {
+    expect prepared[index].name == Name.parse(entry.person.plain)
+    for other in 0..index {
+      is_together = contacts.contact_of[index] == contacts.contact_of[other]
+      expect is_together == (entry.person == entries[other].person)
+    }
+
+    listed =
+      values.filter(line => line[1] == "{index}:2").map(line => "{csv.unescape_formula(line[3])}")
+    expect entry.columns().all(((_, cell)) => cell.is_empty() or listed.has(cell.trim()))
+  }
+}
+
+test "people on one mailbox get a contact each, and no cell is lost" (entries: List<Entry>) {
+  check_merge(entries)
+}
+
+test "that holds for everyone in every layout" {
+  (layout, is_reversed) = (each(Layout.all), each(false, true))
+  check_merge(Person.all.map(person => Entry { person, layout, is_reversed }))
+}
