@@ -1,6 +1,7 @@
 // Finds the name, mailbox and phone columns of an export by their headings.
 import unicode
 import ./names
+import ./naming { NamePart, NameParts }
 import ./sheets { InvalidFile }
 
 // An other field has its heading, in lower case with underscores, so that exports share it.
@@ -9,10 +10,7 @@ pub type Field = name | email | phone | other(Text)
 pub data Cell { field: Field, text: Text }
 
 // One row of an export. `source` is like crm.csv:2, and `cells` leaves out the blank ones.
-pub data Record { source: Text, name: Text, cells: List<Cell> }
-
-// These are in the order that a name is written.
-type NamePart = prefix | full | given | middle | family | suffix
+pub data Record { source: Text, name_parts: NameParts, cells: List<Cell> }
 
 // Words that may come with "email" or "phone" in a heading. Any other, as in "Email opt-in" or
 // "Assistant's phone", means that the column isn't the person's own mailbox or number.
@@ -22,7 +20,8 @@ const qualifiers: List<Text> = [
 ]
 
 table name_part(letters: Str) -> NamePart? {
-  "name" or "fullname" or "displayname" or "contactname" or "customername" => :full
+  "contactname"            => :contact
+  "name" or "fullname" or "displayname" or "customername" => :full
   "prefix" or "nameprefix" or "salutation" or "title" => :prefix
   "firstname" or "givenname" or "forename" or "first" => :given
   "middlename" or "middle" => :middle
@@ -62,7 +61,7 @@ fn column_for(heading: Str, index: Size) -> Column {
   }
 
   part = name_part(words.join(""))
-  if part is some(:full) { return Column { field: :name, part } }
+  if part is some(:contact | :full) { return Column { field: :name, part } }
 
   var letters = words.map(word => word.trim_chars(ascii_set("0123456789"))).join("")
   for qualifier in qualifiers { letters = letters.replace(qualifier, "") }
@@ -81,31 +80,5 @@ fn record_of(source: Str, columns: [Column], texts: [Text]) -> Record {
     if not parts.has(part) { parts[part] = text }
   }
 
-  Record { source, name: whole_name(parts), cells }
+  Record { source, name_parts: parts, cells }
 }
-
-fn whole_name(parts: Map<NamePart, Text>) -> Text {
-  if not parts.has(:full) and not parts.has(:given) and not parts.has(:family) { return "" }
-
-  // A full name gets only the parts that it lacks. That covers a title in its own column, and the
-  // headings Name and Surname, where the first is only the given name.
-  full = parts.get(:full) else ""
-  has_full_name = not full.is_empty()
-  NamePart.all
-    .filter_map(part => {
-      text = try parts.get(part)
-      is_in_full_name = match part {
-        :full => false
-        :given | :middle => has_full_name
-        :family => (has_full_name and parts.has(:given)) or has_words(full, text)
-        :prefix | :suffix => has_words(full, text)
-      }
-
-      if is_in_full_name { none } else { some("{text}") }
-    })
-    .join(" ")
-}
-
-fn has_words(text: Str, words: Str) -> Bool { spaced(text).contains(spaced(words)) }
-
-fn spaced(text: Str) -> Text { " {unicode.lower(text).replace(",", " ").replace(".", "")} " }

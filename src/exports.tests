@@ -1,7 +1,5 @@
 fn field_of(heading: Str) -> Field { column_for(heading, 0).field }
 
-fn name_in(text: Str) -> Text { parse("x.csv", text)[0].name }
-
 test "columns are found by their usual headings" {
   expect field_of(each("Name", "full_name", "Display Name")) == :name
   expect field_of(each("Email", "E-mail Address", "E-mail 2 - Value", "workEmail")) == :email
@@ -16,26 +14,14 @@ test "other columns are carried along, and aren't evidence" {
   expect field_of("") == :other("column_1")
 }
 
-test "a name is put together from its parts" {
-  expect name_in("Last Name,First Name,Suffix,Prefix\nSmith,John,Jr,Mr") == "Mr John Smith Jr"
-  expect name_in(each("Name,Surname\nAnn,Lee", "Name,Surname\nAnn Lee,Lee")) == "Ann Lee"
-  expect name_in("Name,First,Last\nDr Ann Lee,Ann,Lee") == "Dr Ann Lee"
-  expect name_in("Title,First,Last\nMrs.,J,Smith") == "Mrs. J Smith"
-  expect name_in("Title,First,Last\nBuyer,J,Smith") == "J Smith"
-  expect name_in("Title,Name\nMrs,J Smith") == "Mrs J Smith"
-  expect name_in("Name,Suffix\nJohn Smith,Jr") == "John Smith Jr"
-  expect name_in("Title,Name,Suffix\nMr,Mr John Smith Jr,Jr") == "Mr John Smith Jr"
-  expect name_in("Prefix,First,Last\nMr,,") == ""
-}
-
 test "every row becomes a record, even an empty one" {
   expect parse("crm.csv", "name,email,City\nAnn,,Oslo\n,,\n") == [
     Record {
       source: "crm.csv:2",
-      name: "Ann",
+      name_parts: Map.of_pairs([(:full, "Ann")]),
       cells: [Cell { field: :name, text: "Ann" }, Cell { field: :other("city"), text: "Oslo" }],
     },
-    Record { source: "crm.csv:3", name: "", cells: [] },
+    Record { source: "crm.csv:3", name_parts: Map(), cells: [] },
   ]
 }
 

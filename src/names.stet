@@ -29,14 +29,22 @@ pub fn is_title(word: Str) -> Bool {
 }
 
 // Reads a name that came from `Folding.fold`, such as "dr ann lee" or "smith, john, jr".
-pub fn Name.parse(folded: Str) -> Name {
+pub fn Name.parse(folded: Str) -> Name { Name.parse_beside(folded, other_words: 0) }
+
+// Reads a given or family name that has a cell to itself, such as "smith jr".
+pub fn Name.parse_part(folded: Str) -> Name { Name.parse_beside(folded, other_words: 1) }
+
+// `other_words` counts the words of the name that aren't in `folded`.
+fn Name.parse_beside(folded: Str, other_words: Size) -> Name {
+  require other_words <= 1
+
   if placeholders.has(folded) { return Name {} }
 
   var name = Name {}
   var parts: List<List<Text>> = folded.split(',').map(part => part.words().map(word => "{word}"))
   for index, edit part in parts {
     // Before any comma, a word has to be the third to count as a suffix, since Ii is a family name.
-    name.take_suffixes(edit part, words_to_leave: if index == 0 { 2 } else { 0 })
+    name.take_suffixes(edit part, words_to_leave: if index == 0 { 2 - other_words } else { 0 })
   }
 
   for part in parts[1..] { name.words.extend(part) }
@@ -72,6 +80,21 @@ fn Name.take_titles(edit self) {
 
 // Names that agree as `:same` have the same key. It's empty for a missing name.
 pub fn Name.key(self) -> Text { @words.join(" ") }
+
+// Whether the name has these words in a row. Every name has a missing one.
+pub fn Name.has(self, part: Name) -> Bool {
+  part.words.is_empty() or " {@key()} ".contains(" {part.key()} ")
+}
+
+// Whether the name begins with `given` and ends with `family`, and has any Mrs or Jr that they do.
+pub fn Name.runs_from(self, given: Name, family: Name) -> Bool {
+  @words.starts_with(given.words)
+    and @words.ends_with(family.words)
+    and [given, family].all(part => {
+      (part.gender is none or part.gender == @gender)
+        and (part.generation is none or part.generation == @generation)
+    })
+}
 
 pub fn compare(a: Name, b: Name) -> Agreement {
   // Names are never called the same unless every word is.

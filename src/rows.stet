@@ -4,6 +4,7 @@ import ./folding { Folding }
 import ./headers { Header, Headers }
 import ./mailboxes
 import ./names { Name }
+import ./naming
 import ./phones { CountryCode }
 
 // `key` is the form in which a mailbox or a number is compared, and `problem` says why it has none.
@@ -18,7 +19,8 @@ pub data Row {
   values: List<Value>,  // Everything in the row, for the output.
 }
 
-// Returns a row for each record, in the same order. Python is called twice for the whole list.
+// Returns a row for each record, in the same order. Python is called three times for the whole
+// list.
 pub fn prepare(records: [Record], country: CountryCode?) -> List<Row> {
   claim if succeeds { result.size == records.size }
   claim if succeeds {
@@ -26,12 +28,31 @@ pub fn prepare(records: [Record], country: CountryCode?) -> List<Row> {
   }
 
   headers = parse_mailboxes(records)
-  var rows = records.map(record => row_of(record, headers, country))
+  name_cells = fold_name_cells(records)
+  var rows = records.map(record => {
+    row_of(record, naming.choose(record.name_parts, name_cells), headers, country)
+  })
 
-  written = rows.map(row => without_addresses(row.written_name))
-  :ok(folded) = Folding.fold(written) else fail NoAnswer {}
+  folded = fold_names(rows.map(row => row.written_name))
   for index, edit row in rows { row.name = Name.parse(folded[index]) }
   rows
+}
+
+// Folds each different cell that a row's choice of name depends on.
+fn fold_name_cells(records: [Record]) -> Map<Text, Text> {
+  var distinct = Set<Text>()
+  for record in records { distinct.extend(naming.cells_to_compare(record.name_parts)) }
+
+  texts = distinct.keys()
+  folded = fold_names(texts)
+  var by_cell = Map<Text, Text>()
+  for index, text in texts { by_cell[text] = folded[index] }
+  by_cell
+}
+
+fn fold_names(written: [Text]) -> List<Text> {
+  :ok(folded) = Folding.fold(written.map(name => without_addresses(name))) else fail NoAnswer {}
+  folded
 }
 
 // Some programs put the mailbox in the name, and it mustn't then count twice.
@@ -54,7 +75,12 @@ fn parse_mailboxes(records: [Record]) -> Map<Text, Header> {
 }
 
 // The row's `name` is left for the caller to fill in.
-fn row_of(record: Record, headers: Map<Text, Header>, country: CountryCode?) -> Row {
+fn row_of(
+  record: Record,
+  chosen_name: Str,
+  headers: Map<Text, Header>,
+  country: CountryCode?,
+) -> Row {
   var values = List<Value>(), display_names = List<Text>()
   for cell in record.cells {
     match cell.field {
@@ -70,8 +96,8 @@ fn row_of(record: Record, headers: Map<Text, Header>, country: CountryCode?) -> 
   }
 
   // A row with no name takes the one in its mailboxes, as in Ann Lee <ann@example.com>.
-  is_named_by_mailbox = record.name.is_empty() and display_names.size == 1
-  written_name = if is_named_by_mailbox { display_names[0] } else { record.name }
+  is_named_by_mailbox = chosen_name.is_empty() and display_names.size == 1
+  written_name = if is_named_by_mailbox { display_names[0] } else { chosen_name }
   name_value = Value { field: :name, written: written_name }
   if not written_name.is_empty() and not values.has(name_value) { values.insert(0, name_value) }
 
