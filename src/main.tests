@@ -165,3 +165,38 @@ test "a whole name that agrees with its parts keeps its Jr or Sr" with scenarios
     expect merged_names() == ["John Smith Jr", "John Smith Sr"]
   })
 }
+
+test "colleagues are told apart by a bare Contact or Customer column" with scenarios {
+  calls = """
+    {each("Contact", "Customer")},Email,Phone
+    Ann Lee,info@acme.example,020 7946 0001
+    Bob Ray,info@acme.example,020 7946 0001
+    """
+  with_tool(() => {
+    expect merge_exports([("calls.csv", calls)]) == printed("2 rows, 2 contacts, 1 pair")
+    expect merged_names() == ["Ann Lee", "Bob Ray"]
+  })
+}
+
+test "a household is told apart by Contact First Name, or by First name and Name" with scenarios {
+  lees = "Ann,Lee,lees@home.example\nBob,Lee,lees@home.example\n"
+  with_tool(() => {
+    expect merge_exports([
+      ("fair.csv", "Contact First Name,Contact Last Name,Email\n{lees}"),
+      ("shop.csv", "First name,Name,Email\n{lees}"),
+    ]) == printed("4 rows, 2 contacts, 1 pair")
+    expect merged_names() == ["Ann Lee", "Bob Lee"]
+  })
+}
+
+fn no_name_column(export: Str) -> Text { "merge-contacts: {export}: no name column was found\n" }
+
+test "an export with no name column is reported, and still merged" with scenarios {
+  event = "Attendee,Email\nAnn Lee,ann@lee.example\nBob Ray,bob@ray.example\n"
+  with_tool(() => {
+    expect merge_exports([("event.csv", event)]) == CommandResult {
+      ..printed("2 rows, 2 contacts, 0 pairs"),
+      stderr: no_name_column("event.csv"),
+    }
+  })
+}
