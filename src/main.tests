@@ -200,3 +200,34 @@ test "an export with no name column is reported, and still merged" with scenario
     }
   })
 }
+
+type HeadingWord =
+  | name
+  | contact
+  | customer
+  | client
+  | billing
+  | person
+  | first
+  | middle
+  | last
+  | title
+  | suffix
+  | attendee
+
+type Heading = List<HeadingWord> where it.size <= 3
+
+test "under any heading, names are compared or the run says they aren't" (heading: Heading)
+    with scenarios {
+  export = """
+    {heading.map(word => word.name).join(" ")},Email,Phone
+    Ann Lee,info@acme.example,020 7946 0001
+    Bob Ray,info@acme.example,020 7946 0001
+    """
+  with_tool(() => {
+    run = merge_exports([("x.csv", export)])
+    is_compared = merged_names() == ["Ann Lee", "Bob Ray"]
+    expect run.exit_code == 0
+    expect run.stderr == if is_compared { "" } else { no_name_column("x.csv") }
+  })
+}

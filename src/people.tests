@@ -34,11 +34,23 @@ type Layout =
   | suffix_only_in_family_name
   | given_and_family_as_name
   | given_and_whole
+  | firm_and_contact_person
+  | client_name
+  | contact_parts
+  | customer_parts_and_firm
+  | client_and_billing_parts
+  | blank_parts_and_billing_parts
+  | bare_contact_and_numbers
+  | bare_customer_and_number
+  | bare_client
+  | blank_contact_and_bare_customer
+  | numbers_and_whole
+  | numbers_and_parts
 
 // Returns each column's heading and cell.
 fn Layout.columns(self, person: Person) -> List<(Text, Text)> {
   (given, family, suffix) = (person.given, person.family, person.suffix)
-  whole = "{given} {family} {suffix}"
+  (whole, last) = ("{given} {family} {suffix}", "{family} {suffix}")
   both: List<(Text, Text)> = [("First Name", given), ("Last Name", family)]
   parts = both + [("Suffix", suffix)]
   match self {
@@ -57,10 +69,30 @@ fn Layout.columns(self, person: Person) -> List<(Text, Text)> {
     :suffix_only_in_family_name => [
       ("Name", "{given} {family}"),
       ("First Name", given),
-      ("Last Name", "{family} {suffix}"),
+      ("Last Name", last),
     ]
     :given_and_family_as_name => [("First name", given), ("Name", family), ("Suffix", suffix)]
     :given_and_whole => [("First name", given), ("Name", person.plain)]
+    :firm_and_contact_person => [("Customer Name", "Acme Ltd"), ("Contact Person", whole)]
+    :client_name => [("client_name", whole)]
+    :contact_parts => [("Contact First Name", given), ("Contact Last Name", last)]
+    :customer_parts_and_firm => [
+      ("Name", "Acme Ltd"),
+      ("customer_forename", given),
+      ("customer_surname", last),
+    ]
+    :client_and_billing_parts => [("ClientGivenName", given), ("Billing Last", last)]
+    :blank_parts_and_billing_parts => [
+      ("First Name", ""),
+      ("Billing First Name", given),
+      ("Billing Family Name", last),
+    ]
+    :bare_contact_and_numbers => [("Contact", whole), ("Customer", "C-1"), ("Client", "17")]
+    :bare_customer_and_number => [("Customer", whole), ("Client", "17")]
+    :bare_client => [("Client", whole)]
+    :blank_contact_and_bare_customer => [("Contact", ""), ("Customer", whole), ("Client", "17")]
+    :numbers_and_whole => [("Contact", "16"), ("Customer", "C-1"), ("Name", whole)]
+    :numbers_and_parts => parts + [("Contact", "16"), ("Client", "17")]
   }
 }
 
