@@ -5,6 +5,7 @@
 - **Should a reviewer be able to mark two rows as the same person?** The spec has only marks that keep rows apart, so there is no such mark. To join a doubtful pair, correct an export.
 - **Are "A. Lee" and "Ann Lee" two names?** They're taken to be, which is the safer reading. So a mailbox doesn't merge them unless a phone number matches too.
 - **Should a whole name that gives way to its parts still keep rows apart?** Only the chosen name is compared. So beside John and Smith, "J. Smith Jr" and "J. Smith Sr" are both John Smith, and a mailbox merges them. A middle name's column is likewise unused beside a whole name, as under `First name,Middle name,Name`.
+- **With several of a bare Contact, Customer and Client, is the choice made for the export or for each row?** For each row, so a blank Contact falls back on Customer. That may show a number as a name, but a row with no name is more easily fused. All but the best of these columns are still carried along.
 - **Is a Contact Name of "n/a" filled?** It's taken not to be, if the row has another whole name, since rows without names could be fused.
 
 ## Rules that must always hold
@@ -23,7 +24,7 @@
 - The run is refused if an export isn't UTF-8, has broken quotes, has a row longer than its header, has no name, email or phone column, or is listed twice.
 
 ### Choosing a row's name
-- Its whole name is its Contact Name, if filled, and otherwise the leftmost filled whole-name column.
+- Its whole name is its Contact Name or Contact Person (the leftmost), if filled, and otherwise the leftmost filled whole-name column. Of several columns for one part, too, the leftmost filled one counts.
 - If its given and family names are both filled, its name is put together from its parts. But the whole name is kept if it begins with that given name and ends with that family name, read as names are for comparison, and has any Mrs or Jr that's in their cells. "Smith Jr, John" is kept too.
 - With a given name and no family name, the given name goes in front of a whole name that lacks it. With a family name and no given name, the family name goes after one that lacks it.
 - A title or suffix in its own column is added to a name that lacks it.

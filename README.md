@@ -23,6 +23,23 @@ To mark two rows as different people, write `yes` in the `different` column of r
 
 Exports are UTF-8, with a header row. Columns are found by headings such as Name, First name, Surname, E-mail 2 and Mobile, and any others are carried along. List the most trusted export first. The exit code is 2 for bad input, 3 if the folder can't be created, and 1 if Python doesn't answer.
 
+### Name headings
+
+Case, spaces, underscores and hyphens in a heading don't matter. **A person's name under any other heading isn't compared.** For each export with no whole, given or family name column, the run prints a line on standard error, and goes on.
+
+| Part | Headings |
+|-|-|
+| Whole name | Contact Name and Contact Person, which come first; Name, Full Name, Display Name, Customer Name, Client Name |
+| Given name | First Name, First, Given Name, Forename |
+| Middle name | Middle Name, Middle |
+| Family name | Last Name, Last, Family Name, Surname |
+| Title | Title, Prefix, Name Prefix, Salutation |
+| Suffix | Suffix, Name Suffix |
+
+A heading for a given, middle or family name may have Contact, Customer, Client or Billing in front. A bare Contact, Customer or Client, preferred in that order, is the whole name only in an export with no other whole, given or family name column.
+
+A whole name may be a firm's, so it gives way to given and family names that it doesn't begin and end with. NOTES.md has the rules.
+
 ## How rows are matched
 
 | Points for | Rare | Common | Widespread |

@@ -12,6 +12,8 @@ pub data Cell { field: Field, text: Text }
 // One row of an export. `source` is like crm.csv:2, and `cells` leaves out the blank ones.
 pub data Record { source: Text, name_parts: NameParts, cells: List<Cell> }
 
+pub data Export { records: List<Record>, has_name_column: Bool }
+
 // Words that may come with "email" or "phone" in a heading. Any other, as in "Email opt-in" or
 // "Assistant's phone", means that the column isn't the person's own mailbox or number.
 const qualifiers: List<Text> = [
@@ -19,15 +21,34 @@ const qualifiers: List<Text> = [
   "number", "office", "other", "personal", "primary", "secondary", "value", "work",
 ]
 
-table name_part(letters: Str) -> NamePart? {
-  "contactname"            => :contact
-  "name" or "fullname" or "displayname" or "customername" => :full
+table listed_name_part(letters: Str) -> NamePart? {
+  "contactname" or "contactperson" => :contact
+  "name" or "fullname" or "displayname" or "customername" or "clientname" => :full
   "prefix" or "nameprefix" or "salutation" or "title" => :prefix
   "firstname" or "givenname" or "forename" or "first" => :given
-  "middlename" or "middle" => :middle
+  "middlename" or "middle"         => :middle
   "lastname" or "familyname" or "surname" or "last" => :family
-  "suffix" or "namesuffix" => :suffix
-  else                     => none
+  "suffix" or "namesuffix"         => :suffix
+  else                             => none
+}
+
+// Words that may come before the heading of a given, middle or family name.
+const owners: List<Text> = ["contact", "customer", "client", "billing"]
+
+fn name_part(letters: Str) -> NamePart? {
+  for owner in owners {
+    rest = letters.strip_prefix(owner) else continue
+    if listed_name_part(rest) is some(part) and part is :given | :middle | :family { return part }
+  }
+
+  listed_name_part(letters)
+}
+
+// These often hold a number, so they're names only in an export that has no other. Best first.
+table BareHeading | part: NamePart {
+  contact         | :contact
+  customer        | :full
+  client          | :full
 }
 
 table channel(letters: Str) -> Field? {
@@ -37,48 +58,90 @@ table channel(letters: Str) -> Field? {
   else                            => none
 }
 
-type Column { field: Field, part: NamePart? }
+// Where a part of each row's name is found.
+type NameColumn { index: Size, part: NamePart }
 
 // `label` stands for the file in each row's source.
-pub fn parse(label: Str, bytes: [u8]) -> List<Record> {
+pub fn parse(label: Str, bytes: [u8]) -> Export {
   sheet = sheets.parse(bytes)
-  var columns = List<Column>()
-  for index, heading in sheet.headings { columns.push(column_for(heading, index)) }
-  if columns.all(column => column.field is :other(_) and column.part is none | some(:prefix)) {
+  var fields = List<Field>(), name_columns = List<NameColumn>()
+  for index, heading in sheet.headings {
+    fields.push(field_for(heading, index))
+    if name_part(words_of(heading).join("")) is some(part) {
+      name_columns.push(NameColumn { index, part })
+    }
+  }
+
+  if not hold_a_name(name_columns) { add_bare_columns(edit name_columns, edit fields) }
+  if fields.all(field => field is :other(_))
+      and name_columns.all(column => column.part is :prefix) {
     fail InvalidFile { message: "its header has no name, email or phone column" }
   }
 
-  sheet.rows.map(row => record_of("{label}:{row.number}", columns, row.cells))
+  Export {
+    records: sheet.rows.map(row => Record {
+      source: "{label}:{row.number}",
+      name_parts: name_parts_of(row.cells, name_columns),
+      cells: filled_cells(row.cells, fields),
+    }),
+    has_name_column: hold_a_name(name_columns),
+  }
 }
 
-fn column_for(heading: Str, index: Size) -> Column {
-  lower = unicode.lower(heading)
-  words = unicode
-    .split_where(lower, char => char is ' ' | '_' | '-' | '.' | '(' | ')')
+fn words_of(heading: Str) -> List<Text> {
+  unicode
+    .split_where(unicode.lower(heading), char => char is ' ' | '_' | '-' | '.' | '(' | ')')
     .filter(word => not word.is_empty())
-  if words.is_empty() {
-    return Column { field: :other("column_{index + 1}"), part: none }
-  }
+    .map(word => "{word}")
+}
 
-  part = name_part(words.join(""))
-  if part is some(:contact | :full) { return Column { field: :name, part } }
+fn field_for(heading: Str, index: Size) -> Field {
+  words = words_of(heading)
+  if words.is_empty() { return :other("column_{index + 1}") }
+  if name_part(words.join("")) is some(:contact | :full) { return :name }
 
   var letters = words.map(word => word.trim_chars(ascii_set("0123456789"))).join("")
   for qualifier in qualifiers { letters = letters.replace(qualifier, "") }
-  Column { field: channel(letters) else :other(words.join("_")), part }
+  channel(letters) else :other(words.join("_"))
 }
 
-fn record_of(source: Str, columns: [Column], texts: [Text]) -> Record {
-  var cells = List<Cell>(), parts = Map<NamePart, Text>()
-  for index, text in texts {
+fn hold_a_name(columns: [NameColumn]) -> Bool {
+  columns.any(column => column.part is :contact | :full | :given | :family)
+}
+
+// The best bare heading becomes the name field. The others name the rows that it leaves blank, and
+// are still carried along.
+fn add_bare_columns(edit name_columns: List<NameColumn>, edit fields: [Field]) {
+  for bare in BareHeading.all {
+    is_best = not hold_a_name(name_columns)
+    for index, edit field in fields {
+      if field != :other(bare.name) { continue }
+      name_columns.push(NameColumn { index, part: bare.part })
+      if is_best { field = :name }
+    }
+  }
+}
+
+// Each part comes from the first of its columns that's filled.
+fn name_parts_of(texts: [Text], columns: [NameColumn]) -> NameParts {
+  var parts = Map<NamePart, Text>()
+  for column in columns {
+    (part, text) = (column.part, texts[column.index])
     if text.is_empty() { continue }
-    cells.push(Cell { field: columns[index].field, text })
-    part = columns[index].part else continue
 
     // A Title column holds "Mrs" in one export, and "Head of Sales" in another.
     if part is :prefix and not names.is_title(text.trim_suffix(".").lower_ascii()) { continue }
     if not parts.has(part) { parts[part] = text }
   }
 
-  Record { source, name_parts: parts, cells }
+  parts
+}
+
+fn filled_cells(texts: [Text], fields: [Field]) -> List<Cell> {
+  var cells = List<Cell>()
+  for index, text in texts {
+    if not text.is_empty() { cells.push(Cell { field: fields[index], text }) }
+  }
+
+  cells
 }

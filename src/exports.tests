@@ -1,7 +1,8 @@
-fn field_of(heading: Str) -> Field { column_for(heading, 0).field }
+fn field_of(heading: Str) -> Field { field_for(heading, 0) }
 
 test "columns are found by their usual headings" {
-  expect field_of(each("Name", "full_name", "Display Name")) == :name
+  expect field_of(each("Name", "full_name", "Display Name", "Contact Person", "Client Name"))
+    == :name
   expect field_of(each("Email", "E-mail Address", "E-mail 2 - Value", "workEmail")) == :email
   expect field_of(each("Phone", "Tel.", "Mobile Phone", "phone2", "Phone (home)")) == :phone
 }
@@ -15,7 +16,7 @@ test "other columns are carried along, and aren't evidence" {
 }
 
 test "every row becomes a record, even an empty one" {
-  expect parse("crm.csv", "name,email,City\nAnn,,Oslo\n,,\n") == [
+  expect parse("crm.csv", "name,email,City\nAnn,,Oslo\n,,\n").records == [
     Record {
       source: "crm.csv:2",
       name_parts: Map.of_pairs([(:full, "Ann")]),
@@ -29,4 +30,33 @@ test "a file with nothing to match on is refused" {
   expect parse("x.csv", "Ann,ann@x.com\nBob,bob@x.com\n") fails InvalidFile {
     message: "its header has no name, email or phone column",
   }
+}
+
+test "a given, middle or family name's heading may have an owner in front" {
+  owner = each("", "Contact ", "customer_", "Client", "Billing ")
+  export = parse("x", "{owner}First Name,{owner}Middle Name,{owner}Surname\nAnn,B,Lee")
+  expect export.records[0].name_parts
+    == Map.of_pairs([(:given, "Ann"), (:middle, "B"), (:family, "Lee")])
+}
+
+test "the leftmost filled column of a part counts" {
+  export = parse("x", "Billing First Name,First Name\nAnn,Bob\n,Cy")
+  expect export.records.map(record => record.name_parts[:given]) == ["Ann", "Cy"]
+}
+
+fn fields_under(header: Str) -> List<Field> {
+  parse("x", "{header}\n1,2,3").records[0].cells.map(cell => cell.field)
+}
+
+test "a bare Contact, Customer or Client is the name only if there's no other" {
+  expect fields_under("Client,Customer,Contact") == [:other("client"), :other("customer"), :name]
+  expect fields_under("Client,Customer,Middle") == [:other("client"), :name, :other("middle")]
+  expect fields_under("Contact,Client,{each("Name", "First", "Billing Last Name")}")[..2]
+    == [:other("contact"), :other("client")]
+}
+
+test "only a whole, given or family name is a name column" {
+  expect parse("x", each("Name", "Contact Person", "First", "Surname", "Client")).has_name_column
+  other = each("Title", "Middle Name", "Suffix", "Billing Name", "Contact Title", "Customer No")
+  expect not parse("x", "Email,{other}").has_name_column
 }

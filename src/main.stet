@@ -71,7 +71,12 @@ fn read_exports(files: [cli.File]) -> List<Record> {
       if is_same { fail bad_input("{file.text()}: this export is listed twice") }
     }
 
-    records.append(exports.parse(label_of(file, files), contents) catch e { fail in_file(file, e) })
+    var export = exports.parse(label_of(file, files), contents) catch e { fail in_file(file, e) }
+    if not export.has_name_column {
+      Log.line("merge-contacts: {system.unquoted_line(file.text())}: no name column was found")
+    }
+
+    records.append(take export.records)
   }
 
   records

@@ -231,3 +231,10 @@ test "under any heading, names are compared or the run says they aren't" (headin
     expect run.stderr == if is_compared { "" } else { no_name_column("x.csv") }
   })
 }
+
+test "each export with no name column gets one line, even if it has no rows" with scenarios {
+  with_tool(() => {
+    run = merge_exports([("a.csv", "Email"), ("b.csv", "Name\nAnn"), ("c.csv", "Phone,City\n,\n,")])
+    expect run.stderr == no_name_column("a.csv") + no_name_column("c.csv")
+  })
+}

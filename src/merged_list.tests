@@ -3,7 +3,7 @@ import ./rows as preparation
 
 // Returns the merged list's cells by heading, for an export whose rows are all one contact.
 fn cells_for(export: Str) -> Map<Text, Text> {
-  prepared = preparation.prepare(exports.parse("x", export), none)
+  prepared = preparation.prepare(exports.parse("x", export).records, none)
   var lines = List<List<Text>>()
   write(prepared, Contacts.of(List.filled(prepared.size, 0)), line => lines.push(copy line))
   [header, only] = lines else panic("there's one contact")

@@ -2,7 +2,7 @@ import ./exports
 import ./rows
 
 fn name_in(text: Str) -> Text {
-  rows.prepare(exports.parse("x.csv", text), none)[0].written_name
+  rows.prepare(exports.parse("x.csv", text).records, none)[0].written_name
 }
 
 test "a name is put together from its parts" {
@@ -18,7 +18,7 @@ test "a name is put together from its parts" {
 }
 
 test "the whole name is the contact's, or else the leftmost" {
-  expect name_in("Name,Contact Name\nAcme Ltd,Ann Lee") == "Ann Lee"
+  expect name_in("Name,Contact {each("Name", "Person")}\nAcme Ltd,Ann Lee") == "Ann Lee"
   expect name_in("Name,Contact Name\nAcme Ltd,{each("", "n/a", "-", "a@x.com")}") == "Acme Ltd"
   expect name_in("Name,Full Name,Display Name\n,Ann Lee,Acme Ltd") == "Ann Lee"
   expect name_in("Title,Name,Contact Name\nMrs,Acme Ltd,Ann Lee") == "Mrs Ann Lee"

@@ -113,7 +113,10 @@ fn Entry.export(self) -> Text {
 
 fn check_merge(entries: [Entry]) {
   var records = List<exports.Record>()
-  for index, entry in entries { records.append(exports.parse("{index}", entry.export())) }
+  for index, entry in entries {
+    records.append(exports.parse("{index}", entry.export()).records)
+  }
+
   prepared = rows.prepare(records, none)
 
   // The limit is high, so that the mailbox is never discounted.

@@ -5,7 +5,8 @@ import ./merging
 import ./rows as preparation
 
 test "every value is listed with its row, and a formula can't run" {
-  prepared = preparation.prepare(exports.parse("x", "name,email,note\nAnn,A@x.com;ann,=1+1"), none)
+  prepared =
+    preparation.prepare(exports.parse("x", "name,email,note\nAnn,A@x.com;ann,=1+1").records, none)
   expect csv.rows(values_csv(prepared, Contacts.of([0])), ',')[1..] == [
     ["1", "x:2", "name", "Ann", "", ""],
     ["1", "x:2", "email", "A@x.com", "a@x.com", ""],
@@ -35,7 +36,7 @@ test "a doubtful pair is listed with its reason and evidence" {
 test "the review file carries the marks to the next run, whatever the names are" (name: Text) {
   var export = csv.Writer.for_programs(',')
   for cell in ["name", name, "{each("=", "'=", "-", "a,@")}{name}"] { export.write_row([cell, ""]) }
-  prepared = preparation.prepare(exports.parse("=x", export.take_text()), none)
+  prepared = preparation.prepare(exports.parse("=x", export.take_text()).records, none)
   people = People { rows: prepared, marks: Set.of([Pair.of(0, 1)]) }
   expect marks.parse(review_csv(people, merging.merge(people, 4)), prepared) == [Pair.of(0, 1)]
 }

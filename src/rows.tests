@@ -1,7 +1,7 @@
 import ./exports
 
 fn row_for(line: Str) -> Row {
-  prepare(exports.parse("x.csv", "name,email,phone,city\n{line}"), 44)[0]
+  prepare(exports.parse("x.csv", "name,email,phone,city\n{line}").records, 44)[0]
 }
 
 test "a row has its keys once each, and keeps every value as it was written" {
