@@ -47,7 +47,7 @@
 - Two contacts are listed once, by their strongest pair of rows, and not at all if a mark separates them.
 - Rows of one name that share only widespread values are each paired with the first of them, and not with one another.
 - review.csv ends with the run's marks, so the next run needs only the latest one. `--marks` may be repeated, and `no` is the same as a blank.
-- A mark is refused if its row doesn't exist, or no longer has the name that the file gives.
+- A mark is refused if its row doesn't exist, or no longer has the name that the file gives. The name that the first release showed for the row, such as its firm's, is accepted too, so that older review files still apply.
 
 ### Output
 - Contacts are in the order of their first rows. Each shows its fullest name, its first two mailboxes and numbers (readable ones first), and its first value for any other column.

@@ -10,7 +10,8 @@ pub type Field = name | email | phone | other(Text)
 pub data Cell { field: Field, text: Text }
 
 // One row of an export. `source` is like crm.csv:2, and `cells` leaves out the blank ones.
-pub data Record { source: Text, name_parts: NameParts, cells: List<Cell> }
+// `former_name` is the name that the first release read from its cells, which old marks still use.
+pub data Record { source: Text, name_parts: NameParts, former_name: Text, cells: List<Cell> }
 
 pub data Export { records: List<Record>, has_name_column: Bool }
 
@@ -44,6 +45,15 @@ fn name_part(letters: Str) -> NamePart? {
   listed_name_part(letters)
 }
 
+// What a heading meant to the first release.
+fn former_name_part(letters: Str) -> NamePart? {
+  match letters {
+    "contactname" => :full
+    "contactperson" | "clientname" => none
+    else => listed_name_part(letters)
+  }
+}
+
 // These often hold a number, so they're names only in an export that has no other. Best first.
 table BareHeading | part: NamePart {
   contact         | :contact
@@ -64,24 +74,20 @@ type NameColumn { index: Size, part: NamePart }
 // `label` stands for the file in each row's source.
 pub fn parse(label: Str, bytes: [u8]) -> Export {
   sheet = sheets.parse(bytes)
-  var fields = List<Field>(), name_columns = List<NameColumn>()
-  for index, heading in sheet.headings {
-    fields.push(field_for(heading, index))
-    if name_part(words_of(heading).join("")) is some(part) {
-      name_columns.push(NameColumn { index, part })
-    }
-  }
-
+  var fields = List.filled_by(sheet.headings.size, index => field_for(sheet.headings[index], index))
+  var name_columns = find_name_columns(sheet.headings, name_part)
   if not hold_a_name(name_columns) { add_bare_columns(edit name_columns, edit fields) }
   if fields.all(field => field is :other(_))
       and name_columns.all(column => column.part is :prefix) {
     fail InvalidFile { message: "its header has no name, email or phone column" }
   }
 
+  former_columns = find_name_columns(sheet.headings, former_name_part)
   Export {
     records: sheet.rows.map(row => Record {
       source: "{label}:{row.number}",
       name_parts: name_parts_of(row.cells, name_columns),
+      former_name: naming.former_name(name_parts_of(row.cells, former_columns)),
       cells: filled_cells(row.cells, fields),
     }),
     has_name_column: hold_a_name(name_columns),
@@ -103,6 +109,16 @@ fn field_for(heading: Str, index: Size) -> Field {
   var letters = words.map(word => word.trim_chars(ascii_set("0123456789"))).join("")
   for qualifier in qualifiers { letters = letters.replace(qualifier, "") }
   channel(letters) else :other(words.join("_"))
+}
+
+fn find_name_columns(headings: [Text], part_for: fn(Str) -> NamePart?) -> List<NameColumn> {
+  var columns = List<NameColumn>()
+  for index, heading in headings {
+    part = part_for(words_of(heading).join("")) else continue
+    columns.push(NameColumn { index, part })
+  }
+
+  columns
 }
 
 fn hold_a_name(columns: [NameColumn]) -> Bool {

@@ -20,9 +20,10 @@ test "every row becomes a record, even an empty one" {
     Record {
       source: "crm.csv:2",
       name_parts: Map.of_pairs([(:full, "Ann")]),
+      former_name: "Ann",
       cells: [Cell { field: :name, text: "Ann" }, Cell { field: :other("city"), text: "Oslo" }],
     },
-    Record { source: "crm.csv:3", name_parts: Map(), cells: [] },
+    Record { source: "crm.csv:3", name_parts: Map(), former_name: "", cells: [] },
   ]
 }
 

@@ -50,13 +50,16 @@ fn Side.find(self, line: SheetRow, positions: Map<Text, Size>, rows: [Row]) -> S
   // If an export has been sorted or made again, its row numbers now point at other people.
   if @name_column is some(name_column) and not line.cells[name_column].is_empty() {
     (marked_name, name) = (line.cells[name_column], rows[position].written_name)
-    if marked_name != name and csv.unescape_formula(marked_name) != name {
+    if not is_called(rows[position], marked_name)
+        and not is_called(rows[position], csv.unescape_formula(marked_name)) {
       fail problem_in(line, "{source} is now \"{name}\", and not \"{marked_name}\"")
     }
   }
 
   position
 }
+
+fn is_called(row: Row, name: Str) -> Bool { row.written_name == name or row.former_name == name }
 
 fn column(sheet: Sheet, heading: Str) -> Size? {
   sheet.headings.find_where(each => each.lower_ascii() == heading)

@@ -1,4 +1,6 @@
+import ./exports
 import ./helpers { rows_from }
+import ./rows as preparation
 
 fn marks_in(text: Str) -> List<Pair> { parse(text, rows_from(["ann||", "bob||", "=cy||"])) }
 
@@ -38,4 +40,20 @@ test "a mark that can't be applied is refused" {
 test "a mark is refused if its row now holds someone else" {
   expect refusal("{header}x.csv:2,x.csv:3,yes,ann,dee")
     == `row 2: x.csv:3 is now "bob", and not "dee"`
+}
+
+test "a mark from an earlier release still applies, under the name that it gave the row" {
+  (export, former_name) = each(
+    ("Name,First,Last\nAcme Ltd,Ann,Lee", "Acme Ltd"),
+    ("Name,Contact Name\nAcme Ltd,Ann Lee", "Acme Ltd"),
+    ("Contact Name,Name,First,Last\nAccounts,Acme Ltd,Ann,Lee", "Accounts"),
+    ("Contact Person,Client Name,Name\nAnn Lee,Acme,Acme Ltd", "Acme Ltd"),
+    ("Title,First name,Name\nMrs,Ann,Lee", "Mrs Lee"),
+    ("Billing First Name,First,Last\nAnn,Bob,Lee", "Bob Lee"),
+    ("Contact,Email\nAnn Lee,Acme <info@acme.example>", "Acme"),
+  )
+  prepared = preparation.prepare(exports.parse("x", "{export}\n,").records, none)
+  expect parse("{header}x:2,x:3,yes,{each(former_name, prepared[0].written_name)}", prepared)
+    == [Pair.of(0, 1)]
+  expect parse("{header}x:2,x:3,yes,Dee Fox", prepared) fails InvalidFile { .. }
 }

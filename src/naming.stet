@@ -37,6 +37,9 @@ pub fn choose(parts: NameParts, folded: Map<Text, Text>) -> Text {
   put_together(parts, if has_given_name { whole } else { "{given} {whole}" })
 }
 
+// The first release never preferred the parts to a whole name.
+pub fn former_name(parts: NameParts) -> Text { put_together(parts, parts.get(:full) else "") }
+
 fn whole_name(parts: NameParts, folded: Map<Text, Text>) -> Text? {
   contact = parts.get(:contact) else return parts.get(:full)
   full = parts.get(:full) else return contact

@@ -13,6 +13,7 @@ pub data Value { field: Field, written: Text, key: Text? = none, problem: Text? 
 pub data Row {
   source: Text,
   written_name: Text,
+  former_name: Text? = none,  // The first release's `written_name`, if that was different.
   name: Name,
   mailboxes: List<Text>,  // These and the phones are keys, each listed once.
   phones: List<Text>,
@@ -95,20 +96,25 @@ fn row_of(
     }
   }
 
-  // A row with no name takes the one in its mailboxes, as in Ann Lee <ann@example.com>.
-  is_named_by_mailbox = chosen_name.is_empty() and display_names.size == 1
-  written_name = if is_named_by_mailbox { display_names[0] } else { chosen_name }
+  written_name = or_display_name(chosen_name, display_names)
+  former_name = or_display_name(record.former_name, display_names)
   name_value = Value { field: :name, written: written_name }
   if not written_name.is_empty() and not values.has(name_value) { values.insert(0, name_value) }
 
   Row {
     source: record.source,
     written_name,
+    former_name: if former_name == written_name { none } else { some(former_name) },
     name: Name {},
     mailboxes: keys_of(values, :email),
     phones: keys_of(values, :phone),
     values,
   }
+}
+
+// A row with no name takes the one in its mailboxes, as in Ann Lee <ann@example.com>.
+fn or_display_name(name: Str, display_names: [Text]) -> Text {
+  if name.is_empty() and display_names.size == 1 { display_names[0] } else { name }
 }
 
 fn mailbox_values(written: Str, header: Header, edit display_names: List<Text>) -> List<Value> {
