@@ -238,3 +238,28 @@ test "each export with no name column gets one line, even if it has no rows" wit
     expect run.stderr == no_name_column("a.csv") + no_name_column("c.csv")
   })
 }
+
+test "a degree or a title doesn't make a name conflict with itself" with scenarios {
+  ann = """
+    Name,Email
+    Ann Lee,ann@lee.example
+    "Ann Lee, Ph.D.",ann@lee.example
+    Professor Ann Lee MBA,ann@lee.example
+    """
+  with_tool(() => {
+    expect merge_exports([("crm.csv", ann)]) == printed("3 rows, 1 contact, 0 pairs")
+  })
+}
+
+test "M.D. after a lone family name is still two initials" with scenarios {
+  lees = """
+    Name,Email,Phone
+    "Lee, M.D.",lees@home.example,020 7946 0001
+    Mary D. Lee,lees@home.example,020 7946 0001
+    Ann Lee M.D.,lees@home.example,020 7946 0001
+    """
+  with_tool(() => {
+    expect merge_exports([("crm.csv", lees)]) == printed("3 rows, 2 contacts, 1 pair")
+    expect rows_by_contact("merged") == ["crm.csv:2; crm.csv:3", "crm.csv:4"]
+  })
+}
