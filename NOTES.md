@@ -6,6 +6,7 @@
 - **Are "A. Lee" and "Ann Lee" two names?** They're taken to be, which is the safer reading. So a mailbox doesn't merge them unless a phone number matches too.
 - **Should a whole name that gives way to its parts still keep rows apart?** Only the chosen name is compared. So beside John and Smith, "J. Smith Jr" and "J. Smith Sr" are both John Smith, and a mailbox merges them. A middle name's column is likewise unused beside a whole name, as under `First name,Middle name,Name`.
 - **With several of a bare Contact, Customer and Client, is the choice made for the export or for each row?** For each row, so a blank Contact falls back on Customer. That may show a number as a name, but a row with no name is more easily fused. All but the best of these columns are still carried along.
+- **Is Mba a degree or a family name?** After two words it's a degree, so "Ann Marie Mba" is compared as Ann Marie. "Mba, Ann Marie" isn't.
 - **Is a Contact Name of "n/a" filled?** It's taken not to be, if the row has another whole name, since rows without names could be fused.
 
 ## Rules that must always hold
@@ -31,7 +32,9 @@
 - The chosen name is the one that's compared and shown. The other name cells are still in values.csv.
 
 ### Names
-- Case, Latin accents, punctuation, titles and degrees are ignored, and "Lee, Ann" is Ann Lee.
+- Case, Latin accents, punctuation, and the titles and degrees in README.md are ignored, and "Lee, Ann" is Ann Lee.
+- A title isn't one of the two words that a degree has to follow, so "Mrs Ann Mba" keeps her family name. "Lee, A.M.D." has three initials.
+- PhD, MD and Esq without dots are also ignored after one word, if it has a comma or a title, as in "Lee, PhD" and "Dr Lee MD".
 - Names are similar if they differ by initials, missing middle names, a missing Jr, the order of two words, or one typo inside a family name of five letters or more. A lone given or family name is similar too.
 - Any other names conflict. That includes nicknames, typos in a given name, Mr against Mrs, and Jr against Sr.
 - A row with no name takes the display name of its mailboxes, if they have just one. "Unknown", "n/a" and an address aren't names.

@@ -40,6 +40,14 @@ A heading for a given, middle or family name may have Contact, Customer, Client 
 
 A whole name may be a firm's, so it gives way to given and family names that it doesn't begin and end with. NOTES.md has the rules.
 
+### Titles and degrees
+
+- The titles Dr, Doctor, Prof, Professor, Rev and Mx are ignored before the given name. So are Mr, Sir, Mrs, Ms, Miss and Dame, except that a man's title conflicts with a woman's.
+- The degrees PhD, MD, Esq, MBA, CPA, BSc and MSc are ignored, with or without dots or a comma, after a name of two words or more. "Lee, M.D." means the initials M. D.
+- Jr, Sr, II, III and IV tell people of one name apart.
+
+Any other title or degree counts as part of the name.
+
 ## How rows are matched
 
 | Points for | Rare | Common | Widespread |
@@ -58,8 +66,8 @@ These hold for the merge of any rows and marks, whatever Python returns:
 - Every row is in exactly one contact.
 - Two rows marked as different people are never in one contact, even through other rows.
 - No two names in a contact conflict, however they were chained. Which names conflict is only tested.
-- Mailboxes alone never put two names together. If a contact has two names, each is on a row that shares a phone number with a row of another name in that contact. Names are compared here by their folded words, without titles or suffixes.
+- Mailboxes alone never put two names together. If a contact has two names, each is on a row that shares a phone number with a row of another name in that contact. Names are compared here by their folded words, without titles or suffixes. This is about the name that was chosen for each row, and choosing it from the row's columns is only tested.
 
 It's also proved that a mailbox with a serious defect is classed as unusable.
 
-The rest is only tested: reading exports and marks, preparing names, mailboxes and numbers, that true matches are found and joined in order, the review list, and writing the files with their sources. Saving is tested against kills, power cuts and a second run at the same time. A script checks 66,000 generated rows against their known owners. 330,000 rows took 26 seconds and 600 MB.
+The rest is only tested: reading exports and marks, choosing each row's name, preparing names, mailboxes and numbers, that true matches are found and joined in order, the review list, and writing the files with their sources. Saving is tested against kills, power cuts and a second run at the same time. A script checks 66,000 generated rows against their known owners. 330,000 rows took 26 seconds and 600 MB.

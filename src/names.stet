@@ -11,9 +11,18 @@ pub data Name {
 pub type Agreement = same | similar | unknown | conflicting
 
 const placeholders: List<Text> = ["unknown", "n a", "none", "null", "no name"]
-const neutral_titles: List<Text> = ["dr", "prof", "rev", "mx"]
+const neutral_titles: List<Text> = ["dr", "doctor", "prof", "professor", "rev", "mx"]
 const generations: List<Text> = ["jr", "sr", "ii", "iii", "iv"]
-const degrees: List<Text> = ["phd", "md", "esq"]
+
+// Folding turns a dot into a space, so each degree has several spellings.
+const degrees: List<Text> = [
+  "phd", "ph d", "p h d", "md", "m d", "esq", "e s q", "mba", "m b a", "cpa", "c p a", "bsc",
+  "b sc", "b s c", "msc", "m sc", "m s c",
+]
+
+// These are degrees even after one word, as in "Dr Lee PhD". The others could be a name or
+// initials.
+const sure_degrees: List<Text> = ["phd", "md", "esq"]
 
 // In a shorter word, one changed letter usually makes another name, as with Wang and Wong.
 const min_letters_for_typo = 5
@@ -40,11 +49,15 @@ fn Name.parse_beside(folded: Str, other_words: Size) -> Name {
 
   if placeholders.has(folded) { return Name {} }
 
-  var name = Name {}
+  var name = Name {}, words_before = other_words
   var parts: List<List<Text>> = folded.split(',').map(part => part.words().map(word => "{word}"))
   for index, edit part in parts {
     // Before any comma, a word has to be the third to count as a suffix, since Ii is a family name.
-    name.take_suffixes(edit part, words_to_leave: if index == 0 { 2 - other_words } else { 0 })
+    words_to_leave = if index == 0 { 2 - other_words } else { 0 }
+    name.take_suffixes(edit part, words_before, words_to_leave)
+
+    // There's a family name before the first comma, even if it's Doctor.
+    words_before = max(words_before + count_after_titles(part), 1)
   }
 
   for part in parts[1..] { name.words.extend(part) }
@@ -53,17 +66,38 @@ fn Name.parse_beside(folded: Str, other_words: Size) -> Name {
   name
 }
 
-fn Name.take_suffixes(edit self, edit words: List<Text>, words_to_leave: Size) {
+// `words_before` counts the words of the name that come before these, apart from titles.
+fn Name.take_suffixes(edit self, edit words: List<Text>, words_before: Size, words_to_leave: Size) {
   while words.size > words_to_leave {
     last = words[words.size - 1]
     if generations.has(last) and @generation is none {
       @generation = last
-    } else if not degrees.has(last) {
-      return
+      words.truncate(words.size - 1)
+    } else {
+      start = find_last_degree(words, words_before) else return
+      words.truncate(start)
     }
-
-    words.truncate(words.size - 1)
   }
+}
+
+// If the words end with a degree, returns where it starts.
+fn find_last_degree(words: [Text], words_before: Size) -> Size? {
+  for size in 1..=min(words.size, 3) {
+    (start, ending) = (words.size - size, words.last_items(size).join(" "))
+    if not degrees.has(ending) { continue }
+
+    // "Lee, A.M.D." has three initials.
+    is_initials =
+      ending == "m d" and words_before == 1 and words.all(word => word.char_count() == 1)
+    follows_two_words = words_before + count_after_titles(words[..start]) >= 2
+    if sure_degrees.has(ending) or (follows_two_words and not is_initials) { return start }
+  }
+
+  none
+}
+
+fn count_after_titles(words: [Text]) -> Size {
+  words.size - (words.find_where(word => not is_title(word)) else words.size)
 }
 
 fn Name.take_titles(edit self) {

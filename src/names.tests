@@ -15,6 +15,23 @@ test "one name written in different ways is the same" {
   expect agreement("ann lee", each("lee, ann", "dr ann lee", "ms ann lee", "ann lee, phd")) == :same
 }
 
+test "what could be initials or a family name isn't a degree" {
+  expect Name.parse(each("lee, m d", "lee, dr m d", "lee, m d , ph d", "lee, m d m b a")).words
+    == ["m", "d", "lee"]
+  expect Name.parse("lee, a m d").words == ["a", "m", "d", "lee"]
+  expect Name.parse(each("ann mba", "mrs ann mba", "mba, ann")).words == ["ann", "mba"]
+  expect Name.parse("ann marie m ba").words == ["ann", "marie", "m", "ba"]
+}
+
+test "a degree may come before a Jr, and PhD may follow one word" {
+  expect agreement("john smith jr", each("john smith m d jr", "john smith, m d , jr")) == :same
+  expect agreement("lee", each("lee, phd", "dr lee phd")) == :same
+}
+
+test "any other title or degree is part of the name" {
+  expect agreement("ann lee", each("ann lee, dds", "judge ann lee")) == :conflicting
+}
+
 test "initials, middle names, order and a typo in the family name are similar" {
   other = each("j smith", "john q smith", "smith john", "smith", "john", "john smith jr")
   expect agreement("john smith", other) == :similar

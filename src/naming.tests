@@ -10,6 +10,7 @@ test "a name is put together from its parts" {
   expect name_in(each("Name,Surname\nAnn,Lee", "Name,Surname\nAnn Lee,Lee")) == "Ann Lee"
   expect name_in("Name,First,Last\nDr Ann Lee,Ann,Lee") == "Dr Ann Lee"
   expect name_in("Title,First,Last\nMrs.,J,Smith") == "Mrs. J Smith"
+  expect name_in("Title,First,Last\nProfessor,J,Smith") == "Professor J Smith"
   expect name_in("Title,First,Last\nBuyer,J,Smith") == "J Smith"
   expect name_in("Title,Name\nMrs,J Smith") == "Mrs J Smith"
   expect name_in("Name,Suffix\nJohn Smith,Jr") == "John Smith Jr"
@@ -25,9 +26,10 @@ test "the whole name is the contact's, or else the leftmost" {
 }
 
 test "a whole name is kept if it runs from the given name to the family name" {
-  whole = each("Smith, José, Jr", "Smith Jr, Jose", "Mr JOSE Q. SMITH", "Jose Smith, PhD")
+  whole = each("Smith, José, Jr", "Smith Jr, Jose", "Mr JOSE Q. SMITH", "Jose Smith, Ph.D.")
   expect name_in("Name,First,Last\n\"{whole}\",José,Smith") == whole
   expect name_in("Name,First,Last\nAnn B. Lee Jr,Ann,Lee Jr") == "Ann B. Lee Jr"
+  expect name_in("Name,First,Last\nAnn B. Lee,Ann,\"Lee, M.D.\"") == "Ann B. Lee"
   expect name_in("Name,First,Last\nANN II,Ann,Ii") == "ANN II"
   expect name_in("Title,Name,First,Last,Suffix\nMs,Ann Lee,Ann,Lee,II") == "Ms Ann Lee II"
 }
