@@ -38,7 +38,7 @@ spec fn may_be_together(people: People, first: Int, second: Int) -> Bool {
 pub spec fn joins_names_only_by_phone(rows: [Row], labels: [Size]) -> Bool {
   labels.size == rows.size and every a in 0..rows.size {
     every b in 0..rows.size {
-      if labels[a] == labels[b] and rows[a].name.words != rows[b].name.words {
+      if labels[a] == labels[b] and not have_one_name(rows[a], rows[b]) {
         is_tied_by_phone(rows, labels, a)
       }
     }
@@ -51,11 +51,16 @@ spec fn is_tied_by_phone(rows: [Row], labels: [Size], row: Int) -> Bool {
     any y in 0..rows.size {
       labels[x] == labels[row]
         and labels[y] == labels[row]
-        and rows[x].name.words == rows[row].name.words
-        and rows[y].name.words != rows[row].name.words
+        and have_one_name(rows[x], rows[row])
+        and not have_one_name(rows[y], rows[row])
         and share_a_phone(rows[x], rows[y])
     }
   }
+}
+
+// "John Smith Jr" and "John Smith" are two names. A title doesn't make another.
+spec fn have_one_name(a: Row, b: Row) -> Bool {
+  a.name.words == b.name.words and a.name.generation == b.name.generation
 }
 
 spec fn share_a_phone(a: Row, b: Row) -> Bool {
@@ -64,7 +69,7 @@ spec fn share_a_phone(a: Row, b: Row) -> Bool {
 
 pub spec fn share_a_name_or_phone(rows: [Row], pair: Pair) -> Bool {
   pair.second < rows.size
-    and (rows[pair.first].name.words == rows[pair.second].name.words
+    and (have_one_name(rows[pair.first], rows[pair.second])
       or share_a_phone(rows[pair.first], rows[pair.second]))
 }
 

@@ -25,6 +25,7 @@ pub data Sample { name: SampleName, mailbox: SampleValue, phone: SampleValue }
 pub table SampleName | text: Str {
   john               | "john smith"
   jane               | "jane smith"
+  junior             | "john smith jr"
   initial            | "j smith"
   typo               | "john smyth"
   missing            | ""

@@ -17,6 +17,11 @@ test "a family's mailbox merges only the rows of one name" {
     == [(0, 3, :too_weak), (0, 1, :conflicting_names), (1, 3, :conflicting_names)]
 }
 
+test "a mailbox alone doesn't merge a Jr with the plain name" {
+  expect merged(["john smith jr|m|", "john smith|m|"]).contacts.members == [[0], [1]]
+  expect merged(["john smith jr|m|p", "john smith|m|p"]).contacts.members == [[0, 1]]
+}
+
 test "the stronger match wins, wherever its row is" {
   // John's number is on five rows, so it's worth less than Jane's.
   others: List<Text> = ["||p", "||p", "||p"]

@@ -135,6 +135,15 @@ pub fn compare(a: Name, b: Name) -> Agreement {
   claim if result is :same { a.words == b.words and a.generation == b.generation }
   claim (result is :unknown) == (a.words.is_empty() or b.words.is_empty())
 
+  // Mr never passes for Mrs, nor Jr for Sr.
+  claim if a.gender is some(x) and b.gender is some(y) and x != y {
+    result is :conflicting | :unknown
+  }
+
+  claim if a.generation is some(x) and b.generation is some(y) and x != y {
+    result is :conflicting | :unknown
+  }
+
   if a.words.is_empty() or b.words.is_empty() { return :unknown }
   if are_both_known_and_unequal(a.gender, b.gender) { return :conflicting }
   if are_both_known_and_unequal(a.generation, b.generation) { return :conflicting }
