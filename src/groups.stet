@@ -33,44 +33,77 @@ spec fn may_be_together(people: People, first: Int, second: Int) -> Bool {
     and names.compare(people.rows[first].name, people.rows[second].name) is not :conflicting
 }
 
-// Wherever a label has two names, each of them is tied to another by a phone number. Mailboxes
-// aren't mentioned, so no number of shared ones can meet this.
-pub spec fn joins_names_only_by_phone(rows: [Row], labels: [Size]) -> Bool {
-  labels.size == rows.size and every a in 0..rows.size {
+// However the rows of a label are split in two, a row on one side is tied to a row on the other.
+// So any two of them are connected by a chain of ties that stays inside the label.
+pub spec fn is_held_together_by_ties(rows: [Row], labels: [Size]) -> Bool {
+  labels.size == rows.size and every sides: List<Bool> {
+    if cuts_no_tie(rows, labels, sides) { splits_no_label(labels, sides) }
+  }
+}
+
+// `sides` says which side of a split each row is on.
+pub spec fn cuts_no_tie(rows: [Row], labels: [Size], sides: [Bool]) -> Bool {
+  labels.size == rows.size and sides.size == rows.size and every a in 0..rows.size {
     every b in 0..rows.size {
-      if labels[a] == labels[b] and not have_one_name(rows[a], rows[b]) {
-        is_tied_by_phone(rows, labels, a)
-      }
+      if labels[a] == labels[b] and are_tied(rows[a], rows[b]) { sides[a] == sides[b] }
     }
   }
 }
 
-// Whether a row with this row's name and label shares a number with one of another name there.
-spec fn is_tied_by_phone(rows: [Row], labels: [Size], row: Int) -> Bool {
-  labels.size == rows.size and 0 <= row < rows.size and any x in 0..rows.size {
-    any y in 0..rows.size {
-      labels[x] == labels[row]
-        and labels[y] == labels[row]
-        and have_one_name(rows[x], rows[row])
-        and not have_one_name(rows[y], rows[row])
-        and share_a_phone(rows[x], rows[y])
+pub spec fn splits_no_label(labels: [Size], sides: [Bool]) -> Bool {
+  sides.size == labels.size and every a in 0..labels.size {
+    every b in 0..labels.size {
+      if labels[a] == labels[b] { sides[a] == sides[b] }
     }
+  }
+}
+
+// It takes two of a name, a mailbox and a phone number, so no number of mailboxes is enough.
+spec fn are_tied(a: Row, b: Row) -> Bool {
+  if have_one_name(a, b) and not a.name.words.is_empty() {
+    share_a_mailbox(a, b) or share_a_phone(a, b)
+  } else {
+    share_a_mailbox(a, b) and share_a_phone(a, b)
   }
 }
 
 // "John Smith Jr" and "John Smith" are two names. A title doesn't make another.
-spec fn have_one_name(a: Row, b: Row) -> Bool {
+pub spec fn have_one_name(a: Row, b: Row) -> Bool {
   a.name.words == b.name.words and a.name.generation == b.name.generation
 }
 
-spec fn share_a_phone(a: Row, b: Row) -> Bool {
+spec fn share_a_mailbox(a: Row, b: Row) -> Bool {
+  any key in a.mailboxes { b.mailboxes.has(key) }
+}
+
+pub spec fn share_a_phone(a: Row, b: Row) -> Bool {
   any key in a.phones { b.phones.has(key) }
 }
 
-pub spec fn share_a_name_or_phone(rows: [Row], pair: Pair) -> Bool {
-  pair.second < rows.size
-    and (have_one_name(rows[pair.first], rows[pair.second])
-      or share_a_phone(rows[pair.first], rows[pair.second]))
+pub spec fn is_tie(rows: [Row], pair: Pair) -> Bool {
+  pair.second < rows.size and are_tied(rows[pair.first], rows[pair.second])
+}
+
+// The spec's rule, which follows from the ties. If a label has two names, then a row of the first
+// shares a phone number with a row of some other name there.
+pub proof fn mailboxes_never_merge_names(rows: [Row], labels: [Size], a: Size, b: Size) {
+  require is_held_together_by_ties(rows, labels), a < rows.size, b < rows.size
+  require labels[a] == labels[b], not have_one_name(rows[a], rows[b])
+  claim any x in 0..rows.size {
+    any y in 0..rows.size {
+      labels[x] == labels[a]
+        and labels[y] == labels[a]
+        and have_one_name(rows[x], rows[a])
+        and not have_one_name(rows[y], rows[a])
+        and share_a_phone(rows[x], rows[y])
+    }
+  }
+
+  sides = range_list(0, rows.size)
+    .map(row => labels[row] == labels[a] and have_one_name(rows[row], rows[a]))
+  prove sides[a] != sides[b]
+  prove not splits_no_label(labels, sides)
+  prove not cuts_no_tie(rows, labels, sides)
 }
 
 // A group is known by one of its rows. The other rows' lists of members are empty.
@@ -85,7 +118,7 @@ pub type Groups {
     every row in listed { row < @group_of.size and @group_of[row] == group }
   }
   claim keeps_different_people_apart(@people, @group_of)
-  claim joins_names_only_by_phone(@people.rows, @group_of)
+  claim is_held_together_by_ties(@people.rows, @group_of)
 
 // Puts each row in a group of its own.
 pub fn Groups.new(people: People) -> Groups {
@@ -99,7 +132,7 @@ pub fn Groups.new(people: People) -> Groups {
 
 // Joins the groups of two rows, unless a row of one and a row of the other are different people.
 pub fn Groups.join(edit self, pair: Pair) {
-  proved require share_a_name_or_phone(@people.rows, pair)
+  proved require is_tie(@people.rows, pair)
 
   if not @can_join(pair) { return }
 

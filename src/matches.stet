@@ -8,7 +8,7 @@ pub data Match { pair: Pair, evidence: Evidence }
 // Returns the strongest matches first, and equally strong ones in the order of their rows.
 pub fn find(rows: [Row], rare_limit: RareLimit) -> List<Match> {
   claim every each in result {
-    if each.evidence.is_firm() { groups.share_a_name_or_phone(rows, each.pair) }
+    if each.evidence.is_firm() { groups.is_tie(rows, each.pair) }
   }
 
   census = Census.of(rows, rare_limit)

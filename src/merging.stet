@@ -20,7 +20,7 @@ data Partner { row: Size, score: Int }
 pub fn merge(people: People, rare_limit: RareLimit) -> Outcome {
   claim result.contacts.contact_of.size == people.rows.size
   claim groups.keeps_different_people_apart(people, result.contacts.contact_of)
-  claim groups.joins_names_only_by_phone(people.rows, result.contacts.contact_of)
+  claim groups.is_held_together_by_ties(people.rows, result.contacts.contact_of)
 
   found = matches.find(people.rows, rare_limit)
   partners = firm_partners(found, people.rows.size)

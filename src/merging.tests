@@ -22,6 +22,11 @@ test "a mailbox alone doesn't merge a Jr with the plain name" {
   expect merged(["john smith jr|m|p", "john smith|m|p"]).contacts.members == [[0, 1]]
 }
 
+test "a mailbox alone doesn't join two pairs that each share a number" {
+  outcome = merged(["ann b lee|m|p", "a b lee|m|p", "ann lee|m|q", "a lee|m|q"])
+  expect outcome.contacts.members == [[0, 1], [2, 3]]
+}
+
 test "the stronger match wins, wherever its row is" {
   // John's number is on five rows, so it's worth less than Jane's.
   others: List<Text> = ["||p", "||p", "||p"]
