@@ -2,7 +2,7 @@
 import unicode
 import ./names
 import ./naming { NamePart, NameParts }
-import ./sheets { InvalidFile }
+import ./sheets { InvalidFile, SheetRow }
 
 // An other field has its heading, in lower case with underscores, so that exports share it.
 pub type Field = name | email | phone | other(Text)
@@ -73,6 +73,13 @@ type NameColumn { index: Size, part: NamePart }
 
 // `label` stands for the file in each row's source.
 pub fn parse(label: Str, bytes: [u8]) -> Export {
+  // Each row becomes one record, in order.
+  claim if succeeds {
+    sheets.parse(bytes) returns sheet
+      and result.records.size == sheet.rows.size
+      and every index, row in sheet.rows { is_record_of(result.records[index], label, row) }
+  }
+
   sheet = sheets.parse(bytes)
   var fields = List.filled_by(sheet.headings.size, index => field_for(sheet.headings[index], index))
   var name_columns = find_name_columns(sheet.headings, name_part)
@@ -92,6 +99,12 @@ pub fn parse(label: Str, bytes: [u8]) -> Export {
     }),
     has_name_column: hold_a_name(name_columns),
   }
+}
+
+// Whether the record has the row's number, and just its filled cells.
+spec fn is_record_of(record: Record, label: Str, row: SheetRow) -> Bool {
+  record.source == "{label}:{row.number}"
+    and record.cells.map(cell => cell.text) == row.cells.filter(text => not text.is_empty())
 }
 
 fn words_of(heading: Str) -> List<Text> {
@@ -154,6 +167,8 @@ fn name_parts_of(texts: [Text], columns: [NameColumn]) -> NameParts {
 }
 
 fn filled_cells(texts: [Text], fields: [Field]) -> List<Cell> {
+  claim result.map(cell => cell.text) == texts.filter(text => not text.is_empty())
+
   var cells = List<Cell>()
   for index, text in texts {
     if not text.is_empty() { cells.push(Cell { field: fields[index], text }) }

@@ -10,16 +10,27 @@ pub data Sheet { headings: List<Text>, rows: List<SheetRow> }
 pub data InvalidFile { message: Text }
 
 pub fn parse(bytes: [u8]) -> Sheet {
-  text = bytes.utf8() else fail InvalidFile { message: "it isn't UTF-8, so save it as UTF-8 CSV" }
+  // The first row of the CSV gives the headings, and each later one gives a row of the sheet.
+  claim if succeeds {
+    bytes.utf8() is some(text) and is_read_from(result, text, separator_of(text))
+  }
 
-  // Only the header is looked at, since a list of mailboxes in a cell has semicolons too.
-  first_line = text.trim_start().cut('\n').0
-  var reader = csv.reader(text, csv.guess_separator(first_line))
+  text = bytes.utf8() else fail InvalidFile { message: "it isn't UTF-8, so save it as UTF-8 CSV" }
+  var reader = csv.reader(text, separator_of(text))
+  spec lines = csv.table_of(reader.remaining(), reader.separator_byte())
+  spec separator = reader.separator_byte()
   if not advance(edit reader) { fail InvalidFile { message: "it has no header row" } }
 
   headings = trimmed(reader.row)
   var rows = List<SheetRow>()
   while advance(edit reader) {
+    invariant reader.separator_byte() == separator and not reader.is_exact()
+    invariant rows.size < lines.size
+      and lines[rows.size + 1..] == csv.table_of(reader.remaining(), separator)
+    invariant every index, row in rows {
+      row.cells.size == headings.size and has_cells(row.cells, lines[index + 1])
+    }
+
     // An unquoted separator has probably moved this row's cells into the wrong columns.
     if reader.row.size > headings.size {
       fail InvalidFile { message: "row {reader.row_number} has more cells than the header" }
@@ -31,6 +42,30 @@ pub fn parse(bytes: [u8]) -> Sheet {
   }
 
   Sheet { headings, rows }
+}
+
+// Only the header is looked at, since a list of mailboxes in a cell has semicolons too.
+fn separator_of(text: Str) -> csv.Separator { csv.guess_separator(text.trim_start().cut('\n').0) }
+
+spec fn is_read_from(sheet: Sheet, text: [u8], separator: u8) -> Bool {
+  lines = csv.table_of(csv.without_bom(text, true), separator)
+  lines.size == sheet.rows.size + 1
+    and sheet.headings.size == lines[0].size
+    and has_cells(sheet.headings, lines[0])
+    and every index, row in sheet.rows {
+      row.cells.size == sheet.headings.size and has_cells(row.cells, lines[index + 1])
+    }
+}
+
+// Whether these are the cells that were written, without the spaces around them, and then blanks.
+spec fn has_cells(cells: [Text], written: [List<u8>]) -> Bool {
+  written.size <= cells.size and every index, cell in cells {
+    if index < written.size {
+      written[index].utf8() is some(text) and cell == unicode.trim(text)
+    } else {
+      cell == ""
+    }
+  }
 }
 
 fn advance(edit reader: csv.Reader) -> Bool {
