@@ -1,5 +1,5 @@
 // Prepares records for matching. This is the only module that calls Python.
-import ./exports { Field, Record }
+import ./exports { Cell, Field, Record }
 import ./folding { Folding }
 import ./headers { Header, Headers }
 import ./mailboxes
@@ -25,7 +25,7 @@ pub data Row {
 pub fn prepare(records: [Record], country: CountryCode?) -> List<Row> {
   claim if succeeds { result.size == records.size }
   claim if succeeds {
-    every i in 0..records.size { result[i].source == records[i].source }
+    every i in 0..records.size { is_row_of(result[i], records[i]) }
   }
 
   headers = parse_mailboxes(records)
@@ -37,6 +37,45 @@ pub fn prepare(records: [Record], country: CountryCode?) -> List<Row> {
   folded = fold_names(rows.map(row => row.written_name))
   for index, edit row in rows { row.name = Name.parse(folded[index]) }
   rows
+}
+
+// Whether the row has all that's in the record, and nothing from any other. How a mailbox or a
+// number gets its key is left open, and so is the choice of name.
+pub spec fn is_row_of(row: Row, record: Record) -> Bool {
+  row.source == record.source
+    and every cell in record.cells { holds_cell(row.values, cell) }
+    and every value in row.values {
+      (value.field is :name and value.written == row.written_name)
+        or any cell in record.cells { is_from_cell(value, cell) }
+    }
+    and (row.written_name.is_empty() or holds(row.values, :name, row.written_name))
+    and every key in row.mailboxes { has_key(row.values, :email, key) }
+    and every key in row.phones { has_key(row.values, :phone, key) }
+}
+
+spec fn holds_cell(values: [Value], cell: Cell) -> Bool {
+  every piece in pieces_of(cell) { holds(values, cell.field, piece) }
+}
+
+spec fn is_from_cell(value: Value, cell: Cell) -> Bool {
+  value.field == cell.field and pieces_of(cell).has(value.written)
+}
+
+spec fn holds(values: [Value], field: Field, written: Str) -> Bool {
+  any value in values { value.field == field and value.written == written }
+}
+
+spec fn has_key(values: [Value], field: Field, key: Str) -> Bool {
+  any value in values { value.field == field and value.key == key }
+}
+
+// A cell may list several mailboxes or numbers.
+spec fn pieces_of(cell: Cell) -> List<Text> {
+  match cell.field {
+    :email => mailboxes.split_cell(cell.text)
+    :phone => phones.split_cell(cell.text)
+    :name | :other(_) => [cell.text]
+  }
 }
 
 // Folds each different cell that a row's choice of name depends on.
@@ -82,18 +121,16 @@ fn row_of(
   headers: Map<Text, Header>,
   country: CountryCode?,
 ) -> Row {
+  claim is_row_of(result, record)
+
   var values = List<Value>(), display_names = List<Text>()
-  for cell in record.cells {
-    match cell.field {
-      :email => for written in mailboxes.split_cell(cell.text) {
-        header = headers.get(written) else panic("every mailbox has been parsed")
-        values.append(mailbox_values(written, header, edit display_names))
-      }
-      :phone => for written in phones.split_cell(cell.text) {
-        values.push(phone_value(written, country))
-      }
-      :name | :other(_) => values.push(Value { field: cell.field, written: cell.text })
+  for done, cell in record.cells {
+    invariant every earlier in record.cells[..done] { holds_cell(values, earlier) }
+    invariant every value in values {
+      any source in record.cells { is_from_cell(value, source) }
     }
+
+    values.append(cell_values(cell, headers, country, edit display_names))
   }
 
   written_name = or_display_name(chosen_name, display_names)
@@ -112,12 +149,43 @@ fn row_of(
   }
 }
 
+fn cell_values(
+  cell: Cell,
+  headers: Map<Text, Header>,
+  country: CountryCode?,
+  edit display_names: List<Text>,
+) -> List<Value> {
+  claim holds_cell(result, cell)
+  claim every value in result { is_from_cell(value, cell) }
+
+  match cell.field {
+    :email => {
+      var values = List<Value>()
+      pieces = mailboxes.split_cell(cell.text)
+      for done, written in pieces {
+        invariant every piece in pieces[..done] { holds(values, :email, piece) }
+        invariant every value in values { value.field is :email and pieces.has(value.written) }
+
+        header = headers.get(written) else panic("every mailbox has been parsed")
+        values.append(mailbox_values(written, header, edit display_names))
+      }
+
+      values
+    }
+    :phone => phones.split_cell(cell.text).map(written => phone_value(written, country))
+    :name | :other(_) => [Value { field: cell.field, written: cell.text }]
+  }
+}
+
 // A row with no name takes the one in its mailboxes, as in Ann Lee <ann@example.com>.
 fn or_display_name(name: Str, display_names: [Text]) -> Text {
   if name.is_empty() and display_names.size == 1 { display_names[0] } else { name }
 }
 
 fn mailbox_values(written: Str, header: Header, edit display_names: List<Text>) -> List<Value> {
+  claim not result.is_empty()
+  claim every value in result { value.field is :email and value.written == written }
+
   match mailboxes.interpret(header) {
     :unusable(problem) => [Value { field: :email, written, problem }]
     :usable(found) => {
@@ -138,5 +206,7 @@ fn phone_value(written: Str, country: CountryCode?) -> Value {
 }
 
 fn keys_of(values: [Value], field: Field) -> List<Text> {
+  claim every key in result { has_key(values, field, key) }
+
   Set.of(values.filter_map(value => if value.field == field { value.key } else { none })).keys()
 }

@@ -14,6 +14,28 @@ test "a row has its keys once each, and keeps every value as it was written" {
     == ["a@", "ask"]
 }
 
+// What's left of a text without its spaces, and the marks that a list of values is split at.
+fn content_of(text: Str) -> List<Char> {
+  text.char_list().filter(char => not char.is_space() and char is not ';' | ',')
+}
+
+table Fragment | text: Str {
+  mailbox      | "ann@x.com"
+  number       | "555-0134"
+  word         | "é"
+  quote        | "\""
+  semicolon    | ";"
+  comma        | ","
+  line_break   | "\r\n"
+  space        | "\u{a0}"
+}
+
+test "splitting a cell loses only spaces and separators" (fragments: List<Fragment>, rest: Text) {
+  text = fragments.map(fragment => fragment.text).join("") + rest
+  expect content_of(mailboxes.split_cell(text).join("")) == content_of(text)
+  expect content_of(phones.split_cell(text).join("")) == content_of(text)
+}
+
 test "a row with no name takes the one in its mailbox, if there's just one" {
   expect row_for(",Ann Lee <a@x.com>").name.words == ["ann", "lee"]
   expect row_for("Bob Ray,Ann Lee <a@x.com>").name.words == ["bob", "ray"]
@@ -29,7 +51,12 @@ test "a name that has a mailbox beside it still counts" {
 }
 
 test "nothing is prepared without Python's answer" {
-  Headers.parse.answer_next(:timed_out)
+  if each(true, false) {
+    Headers.parse.answer_next(:timed_out)
+  } else {
+    Folding.fold.answer_next(:timed_out)
+  }
+
   expect row_for("Ann") fails NoAnswer {}
 }
 
