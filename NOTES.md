@@ -20,7 +20,7 @@
 ## Other rules
 
 ### Exports
-- A row's number is the one that a spreadsheet shows. An export is known by its file's name, or by its path if another export has that name.
+- A row's number is the one that a spreadsheet shows. An export is known by its file's name, or by its path if another export has that name or it begins with a space. A path that begins with a space gets `./` before it.
 - The separator may be a comma, a semicolon, a tab or a bar. Blank lines aren't rows, but a row of empty cells is, and becomes a contact.
 - The run is refused if an export isn't UTF-8, has broken quotes, has a row longer than its header, has no name, email or phone column, or is listed twice.
 

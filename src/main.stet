@@ -51,11 +51,15 @@ fn file_name(file: cli.File) -> Str {
   after else before
 }
 
-// An export is known by its file's name, or by its whole path if another has that name.
+// An export is known by its file's name, or by its whole path if another has that name. A label
+// never begins with a space, since a mark would lose that, and might then name another export.
 fn label_of(file: cli.File, all: [cli.File]) -> Text {
   is_unique = all.count(other => file_name(other) == file_name(file)) == 1
-  if is_unique { file_name(file) } else { file.text() }
+  if is_unique and not begins_with_space(file_name(file)) { return file_name(file) }
+  if begins_with_space(file.text()) { "./{file.text()}" } else { file.text() }
 }
+
+fn begins_with_space(text: Str) -> Bool { text.chars.first() is some(char) and char.is_space() }
 
 fn read_exports(files: [cli.File]) -> List<Record> {
   var records = List<Record>()

@@ -63,6 +63,22 @@ test "a mark keeps two rows apart, in this run and the next" with scenarios {
   })
 }
 
+test "a mark stays on its rows, though an export's name begins with a space" with scenarios {
+  ann = "Name,Email\nAnn Lee,ann@lee.example"
+  with_tool(() => {
+    exports = each(["x.csv", " x.csv"], ["x.csv", "in/\u{a0}x.csv"], ["in/x.csv", " in/x.csv"])
+    for export in exports { write_file(export, ann) }
+    arguments = exports.map(export => "'{export}'").join(" ")
+    expect run_command("{arguments} -o a").exit_code == 0
+
+    sources = rows_by_contact("a")[0].replace("; ", ",")
+    write_file("marks.csv", "different,row_a,row_b\nyes,{sources}")
+    expect run_command("{arguments} -o b --marks marks.csv").exit_code == 0
+    expect run_command("{arguments} -o c --marks b/review.csv").exit_code == 0
+    expect rows_by_contact(each("b", "c")).size == 2
+  })
+}
+
 test "a lower --rare-limit discounts a mailbox sooner" with scenarios {
   with_tool(() => {
     expect run_command("crm.csv in/shop.csv -o a --rare-limit 2").exit_code == 0
