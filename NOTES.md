@@ -50,6 +50,7 @@
 - Two contacts are listed once, by their strongest pair of rows, and not at all if a mark separates them.
 - Rows of one name that share only widespread values are each paired with the first of them, and not with one another.
 - review.csv ends with the run's marks, so the next run needs only the latest one. `--marks` may be repeated, and `no` is the same as a blank.
+- A file of marks is refused if it repeats one of the columns `different`, `row_a`, `row_b`, `name_a` and `name_b`.
 - A mark is refused if its row doesn't exist, or no longer has the name that the file gives. The name that the first release showed for the row, such as its firm's, is accepted too, so that older review files still apply.
 
 ### Output

@@ -62,6 +62,10 @@ fn Side.find(self, line: SheetRow, positions: Map<Text, Size>, rows: [Row]) -> S
 fn is_called(row: Row, name: Str) -> Bool { row.written_name == name or row.former_name == name }
 
 fn column(sheet: Sheet, heading: Str) -> Size? {
+  if sheet.headings.count(each => each.lower_ascii() == heading) > 1 {
+    fail InvalidFile { message: "it has more than one `{heading}` column" }
+  }
+
   sheet.headings.find_where(each => each.lower_ascii() == heading)
 }
 

@@ -37,6 +37,13 @@ test "a mark that can't be applied is refused" {
     == "row 2: a row can't be different from itself"
 }
 
+test "a repeated column is refused, since a yes in the second would be missed" {
+  expect refusal("row_a,row_b,different,Different\nx.csv:2,x.csv:3,,yes")
+    == "it has more than one `different` column"
+  heading = each("row_a", "row_b", "name_a", "name_b")
+  expect refusal("{heading},{header}") == "it has more than one `{heading}` column"
+}
+
 test "a mark is refused if its row now holds someone else" {
   expect refusal("{header}x.csv:2,x.csv:3,yes,ann,dee")
     == `row 2: x.csv:3 is now "bob", and not "dee"`
