@@ -7,15 +7,29 @@ import ./sheets { InvalidFile, Sheet, SheetRow }
 // Reads a file with the columns row_a, row_b and different, such as an earlier run's review.csv.
 // A mark that can't be applied is refused, since ignoring it could merge the two people.
 pub fn parse(bytes: [u8], rows: [Row]) -> List<Pair> {
+  claim if succeeds {
+    sheets.parse(bytes) returns sheet and are_marks_of(result, sheet, rows)
+  }
+
   sheet = sheets.parse(bytes)
   answer_column = required_column(sheet, "different")
   (side_a, side_b) = (Side.of(sheet, "a"), Side.of(sheet, "b"))
-
-  var positions = Map<Text, Size>()
-  for position, row in rows { positions[row.source] = position }
+  positions = positions_by_source(rows)
 
   var marks = List<Pair>()
-  for line in sheet.rows {
+  for done, line in sheet.rows {
+    invariant every earlier in sheet.rows[..done] {
+      if says_yes(sheet, earlier) {
+        any mark in marks { is_about(sheet, earlier, rows, mark) }
+      }
+    }
+
+    invariant every mark in marks {
+      any source in sheet.rows {
+        says_yes(sheet, source) and is_about(sheet, source, rows, mark)
+      }
+    }
+
     answer = line.cells[answer_column].lower_ascii()
     if answer is "" | "no" { continue }
     if answer != "yes" {
@@ -27,10 +41,70 @@ pub fn parse(bytes: [u8], rows: [Row]) -> List<Pair> {
       fail problem_in(line, "a row can't be different from itself")
     }
 
+    prove says_yes(sheet, line)
+    prove is_named(sheet, line, "row_a", rows, a)
+    prove is_named(sheet, line, "row_b", rows, b)
+    prove is_about(sheet, line, rows, Pair.of(a, b))
     marks.push(Pair.of(a, b))
   }
 
   marks
+}
+
+// Each line that says yes has a mark on its two rows, and there are no other marks.
+spec fn are_marks_of(marks: [Pair], sheet: Sheet, rows: [Row]) -> Bool {
+  every line in sheet.rows {
+    if says_yes(sheet, line) {
+      any mark in marks { is_about(sheet, line, rows, mark) }
+    }
+  }
+    and every mark in marks {
+      any line in sheet.rows { says_yes(sheet, line) and is_about(sheet, line, rows, mark) }
+    }
+}
+
+spec fn says_yes(sheet: Sheet, line: SheetRow) -> Bool {
+  any index, cell in line.cells {
+    is_headed(sheet, index, "different") and cell.lower_ascii() == "yes"
+  }
+}
+
+spec fn is_about(sheet: Sheet, line: SheetRow, rows: [Row], pair: Pair) -> Bool {
+  (is_named(sheet, line, "row_a", rows, pair.first)
+      and is_named(sheet, line, "row_b", rows, pair.second))
+    or (is_named(sheet, line, "row_a", rows, pair.second)
+      and is_named(sheet, line, "row_b", rows, pair.first))
+}
+
+// Whether the line's cell under this heading is the source of this row, and of no other.
+spec fn is_named(sheet: Sheet, line: SheetRow, heading: Str, rows: [Row], position: Int) -> Bool {
+  any index, cell in line.cells {
+    is_headed(sheet, index, heading) and is_only_row_of(csv.unescape_formula(cell), rows, position)
+  }
+}
+
+spec fn is_only_row_of(source: [u8], rows: [Row], position: Int) -> Bool {
+  0 <= position < rows.size
+    and every other, row in rows { (row.source == source) == (other == position) }
+}
+
+spec fn is_headed(sheet: Sheet, index: Int, heading: Str) -> Bool {
+  0 <= index < sheet.headings.size and sheet.headings[index].lower_ascii() == heading
+}
+
+fn positions_by_source(rows: [Row]) -> Map<Text, Size> {
+  claim every source, position in result { is_only_row_of(source, rows, position) }
+
+  var positions = Map<Text, Size>()
+  for position, row in rows {
+    invariant every done in 0..position { positions.get(rows[done].source) == done }
+    invariant every source, done in positions { done < position and rows[done].source == source }
+
+    if positions.has(row.source) { panic("no two rows have one source") }
+    positions[row.source] = position
+  }
+
+  positions
 }
 
 // The columns that describe one of a pair's two rows.
@@ -62,6 +136,12 @@ fn Side.find(self, line: SheetRow, positions: Map<Text, Size>, rows: [Row]) -> S
 fn is_called(row: Row, name: Str) -> Bool { row.written_name == name or row.former_name == name }
 
 fn column(sheet: Sheet, heading: Str) -> Size? {
+  claim if succeeds {
+    every index in 0..sheet.headings.size { is_headed(sheet, index, heading) == (result == index) }
+  }
+
+  claim if succeeds and result is some(index) { index < sheet.headings.size }
+
   if sheet.headings.count(each => each.lower_ascii() == heading) > 1 {
     fail InvalidFile { message: "it has more than one `{heading}` column" }
   }
