@@ -100,7 +100,7 @@ fn read_marks(files: [cli.File], prepared: [Row]) -> Set<Pair> {
 fn save(folder: cli.File, people: People, outcome: Outcome) {
   files = [
     ("contacts.csv", reports.contacts_csv(people.rows, outcome.contacts)),
-    ("values.csv", reports.values_csv(people.rows, outcome.contacts)),
+    ("values.csv", reports.values(people.rows, outcome.contacts).into_text()),
     ("review.csv", reports.review_csv(people, outcome)),
   ]
 

@@ -121,7 +121,7 @@ fn check_merge(entries: [Entry]) {
 
   // The limit is high, so that the mailbox is never discounted.
   contacts = merging.merge(People { rows: prepared, marks: Set() }, 1000).contacts
-  values = csv.rows(reports.values_csv(prepared, contacts), ',')
+  values = csv.rows(reports.values(prepared, contacts).into_text(), ',')
   for index, entry in entries {
     expect prepared[index].name == Name.parse(entry.person.plain)
     for other in 0..index {

@@ -7,7 +7,8 @@ import ./groups { Pair, People }
 import ./merged_list
 import ./merging { Outcome }
 import ./names { Agreement }
-import ./rows { Row }
+import ./rows { Row, Value }
+import ./tables { Table }
 
 pub fn contacts_csv(rows: [Row], contacts: Contacts) -> Text {
   var writer = new_writer()
@@ -16,25 +17,93 @@ pub fn contacts_csv(rows: [Row], contacts: Contacts) -> Text {
 }
 
 // Lists every value of every row, including those that the merged list has no room for.
-pub fn values_csv(rows: [Row], contacts: Contacts) -> Text {
-  var writer = new_writer()
-  writer.write_row(["contact", "source", "field", "value", "compared_as", "problem"])
+pub fn values(rows: [Row], contacts: Contacts) -> Table {
+  require contacts.contact_of.size == rows.size
+  claim result.lines.first() == values_header
+
+  // No value is lost.
+  claim every index, row in rows {
+    lists_values(result.lines[1..], contacts.contact_of[index], row)
+  }
+
+  // None is made up, or put down to another row or contact.
+  claim every line in result.lines[1..] { is_value_line(line, rows, contacts) }
+
+  var table = Table.new(values_header)
   for contact, members in contacts.members {
-    for member in members {
-      for value in rows[member].values {
-        writer.write_row([
-          "{contact + 1}",
-          rows[member].source,
-          field_name(value.field),
-          value.written,
-          value.key else "",
-          value.problem else "",
-        ])
+    invariant table.lines.first() == values_header
+    invariant every line in table.lines[1..] { is_value_line(line, rows, contacts) }
+    invariant every done in 0..contact {
+      every row in contacts.members[done] {
+        row < rows.size and lists_values(table.lines[1..], done, rows[row])
       }
+    }
+
+    for at, member in members {
+      invariant table.lines.first() == values_header
+      invariant every line in table.lines[1..] { is_value_line(line, rows, contacts) }
+      invariant every done in 0..contact {
+        every row in contacts.members[done] {
+          row < rows.size and lists_values(table.lines[1..], done, rows[row])
+        }
+      }
+
+      invariant every row in members[..at] {
+        row < rows.size and lists_values(table.lines[1..], contact, rows[row])
+      }
+
+      add_values(edit table, contact, rows[member])
     }
   }
 
-  finish(writer)
+  table
+}
+
+const values_header: List<Text> = ["contact", "source", "field", "value", "compared_as", "problem"]
+
+spec fn lists_values(lines: [List<Text>], contact: Int, row: Row) -> Bool {
+  every value in row.values {
+    any line in lines { shows_value(line, contact, row, value) }
+  }
+}
+
+spec fn is_value_line(line: [Text], rows: [Row], contacts: Contacts) -> Bool {
+  any row, contact in contacts.contact_of {
+    row < rows.size
+      and any value in rows[row].values { shows_value(line, contact, rows[row], value) }
+  }
+}
+
+spec fn shows_value(line: [Text], contact: Int, row: Row, value: Value) -> Bool {
+  line.size == values_header.size
+    and line[0] == signed_decimal(contact + 1)
+    and line[1] == row.source
+    and line[2] == field_name(value.field)
+    and line[3] == value.written
+}
+
+fn add_values(edit table: Table, contact: Size, row: Row) {
+  spec before = (old table).lines
+  claim table.lines.size == before.size + row.values.size and before.is_prefix_of(table.lines)
+  claim every index, value in row.values {
+    shows_value(table.lines[before.size + index], contact, row, value)
+  }
+
+  for done, value in row.values {
+    invariant table.lines.size == before.size + done and before.is_prefix_of(table.lines)
+    invariant every index in 0..done {
+      shows_value(table.lines[before.size + index], contact, row, row.values[index])
+    }
+
+    table.add([
+      "{contact + 1}",
+      row.source,
+      field_name(value.field),
+      value.written,
+      value.key else "",
+      value.problem else "",
+    ])
+  }
 }
 
 // Lists the doubtful pairs, and then this run's marks, so that the next run needs only this file.

@@ -7,7 +7,7 @@ import ./rows as preparation
 test "every value is listed with its row, and a formula can't run" {
   prepared =
     preparation.prepare(exports.parse("x", "name,email,note\nAnn,A@x.com;ann,=1+1").records, none)
-  expect csv.rows(values_csv(prepared, Contacts.of([0])), ',')[1..] == [
+  expect csv.rows(values(prepared, Contacts.of([0])).into_text(), ',')[1..] == [
     ["1", "x:2", "name", "Ann", "", ""],
     ["1", "x:2", "email", "A@x.com", "a@x.com", ""],
     ["1", "x:2", "email", "ann", "", "addr-spec local part with no domain"],
