@@ -9,6 +9,7 @@ import ./evidence { RareLimit }
 import ./exports { Record }
 import ./groups { Pair, People }
 import ./marks
+import ./merged_list
 import ./merging { Outcome }
 import ./phones { CountryCode }
 import ./reports
@@ -99,7 +100,7 @@ fn read_marks(files: [cli.File], prepared: [Row]) -> Set<Pair> {
 // The folder has to be new, so that a review file that someone has filled in is never overwritten.
 fn save(folder: cli.File, people: People, outcome: Outcome) {
   files = [
-    ("contacts.csv", reports.contacts_csv(people.rows, outcome.contacts)),
+    ("contacts.csv", merged_list.table_of(people.rows, outcome.contacts).into_text()),
     ("values.csv", reports.values(people.rows, outcome.contacts).into_text()),
     ("review.csv", reports.review_csv(people, outcome)),
   ]

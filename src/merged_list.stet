@@ -2,39 +2,151 @@
 import ./contacts { Contacts }
 import ./exports { Field }
 import ./rows { Row, Value }
+import ./tables { Table }
 
 // `rank` is 0 for a contact's first value of the field, and 1 for its second.
 data Column { heading: Text, field: Field, rank: Size = 0 }
 
 data Choice { text: Text, source: Text }
 
-// Passes `add_line` the header, and then a line for each contact.
-pub fn write(rows: [Row], contacts: Contacts, add_line: fn([Text])) {
+// The header, and then a line for each contact.
+pub fn table_of(rows: [Row], contacts: Contacts) -> Table {
+  require contacts.contact_of.size == rows.size
+
+  // A contact's line lists just its members, and Contacts has each row in exactly one of those.
+  claim is_merged_list(result.lines, rows, contacts, columns_for(rows))
+
   columns = columns_for(rows)
+  var table = Table.new(header_for(columns))
+  for contact, members in contacts.members {
+    invariant table.lines.size == contact + 1 and is_header(table.lines[0], columns)
+    invariant every done in 0..contact {
+      is_line_of(table.lines[done + 1], done, rows, contacts.members[done], columns)
+    }
+
+    table.add(line_for(contact, rows, members, columns))
+  }
+
+  table
+}
+
+spec fn is_merged_list(
+  lines: [List<Text>],
+  rows: [Row],
+  contacts: Contacts,
+  columns: [Column],
+) -> Bool {
+  lines.size == contacts.members.size + 1
+    and is_header(lines[0], columns)
+    and every contact, members in contacts.members {
+      is_line_of(lines[contact + 1], contact, rows, members, columns)
+    }
+}
+
+spec fn is_header(line: [Text], columns: [Column]) -> Bool {
+  line.size == 2 + 2 * columns.size
+    and line[0] == "contact"
+    and line[1] == "rows"
+    and every index, column in columns {
+      line[2 + 2 * index] == column.heading and line[3 + 2 * index] == column.heading + "_source"
+    }
+}
+
+spec fn is_line_of(
+  line: [Text],
+  contact: Int,
+  rows: [Row],
+  members: [Size],
+  columns: [Column],
+) -> Bool {
+  line.size == 2 + 2 * columns.size
+    and line[0] == signed_decimal(contact + 1)
+    and every member in members { member < rows.size }
+    and line[1] == members.map(member => rows[member].source).join("; ")
+    and every index, column in columns {
+      is_fair_choice(line[2 + 2 * index], line[3 + 2 * index], rows, members, column)
+    }
+}
+
+// A cell has a value of its field from the row that's named beside it, which is in this contact.
+// Otherwise both are blank, which a field's first column is only if no row here has a value for it.
+spec fn is_fair_choice(
+  text: Str,
+  source: Str,
+  rows: [Row],
+  members: [Size],
+  column: Column,
+) -> Bool {
+  comes_from(text, source, rows, members, column.field)
+    or (text == "" and source == "" and (column.rank > 0 or lack(rows, members, column.field)))
+}
+
+spec fn comes_from(text: Str, source: Str, rows: [Row], members: [Size], field: Field) -> Bool {
+  any member in members {
+    member < rows.size and rows[member].source == source and offers(rows[member], field, text)
+  }
+}
+
+spec fn offers(row: Row, field: Field, text: Str) -> Bool {
+  if field is :name { return text == row.written_name and text != "" }
+  any value in row.values {
+    value.field == field and (text == value.written or (field is :email and value.key == text))
+  }
+}
+
+spec fn lack(rows: [Row], members: [Size], field: Field) -> Bool {
+  every member in members { member < rows.size and lacks(rows[member], field) }
+}
+
+spec fn lacks(row: Row, field: Field) -> Bool {
+  if field is :name {
+    row.written_name == ""
+  } else {
+    every value in row.values { value.field != field }
+  }
+}
+
+fn header_for(columns: [Column]) -> List<Text> {
+  claim is_header(result, columns)
+
   var header: List<Text> = ["contact", "rows"]
-  for column in columns {
+  for done, column in columns {
+    invariant is_header(header, columns[..done])
+
     header.extend([column.heading, source_heading(column.heading)])
   }
 
-  add_line(header)
+  header
+}
 
-  for contact, members in contacts.members {
-    var line: List<Text> = ["{contact + 1}", members.map(row => rows[row].source).join("; ")]
-    for column in columns {
-      if choices(rows, members, column.field).get(column.rank) is some(choice) {
-        line.extend([choice.text, choice.source])
-      } else {
-        line.extend(["", ""])
-      }
+fn line_for(contact: Size, rows: [Row], members: [Size], columns: [Column]) -> List<Text> {
+  claim is_line_of(result, contact, rows, members, columns)
+
+  var line: List<Text> = ["{contact + 1}", members.map(row => rows[row].source).join("; ")]
+  for done, column in columns {
+    invariant is_line_of(line, contact, rows, members, columns[..done])
+
+    if choices(rows, members, column.field).get(column.rank) is some(choice) {
+      line.extend([choice.text, choice.source])
+    } else {
+      line.extend(["", ""])
     }
-
-    add_line(line)
   }
+
+  line
 }
 
 fn source_heading(heading: Str) -> Text { "{heading}_source" }
 
 fn columns_for(rows: [Row]) -> List<Column> {
+  // Every field that any row has gets a column, and every heading says which field is under it.
+  claim has_column(result, :name)
+  claim every row in rows {
+    every value in row.values { has_column(result, value.field) }
+  }
+
+  claim every column in result { is_headed_fairly(column) }
+
   var columns: List<Column> = [
     Column { heading: "name", field: :name },
     Column { heading: "email", field: :email },
@@ -44,19 +156,57 @@ fn columns_for(rows: [Row]) -> List<Column> {
   ]
 
   var seen = Set<Text>()
-  for row in rows {
-    for value in row.values {
+  for done, row in rows {
+    invariant has_column(columns, :name)
+      and has_column(columns, :email)
+      and has_column(columns, :phone)
+    invariant every name in seen { has_column(columns, :other(name)) }
+    invariant every column in columns { is_headed_fairly(column) }
+    invariant every earlier in rows[..done] {
+      every value in earlier.values { has_column(columns, value.field) }
+    }
+
+    for at, value in row.values {
+      invariant has_column(columns, :name)
+        and has_column(columns, :email)
+        and has_column(columns, :phone)
+      invariant every name in seen { has_column(columns, :other(name)) }
+      invariant every column in columns { is_headed_fairly(column) }
+      invariant every earlier in rows[..done] {
+        every each in earlier.values { has_column(columns, each.field) }
+      }
+
+      invariant every each in row.values[..at] { has_column(columns, each.field) }
+
       :other(name) = value.field else continue
       if seen.has(name) { continue }
       seen.add(name)
 
       var heading = copy name
-      while is_taken(heading, columns) { heading = "export_{heading}" }
+      while is_taken(heading, columns) {
+        invariant heading.ends_with(name)
+
+        heading = "export_{heading}"
+      }
+
       columns.push(Column { heading, field: value.field })
     }
   }
 
   columns
+}
+
+spec fn has_column(columns: [Column], field: Field) -> Bool {
+  any column in columns { column.field == field and column.rank == 0 }
+}
+
+spec fn is_headed_fairly(column: Column) -> Bool {
+  match column.field {
+    :name => column.heading == "name"
+    :email => column.heading == if column.rank == 0 { "email" } else { "email_2" }
+    :phone => column.heading == if column.rank == 0 { "phone" } else { "phone_2" }
+    :other(name) => column.heading.ends_with(name)
+  }
 }
 
 fn is_taken(heading: Str, columns: [Column]) -> Bool {
@@ -69,11 +219,40 @@ fn is_taken(heading: Str, columns: [Column]) -> Bool {
 
 // Returns a contact's different values for a field, best first. Earlier rows win ties.
 fn choices(rows: [Row], members: [Size], field: Field) -> List<Choice> {
+  claim every choice in result { comes_from(choice.text, choice.source, rows, members, field) }
+  claim if result.is_empty() { lack(rows, members, field) }
+
   if field is :name { return name_choices(rows, members) }
 
   var usable = List<Choice>(), unusable = List<Choice>(), seen = Set<Text>()
-  for member in members {
-    for value in rows[member].values {
+  for done, member in members {
+    invariant every choice in usable {
+      comes_from(choice.text, choice.source, rows, members, field)
+    }
+
+    invariant every choice in unusable {
+      comes_from(choice.text, choice.source, rows, members, field)
+    }
+
+    invariant if usable.is_empty() and unusable.is_empty() {
+      seen.is_empty() and lack(rows, members[..done], field)
+    }
+
+    for at, value in rows[member].values {
+      invariant every choice in usable {
+        comes_from(choice.text, choice.source, rows, members, field)
+      }
+
+      invariant every choice in unusable {
+        comes_from(choice.text, choice.source, rows, members, field)
+      }
+
+      invariant if usable.is_empty() and unusable.is_empty() {
+        seen.is_empty()
+          and lack(rows, members[..done], field)
+          and every each in rows[member].values[..at] { each.field != field }
+      }
+
       identity = value.key else value.written
       if value.field != field or seen.has(identity) { continue }
       seen.add(identity)
@@ -93,6 +272,9 @@ fn shown(value: Value) -> Str {
 
 // The fullest name is best: the one with the most whole words, and then the most initials.
 fn name_choices(rows: [Row], members: [Size]) -> List<Choice> {
+  claim every choice in result { comes_from(choice.text, choice.source, rows, members, :name) }
+  claim if result.is_empty() { lack(rows, members, :name) }
+
   members
     .filter(member => not rows[member].written_name.is_empty())
     .sorted_by(member => {

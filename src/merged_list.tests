@@ -1,11 +1,11 @@
+import csv
 import ./exports
 import ./rows as preparation
 
 // Returns the merged list's cells by heading, for an export whose rows are all one contact.
 fn cells_for(export: Str) -> Map<Text, Text> {
   prepared = preparation.prepare(exports.parse("x", export).records, none)
-  var lines = List<List<Text>>()
-  write(prepared, Contacts.of(List.filled(prepared.size, 0)), line => lines.push(copy line))
+  lines = csv.rows(table_of(prepared, Contacts.of(List.filled(prepared.size, 0))).into_text(), ',')
   [header, only] = lines else panic("there's one contact")
 
   var cells = Map<Text, Text>()

@@ -1,20 +1,13 @@
-// Writes the three output files, as CSV that's safe to open in a spreadsheet.
+// Lays out values.csv and review.csv.
 import csv
 import ./contacts { Contacts }
 import ./evidence { Evidence, SharedValue }
 import ./exports { Field }
 import ./groups { Pair, People }
-import ./merged_list
 import ./merging { Outcome }
 import ./names { Agreement }
 import ./rows { Row, Value }
 import ./tables { Table }
-
-pub fn contacts_csv(rows: [Row], contacts: Contacts) -> Text {
-  var writer = new_writer()
-  merged_list.write(rows, contacts, line => writer.write_row(line))
-  finish(writer)
-}
 
 // Lists every value of every row, including those that the merged list has no room for.
 pub fn values(rows: [Row], contacts: Contacts) -> Table {
