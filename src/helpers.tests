@@ -1,3 +1,4 @@
+import ./groups { Pair }
 import ./names { Name }
 import ./rows { Row }
 
@@ -41,4 +42,16 @@ pub table SampleValue | text: Str {
 
 pub fn rows_for(samples: [Sample]) -> List<Row> {
   rows_from(samples.map(row => "{row.name.text}|{row.mailbox.text}|{row.phone.text}"))
+}
+
+// Turns generated numbers into marks on that many rows.
+pub fn marks_among(row_count: Size, marked: [(u8, u8)]) -> Set<Pair> {
+  var marks = Set<Pair>()
+  if row_count == 0 { return marks }
+  for (x, y) in marked {
+    (a, b) = (Int(x) % row_count, Int(y) % row_count)
+    if a != b { marks.add(Pair.of(a, b)) }
+  }
+
+  marks
 }

@@ -102,7 +102,7 @@ fn save(folder: cli.File, people: People, outcome: Outcome) {
   files = [
     ("contacts.csv", merged_list.table_of(people.rows, outcome.contacts).into_text()),
     ("values.csv", reports.values(people.rows, outcome.contacts).into_text()),
-    ("review.csv", reports.review_csv(people, outcome)),
+    ("review.csv", reports.review(people, outcome).into_text()),
   ]
 
   options = system.TreeOptions { max_total_bytes: Size.largest(), mode: 0o666 }

@@ -1,4 +1,4 @@
-import ./helpers { Sample, rows_for, rows_from }
+import ./helpers { Sample, marks_among, rows_for, rows_from }
 
 fn merged(lines: [Text], marks: [Pair] = []) -> Outcome {
   merge(People { rows: rows_from(lines), marks: Set.of(marks) }, 4)
@@ -55,11 +55,7 @@ test "marking it as different from one of them lets it join the other" {
 
 test "the rules hold for any rows and marks" (samples: List<Sample>, marked: List<(u8, u8)>) {
   rows = rows_for(samples)
-  var marks = Set<Pair>()
-  for (a, b) in marked {
-    if a != b and max(a, b) < rows.size { marks.add(Pair.of(a, b)) }
-  }
-
+  marks = marks_among(rows.size, marked)
   outcome = merge(People { rows, marks }, each(2, 4, 100))
   expect outcome.contacts.members.flat_map(members => members).sorted()
     == List.filled_by(rows.size, row => row)

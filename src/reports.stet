@@ -1,5 +1,4 @@
 // Lays out values.csv and review.csv.
-import csv
 import ./contacts { Contacts }
 import ./evidence { Evidence, SharedValue }
 import ./exports { Field }
@@ -100,37 +99,77 @@ fn add_values(edit table: Table, contact: Size, row: Row) {
 }
 
 // Lists the doubtful pairs, and then this run's marks, so that the next run needs only this file.
-pub fn review_csv(people: People, outcome: Outcome) -> Text {
-  var writer = new_writer()
-  writer.write_row([
-    "different", "row_a", "row_b", "name_a", "name_b", "contact_a", "contact_b", "score", "reason",
-    "evidence",
-  ])
+pub fn review(people: People, outcome: Outcome) -> Table {
+  claim result.lines.first() == review_header
 
-  for doubt in outcome.doubts {
-    writer.write_cell("")
-    write_pair(edit writer, doubt.pair, people.rows, outcome.contacts)
-    writer.write_cell("{doubt.evidence.score()}")
-    writer.write_cell(doubt.reason.text)
-    writer.write_cell(describe(doubt.evidence))
-    writer.end_row()
+  // Every mark is handed on.
+  claim every mark in people.marks {
+    any line in result.lines[1..] { is_line_for(line, "yes", mark, people.rows) }
+  }
+
+  // Every doubt is put to the reviewer, unanswered.
+  claim every doubt in outcome.doubts {
+    any line in result.lines[1..] { is_line_for(line, "", doubt.pair, people.rows) }
+  }
+
+  // There are no other lines, so none says yes that a person didn't mark.
+  claim every line in result.lines[1..] { is_review_line(line, people, outcome) }
+
+  var table = Table.new(review_header)
+  for done, doubt in outcome.doubts {
+    invariant table.lines.size == done + 1 and table.lines[0] == review_header
+    invariant every index in 0..done {
+      is_line_for(table.lines[index + 1], "", outcome.doubts[index].pair, people.rows)
+    }
+
+    remarks: List<Text> = ["{doubt.evidence.score()}", doubt.reason.text, describe(doubt.evidence)]
+    table.add_cell_by_cell(pair_cells("", doubt.pair, people.rows, outcome.contacts) + remarks)
   }
 
   for mark in people.marks {
-    writer.write_cell("yes")
-    write_pair(edit writer, mark, people.rows, outcome.contacts)
-    for cell in ["", "marked as different people", ""] { writer.write_cell(cell) }
-    writer.end_row()
+    invariant table.lines.size > outcome.doubts.size and table.lines[0] == review_header
+    invariant every index, doubt in outcome.doubts {
+      is_line_for(table.lines[index + 1], "", doubt.pair, people.rows)
+    }
+
+    invariant every line in table.lines[1..] { is_review_line(line, people, outcome) }
+    invariant every done in people.marks {
+      _rest.has(done)
+        or any line in table.lines[1..] { is_line_for(line, "yes", done, people.rows) }
+    }
+
+    remarks: List<Text> = ["", "marked as different people", ""]
+    table.add_cell_by_cell(pair_cells("yes", mark, people.rows, outcome.contacts) + remarks)
   }
 
-  finish(writer)
+  table
 }
 
-fn write_pair(edit writer: csv.Writer, pair: Pair, rows: [Row], contacts: Contacts) {
-  both = [pair.first, pair.second]
-  for row in both { writer.write_cell(rows[row].source) }
-  for row in both { writer.write_cell(rows[row].written_name) }
-  for row in both { writer.write_cell("{contacts.contact_of[row] + 1}") }
+const review_header: List<Text> = [
+  "different", "row_a", "row_b", "name_a", "name_b", "contact_a", "contact_b", "score", "reason",
+  "evidence",
+]
+
+spec fn is_review_line(line: [Text], people: People, outcome: Outcome) -> Bool {
+  any mark in people.marks { is_line_for(line, "yes", mark, people.rows) }
+    or any doubt in outcome.doubts { is_line_for(line, "", doubt.pair, people.rows) }
+}
+
+// This covers the five columns that the next run reads.
+spec fn is_line_for(line: [Text], answer: Str, pair: Pair, rows: [Row]) -> Bool {
+  line.size == review_header.size
+    and pair.second < rows.size
+    and line[0] == answer
+    and line[1] == rows[pair.first].source
+    and line[2] == rows[pair.second].source
+    and line[3] == rows[pair.first].written_name
+    and line[4] == rows[pair.second].written_name
+}
+
+fn pair_cells(answer: Str, pair: Pair, rows: [Row], contacts: Contacts) -> List<Text> {
+  (a, b) = (rows[pair.first], rows[pair.second])
+  (contact_a, contact_b) = (contacts.contact_of[pair.first], contacts.contact_of[pair.second])
+  [answer, a.source, b.source, a.written_name, b.written_name, "{contact_a + 1}", "{contact_b + 1}"]
 }
 
 fn describe(evidence: Evidence) -> Text {
@@ -159,8 +198,3 @@ fn field_name(field: Field) -> Str {
     :other(heading) => heading
   }
 }
-
-fn new_writer() -> csv.Writer { csv.Writer.for_people(',') }
-
-// Excel needs the byte-order mark to read a file as UTF-8.
-fn finish(take writer: csv.Writer) -> Text { "\u{feff}{writer.take_text()}" }
