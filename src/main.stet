@@ -15,6 +15,7 @@ import ./phones { CountryCode }
 import ./reports
 import ./rows { Row }
 import ./sheets { InvalidFile }
+import ./tables
 
 // Merges contact exports on firm evidence, and lists doubtful pairs for review.
 data Options {
@@ -35,11 +36,18 @@ Options is cli.Cli {
   rare_limit as "--rare-limit N"
 }
 
+// Only `save` changes any file.
+claim never uses files except [files.read, save]
+
 data Failure { exit_code: u8, message: Text }
 
 fn bad_input(message: Str) -> Failure { Failure { exit_code: 2, message } }
 
 fn read_input(file: cli.File) -> List<u8> {
+  claim if succeeds {
+    any io.read(path, _) returned contents { path == file.path() and contents == result }
+  }
+
   io.read(file.path()) catch e { fail bad_input(e.unquoted()) }
 }
 
@@ -63,8 +71,23 @@ fn label_of(file: cli.File, all: [cli.File]) -> Text {
 fn begins_with_space(text: Str) -> Bool { text.chars.first() is some(char) and char.is_space() }
 
 fn read_exports(files: [cli.File]) -> List<Record> {
+  // Each file is parsed in turn, and the records are those of all of them, in order.
+  claim before exports.parse(label, bytes) {
+    files.get(exports.parse.calls.size) is some(file)
+      and label == label_of(file, files)
+      and last read_input(read) returned contents
+      and read == file
+      and contents == bytes
+  }
+
+  claim if succeeds {
+    exports.parse.calls.size == files.size and identical(result, parsed_records())
+  }
+
   var records = List<Record>()
   for index, file in files {
+    invariant exports.parse.calls.size == index and identical(records, parsed_records())
+
     contents = read_input(file)
 
     // A second copy of each row would escape the marks on the first.
@@ -87,9 +110,41 @@ fn read_exports(files: [cli.File]) -> List<Record> {
   records
 }
 
+spec fn parsed_records() -> List<Record> {
+  exports.parse.calls.flat_map(call => if call.result is some(export) {
+    export.records
+  } else {
+    []
+  })
+}
+
 fn read_marks(files: [cli.File], prepared: [Row]) -> Set<Pair> {
+  // Each file is parsed in turn, and the marks are those of all of them.
+  claim before marks.parse(bytes, known) {
+    files.get(marks.parse.calls.size) is some(file)
+      and known == prepared
+      and last read_input(read) returned contents
+      and read == file
+      and contents == bytes
+  }
+
+  claim if succeeds {
+    marks.parse.calls.size == files.size and marks.parse never failed
+  }
+
+  claim if succeeds {
+    every pair: Pair {
+      result.has(pair) == any marks.parse(_, _) returned found { found.has(pair) }
+    }
+  }
+
   var pairs = Set<Pair>()
-  for file in files {
+  for index, file in files {
+    invariant marks.parse.calls.size == index and marks.parse never failed
+    invariant every pair: Pair {
+      pairs.has(pair) == any marks.parse(_, _) returned found { found.has(pair) }
+    }
+
     contents = read_input(file)
     pairs.extend(marks.parse(contents, prepared) catch e { fail in_file(file, e) })
   }
@@ -97,14 +152,24 @@ fn read_marks(files: [cli.File], prepared: [Row]) -> Set<Pair> {
   pairs
 }
 
-// The folder has to be new, so that a review file that someone has filled in is never overwritten.
-fn save(folder: cli.File, people: People, outcome: Outcome) {
-  files = [
+// Each output file's name and text.
+fn results(people: People, outcome: Outcome) -> [(Str, Text); 3] {
+  claim result[0].0 == "contacts.csv"
+    and tables.reads_as(result[0].1, merged_list.table_of(people.rows, outcome.contacts).lines)
+  claim result[1].0 == "values.csv"
+    and tables.reads_as(result[1].1, reports.values(people.rows, outcome.contacts).lines)
+  claim result[2].0 == "review.csv"
+    and tables.reads_as(result[2].1, reports.review(people, outcome).lines)
+
+  [
     ("contacts.csv", merged_list.table_of(people.rows, outcome.contacts).into_text()),
     ("values.csv", reports.values(people.rows, outcome.contacts).into_text()),
     ("review.csv", reports.review(people, outcome).into_text()),
   ]
+}
 
+// The folder has to be new, so that a review file that someone has filled in is never overwritten.
+fn save(folder: cli.File, files: [(Str, Text)]) {
   options = system.TreeOptions { max_total_bytes: Size.largest(), mode: 0o666 }
   file_trees.save_tree_with(folder.path(), options, tree => {
     for (name, text) in files { tree.add_file(name, fill: add => add(text)) }
@@ -124,6 +189,36 @@ fn summary(prepared: [Row], outcome: Outcome) -> Text {
 }
 
 fn run(options: Options) {
+  // Each step gets all that the steps before it returned, so their claims carry through to the
+  // save.
+  claim before read_exports(files) { files == options.exports }
+  claim before rows.prepare(records, _) {
+    last read_exports returned read and identical(records, read)
+  }
+
+  claim before read_marks(files, known) {
+    files == options.marks and last rows.prepare returned prepared and known == prepared
+  }
+
+  claim before merging.merge(people, _) {
+    last rows.prepare returned prepared
+      and people.rows == prepared
+      and last read_marks returned marked
+      and identical(people.marks, marked)
+  }
+
+  claim before results(people, outcome) {
+    last merging.merge(merged, _) returned found
+      and identical(people, merged)
+      and identical(outcome, found)
+  }
+
+  claim before save(folder, files) {
+    folder == options.out and last results returned made and files == made
+  }
+
+  claim if succeeds { save returned _ }
+
   records = read_exports(options.exports)
   prepared = rows.prepare(records, options.country_code) catch _ {
     fail Failure { exit_code: 1, message: "Python didn't answer" }
@@ -133,7 +228,7 @@ fn run(options: Options) {
 
   // One customer may well be in every export, and have been entered twice more.
   outcome = merging.merge(people, options.rare_limit else (options.exports.size + 2))
-  save(options.out, people, outcome)
+  save(options.out, results(people, outcome))
   Console.print(summary(people.rows, outcome))
 }
 

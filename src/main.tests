@@ -63,6 +63,17 @@ test "a mark keeps two rows apart, in this run and the next" with scenarios {
   })
 }
 
+test "the marks of several files all count, and are handed on in one" with scenarios {
+  with_tool(() => {
+    write_file("ann.csv", "row_a,row_b,different\ncrm.csv:3,shop.csv:3,yes")
+    write_file("jose.csv", "row_a,row_b,different\ncrm.csv:2,shop.csv:2,yes")
+    merge = "crm.csv in/shop.csv --country-code 44"
+    expect run_command("{merge} -o a --marks ann.csv --marks jose.csv").exit_code == 0
+    expect run_command("{merge} -o b --marks a/review.csv").exit_code == 0
+    expect rows_by_contact(each("a", "b")).size == 5
+  })
+}
+
 test "a mark stays on its rows, though an export's name begins with a space" with scenarios {
   ann = "Name,Email\nAnn Lee,ann@lee.example"
   with_tool(() => {
