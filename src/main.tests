@@ -3,6 +3,8 @@ import csv
 import server/scenarios {
   CommandResult, check_all_or_nothing, check_concurrent, read_file, run_command, write_file,
 }
+import ./headers { Headers }
+import ./helpers { Sample }
 
 const crm = """
   Name,Email,Phone
@@ -97,6 +99,16 @@ test "a lower --rare-limit discounts a mailbox sooner" with scenarios {
   })
 }
 
+test "by default, a value is rare on two more rows than there are exports" with scenarios {
+  (copies, contacts) = each((4, 2), (5, 6))
+  with_tool(() => {
+    write_file("ann.csv", "Name,Email\n{"Ann Lee,ann@x.com\n".repeat(copies)}")
+    write_file("bob.csv", "Name\nBob Ray")
+    expect run_command("ann.csv bob.csv -o a").exit_code == 0
+    expect rows_by_contact("a").size == contacts
+  })
+}
+
 test "exports that have one name are known by their paths" with scenarios {
   with_tool(() => {
     write_file("shop.csv", "name,email\nAnn Lee,lees@x.com")
@@ -118,6 +130,15 @@ test "bad input is refused, and nothing is written" with scenarios {
       expect run_command(arguments).exit_code == 2
     }
 
+    expect read_file("a/contacts.csv") is none
+  })
+}
+
+test "nothing is written if Python doesn't answer" with scenarios {
+  Headers.parse.answer_next(:timed_out)
+  with_tool(() => {
+    expect run_command("crm.csv -o a")
+      == CommandResult { exit_code: 1, stderr: "merge-contacts: Python didn't answer\n" }
     expect read_file("a/contacts.csv") is none
   })
 }
@@ -288,5 +309,82 @@ test "M.D. after a lone family name is still two initials" with scenarios {
   with_tool(() => {
     expect merge_exports([("crm.csv", lees)]) == printed("3 rows, 2 contacts, 1 pair")
     expect rows_by_contact("merged") == ["crm.csv:2; crm.csv:3", "crm.csv:4"]
+  })
+}
+
+table Note  | text: Str {
+  blank     | ""
+  plain     | "Leeds"
+  formula   | "=1+1"
+  escaped   | "'=1+1"
+  two_lines | "a,\"b\";\nc"
+}
+
+// `export` picks one of two exports that have the same file name.
+data Line { export: Bool, person: Sample, note: Note, follows_blank_line: Bool }
+type Lines = List<Line> where it.size <= 12
+
+fn Line.cells(self) -> List<Text> {
+  [
+    @person.name.text,
+    @person.mailbox.text.words().map(word => "m{word}@x.com").join("; "),
+    @person.phone.text.words().map(word => "555-013{word}").join("; "),
+    @note.text,
+  ]
+}
+
+const headings: List<Text> = ["name", "email", "phone", "note"]
+
+// Returns each value as its row's source, its heading and its text.
+fn write_export(path: Str, lines: [Line], separator: csv.Separator) -> List<List<Text>> {
+  var text = "", number = 1, values = List<List<Text>>()
+  csv.add_exact_row(edit text, headings, separator)
+  for line in lines {
+    if line.follows_blank_line { text.add("\n") }
+    number += if line.follows_blank_line { 2 } else { 1 }
+    csv.add_exact_row(edit text, line.cells(), separator)
+    for index, cell in line.cells() {
+      for value in cell.split_text("; ") {
+        values.push(["{path}:{number}", headings[index], value])
+      }
+    }
+  }
+
+  write_file(path, text)
+  values
+}
+
+fn saved_table(name: Str) -> List<List<Text>> {
+  text = read_file("merged/{name}") else panic("{name} wasn't written")
+  expect text.starts_with("\u{feff}")
+  csv.rows(text, ',').map(line => line.map(cell => csv.unescape_formula(cell)))
+}
+
+// This covers what the proofs leave out: the separator, the rows' numbers and labels, and saving.
+test "the saved files have each row and value once, with its true source" (lines: Lines)
+    with scenarios {
+  with_tool(() => {
+    written = write_export("a/x.csv", lines.filter(line => line.export), '\t')
+      + write_export("b/x.csv", lines.filter(line => not line.export), '|')
+    expect run_command("a/x.csv b/x.csv -o merged").exit_code == 0
+
+    (list, values) = (saved_table("contacts.csv"), saved_table("values.csv")[1..])
+    listed_rows = list[1..].flat_map(line => line[1].split_text("; ").map(row => "{row}"))
+    expect listed_rows.size == lines.size
+    expect Set.of(listed_rows) == Set.of(written.map(value => value[0]))
+    expect values.map(value => copy value[1..4]).sorted()
+      == written.filter(value => not value[2].is_empty()).sorted()
+
+    for line in list[1..] {
+      own_values = values.filter(value => value[0] == line[0])
+      expect own_values.all(value => line[1].split_text("; ").has(value[1]))
+      for column in 2..line.size by 2 {
+        (heading, text, source) = (list[0][column], line[column], line[column + 1])
+        offered = own_values.filter(value => value[2] == heading.trim_suffix("_2"))
+        is_filled = Set.of(offered.map(value => value[3])).size > Int(heading.ends_with("_2"))
+        expect offered.any(value => value[1] == source and value[3] == text) == is_filled
+        expect is_filled or (text == "" and source == "")
+      }
+    }
   })
 }
