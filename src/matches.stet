@@ -11,6 +11,10 @@ pub fn find(rows: [Row], rare_limit: RareLimit) -> List<Match> {
     if each.evidence.is_firm() { groups.is_tie(rows, each.pair) }
   }
 
+  claim every later in 1..result.size {
+    result[later - 1].evidence.score() >= result[later].evidence.score()
+  }
+
   census = Census.of(rows, rare_limit)
   var found = List<Match>()
   for pair in candidates(rows, census) {

@@ -186,6 +186,11 @@ fn mailbox_values(written: Str, header: Header, edit display_names: List<Text>) 
   claim not result.is_empty()
   claim every value in result { value.field is :email and value.written == written }
 
+  // A damaged mailbox is kept for the output, but has no key to match on.
+  claim if header.defects.any(defect => defect.kind is :invalid) {
+    every value in result { value.key is none and value.problem is not none }
+  }
+
   match mailboxes.interpret(header) {
     :unusable(problem) => [Value { field: :email, written, problem }]
     :usable(found) => {
