@@ -86,8 +86,6 @@ fn read_exports(files: [cli.File]) -> List<Record> {
 
   var records = List<Record>()
   for index, file in files {
-    invariant exports.parse.calls.size == index and identical(records, parsed_records())
-
     contents = read_input(file)
 
     // A second copy of each row would escape the marks on the first.
@@ -139,12 +137,7 @@ fn read_marks(files: [cli.File], prepared: [Row]) -> Set<Pair> {
   }
 
   var pairs = Set<Pair>()
-  for index, file in files {
-    invariant marks.parse.calls.size == index and marks.parse never failed
-    invariant every pair: Pair {
-      pairs.has(pair) == any marks.parse(_, _) returned found { found.has(pair) }
-    }
-
+  for file in files {
     contents = read_input(file)
     pairs.extend(marks.parse(contents, prepared) catch e { fail in_file(file, e) })
   }

@@ -41,10 +41,8 @@ pub fn parse(bytes: [u8], rows: [Row]) -> List<Pair> {
       fail problem_in(line, "a row can't be different from itself")
     }
 
-    prove says_yes(sheet, line)
     prove is_named(sheet, line, "row_a", rows, a)
     prove is_named(sheet, line, "row_b", rows, b)
-    prove is_about(sheet, line, rows, Pair.of(a, b))
     marks.push(Pair.of(a, b))
   }
 

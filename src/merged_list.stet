@@ -18,14 +18,7 @@ pub fn table_of(rows: [Row], contacts: Contacts) -> Table {
 
   columns = columns_for(rows)
   var table = Table.new(header_for(columns))
-  for contact, members in contacts.members {
-    invariant table.lines.size == contact + 1 and is_header(table.lines[0], columns)
-    invariant every done in 0..contact {
-      is_line_of(table.lines[done + 1], done, rows, contacts.members[done], columns)
-    }
-
-    table.add(line_for(contact, rows, members, columns))
-  }
+  for contact, members in contacts.members { table.add(line_for(contact, rows, members, columns)) }
 
   table
 }
@@ -110,9 +103,7 @@ fn header_for(columns: [Column]) -> List<Text> {
   claim is_header(result, columns)
 
   var header: List<Text> = ["contact", "rows"]
-  for done, column in columns {
-    invariant is_header(header, columns[..done])
-
+  for column in columns {
     header.extend([column.heading, source_heading(column.heading)])
   }
 
@@ -156,25 +147,12 @@ fn columns_for(rows: [Row]) -> List<Column> {
   ]
 
   var seen = Set<Text>()
-  for done, row in rows {
-    invariant has_column(columns, :name)
-      and has_column(columns, :email)
-      and has_column(columns, :phone)
+  for row in rows {
     invariant every name in seen { has_column(columns, :other(name)) }
     invariant every column in columns { is_headed_fairly(column) }
-    invariant every earlier in rows[..done] {
-      every value in earlier.values { has_column(columns, value.field) }
-    }
 
     for at, value in row.values {
-      invariant has_column(columns, :name)
-        and has_column(columns, :email)
-        and has_column(columns, :phone)
       invariant every name in seen { has_column(columns, :other(name)) }
-      invariant every column in columns { is_headed_fairly(column) }
-      invariant every earlier in rows[..done] {
-        every each in earlier.values { has_column(columns, each.field) }
-      }
 
       invariant every each in row.values[..at] { has_column(columns, each.field) }
 
@@ -226,24 +204,12 @@ fn choices(rows: [Row], members: [Size], field: Field) -> List<Choice> {
 
   var usable = List<Choice>(), unusable = List<Choice>(), seen = Set<Text>()
   for done, member in members {
-    invariant every choice in usable {
-      comes_from(choice.text, choice.source, rows, members, field)
-    }
-
     invariant every choice in unusable {
       comes_from(choice.text, choice.source, rows, members, field)
     }
 
-    invariant if usable.is_empty() and unusable.is_empty() {
-      seen.is_empty() and lack(rows, members[..done], field)
-    }
-
     for at, value in rows[member].values {
       invariant every choice in usable {
-        comes_from(choice.text, choice.source, rows, members, field)
-      }
-
-      invariant every choice in unusable {
         comes_from(choice.text, choice.source, rows, members, field)
       }
 

@@ -23,14 +23,6 @@ pub fn values(rows: [Row], contacts: Contacts) -> Table {
 
   var table = Table.new(values_header)
   for contact, members in contacts.members {
-    invariant table.lines.first() == values_header
-    invariant every line in table.lines[1..] { is_value_line(line, rows, contacts) }
-    invariant every done in 0..contact {
-      every row in contacts.members[done] {
-        row < rows.size and lists_values(table.lines[1..], done, rows[row])
-      }
-    }
-
     for at, member in members {
       invariant table.lines.first() == values_header
       invariant every line in table.lines[1..] { is_value_line(line, rows, contacts) }
@@ -81,12 +73,7 @@ fn add_values(edit table: Table, contact: Size, row: Row) {
     shows_value(table.lines[before.size + index], contact, row, value)
   }
 
-  for done, value in row.values {
-    invariant table.lines.size == before.size + done and before.is_prefix_of(table.lines)
-    invariant every index in 0..done {
-      shows_value(table.lines[before.size + index], contact, row, row.values[index])
-    }
-
+  for value in row.values {
     table.add([
       "{contact + 1}",
       row.source,

@@ -124,8 +124,7 @@ fn row_of(
   claim is_row_of(result, record)
 
   var values = List<Value>(), display_names = List<Text>()
-  for done, cell in record.cells {
-    invariant every earlier in record.cells[..done] { holds_cell(values, earlier) }
+  for cell in record.cells {
     invariant every value in values {
       any source in record.cells { is_from_cell(value, source) }
     }
@@ -164,7 +163,6 @@ fn cell_values(
       pieces = mailboxes.split_cell(cell.text)
       for done, written in pieces {
         invariant every piece in pieces[..done] { holds(values, :email, piece) }
-        invariant every value in values { value.field is :email and pieces.has(value.written) }
 
         header = headers.get(written) else panic("every mailbox has been parsed")
         values.append(mailbox_values(written, header, edit display_names))

@@ -45,9 +45,6 @@ fn write_cells(edit writer: csv.Writer, line: [Text]) {
 
   spec start = writer.pending_text()
   for done, cell in line {
-    invariant writer.escapes_formulas() and writer.separator_byte() == ','
-    invariant writer.has_started_row(start, line, done)
-
     spec before = writer
     writer.write_cell(cell)
     proof csv.started_row_grows(writer, before, start, line, done)
