@@ -42,7 +42,7 @@ pub spec fn is_held_together_by_ties(rows: [Row], labels: [Size]) -> Bool {
 }
 
 // `sides` says which side of a split each row is on.
-pub spec fn cuts_no_tie(rows: [Row], labels: [Size], sides: [Bool]) -> Bool {
+spec fn cuts_no_tie(rows: [Row], labels: [Size], sides: [Bool]) -> Bool {
   labels.size == rows.size and sides.size == rows.size and every a in 0..rows.size {
     every b in 0..rows.size {
       if labels[a] == labels[b] and are_tied(rows[a], rows[b]) { sides[a] == sides[b] }
@@ -50,7 +50,7 @@ pub spec fn cuts_no_tie(rows: [Row], labels: [Size], sides: [Bool]) -> Bool {
   }
 }
 
-pub spec fn splits_no_label(labels: [Size], sides: [Bool]) -> Bool {
+spec fn splits_no_label(labels: [Size], sides: [Bool]) -> Bool {
   sides.size == labels.size and every a in 0..labels.size {
     every b in 0..labels.size {
       if labels[a] == labels[b] { sides[a] == sides[b] }
@@ -68,7 +68,7 @@ spec fn are_tied(a: Row, b: Row) -> Bool {
 }
 
 // "John Smith Jr" and "John Smith" are two names. A title doesn't make another.
-pub spec fn have_one_name(a: Row, b: Row) -> Bool {
+spec fn have_one_name(a: Row, b: Row) -> Bool {
   a.name.words == b.name.words and a.name.generation == b.name.generation
 }
 
@@ -76,7 +76,7 @@ spec fn share_a_mailbox(a: Row, b: Row) -> Bool {
   any key in a.mailboxes { b.mailboxes.has(key) }
 }
 
-pub spec fn share_a_phone(a: Row, b: Row) -> Bool {
+spec fn share_a_phone(a: Row, b: Row) -> Bool {
   any key in a.phones { b.phones.has(key) }
 }
 

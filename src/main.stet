@@ -182,8 +182,7 @@ fn summary(prepared: [Row], outcome: Outcome) -> Text {
 }
 
 fn run(options: Options) {
-  // Each step gets all that the steps before it returned, so their claims carry through to the
-  // save.
+  // Each step gets all that the earlier ones returned, so their claims carry through to the save.
   claim before read_exports(files) { files == options.exports }
   claim before rows.prepare(records, _) {
     last read_exports returned read and identical(records, read)

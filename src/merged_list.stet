@@ -4,6 +4,8 @@ import ./exports { Field }
 import ./rows { Row, Value }
 import ./tables { Table }
 
+part merged_list_terms
+
 // `rank` is 0 for a contact's first value of the field, and 1 for its second.
 data Column { heading: Text, field: Field, rank: Size = 0 }
 
@@ -19,84 +21,7 @@ pub fn table_of(rows: [Row], contacts: Contacts) -> Table {
   columns = columns_for(rows)
   var table = Table.new(header_for(columns))
   for contact, members in contacts.members { table.add(line_for(contact, rows, members, columns)) }
-
   table
-}
-
-spec fn is_merged_list(
-  lines: [List<Text>],
-  rows: [Row],
-  contacts: Contacts,
-  columns: [Column],
-) -> Bool {
-  lines.size == contacts.members.size + 1
-    and is_header(lines[0], columns)
-    and every contact, members in contacts.members {
-      is_line_of(lines[contact + 1], contact, rows, members, columns)
-    }
-}
-
-spec fn is_header(line: [Text], columns: [Column]) -> Bool {
-  line.size == 2 + 2 * columns.size
-    and line[0] == "contact"
-    and line[1] == "rows"
-    and every index, column in columns {
-      line[2 + 2 * index] == column.heading and line[3 + 2 * index] == column.heading + "_source"
-    }
-}
-
-spec fn is_line_of(
-  line: [Text],
-  contact: Int,
-  rows: [Row],
-  members: [Size],
-  columns: [Column],
-) -> Bool {
-  line.size == 2 + 2 * columns.size
-    and line[0] == signed_decimal(contact + 1)
-    and every member in members { member < rows.size }
-    and line[1] == members.map(member => rows[member].source).join("; ")
-    and every index, column in columns {
-      is_fair_choice(line[2 + 2 * index], line[3 + 2 * index], rows, members, column)
-    }
-}
-
-// A cell has a value of its field from the row that's named beside it, which is in this contact.
-// Otherwise both are blank, which a field's first column is only if no row here has a value for it.
-spec fn is_fair_choice(
-  text: Str,
-  source: Str,
-  rows: [Row],
-  members: [Size],
-  column: Column,
-) -> Bool {
-  comes_from(text, source, rows, members, column.field)
-    or (text == "" and source == "" and (column.rank > 0 or lack(rows, members, column.field)))
-}
-
-spec fn comes_from(text: Str, source: Str, rows: [Row], members: [Size], field: Field) -> Bool {
-  any member in members {
-    member < rows.size and rows[member].source == source and offers(rows[member], field, text)
-  }
-}
-
-spec fn offers(row: Row, field: Field, text: Str) -> Bool {
-  if field is :name { return text == row.written_name and text != "" }
-  any value in row.values {
-    value.field == field and (text == value.written or (field is :email and value.key == text))
-  }
-}
-
-spec fn lack(rows: [Row], members: [Size], field: Field) -> Bool {
-  every member in members { member < rows.size and lacks(rows[member], field) }
-}
-
-spec fn lacks(row: Row, field: Field) -> Bool {
-  if field is :name {
-    row.written_name == ""
-  } else {
-    every value in row.values { value.field != field }
-  }
 }
 
 fn header_for(columns: [Column]) -> List<Text> {
@@ -153,7 +78,6 @@ fn columns_for(rows: [Row]) -> List<Column> {
 
     for at, value in row.values {
       invariant every name in seen { has_column(columns, :other(name)) }
-
       invariant every each in row.values[..at] { has_column(columns, each.field) }
 
       :other(name) = value.field else continue
@@ -174,19 +98,6 @@ fn columns_for(rows: [Row]) -> List<Column> {
   columns
 }
 
-spec fn has_column(columns: [Column], field: Field) -> Bool {
-  any column in columns { column.field == field and column.rank == 0 }
-}
-
-spec fn is_headed_fairly(column: Column) -> Bool {
-  match column.field {
-    :name => column.heading == "name"
-    :email => column.heading == if column.rank == 0 { "email" } else { "email_2" }
-    :phone => column.heading == if column.rank == 0 { "phone" } else { "phone_2" }
-    :other(name) => column.heading.ends_with(name)
-  }
-}
-
 fn is_taken(heading: Str, columns: [Column]) -> Bool {
   heading is "contact" | "rows" or columns.any(column => {
     column.heading == heading
@@ -198,7 +109,7 @@ fn is_taken(heading: Str, columns: [Column]) -> Bool {
 // Returns a contact's different values for a field, best first. Earlier rows win ties.
 fn choices(rows: [Row], members: [Size], field: Field) -> List<Choice> {
   claim every choice in result { comes_from(choice.text, choice.source, rows, members, field) }
-  claim if result.is_empty() { lack(rows, members, field) }
+  claim if result.is_empty() { all_lack(rows, members, field) }
 
   if field is :name { return name_choices(rows, members) }
 
@@ -215,7 +126,7 @@ fn choices(rows: [Row], members: [Size], field: Field) -> List<Choice> {
 
       invariant if usable.is_empty() and unusable.is_empty() {
         seen.is_empty()
-          and lack(rows, members[..done], field)
+          and all_lack(rows, members[..done], field)
           and every each in rows[member].values[..at] { each.field != field }
       }
 
@@ -239,7 +150,7 @@ fn shown(value: Value) -> Str {
 // The fullest name is best: the one with the most whole words, and then the most initials.
 fn name_choices(rows: [Row], members: [Size]) -> List<Choice> {
   claim every choice in result { comes_from(choice.text, choice.source, rows, members, :name) }
-  claim if result.is_empty() { lack(rows, members, :name) }
+  claim if result.is_empty() { all_lack(rows, members, :name) }
 
   members
     .filter(member => not rows[member].written_name.is_empty())

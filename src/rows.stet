@@ -39,9 +39,9 @@ pub fn prepare(records: [Record], country: CountryCode?) -> List<Row> {
   rows
 }
 
-// Whether the row has all that's in the record, and nothing from any other. How a mailbox or a
-// number gets its key is left open, and so is the choice of name.
-pub spec fn is_row_of(row: Row, record: Record) -> Bool {
+// Whether the row has all that's in the record, and nothing else but its chosen name. That choice
+// is left open, and so is how a mailbox or a number gets its key.
+spec fn is_row_of(row: Row, record: Record) -> Bool {
   row.source == record.source
     and every cell in record.cells { holds_cell(row.values, cell) }
     and every value in row.values {
