@@ -16,6 +16,7 @@
 4. A chain of near matches never puts two conflicting names in one contact.
 5. Every value in the output names the row that it came from, and no value is lost.
 6. A run never overwrites a file, and never leaves half a result.
+7. A `yes` is never ignored. It's applied and handed on in review.csv, or the run is refused.
 
 ## Other rules
 
