@@ -312,6 +312,31 @@ test "M.D. after a lone family name is still two initials" with scenarios {
   })
 }
 
+test "a Title column keeps a wife apart from her husband, if her family name is first"
+    with scenarios {
+  smiths = """
+    Title,Name,Email,Phone
+    Mrs,"Smith, J",smiths@home.example,020 7946 0001
+    Mr,John Smith,smiths@home.example,020 7946 0001
+    """
+  with_tool(() => {
+    expect merge_exports([("crm.csv", smiths)]) == printed("2 rows, 2 contacts, 1 pair")
+  })
+}
+
+test "a Jr counts after the given name, or before the comma" with scenarios {
+  smiths = """
+    Name,First Name,Last Name,Email,Phone
+    ,John,Smith Sr,smiths@home.example,020 7946 0001
+    ,John Jr,Smith,smiths@home.example,020 7946 0001
+    "Smith Jr, John",,,smiths@home.example,020 7946 0001
+    """
+  with_tool(() => {
+    expect merge_exports([("crm.csv", smiths)]) == printed("3 rows, 2 contacts, 1 pair")
+    expect rows_by_contact("merged") == ["crm.csv:2", "crm.csv:3; crm.csv:4"]
+  })
+}
+
 table Note  | text: Str {
   blank     | ""
   plain     | "Leeds"
