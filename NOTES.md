@@ -34,6 +34,7 @@
 
 ### Names
 - Case, Latin accents, punctuation, and the titles and degrees in README.md are ignored, and "Lee, Ann" is Ann Lee.
+- Mr and Mrs are the only titles that count after the family name, without a comma. "Naosuke Ii" has no generation.
 - A title isn't one of the two words that a degree has to follow, so "Mrs Ann Mba" keeps her family name. "Lee, A.M.D." has three initials.
 - PhD, MD and Esq without dots are also ignored after one word, if it has a comma or a title, as in "Lee, PhD" and "Dr Lee MD".
 - Names are similar if they differ by initials, missing middle names, a missing Jr, the order of two words, or one typo inside a family name of five letters or more. A lone given or family name is similar too.

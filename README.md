@@ -42,9 +42,9 @@ A whole name may be a firm's, so it gives way to given and family names that it 
 
 ### Titles and degrees
 
-- The titles Dr, Doctor, Prof, Professor, Rev and Mx are ignored before the given name. So are Mr, Sir, Mrs, Ms, Miss and Dame, except that a man's title conflicts with a woman's.
+- The titles Dr, Doctor, Prof, Professor, Rev and Mx are ignored before or after the given name, as in "Dr Lee, Ann" and "Lee, Ann (Dr)". So are Mr, Sir, Mrs, Ms, Miss and Dame, except that a man's title conflicts with a woman's. Sir, Dame and Doctor are family names too, so they count only at the front.
 - The degrees PhD, MD, Esq, MBA, CPA, BSc and MSc are ignored, with or without dots or a comma, after a name of two words or more. "Lee, M.D." means the initials M. D.
-- Jr, Sr, II, III and IV tell people of one name apart.
+- Jr, Sr, II, III and IV tell people of one name apart, after the given name or the family name.
 
 Any other title or degree counts as part of the name.
 

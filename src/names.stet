@@ -14,6 +14,9 @@ const placeholders: List<Text> = ["unknown", "n a", "none", "null", "no name"]
 const neutral_titles: List<Text> = ["dr", "doctor", "prof", "professor", "rev", "mx"]
 const generations: List<Text> = ["jr", "sr", "ii", "iii", "iv"]
 
+// These titles and generations are family names too, so they count only in their usual places.
+const also_family_names: List<Text> = ["sir", "dame", "doctor", "ii", "iv"]
+
 // Folding turns a dot into a space, so each degree has several spellings.
 const degrees: List<Text> = [
   "phd", "ph d", "p h d", "md", "m d", "esq", "e s q", "mba", "m b a", "cpa", "c p a", "bsc",
@@ -60,10 +63,17 @@ fn Name.parse_beside(folded: Str, other_words: Size) -> Name {
     words_before = max(words_before + count_after_titles(part), 1)
   }
 
-  for part in parts[1..] { name.words.extend(part) }
-  name.words.extend(parts[0])
-  name.take_titles()
-  name
+  var family = parts[0], given = parts[1..].flat_map(part => part)
+  if count_after_titles(given) > 0 {
+    // In "Sir Smith II, John", the title and the generation stand around the family name.
+    name.take_suffixes(edit family, words_before: 0, words_to_leave: 1)
+    name.take_titles(edit family)
+  }
+
+  var words = given + family
+  name.take_titles(edit words)
+  name.take_stray_generation(edit words)
+  Name { ..name, words }
 }
 
 // `words_before` counts the words of the name that come before these, apart from titles.
@@ -100,15 +110,38 @@ fn count_after_titles(words: [Text]) -> Size {
   words.size - (words.find_where(word => not is_title(word)) else words.size)
 }
 
-fn Name.take_titles(edit self) {
-  while @words.size > 1 {
-    if @gender is none and gender_of_title(@words[0]) is some(gender) {
-      @gender = gender
-    } else if not neutral_titles.has(@words[0]) {
-      return
+// A title may be anywhere, since a name is often put together from cells, as in "Jane Mrs Smith".
+fn Name.take_titles(edit self, edit words: List<Text>) {
+  var kept = List<Text>()
+  for index, word in words {
+    could_be_title = if index == words.size - 1 {
+      word is "mr" | "mrs" and not kept.is_empty()
+    } else {
+      kept.is_empty() or not also_family_names.has(word)
     }
 
-    _ = @words.remove(0)
+    if not (could_be_title and @take_title(word)) { kept.push(word) }
+  }
+
+  words = kept
+}
+
+// Returns false if the word has to stay in the name, as the Mrs does in "Mr & Mrs Smith".
+fn Name.take_title(edit self, word: Str) -> Bool {
+  gender = gender_of_title(word) else return neutral_titles.has(word)
+  if @gender is none { @gender = gender }
+  @gender == gender
+}
+
+// Finds the Jr in "John Jr Smith" or "Smith Jr". A first word stays, since JR may be initials.
+fn Name.take_stray_generation(edit self, edit words: List<Text>) {
+  if @generation is not none { return }
+  for index in 1..words.size {
+    is_family_name = index == words.size - 1 and also_family_names.has(words[index])
+    if generations.has(words[index]) and not is_family_name {
+      @generation = words.remove(index)
+      return
+    }
   }
 }
 

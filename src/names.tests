@@ -11,6 +11,23 @@ test "titles and suffixes are set aside, and the given name comes first" {
   expect Name.parse(written) == expected
 }
 
+test "a lone family name may have a Mrs or a Jr after it" {
+  expect agreement("smith mrs", "mr smith") == :conflicting
+  expect agreement("smith jr", "smith, sr") == :conflicting
+}
+
+test "a family name that's spelled like a title or a generation stays in the name" {
+  expect Name.parse(each("naosuke ii", "ii, naosuke", "ii, dr naosuke"))
+    == Name { words: ["naosuke", "ii"] }
+  expect Name.parse("paul dame smith") == Name { words: ["paul", "dame", "smith"] }
+  expect Name.parse(each("paul dame", "dame, paul")) == Name { words: ["paul", "dame"] }
+  expect agreement("sir smith, john", "mr john smith") == :same
+}
+
+test "a couple isn't taken for either of them" {
+  expect agreement("mr mrs john smith", each("mr john smith", "mrs john smith")) == :conflicting
+}
+
 test "one name written in different ways is the same" {
   expect agreement("ann lee", each("lee, ann", "dr ann lee", "ms ann lee", "ann lee, phd")) == :same
 }

@@ -20,21 +20,15 @@ pub fn choose(parts: NameParts, folded: Map<Text, Text>) -> Text {
   whole = whole_name(parts, folded) else return put_together(parts, "")
   given = parts.get(:given) else return put_together(parts, whole)
 
-  folded_whole = look_up(folded, whole)
+  whole_read = Name.parse(look_up(folded, whole))
   given_name = Name.parse_part(look_up(folded, given))
   if parts.get(:family) is some(family) {
-    family_name = Name.parse_part(look_up(folded, family))
-
-    // The second reading finds the Jr in "Smith Jr, John", which the parts would lose.
-    is_kept = [Name.parse(folded_whole), Name.parse_part(folded_whole)].any(
-      name => name.runs_from(given_name, family_name)
-    )
+    is_kept = whole_read.runs_from(given_name, Name.parse_part(look_up(folded, family)))
     return put_together(parts, if is_kept { whole } else { "" })
   }
 
   // Beside First name, a Name column often holds just the family name.
-  has_given_name = Name.parse(folded_whole).has(given_name)
-  put_together(parts, if has_given_name { whole } else { "{given} {whole}" })
+  put_together(parts, if whole_read.has(given_name) { whole } else { "{given} {whole}" })
 }
 
 // The first release never preferred the parts to a whole name.
