@@ -337,6 +337,35 @@ test "a Jr counts after the given name, or before the comma" with scenarios {
   })
 }
 
+test "a placeholder isn't a name that two rows could share" with scenarios {
+  row = "{each("Mr,Unknown,,", ",,Unknown,Unknown", ",,NULL,NULL", "Ms,-,,")},info@acme.example\n"
+  with_tool(() => {
+    expect merge_exports([("crm.csv", "Title,Name,First,Last,Email\n{row}{row}")])
+      == printed("2 rows, 2 contacts, 1 pair")
+  })
+}
+
+test "a placeholder doesn't hide the name that the row has elsewhere" with scenarios {
+  calls = """
+    Name,Full Name,Email,Phone
+    n/a,Ann Lee,info@acme.example,020 7946 0001
+    Unknown,,Bob Ray <info@acme.example>,020 7946 0001
+    """
+  with_tool(() => {
+    expect merge_exports([("calls.csv", calls)]) == printed("2 rows, 2 contacts, 1 pair")
+    expect merged_names() == ["Ann Lee", "Bob Ray"]
+  })
+}
+
+test "a database's NULL doesn't become part of a name" with scenarios {
+  dump = "First,Middle,Last,Suffix,Email\nAnn,NULL,Lee,NULL,ann@lee.example"
+  with_tool(() => {
+    expect merge_exports([("a.csv", dump), ("b.csv", "Name,Email\nAnn Lee,ann@lee.example")])
+      == printed("2 rows, 1 contact, 0 pairs")
+    expect merged_names() == ["Ann Lee"]
+  })
+}
+
 table Note  | text: Str {
   blank     | ""
   plain     | "Leeds"
