@@ -172,3 +172,46 @@ test "a title and a generation mean the same in every arrangement" {
   expect name.key() == "{given} {family}".lower_ascii()
   expect name.gender == gender and (name.generation else "") == generation.lower_ascii()
 }
+
+table Filler | text: Str {
+  unknown    | "Unknown"
+  not_given  | "n/a"
+  null       | "NULL"
+  dash       | "-"
+  address    | "info@acme.example"
+}
+
+// A name column of a row, which is either filled in or has nothing to say.
+data Slot { column: SlotColumn, is_filled: Bool, filler: Filler }
+
+table SlotColumn | heading: Str   | text: Str {
+  contact        | "Contact Name" | "Ann Lee"
+  whole          | "Name"         | "Bob Ray"
+  given          | "First Name"   | "Cy"
+  middle         | "Middle Name"  | "Dee"
+  family         | "Last Name"    | "Fox"
+  suffix         | "Suffix"       | "Jr"
+}
+
+fn name_with(slots: [Slot], mailbox: Str, uses_fillers: Bool) -> Name {
+  header = slots.map(slot => "{slot.column.heading},").join("")
+  cells = slots.map(slot => {
+    if slot.is_filled {
+      "{slot.column.text},"
+    } else if uses_fillers {
+      "{slot.filler.text},"
+    } else {
+      ","
+    }
+  })
+
+  export = exports.parse("x", "Title,{header}Email\nMs,{cells.join("")}{mailbox}")
+  rows.prepare(export.records, none)[0].name
+}
+
+test "a placeholder in any name column is as good as a blank" (slots: List<Slot>) {
+  mailbox = each("info@acme.example", "Gil Hay <info@acme.example>")
+  (found, expected) = (name_with(slots, mailbox, true), name_with(slots, mailbox, false))
+  expect found.words == expected.words
+  if not expected.words.is_empty() { expect found == expected }
+}
