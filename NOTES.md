@@ -7,7 +7,7 @@
 - **Should a whole name that gives way to its parts still keep rows apart?** Only the chosen name is compared. So beside John and Smith, "J. Smith Jr" and "J. Smith Sr" are both John Smith, and a mailbox merges them. A middle name's column is likewise unused beside a whole name, as under `First name,Middle name,Name`.
 - **With several of a bare Contact, Customer and Client, is the choice made for the export or for each row?** For each row, so a blank Contact falls back on Customer. That may show a number as a name, but a row with no name is more easily fused. All but the best of these columns are still carried along.
 - **Is Mba a degree or a family name?** After two words it's a degree, so "Ann Marie Mba" is compared as Ann Marie. "Mba, Ann Marie" isn't.
-- **Is a Contact Name of "n/a" filled?** It's taken not to be, if the row has another whole name, since rows without names could be fused.
+- **Is a name cell of "n/a" filled?** It's taken not to be, since it would hide the row's other names. But "Null", spelled so, is kept as a family name, and "N.A." as initials.
 
 ## Rules that must always hold
 1. Every input row belongs to exactly one output contact.
@@ -26,6 +26,7 @@
 - The run is refused if an export isn't UTF-8, has broken quotes, has a row longer than its header, has no name, email or phone column, or is listed twice.
 
 ### Choosing a row's name
+- A cell with only "Unknown", "n/a", "None", "NULL", "No name", punctuation or an address counts as blank. A row that has no other name shows the first such cell, and is compared only by its Mr or Mrs.
 - Its whole name is its Contact Name or Contact Person (the leftmost), if filled, and otherwise the leftmost filled whole-name column. Of several columns for one part, too, the leftmost filled one counts.
 - If its given and family names are both filled, its name is put together from its parts. But the whole name is kept if it begins with that given name and ends with that family name, read as names are for comparison, and has any Mrs or Jr that's in their cells. "Smith Jr, John" is kept too.
 - With a given name and no family name, the given name goes in front of a whole name that lacks it. With a family name and no given name, the family name goes after one that lacks it.
@@ -39,7 +40,7 @@
 - PhD, MD and Esq without dots are also ignored after one word, if it has a comma or a title, as in "Lee, PhD" and "Dr Lee MD".
 - Names are similar if they differ by initials, missing middle names, a missing Jr, the order of two words, or one typo inside a family name of five letters or more. A lone given or family name is similar too.
 - Any other names conflict. That includes nicknames, typos in a given name, Mr against Mrs, and Jr against Sr.
-- A row with no name takes the display name of its mailboxes, if they have just one. "Unknown", "n/a" and an address aren't names.
+- A row with no name takes the display name of its mailboxes, if they have just one.
 
 ### Mailboxes and numbers
 - Mailboxes are compared without case. Dots and +tags count.
@@ -53,7 +54,7 @@
 - Rows of one name that share only widespread values are each paired with the first of them, and not with one another.
 - review.csv ends with the run's marks, so the next run needs only the latest one. `--marks` may be repeated, and `no` is the same as a blank.
 - A file of marks is refused if it repeats one of the columns `different`, `row_a`, `row_b`, `name_a` and `name_b`.
-- A mark is refused if its row doesn't exist, or no longer has the name that the file gives. The name that the first release showed for the row, such as its firm's, is accepted too, so that older review files still apply.
+- A mark is refused if its row doesn't exist, or no longer has the name that the file gives. The name that an earlier release showed for the row, such as its firm's, is accepted too, so that older review files still apply.
 
 ### Output
 - Contacts are in the order of their first rows. Each shows its fullest name, its first two mailboxes and numbers (readable ones first), and its first value for any other column.

@@ -1,7 +1,7 @@
 // Finds the name, mailbox and phone columns of an export by their headings.
 import unicode
 import ./names
-import ./naming { NamePart, NameParts }
+import ./naming { NameCell, NamePart }
 import ./sheets { InvalidFile, SheetRow }
 
 // An other field has its heading, in lower case with underscores, so that exports share it.
@@ -11,7 +11,7 @@ pub data Cell { field: Field, text: Text }
 
 // One row of an export. `source` is like crm.csv:2, and `cells` leaves out the blank ones.
 // `former_name` is the name that the first release read from its cells, which old marks still use.
-pub data Record { source: Text, name_parts: NameParts, former_name: Text, cells: List<Cell> }
+pub data Record { source: Text, name_cells: List<NameCell>, former_name: Text, cells: List<Cell> }
 
 pub data Export { records: List<Record>, has_name_column: Bool }
 
@@ -93,8 +93,8 @@ pub fn parse(label: Str, bytes: [u8]) -> Export {
   Export {
     records: sheet.rows.map(row => Record {
       source: "{label}:{row.number}",
-      name_parts: name_parts_of(row.cells, name_columns),
-      former_name: naming.former_name(name_parts_of(row.cells, former_columns)),
+      name_cells: name_cells_of(row.cells, name_columns),
+      former_name: naming.first_release_name(name_cells_of(row.cells, former_columns)),
       cells: filled_cells(row.cells, fields),
     }),
     has_name_column: hold_a_name(name_columns),
@@ -135,7 +135,7 @@ fn find_name_columns(headings: [Text], part_for: fn(Str) -> NamePart?) -> List<N
 }
 
 fn hold_a_name(columns: [NameColumn]) -> Bool {
-  columns.any(column => column.part is :contact | :full | :given | :family)
+  columns.any(column => naming.holds_a_name(column.part))
 }
 
 // The best bare heading becomes the name field. The others name the rows that it leaves blank, and
@@ -151,19 +151,18 @@ fn add_bare_columns(edit name_columns: List<NameColumn>, edit fields: [Field]) {
   }
 }
 
-// Each part comes from the first of its columns that's filled.
-fn name_parts_of(texts: [Text], columns: [NameColumn]) -> NameParts {
-  var parts = Map<NamePart, Text>()
+fn name_cells_of(texts: [Text], columns: [NameColumn]) -> List<NameCell> {
+  var cells = List<NameCell>()
   for column in columns {
     (part, text) = (column.part, texts[column.index])
     if text.is_empty() { continue }
 
     // A Title column holds "Mrs" in one export, and "Head of Sales" in another.
     if part is :prefix and not names.is_title(text.trim_suffix(".").lower_ascii()) { continue }
-    if not parts.has(part) { parts[part] = text }
+    cells.push(NameCell { part, text })
   }
 
-  parts
+  cells
 }
 
 fn filled_cells(texts: [Text], fields: [Field]) -> List<Cell> {

@@ -19,11 +19,11 @@ test "every row becomes a record, even an empty one" {
   expect parse("crm.csv", "name,email,City\nAnn,,Oslo\n,,\n").records == [
     Record {
       source: "crm.csv:2",
-      name_parts: Map.of_pairs([(:full, "Ann")]),
+      name_cells: [NameCell { part: :full, text: "Ann" }],
       former_name: "Ann",
       cells: [Cell { field: :name, text: "Ann" }, Cell { field: :other("city"), text: "Oslo" }],
     },
-    Record { source: "crm.csv:3", name_parts: Map(), former_name: "", cells: [] },
+    Record { source: "crm.csv:3", name_cells: [], former_name: "", cells: [] },
   ]
 }
 
@@ -36,13 +36,8 @@ test "a file with nothing to match on is refused" {
 test "a given, middle or family name's heading may have an owner in front" {
   owner = each("", "Contact ", "customer_", "Client", "Billing ")
   export = parse("x", "{owner}First Name,{owner}Middle Name,{owner}Surname\nAnn,B,Lee")
-  expect export.records[0].name_parts
-    == Map.of_pairs([(:given, "Ann"), (:middle, "B"), (:family, "Lee")])
-}
-
-test "the leftmost filled column of a part counts" {
-  export = parse("x", "Billing First Name,First Name\nAnn,Bob\n,Cy")
-  expect export.records.map(record => record.name_parts[:given]) == ["Ann", "Cy"]
+  expect export.records[0].name_cells.map(cell => (cell.part, cell.text))
+    == [(:given, "Ann"), (:middle, "B"), (:family, "Lee")]
 }
 
 fn fields_under(header: Str) -> List<Field> {

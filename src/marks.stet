@@ -131,7 +131,7 @@ fn Side.find(self, line: SheetRow, positions: Map<Text, Size>, rows: [Row]) -> S
   position
 }
 
-fn is_called(row: Row, name: Str) -> Bool { row.written_name == name or row.former_name == name }
+fn is_called(row: Row, name: Str) -> Bool { row.written_name == name or row.former_names.has(name) }
 
 fn column(sheet: Sheet, heading: Str) -> Size? {
   claim if succeeds {

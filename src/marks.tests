@@ -58,6 +58,8 @@ test "a mark from an earlier release still applies, under the name that it gave 
     ("Title,First name,Name\nMrs,Ann,Lee", "Mrs Lee"),
     ("Billing First Name,First,Last\nAnn,Bob,Lee", "Bob Lee"),
     ("Contact,Email\nAnn Lee,Acme <info@acme.example>", "Acme"),
+    ("Name,Email\nUnknown,Ann Lee <info@acme.example>", "Unknown"),
+    ("Name,Contact First Name,Contact Last Name,Middle\nAcme Ltd,Ann,Lee,NULL", "Ann NULL Lee"),
   )
   prepared = preparation.prepare(exports.parse("x", "{export}\n,").records, none)
   expect parse("{header}x:2,x:3,yes,{each(former_name, prepared[0].written_name)}", prepared)

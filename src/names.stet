@@ -50,8 +50,6 @@ pub fn Name.parse_part(folded: Str) -> Name { Name.parse_beside(folded, other_wo
 fn Name.parse_beside(folded: Str, other_words: Size) -> Name {
   require other_words <= 1
 
-  if placeholders.has(folded) { return Name {} }
-
   var name = Name {}, words_before = other_words
   var parts: List<List<Text>> = folded.split(',').map(part => part.words().map(word => "{word}"))
   for index, edit part in parts {
@@ -73,7 +71,24 @@ fn Name.parse_beside(folded: Str, other_words: Size) -> Name {
   var words = given + family
   name.take_titles(edit words)
   name.take_stray_generation(edit words)
-  Name { ..name, words }
+
+  // "Mr Unknown" and "Mr" have no name, but are still not a Mrs.
+  is_lone_title = other_words == 0
+    and words is [only]
+    and not also_family_names.has(only)
+    and name.take_title(only)
+  if is_lone_title or are_placeholders(words) { name } else { Name { ..name, words } }
+}
+
+// There may be several, as in "Unknown Unknown".
+fn are_placeholders(words: [Text]) -> Bool {
+  var at = 0
+  while at < words.size {
+    size = [1, 2].first_where(size => placeholders.has(words[at..].first_items(size).join(" ")))
+    at += size else return false
+  }
+
+  true
 }
 
 // `words_before` counts the words of the name that come before these, apart from titles.
@@ -166,20 +181,19 @@ pub fn Name.runs_from(self, given: Name, family: Name) -> Bool {
 pub fn compare(a: Name, b: Name) -> Agreement {
   // Names are never called the same unless every word is.
   claim if result is :same { a.words == b.words and a.generation == b.generation }
-  claim (result is :unknown) == (a.words.is_empty() or b.words.is_empty())
+
+  // A missing name never agrees, and conflicts only by its title or generation.
+  claim if result is :unknown { a.words.is_empty() or b.words.is_empty() }
+  claim if a.words.is_empty() or b.words.is_empty() { result is :unknown | :conflicting }
+  claim if a == Name {} or b == Name {} { result is :unknown }
 
   // Mr never passes for Mrs, nor Jr for Sr.
-  claim if a.gender is some(x) and b.gender is some(y) and x != y {
-    result is :conflicting | :unknown
-  }
+  claim if a.gender is some(x) and b.gender is some(y) and x != y { result is :conflicting }
+  claim if a.generation is some(x) and b.generation is some(y) and x != y { result is :conflicting }
 
-  claim if a.generation is some(x) and b.generation is some(y) and x != y {
-    result is :conflicting | :unknown
-  }
-
-  if a.words.is_empty() or b.words.is_empty() { return :unknown }
   if are_both_known_and_unequal(a.gender, b.gender) { return :conflicting }
   if are_both_known_and_unequal(a.generation, b.generation) { return :conflicting }
+  if a.words.is_empty() or b.words.is_empty() { return :unknown }
   if a.words == b.words and a.generation == b.generation { return :same }
 
   // Both ways are tried, so that the order of the rows can't matter.

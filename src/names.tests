@@ -75,6 +75,12 @@ test "a missing name neither agrees nor conflicts" {
   expect agreement(each("", ",", "unknown", "n a"), each("ann lee", "", "unknown")) == :unknown
 }
 
+test "a title doesn't make a name of a placeholder, but still tells Mr from Mrs" {
+  expect agreement(each("mr unknown", "mr", "unknown, unknown", "n a n a"), "mr bob ray")
+    == :unknown
+  expect agreement(each("mr unknown", "mr"), each("mrs unknown", "mrs ann lee")) == :conflicting
+}
+
 test "no name conflicts with itself, and order doesn't matter" (a: Text, b: Text) {
   expect agreement(a, a) is :same | :unknown
   _ = agreement(a, b)

@@ -5,19 +5,68 @@ import ./names { Name }
 // These are in the order that a name is written. `contact` and `full` are both whole names.
 pub type NamePart = prefix | contact | full | given | middle | family | suffix
 
-// A row's leftmost filled cell for each part.
-pub type NameParts = Map<NamePart, Text>
+// A filled cell of a name column. A row's are in the order of their columns.
+pub data NameCell { part: NamePart, text: Text }
 
-// The cells that `choose` reads as names. A row whose only whole name has no rival has none.
-pub fn cells_to_compare(parts: NameParts) -> List<Text> {
-  whole_names = parts.count((part, _) => part is :contact | :full)
-  if whole_names == 0 or (whole_names == 1 and not parts.has(:given)) { return [] }
-  parts.map((_, text) => text)
+// A row's leftmost cell for each part.
+type NameParts = Map<NamePart, Text>
+
+// `former` is what earlier releases called the row, which old marks still use.
+pub data Naming { chosen: Text, former: List<Text> }
+
+// `folded` has the folded form of each cell, and `display_names` come from the row's mailboxes.
+pub fn name_row(
+  cells: [NameCell],
+  former_name: Str,
+  display_names: [Text],
+  folded: Map<Text, Text>,
+) -> Naming {
+  // If "n/a" hid the names beside it, their rows would have nothing to keep them apart.
+  real_cells = cells.filter(cell => not is_placeholder(cell, folded))
+  name = or_display_name(choose(leftmost(real_cells), folded), display_names)
+  chosen = if name.is_empty() { stand_in(cells) } else { name }
+
+  var former: List<Text> = [or_display_name(former_name, display_names)]
+  if real_cells.size < cells.size { former.push(choose(leftmost(cells), folded)) }
+  Naming { former: former.filter(each => each != chosen), chosen }
 }
 
-// `folded` has the folded form of each of `cells_to_compare`.
-pub fn choose(parts: NameParts, folded: Map<Text, Text>) -> Text {
-  whole = whole_name(parts, folded) else return put_together(parts, "")
+fn is_placeholder(cell: NameCell, folded: Map<Text, Text>) -> Bool {
+  text = look_up(folded, cell.text)
+  match (cell.part, cell.text[..]) {
+    // Spelled like this, they may well be a family name and two initials.
+    (:full | :family, "Null") | (:given, "N.A." | "N. A." | "N A") => false
+    // Beside a Surname column, a Name column may hold just the title.
+    (:contact | :full, _) => Name.parse(text).words.is_empty() and not names.is_title(text)
+    (:prefix | :given | :middle | :family | :suffix, _) => Name.parse_part(text) == Name {}
+  }
+}
+
+// A row with no name takes the one in its mailboxes, as in Ann Lee <ann@example.com>.
+fn or_display_name(name: Str, display_names: [Text]) -> Text {
+  if name.is_empty() and display_names.size == 1 { display_names[0] } else { name }
+}
+
+// What's shown for a row that has only placeholders, such as "Mr Unknown".
+fn stand_in(cells: [NameCell]) -> Text {
+  cell = cells.first_where(cell => holds_a_name(cell.part)) else return ""
+  put_together(leftmost(cells.filter(each => each.part is :prefix)), cell.text)
+}
+
+// Whether the part is enough for a name, without any other.
+pub fn holds_a_name(part: NamePart) -> Bool { part is :contact | :full | :given | :family }
+
+fn leftmost(cells: [NameCell]) -> NameParts {
+  var parts = Map<NamePart, Text>()
+  for cell in cells {
+    if not parts.has(cell.part) { parts[cell.part] = cell.text }
+  }
+
+  parts
+}
+
+fn choose(parts: NameParts, folded: Map<Text, Text>) -> Text {
+  whole = (parts.get(:contact) else parts.get(:full)) else return put_together(parts, "")
   given = parts.get(:given) else return put_together(parts, whole)
 
   whole_read = Name.parse(look_up(folded, whole))
@@ -32,18 +81,13 @@ pub fn choose(parts: NameParts, folded: Map<Text, Text>) -> Text {
 }
 
 // The first release never preferred the parts to a whole name.
-pub fn former_name(parts: NameParts) -> Text { put_together(parts, parts.get(:full) else "") }
-
-fn whole_name(parts: NameParts, folded: Map<Text, Text>) -> Text? {
-  contact = parts.get(:contact) else return parts.get(:full)
-  full = parts.get(:full) else return contact
-
-  // If "n/a" hid the names beside it, their rows would have nothing to keep them apart.
-  if Name.parse(look_up(folded, contact)).words.is_empty() { full } else { contact }
+pub fn first_release_name(cells: [NameCell]) -> Text {
+  parts = leftmost(cells)
+  put_together(parts, parts.get(:full) else "")
 }
 
 fn look_up(folded: Map<Text, Text>, cell: Str) -> Text {
-  folded.get(cell) else panic("every cell to compare has been folded")
+  folded.get(cell) else panic("every name cell has been folded")
 }
 
 // Writes out the name that has `whole` as its whole name, or has none if that's empty.

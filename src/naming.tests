@@ -15,6 +15,7 @@ test "a name is put together from its parts" {
   expect name_in("Title,Name\nMrs,J Smith") == "Mrs J Smith"
   expect name_in("Name,Suffix\nJohn Smith,Jr") == "John Smith Jr"
   expect name_in("Title,Name,Suffix\nMr,Mr John Smith Jr,Jr") == "Mr John Smith Jr"
+  expect name_in("Name,Surname\nMrs,Smith") == "Mrs Smith"
   expect name_in("Prefix,First,Last\nMr,,") == ""
 }
 
@@ -46,4 +47,18 @@ test "a given name goes in front of a whole name that lacks it" {
   expect name_in("Title,First name,Name,Suffix\nMr,John,Johnson,Jr") == "Mr John Johnson Jr"
   expect name_in("First name,Name\nJosé,\"GARCIA, JOSE\"") == "GARCIA, JOSE"
   expect name_in("First name,Name\n{each("Ann", "Mary Ann", "n/a")},Mary Ann Lee") == "Mary Ann Lee"
+}
+
+test "the leftmost filled column of a part counts" {
+  expect name_in("Billing First Name,First Name\nAnn,Bob") == "Ann"
+  expect name_in("Billing First Name,First Name\n,Cy") == "Cy"
+}
+
+test "Null may be a family name, and N.A. initials" {
+  expect name_in(each("First,Last\nAnn,Null", "First name,Name\nAnn,Null")) == "Ann Null"
+  expect name_in("First,Last\nN.A.,Lee") == "N.A. Lee"
+}
+
+test "a row that has only placeholders shows the first, with its title" {
+  expect name_in("Title,First,Middle,Last\nMr,Unknown,B,n/a") == "Mr Unknown"
 }

@@ -13,7 +13,7 @@ pub data Value { field: Field, written: Text, key: Text? = none, problem: Text? 
 pub data Row {
   source: Text,
   written_name: Text,
-  former_name: Text? = none,  // The first release's `written_name`, if that was different.
+  former_names: List<Text> = [],  // Any other `written_name` that an earlier release gave it.
   name: Name,
   mailboxes: List<Text>,  // These and the phones are keys, each listed once.
   phones: List<Text>,
@@ -29,10 +29,8 @@ pub fn prepare(records: [Record], country: CountryCode?) -> List<Row> {
   }
 
   headers = parse_mailboxes(records)
-  name_cells = fold_name_cells(records)
-  var rows = records.map(record => {
-    row_of(record, naming.choose(record.name_parts, name_cells), headers, country)
-  })
+  folded_cells = fold_name_cells(records)
+  var rows = records.map(record => row_of(record, folded_cells, headers, country))
 
   folded = fold_names(rows.map(row => row.written_name))
   for index, edit row in rows { row.name = Name.parse(folded[index]) }
@@ -78,10 +76,10 @@ spec fn pieces_of(cell: Cell) -> List<Text> {
   }
 }
 
-// Folds each different cell that a row's choice of name depends on.
+// Folds each different text in the name columns once.
 fn fold_name_cells(records: [Record]) -> Map<Text, Text> {
   var distinct = Set<Text>()
-  for record in records { distinct.extend(naming.cells_to_compare(record.name_parts)) }
+  for record in records { distinct.extend(record.name_cells.map(cell => cell.text)) }
 
   texts = distinct.keys()
   folded = fold_names(texts)
@@ -117,7 +115,7 @@ fn parse_mailboxes(records: [Record]) -> Map<Text, Header> {
 // The row's `name` is left for the caller to fill in.
 fn row_of(
   record: Record,
-  chosen_name: Str,
+  folded_cells: Map<Text, Text>,
   headers: Map<Text, Header>,
   country: CountryCode?,
 ) -> Row {
@@ -132,15 +130,15 @@ fn row_of(
     values.append(cell_values(cell, headers, country, edit display_names))
   }
 
-  written_name = or_display_name(chosen_name, display_names)
-  former_name = or_display_name(record.former_name, display_names)
+  named = naming.name_row(record.name_cells, record.former_name, display_names, folded_cells)
+  written_name = named.chosen
   name_value = Value { field: :name, written: written_name }
   if not written_name.is_empty() and not values.has(name_value) { values.insert(0, name_value) }
 
   Row {
     source: record.source,
     written_name,
-    former_name: if former_name == written_name { none } else { some(former_name) },
+    former_names: named.former,
     name: Name {},
     mailboxes: keys_of(values, :email),
     phones: keys_of(values, :phone),
@@ -173,11 +171,6 @@ fn cell_values(
     :phone => phones.split_cell(cell.text).map(written => phone_value(written, country))
     :name | :other(_) => [Value { field: cell.field, written: cell.text }]
   }
-}
-
-// A row with no name takes the one in its mailboxes, as in Ann Lee <ann@example.com>.
-fn or_display_name(name: Str, display_names: [Text]) -> Text {
-  if name.is_empty() and display_names.size == 1 { display_names[0] } else { name }
 }
 
 fn mailbox_values(written: Str, header: Header, edit display_names: List<Text>) -> List<Value> {
