@@ -366,6 +366,17 @@ test "a database's NULL doesn't become part of a name" with scenarios {
   })
 }
 
+test "an address doesn't take the family name that it touches with it" with scenarios {
+  anns = """
+    Name,Email
+    Ann Lee<info@acme.example>,info@acme.example
+    Ann Ray<info@acme.example>,info@acme.example
+    """
+  with_tool(() => {
+    expect merge_exports([("crm.csv", anns)]) == printed("2 rows, 2 contacts, 1 pair")
+  })
+}
+
 table Note  | text: Str {
   blank     | ""
   plain     | "Leeds"
