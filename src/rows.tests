@@ -126,3 +126,12 @@ test "each degree is ignored, however it's written" {
 
   expect name_of("Ann Lee{credential.text()}") == Name { words: ["ann", "lee"] }
 }
+
+test "however an address is set off from a name, the name is all that's compared" {
+  person = each(Person.all)
+  name = "{person.before}{person.after}"
+  gap = each("", " ", "\u{a0}", "\u{3000}")
+  (open, close) = each(("<", ">"), ("(", ")"), ("[", "]"), ("（", "）"), ("/", "/"), (";", ";"))
+  address = "{open}{each("info@acme.example", "r&d+o'neil@café.example")}{close}"
+  expect name_of(each("{name}{gap}{address}", "{address}{gap}{name}")) == name_of(name)
+}
