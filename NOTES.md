@@ -35,6 +35,7 @@
 
 ### Names
 - Case, Latin accents, punctuation, and the titles and degrees in README.md are ignored, and "Lee, Ann" is Ann Lee.
+- An address in a name is ignored, up to the nearest space, bracket, comma, semicolon, slash or bar.
 - Mr and Mrs are the only titles that count after the family name, without a comma. "Naosuke Ii" has no generation.
 - A title isn't one of the two words that a degree has to follow, so "Mrs Ann Mba" keeps her family name. "Lee, A.M.D." has three initials.
 - PhD, MD and Esq without dots are also ignored after one word, if it has a comma or a title, as in "Lee, PhD" and "Dr Lee MD".

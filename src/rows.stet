@@ -1,4 +1,5 @@
 // Prepares records for matching. This is the only module that calls Python.
+import unicode
 import ./exports { Cell, Field, Record }
 import ./folding { Folding }
 import ./headers { Header, Headers }
@@ -94,7 +95,20 @@ fn fold_names(written: [Text]) -> List<Text> {
 }
 
 // Some programs put the mailbox in the name, and it mustn't then count twice.
-fn without_addresses(name: Str) -> Text { name.words().filter(word => not word.has('@')).join(" ") }
+fn without_addresses(name: Str) -> Text {
+  if not name.has('@') { return name }
+
+  // The commas stay, since they show that the family name comes first.
+  name.split(',')
+    .map(
+      part => unicode.split_where(part, ends_address).filter(word => not word.has('@')).join(" ")
+    )
+    .join(",")
+}
+
+fn ends_address(char: Char) -> Bool {
+  char.is_space() or char is '<' | '>' | '(' | ')' | '[' | ']' | '（' | '）' | '/' | '|' | ';'
+}
 
 // Parses each different text in the mailbox columns once.
 fn parse_mailboxes(records: [Record]) -> Map<Text, Header> {

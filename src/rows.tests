@@ -47,7 +47,7 @@ test "a mailbox in place of a name isn't a name" {
 }
 
 test "a name that has a mailbox beside it still counts" {
-  expect row_for("Ann Lee (lees@x.com)").name.words == ["ann", "lee"]
+  expect row_for(each("Ann Lee (lees@x.com)", `"Lee,Ann,lees@x.com"`)).name.words == ["ann", "lee"]
 }
 
 test "nothing is prepared without Python's answer" {
