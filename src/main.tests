@@ -377,6 +377,18 @@ test "an address doesn't take the family name that it touches with it" with scen
   })
 }
 
+test "a heading that's wrapped onto two lines is still read" with scenarios {
+  lees = """
+    Email,Surname,"First
+    Name"
+    lees@home.example,Lee,Ann
+    lees@home.example,Lee,Bob
+    """
+  with_tool(() => {
+    expect merge_exports([("crm.csv", lees)]) == printed("2 rows, 2 contacts, 1 pair")
+  })
+}
+
 table Note  | text: Str {
   blank     | ""
   plain     | "Leeds"
