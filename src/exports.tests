@@ -40,6 +40,23 @@ test "a given, middle or family name's heading may have an owner in front" {
     == [(:given, "Ann"), (:middle, "B"), (:family, "Lee")]
 }
 
+test "any space or hyphen may come between a heading's words" {
+  spaces = range_of_chars(0, 0x3000).filter(char => char.is_space())
+  gap = each(spaces + range_of_chars(0x2010, 0x2015))
+  expect find_name_columns(["First{gap}Name"], name_part) == [NameColumn { index: 0, part: :given }]
+  expect field_of("E{gap}mail") == :email
+  expect field_of("Post{gap}code") == :other("post_code")
+}
+
+fn range_of_chars(first: u32, last: u32) -> List<Char> {
+  var chars = List<Char>()
+  for code in first..=last {
+    chars.push(Char.of(code) else panic("the range has no surrogates"))
+  }
+
+  chars
+}
+
 fn fields_under(header: Str) -> List<Field> {
   parse("x", "{header}\n1,2,3").records[0].cells.map(cell => cell.field)
 }
