@@ -25,7 +25,7 @@ Exports are UTF-8, with a header row. Columns are found by headings such as Name
 
 ### Name headings
 
-Case, spaces, underscores and hyphens in a heading don't matter. **A person's name under any other heading isn't compared.** For each export with no whole, given or family name column, the run prints a line on standard error, and goes on.
+Case, spaces, line breaks, underscores and hyphens in a heading don't matter. **A person's name under any other heading isn't compared.** For each export with no whole, given or family name column, the run prints a line on standard error, and goes on.
 
 | Part | Headings |
 |-|-|

@@ -108,10 +108,14 @@ spec fn is_record_of(record: Record, label: Str, row: SheetRow) -> Bool {
 }
 
 fn words_of(heading: Str) -> List<Text> {
-  unicode
-    .split_where(unicode.lower(heading), char => char is ' ' | '_' | '-' | '.' | '(' | ')')
+  unicode.split_where(unicode.lower(heading), is_between_words)
     .filter(word => not word.is_empty())
     .map(word => "{word}")
+}
+
+// A spreadsheet's heading may be wrapped onto two lines, or have a no-break space.
+fn is_between_words(char: Char) -> Bool {
+  char.is_space() or char is '_' | '-' | '\u{2010}'..='\u{2015}' | '.' | '(' | ')'
 }
 
 fn field_for(heading: Str, index: Size) -> Field {
