@@ -22,3 +22,14 @@ test "a damaged file is refused" {
   expect parse("name\n\"Ann\n") fails InvalidFile { .. }
   expect parse(concat(["name\nJos", [0xe9]])) fails InvalidFile { .. }
 }
+
+test "a tab is found after a blank first heading" {
+  expect parse("\tName\n1\tAnn Lee\n").rows[0].cells == ["1", "Ann Lee"]
+}
+
+test "the separator is found whatever is in the headings" {
+  expect parse("\"Customer\nID\";Name\n1;Ann Lee").headings == ["Customer\nID", "Name"]
+  expect parse("\"First\tName\",\"E\tmail\"\nAnn,a@x.com").headings == ["First\tName", "E\tmail"]
+  expect parse("Name;Address (street, town, county)\nAnn;1 High St, Leeds").headings
+    == ["Name", "Address (street, town, county)"]
+}
