@@ -33,3 +33,28 @@ test "the separator is found whatever is in the headings" {
   expect parse("Name;Address (street, town, county)\nAnn;1 High St, Leeds").headings
     == ["Name", "Address (street, town, county)"]
 }
+
+table Heading | text: Str {
+  plain       | "Name"
+  blank       | ""
+  wrapped     | "Post\ncode"
+  commas      | "Street, town, county"
+  semicolon   | "Tags (a;b)"
+  tab         | "First\tName"
+  bar         | "Yes|No"
+  quoted      | "The \"best\" time"
+}
+
+type Headings = List<Heading> where it.size >= 2
+
+test "any header that's written with any separator is read back" (drawn: Headings) {
+  separator: csv.Separator = each(',', ';', '\t', '|')
+  headings = drawn.map(heading => "{heading.text}")
+  cells: List<Text> = drawn.map(heading => "{heading.name}")
+  var text = "{each("", "\u{feff}", "\u{feff}\r\n")}"
+  csv.add_exact_row(edit text, headings, separator)
+  csv.add_exact_row(edit text, cells, separator)
+
+  sheet = parse(text)
+  expect sheet.headings == headings and sheet.rows.map(row => row.cells) == [cells]
+}
