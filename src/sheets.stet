@@ -44,8 +44,26 @@ pub fn parse(bytes: [u8]) -> Sheet {
   Sheet { headings, rows }
 }
 
-// Only the header is looked at, since a list of mailboxes in a cell has semicolons too.
-fn separator_of(text: Str) -> csv.Separator { csv.guess_separator(text.trim_start().cut('\n').0) }
+const separators: List<csv.Separator> = [',', ';', '\t', '|']
+
+// How many rows are looked at to choose between two separators that both split the header.
+const sample_rows = 20
+
+// csv.guess_separator would take a list of mailboxes in a lone column for cells below a title.
+fn separator_of(text: Str) -> csv.Separator {
+  separators.max_by(separator => fit_of(text, separator)) else panic("there are separators")
+}
+
+// Counts the rows that are as long as the header, and the headings. More of each is better.
+fn fit_of(text: Str, separator: csv.Separator) -> (Int, Int) {
+  var reader = csv.reader(text, separator), sizes = List<Int>()
+  while sizes.size <= sample_rows and (reader.next() catch _ { false }) {
+    sizes.push(reader.row.size)
+  }
+
+  headings = sizes.first() else 0
+  if headings < 2 { (0, 0) } else { (sizes.count(size => size == headings), headings) }
+}
 
 spec fn is_read_from(sheet: Sheet, text: [u8], separator: u8) -> Bool {
   lines = csv.table_of(csv.without_bom(text, true), separator)

@@ -58,3 +58,7 @@ test "any header that's written with any separator is read back" (drawn: Heading
   sheet = parse(text)
   expect sheet.headings == headings and sheet.rows.map(row => row.cells) == [cells]
 }
+
+test "a lone column is read with commas, so its bars and semicolons are kept" {
+  expect parse("Name\nAnn|Lee;\tJr").rows[0].cells == ["Ann|Lee;\tJr"]
+}
