@@ -53,6 +53,13 @@ test "marking it as different from one of them lets it join the other" {
   expect merged(household, [Pair.of(0, 1)]).contacts.members == [[0], [1, 2, 3]]
 }
 
+test "a row that matches two people equally joins neither, though it's through their initials" {
+  outcome =
+    merged(["john smith|a|1", "j smith|a m|1 p", "jane smith|b|2", "j smith|b n|2 q", "|m n|p q"])
+  expect outcome.contacts.members == [[0, 1], [2, 3], [4]]
+  expect outcome.reasons()[..2] == [(1, 4, :ambiguous), (3, 4, :ambiguous)]
+}
+
 test "the rules hold for any rows and marks" (samples: List<Sample>, marked: List<(u8, u8)>) {
   rows = rows_for(samples)
   marks = marks_among(rows.size, marked)
