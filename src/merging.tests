@@ -60,6 +60,35 @@ test "a row that matches two people equally joins neither, though it's through t
   expect outcome.reasons()[..2] == [(1, 4, :ambiguous), (3, 4, :ambiguous)]
 }
 
+// Each of two people has two rows, and a fifth row matches the second of each equally well.
+table Difference | rows: [Str; 4]                                      | mark: (Size, Size)? {
+  near_names     | ["j smith", "john smith", "j smith", "jane smith"]  | none
+  far_names      | ["john smith", "j smith", "jane smith", "j smith"]  | none
+  one_far_name   | ["mr j smith", "j smith", "j smith", "mrs j smith"] | none
+  near_mark      | ["j smith", "j smith", "j smith", "j smith"]        | (1, 3)
+  far_mark       | ["j smith", "j smith", "j smith", "j smith"]        | (0, 2)
+  one_far_mark   | ["j smith", "j smith", "j smith", "j smith"]        | (0, 3)
+}
+
+test "whatever tells two people apart, the order of the rows never chooses between them" (
+  keys: [u8; 5],
+) {
+  difference = each(Difference.all)
+  [a, b, c, d] = difference.rows
+  lines: List<Text> = ["{a}|a|1", "{b}|a m|1 p", "{c}|b|2", "{d}|b n|2 q", "|m n|p q"]
+  order = List.filled_by(5, row => row).sorted_by(row => keys[row])
+  places = List.filled_by(5, row => order.find(row) else panic("every row has a place"))
+  marks: List<Pair> = if difference.mark is some((x, y)) {
+    [Pair.of(places[x], places[y])]
+  } else {
+    []
+  }
+
+  contacts = merged(order.map(row => lines[row]), marks).contacts
+  found = contacts.members.map(members => members.map(place => order[place]).sorted())
+  expect found.sorted() == [[0, 1], [2, 3], [4]]
+}
+
 test "the rules hold for any rows and marks" (samples: List<Sample>, marked: List<(u8, u8)>) {
   rows = rows_for(samples)
   marks = marks_among(rows.size, marked)
