@@ -14,7 +14,7 @@ pub fn Pair.of(a: Size, b: Size) -> Pair {
 // What's known about who is who: the rows, and the pairs that are marked as different people.
 pub data People { rows: List<Row>, marks: Set<Pair> }
 
-pub fn People.are_different(self, pair: Pair) -> Bool {
+fn People.are_different(self, pair: Pair) -> Bool {
   @marks.has(pair) or names.compare(@rows[pair.first].name, @rows[pair.second].name) is :conflicting
 }
 
@@ -157,6 +157,11 @@ fn relabel(edit labels: [Size], moved: [Size], to: Size) {
 pub fn Groups.can_join(self, pair: Pair) -> Bool {
   (a, b) = (@group_of[pair.first], @group_of[pair.second])
   a != b and not @hold_different_people(a, b)
+}
+
+// Whether two rows are in separate groups that can never be put together.
+pub fn Groups.are_different_people(self, pair: Pair) -> Bool {
+  @group_of[pair.first] != @group_of[pair.second] and not @can_join(pair)
 }
 
 fn Groups.hold_different_people(self, a: Size, b: Size) -> Bool {

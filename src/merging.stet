@@ -27,7 +27,7 @@ pub fn merge(people: People, rare_limit: RareLimit) -> Outcome {
   var joined = Groups.new(people), ambiguous = Set<Pair>()
   for each in found {
     if not each.evidence.is_firm() or not joined.can_join(each.pair) { continue }
-    if is_ambiguous(each, partners, people, joined) {
+    if is_ambiguous(each, partners, joined) {
       ambiguous.add(each.pair)
     } else {
       joined.join(each.pair)
@@ -52,18 +52,13 @@ fn firm_partners(found: [Match], row_count: Size) -> List<List<Partner>> {
 
 // Whether either row could just as well join a different person. If J Smith matches both John and
 // Jane, only the order of the rows could choose between them, so a reviewer has to.
-fn is_ambiguous(
-  proposed: Match,
-  partners: [List<Partner>],
-  people: People,
-  joined: Groups,
-) -> Bool {
+fn is_ambiguous(proposed: Match, partners: [List<Partner>], joined: Groups) -> Bool {
   Pair { first, second } = proposed.pair
   score = proposed.evidence.score()
   [(first, second), (second, first)].any(((row, partner)) => partners[row].any(rival => {
     rival.row != partner
       and rival.score >= score
-      and people.are_different(Pair.of(partner, rival.row))
+      and joined.are_different_people(Pair.of(partner, rival.row))
       and joined.can_join(Pair.of(row, rival.row))
   }))
 }
