@@ -10,6 +10,12 @@ test "many identical rows give one match each" {
   expect found.size == 999 and found.all(each => not each.evidence.is_firm())
 }
 
+test "a father's row doesn't keep his son's rows from being paired" {
+  (father, son) = ("john smith sr|m|", "john smith jr|m|")
+  found = find(rows_from([father, son, son, son, "|m|", "|m|", "|m|"]), 2)
+  expect found.map(each => each.pair) == [Pair.of(1, 2), Pair.of(1, 3)]
+}
+
 test "comparing all pairs finds nothing more, but for namesakes with a widespread value" (
   samples: List<Sample>,
 ) {
