@@ -39,3 +39,26 @@ test "comparing all pairs finds nothing more, but for namesakes with a widesprea
     }
   }
 }
+
+table Namesake | text: Str {
+  plain        | "john smith"
+  husband      | "mr john smith"
+  wife         | "mrs john smith"
+  son          | "john smith jr"
+  father       | "mr john smith sr"
+  initial      | "j smith"
+}
+
+test "a row that has any notable match is in at least one pair" (drawn: List<Namesake>) {
+  // The rows without names make the mailbox widespread.
+  rows = rows_from(drawn.map(name => "{name.text}|m|") + List.filled_by(7, _ => copy "|m|"))
+  census = Census.of(rows, 2)
+  paired = Set.of(find(rows, 2).flat_map(each => [each.pair.first, each.pair.second]))
+  for second in 0..rows.size {
+    for first in 0..second {
+      if census.compare(rows[first], rows[second]).is_notable() {
+        expect paired.has(first) and paired.has(second)
+      }
+    }
+  }
+}
