@@ -1,6 +1,7 @@
 // Finds the pairs of rows that have notable evidence, without comparing every row with every other.
 import ./evidence { Census, Evidence, Holders, RareLimit }
 import ./groups { Pair }
+import ./names
 import ./rows { Row }
 
 pub data Match { pair: Pair, evidence: Evidence }
@@ -60,9 +61,18 @@ fn add_all_pairs(edit pairs: Set<Pair>, holders: [Size]) {
 // Pairs each row with the first one of its name. A thousand rows of "Walk-in customer" then give a
 // reviewer a thousand pairs, and not half a million.
 fn add_namesakes(edit pairs: Set<Pair>, rows: [Row], holders: [Size]) {
-  var first_by_name = Map<Text, Size>()
+  // The same words may make several names, with Mr or Mrs, or Jr or Sr. Each has a first row.
+  var firsts_by_words = Map<Text, List<Size>>()
   for row in holders {
-    first = first_by_name.get_or_insert(rows[row].name.key(), row)
-    if first != row { pairs.add(Pair { first, second: row }) }
+    edit firsts = firsts_by_words.get_or_insert(rows[row].name.key(), [])
+    if not firsts.any(first => rows[first].name == rows[row].name) { firsts.push(row) }
+  }
+
+  for row in holders {
+    name = rows[row].name
+    namesake = firsts_by_words[name.key()].first_where(
+      first => first != row and names.compare(rows[first].name, name) is :same
+    )
+    if namesake is some(first) { pairs.add(Pair.of(first, row)) }
   }
 }
