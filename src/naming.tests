@@ -62,3 +62,7 @@ test "Null may be a family name, and N.A. initials" {
 test "a row that has only placeholders shows the first, with its title" {
   expect name_in("Title,First,Middle,Last\nMr,Unknown,B,n/a") == "Mr Unknown"
 }
+
+test "a family name isn't added again because it's spelled without its accent" {
+  expect name_in("Name,Surname\nJosé García,GARCIA") == "José García"
+}
