@@ -34,6 +34,9 @@ type Layout =
   | suffix_only_in_family_name
   | given_and_family_as_name
   | given_and_whole
+  | whole_and_family
+  | whole_and_family_with_suffix
+  | given_as_name_and_family
   | firm_and_contact_person
   | client_name
   | contact_parts
@@ -73,6 +76,9 @@ fn Layout.columns(self, person: Person) -> List<(Text, Text)> {
     ]
     :given_and_family_as_name => [("First name", given), ("Name", family), ("Suffix", suffix)]
     :given_and_whole => [("First name", given), ("Name", person.plain)]
+    :whole_and_family => [("Name", person.plain), ("Surname", family)]
+    :whole_and_family_with_suffix => [("Name", "{family}, {given} {suffix}"), ("Surname", last)]
+    :given_as_name_and_family => [("Name", given), ("Surname", last)]
     :firm_and_contact_person => [("Customer Name", "Acme Ltd"), ("Contact Person", whole)]
     :client_name => [("client_name", whole)]
     :contact_parts => [("Contact First Name", given), ("Contact Last Name", last)]
