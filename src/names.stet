@@ -172,10 +172,18 @@ pub fn Name.has(self, part: Name) -> Bool {
 pub fn Name.runs_from(self, given: Name, family: Name) -> Bool {
   @words.starts_with(given.words)
     and @words.ends_with(family.words)
-    and [given, family].all(part => {
-      (part.gender is none or part.gender == @gender)
-        and (part.generation is none or part.generation == @generation)
-    })
+    and @has_title_and_generation_of(given)
+    and @has_title_and_generation_of(family)
+}
+
+// Whether adding `part` would tell nothing new.
+pub fn Name.covers(self, part: Name) -> Bool {
+  not part.words.is_empty() and @has(part) and @has_title_and_generation_of(part)
+}
+
+fn Name.has_title_and_generation_of(self, part: Name) -> Bool {
+  (part.gender is none or part.gender == @gender)
+    and (part.generation is none or part.generation == @generation)
 }
 
 pub fn compare(a: Name, b: Name) -> Agreement {

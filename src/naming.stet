@@ -67,7 +67,7 @@ fn leftmost(cells: [NameCell]) -> NameParts {
 
 fn choose(parts: NameParts, folded: Map<Text, Text>) -> Text {
   whole = (parts.get(:contact) else parts.get(:full)) else return put_together(parts, "")
-  given = parts.get(:given) else return put_together(parts, whole)
+  given = parts.get(:given) else return with_family_name(parts, whole, folded)
 
   whole_read = Name.parse(look_up(folded, whole))
   given_name = Name.parse_part(look_up(folded, given))
@@ -78,6 +78,17 @@ fn choose(parts: NameParts, folded: Map<Text, Text>) -> Text {
 
   // Beside First name, a Name column often holds just the family name.
   put_together(parts, if whole_read.has(given_name) { whole } else { "{given} {whole}" })
+}
+
+// Beside Surname, a Name column often holds just the given name.
+fn with_family_name(parts: NameParts, whole: Str, folded: Map<Text, Text>) -> Text {
+  var wanted = copy parts
+  if parts.get(:family) is some(family)
+      and Name.parse(look_up(folded, whole)).covers(Name.parse_part(look_up(folded, family))) {
+    _ = wanted.swap_remove(:family)
+  }
+
+  put_together(wanted, whole)
 }
 
 // The first release never preferred the parts to a whole name.

@@ -65,4 +65,5 @@ test "a row that has only placeholders shows the first, with its title" {
 
 test "a family name isn't added again because it's spelled without its accent" {
   expect name_in("Name,Surname\nJosé García,GARCIA") == "José García"
+  expect name_in("Name,Surname\nAnn,Null") == "Ann Null"
 }
