@@ -44,14 +44,21 @@ pub fn parse(bytes: [u8]) -> Sheet {
   Sheet { headings, rows }
 }
 
-const separators: List<csv.Separator> = [',', ';', '\t', '|']
+// The first wins a tie, and a comma is the likeliest to be part of a cell.
+const separators: List<csv.Separator> = ['\t', ';', '|', ',']
 
 // How many rows are looked at to choose between two separators that both split the header.
 const sample_rows = 20
 
 // csv.guess_separator would take a list of mailboxes in a lone column for cells below a title.
 fn separator_of(text: Str) -> csv.Separator {
-  separators.max_by(separator => fit_of(text, separator)) else panic("there are separators")
+  var best: csv.Separator = ',', best_fit = (0, 0)
+  for separator in separators {
+    fit = fit_of(text, separator)
+    if fit > best_fit { (best, best_fit) = (separator, fit) }
+  }
+
+  best
 }
 
 // Counts the rows that are as long as the header, and the headings. More of each is better.

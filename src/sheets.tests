@@ -62,3 +62,9 @@ test "any header that's written with any separator is read back" (drawn: Heading
 test "a lone column is read with commas, so its bars and semicolons are kept" {
   expect parse("Name\nAnn|Lee;\tJr").rows[0].cells == ["Ann|Lee;\tJr"]
 }
+
+test "a comma loses a tie, since it's the likeliest to be part of a cell" {
+  separator = each(";", "\t", "|")
+  expect parse("Last, First{separator}Email\nLee, Ann{separator}a@x.com").headings
+    == ["Last, First", "Email"]
+}
