@@ -60,6 +60,7 @@ test "a mark from an earlier release still applies, under the name that it gave 
     ("Contact,Email\nAnn Lee,Acme <info@acme.example>", "Acme"),
     ("Name,Email\nUnknown,Ann Lee <info@acme.example>", "Unknown"),
     ("Name,Contact First Name,Contact Last Name,Middle\nAcme Ltd,Ann,Lee,NULL", "Ann NULL Lee"),
+    ("Contact Name,Name,Email\nNULL,n/a,Ann Lee <info@acme.example>", "n/a"),
   )
   prepared = preparation.prepare(exports.parse("x", "{export}\n,").records, none)
   expect parse("{header}x:2,x:3,yes,{each(former_name, prepared[0].written_name)}", prepared)

@@ -27,7 +27,7 @@ pub fn name_row(
   chosen = if name.is_empty() { stand_in(cells) } else { name }
 
   var former: List<Text> = [or_display_name(former_name, display_names)]
-  if real_cells.size < cells.size { former.push(choose(leftmost(cells), folded)) }
+  if real_cells.size < cells.size { former.push(second_release_name(cells, folded)) }
   Naming { former: former.filter(each => each != chosen), chosen }
 }
 
@@ -95,6 +95,18 @@ fn with_family_name(parts: NameParts, whole: Str, folded: Map<Text, Text>) -> Te
 pub fn first_release_name(cells: [NameCell]) -> Text {
   parts = leftmost(cells)
   put_together(parts, parts.get(:full) else "")
+}
+
+// The second release passed over a placeholder only in Contact Name, and for another whole name.
+fn second_release_name(cells: [NameCell], folded: Map<Text, Text>) -> Text {
+  var parts = leftmost(cells)
+  if parts.has(:full)
+      and cells.first_where(cell => cell.part is :contact) is some(contact)
+      and is_placeholder(contact, folded) {
+    _ = parts.swap_remove(:contact)
+  }
+
+  choose(parts, folded)
 }
 
 fn look_up(folded: Map<Text, Text>, cell: Str) -> Text {
