@@ -1,12 +1,16 @@
 # Notes
 
 ## Open questions
+- **Should a mark notice that its export has changed?** It names two rows by number, and only their names are checked, if the line gives them. So after a row is added, a mark on two Ann Lees can move to a third, or a mark without names to anyone, and the marked rows then merge with no warning. A fingerprint of each row would catch that, but adds columns to review.csv, and any edit to a row would void its marks.
 - **How are rows marked as different people?** The spec doesn't say. Here a person writes `yes` beside a pair in the review file, and passes that file to the next run.
 - **Should a reviewer be able to mark two rows as the same person?** The spec has only marks that keep rows apart, so there is no such mark. To join a doubtful pair, correct an export.
 - **Are "A. Lee" and "Ann Lee" two names?** They're taken to be, which is the safer reading. So a mailbox doesn't merge them unless a phone number matches too.
-- **Should a whole name that gives way to its parts still keep rows apart?** Only the chosen name is compared. So beside John and Smith, "J. Smith Jr" and "J. Smith Sr" are both John Smith, and a mailbox merges them. A middle name's column is likewise unused beside a whole name, as under `First name,Middle name,Name`.
+- **Should a whole name that gives way to its parts still keep rows apart?** Only the chosen name is compared. So beside John and Smith, "J. Smith Jr" and "J. Smith Sr" are both John Smith, and a mailbox merges them. So it does two Contact Names beside a firm in First and Last Name. A middle name's column is likewise unused beside a whole name, so John Adam and John Brian Smith merge if both have the Name "John Smith". The unchosen cells could keep rows apart instead, which would send more true matches to review.
+- **Is a lone family name, a firm's name or no name enough to merge on?** It is now. Two rows called Lee merge on a mailbox, as under `Initials,Surname`, and so do two rows named only by "Acme <info@acme.example>". Two rows without names merge on a mailbox and a number. They could all go to review instead.
+- **Should a whole contact that matches two people equally well wait for review?** Only a single row does. If two rows of J Smith have joined, and one matches John and the other Jane, both go to whoever is first, and the other pair is listed for review.
+- **Is Contact Number a phone column?** It isn't, since it may be an id. Its numbers are carried along, and aren't evidence.
 - **With several of a bare Contact, Customer and Client, is the choice made for the export or for each row?** For each row, so a blank Contact falls back on Customer. That may show a number as a name, but a row with no name is more easily fused. All but the best of these columns are still carried along.
-- **Is Mba a degree or a family name?** After two words it's a degree, so "Ann Marie Mba" is compared as Ann Marie. "Mba, Ann Marie" isn't.
+- **Is Mba a degree or a family name?** After two words it's a degree, so "Ann Marie Mba" is compared as Ann Marie. "Mba, Ann Marie" isn't. Initials are open to the same doubt: "DR Smith" and "MS Smith" are read as titles, and a mailbox merges them.
 - **Is a name cell of "n/a" filled?** It's taken not to be, since it would hide the row's other names. But "Null", spelled so, is kept as a family name, and "N.A." as initials.
 
 ## Rules that must always hold

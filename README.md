@@ -21,6 +21,8 @@ To mark two rows as different people, write `yes` in the `different` column of r
 
     tmp/main sample/crm.csv sample/shop.csv --country-code 44 --marks sample/marks.csv --out tmp/second
 
+**Don't add, remove or sort an export's rows once you have marks on it.** A mark names its rows by number, and a change is noticed only if the row's name no longer matches the one beside the mark.
+
 Exports are UTF-8, with a header row. Columns are found by headings such as Name, First name, Surname, E-mail 2 and Mobile, and any others are carried along. List the most trusted export first. The exit code is 2 for bad input, 3 if the folder can't be created, and 1 if Python doesn't answer.
 
 ### Name headings
@@ -66,14 +68,14 @@ These hold for any exports and marks, whatever Python returns, in every run that
 **Reading**
 - Every row below the header of every export becomes one row of the merge, in order. It keeps each of its filled cells, less the spaces around it, and has no other value but its chosen name. A mailbox or phone cell is kept as the pieces that it's split into.
 - Every `yes` in every file of marks becomes a mark on the two rows that it names, and there are no other marks. That no two rows have one source is checked whenever marks are read.
-- A mailbox whose reading from Python has a serious defect gets no form to be matched on. Pairing each mailbox with its reading is only tested.
+- A mailbox whose reading from Python has a serious defect gets no form to be matched on. Pairing each mailbox with its reading, and passing the result on to its row, are only tested.
 
 **Merging**
 - Every row is in exactly one contact.
 - Two rows marked as different people are never in one contact, even through other rows.
-- No two names in a contact conflict, however they were chained. Mr conflicts with Mrs, and Jr with Sr. Which other names conflict is only tested.
+- No two names in a contact conflict, however they were chained. Mr conflicts with Mrs, and Jr with Sr. Finding those words in a name, and which other names conflict, are only tested.
 - Any two rows of a contact are connected by a chain of its rows, in which each step has two of the same name, a shared mailbox and a shared phone number. So mailboxes alone never put two names together, or join two parts of a contact. "John Smith Jr" and "John Smith" are two names here, and two missing names never count as the same name.
-- The matches are listed strongest first.
+- The matches are found in a list that's sorted strongest first. That the joins and review.csv follow that order is only tested.
 
 **Writing**
 - contacts.csv has a line for each contact that lists just its rows, so each row is shown once. Each field's source is one of those rows, and has the value that's shown. Every field has a column, and a field's first column is blank only if none of the contact's rows has a value for it.
