@@ -389,6 +389,27 @@ test "a heading that's wrapped onto two lines is still read" with scenarios {
   })
 }
 
+test "a mark is refused once a namesake has taken its row's number" with scenarios {
+  marked = "Ann Lee,info@acme.example,Leeds\nAnn Lee,info@acme.example,York\n"
+  (header, third) = ("Name,Email,City\n", "Ann Lee,ann@lee.example,Hull\n")
+  with_tool(() => {
+    write_file("crm.csv", "{header}{marked}")
+    write_file("above/crm.csv", "{header}{third}{marked}")
+    write_file("below/crm.csv", "{header}{marked}{third}".replace(",", ";"))
+    write_file("marks.csv", "different,row_a,row_b\nyes,crm.csv:2,crm.csv:3\n")
+    expect run_command("crm.csv --marks marks.csv -o a") == printed("2 rows, 2 contacts, 0 pairs")
+
+    expect run_command("above/crm.csv --marks a/review.csv -o b") == refused(
+      "a/review.csv: row 2: crm.csv:2 has changed, so correct its number, "
+        + "or blank the check in `check_a` if it's still the same person"
+    )
+    expect read_file("b/contacts.csv") is none
+
+    expect run_command("below/crm.csv --country-code 44 --marks a/review.csv -o b")
+      == printed("3 rows, 3 contacts, 2 pairs")
+  })
+}
+
 table Note  | text: Str {
   blank     | ""
   plain     | "Leeds"
