@@ -3,7 +3,9 @@ import ./exports
 import ./helpers { Sample, marks_among, rows_for, rows_from }
 import ./marks
 import ./merging
+import ./phones { CountryCode }
 import ./rows as preparation
+import ./sheets { InvalidFile }
 
 test "every value is listed with its row, and a formula can't run" {
   prepared =
@@ -61,4 +63,73 @@ test "the next run reads back just this run's marks, and any new yes" (
 
   doubts = merging.merge(people, 4).doubts.map(doubt => doubt.pair)
   expect marks.parse(text.replace("\n,", "\nyes,"), people.rows) == doubts + people.marks.keys()
+}
+
+// Between them, two cells can spell the same letters in several ways.
+table Spelling | text: Str {
+  blank        | ""
+  a            | "a"
+  aa           | "aa"
+  upper_a      | "A"
+}
+
+// A row of Ann Lee, whom only these cells tell from the others.
+data Namesake { city: Spelling, note: Spelling }
+
+// On this many rows, a number leaves a pair in doubt.
+type Namesakes = List<Namesake> where 5 <= it.size <= 8
+
+type Change = insert(u8, Namesake) | rewrite(u8, Namesake) | remove(u8) | swap_cells(u8) | reverse
+
+fn changed(namesakes: [Namesake], change: Change) -> List<Namesake> {
+  var after: List<Namesake> = copy namesakes
+  size = namesakes.size
+  match change {
+    :insert(at, row) => after.insert(Int(at) % (size + 1), row)
+    :rewrite(at, row) => after[Int(at) % size] = row
+    :remove(at) => _ = after.remove(Int(at) % size)
+    :swap_cells(at) => {
+      edit row = after[Int(at) % size]
+      row = Namesake { city: row.note, note: row.city }
+    }
+    :reverse => after.reverse()
+  }
+
+  after
+}
+
+// Each way of exporting the same cells.
+table Format | header: Str                  | line: Str {
+  plain      | "Name,Phone,City,Note"       | "Ann Lee,020 7946 0001,<city>,<note>"
+  semicolons | "Name;Phone;City;Note"       | `"Ann Lee"; 020 7946 0001 ;"<city>";<note>`
+  rearranged | "note,Email,CITY,Name,Phone" | "<note>,,<city>,Ann Lee,020 7946 0001"
+}
+
+fn Format.rows(self, namesakes: [Namesake], country: CountryCode?) -> List<Row> {
+  lines =
+    namesakes.map(row => @line.replace("<city>", row.city.text).replace("<note>", row.note.text))
+  preparation.prepare(exports.parse("x", "{@header}\n{lines.join("\n")}").records, country)
+}
+
+test "however an export changes, a yes applies just if its rows have the cells they had" (
+  before: Namesakes,
+  change: Change,
+  format: Format,
+  is_handed_on: Bool,
+) {
+  mark = Pair.of(0, 1)
+  people = People {
+    rows: Format.plain.rows(before, none),
+    marks: if is_handed_on { Set.of([mark]) } else { Set() },
+  }
+
+  answered = review_text(people).replace("\n,x:2,x:3,", "\nyes,x:2,x:3,")
+
+  after = changed(before, change)
+  rows = format.rows(after, 44)
+  if after.starts_with(before[..2]) {
+    expect marks.parse(answered, rows) == [mark]
+  } else {
+    expect marks.parse(answered, rows) fails InvalidFile { .. }
+  }
 }
