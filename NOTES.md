@@ -1,7 +1,6 @@
 # Notes
 
 ## Open questions
-- **Should a mark notice that its export has changed?** It names two rows by number, and only their names are checked, if the line gives them. So after a row is added, a mark on two Ann Lees can move to a third, or a mark without names to anyone, and the marked rows then merge with no warning. A fingerprint of each row would catch that, but adds columns to review.csv, and any edit to a row would void its marks.
 - **How are rows marked as different people?** The spec doesn't say. Here a person writes `yes` beside a pair in the review file, and passes that file to the next run.
 - **Should a reviewer be able to mark two rows as the same person?** The spec has only marks that keep rows apart, so there is no such mark. To join a doubtful pair, correct an export.
 - **Are "A. Lee" and "Ann Lee" two names?** They're taken to be, which is the safer reading. So a mailbox doesn't merge them unless a phone number matches too.
@@ -21,6 +20,7 @@
 5. Every value in the output names the row that it came from, and no value is lost.
 6. A run never overwrites a file, and never leaves half a result.
 7. A `yes` is never ignored. It's applied and handed on in review.csv, or the run is refused.
+8. A mark with checks never applies to a row whose filled cells have changed.
 
 ## Other rules
 
@@ -58,7 +58,9 @@
 - Two contacts are listed once, by their strongest pair of rows, and not at all if a mark separates them.
 - Rows of one name that share only widespread values are each paired with the first of them, and not with one another.
 - review.csv ends with the run's marks, so the next run needs only the latest one. `--marks` may be repeated, and `no` is the same as a blank.
-- A file of marks is refused if it repeats one of the columns `different`, `row_a`, `row_b`, `name_a` and `name_b`.
+- A file of marks is refused if it repeats one of the columns `different`, `row_a`, `row_b`, `name_a`, `name_b`, `check_a` and `check_b`.
+- A check is `k` and twelve hex digits. It covers each filled cell, less the spaces around it, and the heading that it's under. So moving a column or adding a blank one changes no check, but renaming a filled one does, beyond the case and spacing that headings ignore.
+- A check matters only beside a `yes`. A mark that had none is handed on with its rows' checks as they are now.
 - A mark is refused if its row doesn't exist, or no longer has the name that the file gives. The name that an earlier release showed for the row, such as its firm's, is accepted too, so that older review files still apply.
 
 ### Output

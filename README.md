@@ -21,7 +21,9 @@ To mark two rows as different people, write `yes` in the `different` column of r
 
     tmp/main sample/crm.csv sample/shop.csv --country-code 44 --marks sample/marks.csv --out tmp/second
 
-**Don't add, remove or sort an export's rows once you have marks on it.** A mark names its rows by number, and a change is noticed only if the row's name no longer matches the one beside the mark.
+A mark names its rows by number, so each line of review.csv ends with `check_a` and `check_b`, short fingerprints of the two rows' filled cells. If an export changes so that a check beside a `yes` no longer fits, the run is refused. Correct the row's number, or blank the check if it's still the same person. A line that you add needs no checks.
+
+**Marks without checks, and marks on identical rows, can still move** when an export's rows are added, removed or sorted. Without a check, a change is noticed only if the row's name no longer matches the one beside the mark.
 
 Exports are UTF-8, with a header row. Columns are found by headings such as Name, First name, Surname, E-mail 2 and Mobile, and any others are carried along. List the most trusted export first. The exit code is 2 for bad input, 3 if the folder can't be created, and 1 if Python doesn't answer.
 

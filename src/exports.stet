@@ -1,5 +1,6 @@
 // Finds the name, mailbox and phone columns of an export by their headings.
 import unicode
+import ./checks { Checker }
 import ./names
 import ./naming { NameCell, NamePart }
 import ./sheets { InvalidFile, SheetRow }
@@ -11,7 +12,13 @@ pub data Cell { field: Field, text: Text }
 
 // One row of an export. `source` is like crm.csv:2, and `cells` leaves out the blank ones.
 // `former_name` is the name that the first release read from its cells, which old marks still use.
-pub data Record { source: Text, name_cells: List<NameCell>, former_name: Text, cells: List<Cell> }
+pub data Record {
+  source: Text,
+  check: Text,
+  name_cells: List<NameCell>,
+  former_name: Text,
+  cells: List<Cell>,
+}
 
 pub data Export { records: List<Record>, has_name_column: Bool }
 
@@ -90,9 +97,11 @@ pub fn parse(label: Str, bytes: [u8]) -> Export {
   }
 
   former_columns = find_name_columns(sheet.headings, former_name_part)
+  checker = Checker.new(sheet.headings.map(heading => words_of(heading).join("")))
   Export {
     records: sheet.rows.map(row => Record {
       source: "{label}:{row.number}",
+      check: checker.check_of(row.cells),
       name_cells: name_cells_of(row.cells, name_columns),
       former_name: naming.first_release_name(name_cells_of(row.cells, former_columns)),
       cells: filled_cells(row.cells, fields),

@@ -19,11 +19,18 @@ test "every row becomes a record, even an empty one" {
   expect parse("crm.csv", "name,email,City\nAnn,,Oslo\n,,\n").records == [
     Record {
       source: "crm.csv:2",
+      check: "k13b2d0beb7f5",  // Review files keep these, so no release may change them.
       name_cells: [NameCell { part: :full, text: "Ann" }],
       former_name: "Ann",
       cells: [Cell { field: :name, text: "Ann" }, Cell { field: :other("city"), text: "Oslo" }],
     },
-    Record { source: "crm.csv:3", name_cells: [], former_name: "", cells: [] },
+    Record {
+      source: "crm.csv:3",
+      check: "kef46db3751d8",
+      name_cells: [],
+      former_name: "",
+      cells: [],
+    },
   ]
 }
 

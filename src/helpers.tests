@@ -9,6 +9,7 @@ pub fn rows_from(lines: [Text]) -> List<Row> {
     [name, mailboxes, phones] = line.split('|').list() else panic("a line has three parts")
     built.push(Row {
       source: "x.csv:{index + 2}",
+      check: "k{index + 2}",
       written_name: name,
       name: Name.parse(name),
       mailboxes: mailboxes.words().map(word => "{word}"),

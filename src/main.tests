@@ -51,7 +51,7 @@ test "two exports are merged" with scenarios {
     expect rows_by_contact("a") == ["crm.csv:2; shop.csv:2", "crm.csv:3; shop.csv:3", "crm.csv:4"]
     expect lines_of("a/review.csv")[1..] == [
       "|crm.csv:3|crm.csv:4|Ann Lee|Bob Lee|2|3|45|the names conflict|"
-        + "different names; mailbox lees@x.com (on 3 rows)",
+        + "different names; mailbox lees@x.com (on 3 rows)|k60aed062622d|ke697a1950484",
     ]
   })
 }
@@ -400,8 +400,8 @@ test "a mark is refused once a namesake has taken its row's number" with scenari
     expect run_command("crm.csv --marks marks.csv -o a") == printed("2 rows, 2 contacts, 0 pairs")
 
     expect run_command("above/crm.csv --marks a/review.csv -o b") == refused(
-      "a/review.csv: row 2: crm.csv:2 has changed, so correct its number, "
-        + "or blank the check in `check_a` if it's still the same person"
+      "a/review.csv: row 2: crm.csv:2 no longer fits its check, so correct its number, "
+        + "or blank the check if it's still the same person"
     )
     expect read_file("b/contacts.csv") is none
 

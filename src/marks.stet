@@ -41,8 +41,8 @@ pub fn parse(bytes: [u8], rows: [Row]) -> List<Pair> {
       fail problem_in(line, "a row can't be different from itself")
     }
 
-    prove is_named(sheet, line, "row_a", rows, a)
-    prove is_named(sheet, line, "row_b", rows, b)
+    prove is_row_a(sheet, line, rows, a)
+    prove is_row_b(sheet, line, rows, b)
     marks.push(Pair.of(a, b))
   }
 
@@ -68,10 +68,23 @@ spec fn says_yes(sheet: Sheet, line: SheetRow) -> Bool {
 }
 
 spec fn is_about(sheet: Sheet, line: SheetRow, rows: [Row], pair: Pair) -> Bool {
-  (is_named(sheet, line, "row_a", rows, pair.first)
-      and is_named(sheet, line, "row_b", rows, pair.second))
-    or (is_named(sheet, line, "row_a", rows, pair.second)
-      and is_named(sheet, line, "row_b", rows, pair.first))
+  (is_row_a(sheet, line, rows, pair.first) and is_row_b(sheet, line, rows, pair.second))
+    or (is_row_a(sheet, line, rows, pair.second) and is_row_b(sheet, line, rows, pair.first))
+}
+
+spec fn is_row_a(sheet: Sheet, line: SheetRow, rows: [Row], position: Int) -> Bool {
+  is_named(sheet, line, "row_a", rows, position) and fits(sheet, line, "check_a", rows[position])
+}
+
+spec fn is_row_b(sheet: Sheet, line: SheetRow, rows: [Row], position: Int) -> Bool {
+  is_named(sheet, line, "row_b", rows, position) and fits(sheet, line, "check_b", rows[position])
+}
+
+// Whether any check that the line has under this heading is the row's.
+spec fn fits(sheet: Sheet, line: SheetRow, heading: Str, row: Row) -> Bool {
+  every index, cell in line.cells {
+    if is_headed(sheet, index, heading) { cell == "" or cell == row.check }
+  }
 }
 
 // Whether the line's cell under this heading is the source of this row, and of no other.
@@ -106,12 +119,13 @@ fn positions_by_source(rows: [Row]) -> Map<Text, Size> {
 }
 
 // The columns that describe one of a pair's two rows.
-type Side { source_column: Size, name_column: Size? }
+type Side { source_column: Size, name_column: Size?, check_column: Size? }
 
 fn Side.of(sheet: Sheet, letter: Str) -> Side {
   Side {
     source_column: required_column(sheet, "row_{letter}"),
     name_column: column(sheet, "name_{letter}"),
+    check_column: column(sheet, "check_{letter}"),
   }
 }
 
@@ -120,6 +134,13 @@ fn Side.find(self, line: SheetRow, positions: Map<Text, Size>, rows: [Row]) -> S
   position = positions.get(source) else fail problem_in(line, "the exports have no row {source}")
 
   // If an export has been sorted or made again, its row numbers now point at other people.
+  if @check_column is some(check_column)
+      and not line.cells[check_column].is_empty()
+      and line.cells[check_column] != rows[position].check {
+    advice = "correct its number, or blank the check if it's still the same person"
+    fail problem_in(line, "{source} no longer fits its check, so {advice}")
+  }
+
   if @name_column is some(name_column) and not line.cells[name_column].is_empty() {
     (marked_name, name) = (line.cells[name_column], rows[position].written_name)
     if not is_called(rows[position], marked_name)

@@ -9,7 +9,7 @@ fn refusal(text: Str) -> Text {
   "accepted"
 }
 
-const header = "row_a,row_b,different,name_a,name_b\n"
+const header = "row_a,row_b,different,name_a,name_b,check_a,check_b\n"
 
 test "only the pairs that say yes are marks" {
   text = """
@@ -40,13 +40,26 @@ test "a mark that can't be applied is refused" {
 test "a repeated column is refused, since a yes in the second would be missed" {
   expect refusal("row_a,row_b,different,Different\nx.csv:2,x.csv:3,,yes")
     == "it has more than one `different` column"
-  heading = each("row_a", "row_b", "name_a", "name_b")
+  heading = each("row_a", "row_b", "name_a", "name_b", "check_a", "check_b")
   expect refusal("{heading},{header}") == "it has more than one `{heading}` column"
 }
 
 test "a mark is refused if its row now holds someone else" {
   expect refusal("{header}x.csv:2,x.csv:3,yes,ann,dee")
     == `row 2: x.csv:3 is now "bob", and not "dee"`
+}
+
+test "a check may be blank, and matters only beside a yes" {
+  expect marks_in("{header}x.csv:3,x.csv:2,yes,,,{each("k3", "")},{each("k2", "")}")
+    == [Pair.of(0, 1)]
+  expect marks_in("{header}x.csv:2,x.csv:3,{each("no", "")},,,k8,k9").is_empty()
+}
+
+test "a check that doesn't fit is refused, whatever the name beside it" {
+  (checks, row) = each(("k9,k3", "x.csv:2"), ("k2,k9", "x.csv:3"), (",k2", "x.csv:3"))
+  expect refusal("{header}x.csv:2,x.csv:3,yes,ann,{each("bob", "dee", "")},{checks}")
+    == "row 2: {row} no longer fits its check, so correct its number, "
+      + "or blank the check if it's still the same person"
 }
 
 test "a mark from an earlier release still applies, under the name that it gave the row" {

@@ -110,7 +110,7 @@ pub fn review(people: People, outcome: Outcome) -> Table {
     }
 
     remarks: List<Text> = ["{doubt.evidence.score()}", doubt.reason.text, describe(doubt.evidence)]
-    table.add_cell_by_cell(pair_cells("", doubt.pair, people.rows, outcome.contacts) + remarks)
+    table.add_cell_by_cell(pair_cells("", doubt.pair, remarks, people.rows, outcome.contacts))
   }
 
   for mark in people.marks {
@@ -126,7 +126,7 @@ pub fn review(people: People, outcome: Outcome) -> Table {
     }
 
     remarks: List<Text> = ["", "marked as different people", ""]
-    table.add_cell_by_cell(pair_cells("yes", mark, people.rows, outcome.contacts) + remarks)
+    table.add_cell_by_cell(pair_cells("yes", mark, remarks, people.rows, outcome.contacts))
   }
 
   table
@@ -134,7 +134,7 @@ pub fn review(people: People, outcome: Outcome) -> Table {
 
 const review_header: List<Text> = [
   "different", "row_a", "row_b", "name_a", "name_b", "contact_a", "contact_b", "score", "reason",
-  "evidence",
+  "evidence", "check_a", "check_b",
 ]
 
 spec fn is_review_line(line: [Text], people: People, outcome: Outcome) -> Bool {
@@ -142,7 +142,7 @@ spec fn is_review_line(line: [Text], people: People, outcome: Outcome) -> Bool {
     or any doubt in outcome.doubts { is_line_for(line, "", doubt.pair, people.rows) }
 }
 
-// This covers the five columns that the next run reads.
+// This covers the seven columns that the next run reads.
 spec fn is_line_for(line: [Text], answer: Str, pair: Pair, rows: [Row]) -> Bool {
   line.size == review_header.size
     and pair.second < rows.size
@@ -151,12 +151,31 @@ spec fn is_line_for(line: [Text], answer: Str, pair: Pair, rows: [Row]) -> Bool 
     and line[2] == rows[pair.second].source
     and line[3] == rows[pair.first].written_name
     and line[4] == rows[pair.second].written_name
+    and line[10] == rows[pair.first].check
+    and line[11] == rows[pair.second].check
 }
 
-fn pair_cells(answer: Str, pair: Pair, rows: [Row], contacts: Contacts) -> List<Text> {
+fn pair_cells(
+  answer: Str,
+  pair: Pair,
+  remarks: [Text],
+  rows: [Row],
+  contacts: Contacts,
+) -> List<Text> {
   (a, b) = (rows[pair.first], rows[pair.second])
   (contact_a, contact_b) = (contacts.contact_of[pair.first], contacts.contact_of[pair.second])
-  [answer, a.source, b.source, a.written_name, b.written_name, "{contact_a + 1}", "{contact_b + 1}"]
+  var cells: List<Text> = [
+    answer,
+    a.source,
+    b.source,
+    a.written_name,
+    b.written_name,
+    "{contact_a + 1}",
+    "{contact_b + 1}",
+  ]
+  cells.extend(remarks)
+  cells.extend([a.check, b.check])
+  cells
 }
 
 fn describe(evidence: Evidence) -> Text {

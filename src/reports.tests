@@ -34,6 +34,8 @@ test "a doubtful pair is listed with its reason and evidence" {
       "85",
       "the names conflict",
       "different names; mailbox m (on 2 rows); phone p (on 3 rows)",
+      "k2",
+      "k3",
     ],
   ]
 }

@@ -13,6 +13,7 @@ pub data Value { field: Field, written: Text, key: Text? = none, problem: Text? 
 
 pub data Row {
   source: Text,
+  check: Text,  // A fingerprint of its filled cells.
   written_name: Text,
   former_names: List<Text> = [],  // Any other `written_name` that an earlier release gave it.
   name: Name,
@@ -42,6 +43,7 @@ pub fn prepare(records: [Record], country: CountryCode?) -> List<Row> {
 // is left open, and so is how a mailbox or a number gets its key.
 spec fn is_row_of(row: Row, record: Record) -> Bool {
   row.source == record.source
+    and row.check == record.check
     and every cell in record.cells { holds_cell(row.values, cell) }
     and every value in row.values {
       (value.field is :name and value.written == row.written_name)
@@ -151,6 +153,7 @@ fn row_of(
 
   Row {
     source: record.source,
+    check: record.check,
     written_name,
     former_names: named.former,
     name: Name {},
