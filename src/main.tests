@@ -410,6 +410,20 @@ test "a mark is refused once a namesake has taken its row's number" with scenari
   })
 }
 
+test "a Jr or Sr counts, though its whole name gives way to the parts" with scenarios {
+  people = """
+    Name,First Name,Last Name,Email
+    J. Smith Jr,John,Smith,smiths@home.example
+    J. Smith Sr,John,Smith,smiths@home.example
+    Mr Kipling Ltd,Ann,Lee,ann@lee.example
+    Ms Ann Lee,Ann,Lee,ann@lee.example
+    """
+  with_tool(() => {
+    expect merge_exports([("crm.csv", people)]) == printed("4 rows, 3 contacts, 1 pair")
+    expect merged_names() == ["John Smith Jr", "John Smith Sr", "Ann Lee"]
+  })
+}
+
 table Note  | text: Str {
   blank     | ""
   plain     | "Leeds"
