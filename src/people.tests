@@ -161,6 +161,10 @@ table Arrangement          | header: Str               | line: Str {
   generation_in_given_name | "Title,First,Last"        | "<title>,<given> <jr>,<family>"
   title_in_family_name     | "First name,Name"         | "<given>,<title> <family> <jr>"
   title_twice              | "Title,First,Last,Suffix" | "<title>,<title> <given>,<family>,<jr>"
+  nickname_and_parts       | "Name,First,Last"         | "<title> Bo <family> <jr>,<given>,<family>"
+  reversed_and_parts       | "Name,First,Last"         | `"<family> <jr>, <title> Bo",<given>,<family>`
+  contact_and_parts        | "Contact Name,First,Last" | "<title> <family>,<given>,<family> <jr>"
+  nickname_and_title       | "Title,Name,First,Last"   | "<title>,Bo <family> <jr>,<given>,<family>"
 }
 
 test "a title and a generation mean the same in every arrangement" {
