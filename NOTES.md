@@ -33,6 +33,7 @@
 - A cell with only "Unknown", "n/a", "None", "NULL", "No name", punctuation or an address counts as blank. A row that has no other name shows the first such cell, and is compared only by its Mr or Mrs.
 - Its whole name is its Contact Name or Contact Person (the leftmost), if filled, and otherwise the leftmost filled whole-name column. Of several columns for one part, too, the leftmost filled one counts.
 - If its given and family names are both filled, its name is put together from its parts. But the whole name is kept if it begins with that given name and ends with that family name, read as names are for comparison, and has any Mrs or Jr that's in their cells. "Smith Jr, John" is kept too.
+- A whole name that gives way, and ends with that family name, lends the parts its man's or woman's title and its generation, each where they have none. They're shown in their usual spelling, such as Mrs and Jr. "Mr & Mrs Smith" lends no title.
 - With a given name and no family name, the given name goes in front of a whole name that lacks it. With a family name and no given name, the family name goes after one that lacks it.
 - A title or suffix in its own column is added to a name that lacks it.
 - The chosen name is the one that's compared and shown. The other name cells are still in values.csv.

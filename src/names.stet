@@ -46,6 +46,12 @@ pub fn Name.parse(folded: Str) -> Name { Name.parse_beside(folded, other_words: 
 // Reads a given or family name that has a cell to itself, such as "smith jr".
 pub fn Name.parse_part(folded: Str) -> Name { Name.parse_beside(folded, other_words: 1) }
 
+// The words of a part that's known not to be a placeholder, even if it's spelled Null.
+pub fn words_of_part(folded: Str) -> List<Text> {
+  words = Name.parse_part(folded).words
+  if words.is_empty() { folded.words().map(word => "{word}") } else { words }
+}
+
 // `other_words` counts the words of the name that aren't in `folded`.
 fn Name.parse_beside(folded: Str, other_words: Size) -> Name {
   require other_words <= 1
@@ -159,6 +165,26 @@ fn Name.take_stray_generation(edit self, edit words: List<Text>) {
     }
   }
 }
+
+// The man's or woman's title in a folded name, as it's usually written. A couple has neither.
+pub fn written_title(folded: Str) -> Text? {
+  name = Name.parse(folded)
+  gender = try name.gender
+  is_couple =
+    name.words.any(word => gender_of_title(word) is not none and not also_family_names.has(word))
+  if is_couple { return none }
+
+  // In "Dame, Ms Ann", the title is the one that isn't part of the name.
+  titles = folded.split_in(ascii_set(" ,")).filter(word => gender_of_title(word) == gender)
+  capitalized(try titles.min_by(title => name.words.has(title)))
+}
+
+pub fn Name.written_generation(self) -> Text? {
+  generation = try @generation
+  if generation is "jr" | "sr" { capitalized(generation) } else { generation.upper_ascii() }
+}
+
+fn capitalized(word: Str) -> Text { "{word[..1].upper_ascii()}{word[1..]}" }
 
 // Names that agree as `:same` have the same key. It's empty for a missing name.
 pub fn Name.key(self) -> Text { @words.join(" ") }

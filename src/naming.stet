@@ -23,10 +23,13 @@ pub fn name_row(
 ) -> Naming {
   // If "n/a" hid the names beside it, their rows would have nothing to keep them apart.
   real_cells = cells.filter(cell => not is_placeholder(cell, folded))
-  name = or_display_name(choose(leftmost(real_cells), folded), display_names)
+  parts = leftmost(real_cells)
+  basic = basic_name(parts, folded)
+  name = or_display_name(filled_out(basic, parts, folded), display_names)
   chosen = if name.is_empty() { stand_in(cells) } else { name }
 
   var former: List<Text> = [or_display_name(former_name, display_names)]
+  if not basic.is_empty() { former.push(basic) }
   if real_cells.size < cells.size { former.push(second_release_name(cells, folded)) }
   Naming { former: former.filter(each => each != chosen), chosen }
 }
@@ -65,19 +68,58 @@ fn leftmost(cells: [NameCell]) -> NameParts {
   parts
 }
 
-fn choose(parts: NameParts, folded: Map<Text, Text>) -> Text {
-  whole = (parts.get(:contact) else parts.get(:full)) else return put_together(parts, "")
-  given = parts.get(:given) else return with_family_name(parts, whole, folded)
+fn whole_name(parts: NameParts) -> Text? { parts.get(:contact) else parts.get(:full) }
 
-  whole_read = Name.parse(look_up(folded, whole))
-  given_name = Name.parse_part(look_up(folded, given))
-  if parts.get(:family) is some(family) {
-    is_kept = whole_read.runs_from(given_name, Name.parse_part(look_up(folded, family)))
-    return put_together(parts, if is_kept { whole } else { "" })
+// Chooses between the whole name and the parts. The third release stopped here.
+fn basic_name(parts: NameParts, folded: Map<Text, Text>) -> Text {
+  whole = whole_name(parts) else return put_together(parts, "")
+  given = parts.get(:given) else return with_family_name(parts, whole, folded)
+  if parts.has(:family) {
+    return put_together(parts, if gives_way(whole, parts, folded) { "" } else { whole })
   }
 
   // Beside First name, a Name column often holds just the family name.
-  put_together(parts, if whole_read.has(given_name) { whole } else { "{given} {whole}" })
+  has_given = Name.parse(look_up(folded, whole)).has(Name.parse_part(look_up(folded, given)))
+  put_together(parts, if has_given { whole } else { "{given} {whole}" })
+}
+
+fn gives_way(whole: Str, parts: NameParts, folded: Map<Text, Text>) -> Bool {
+  given = Name.parse_part(look_up(folded, parts.get(:given) else return false))
+  family = Name.parse_part(look_up(folded, parts.get(:family) else return false))
+  not Name.parse(look_up(folded, whole)).runs_from(given, family)
+}
+
+// Adds what the cells that `basic_name` passed over have to tell two people apart.
+fn filled_out(basic: Str, parts: NameParts, folded: Map<Text, Text>) -> Text {
+  whole = whole_name(parts) else return basic
+  if gives_way(whole, parts, folded) { return put_together(with_loans(parts, whole, folded), "") }
+  basic
+}
+
+// "Mr J. Smith Jr" lends John and Smith its Mr and its Jr, but "Mr Kipling Ltd" lends them nothing.
+fn with_loans(parts: NameParts, whole: Str, folded: Map<Text, Text>) -> NameParts {
+  lender = Name.parse(look_up(folded, whole))
+  if not lender.words.ends_with(names.words_of_part(look_up(folded, parts[:family]))) {
+    return parts
+  }
+
+  own_cells =
+    NamePart.all.filter_map(part => if part is :contact | :full { none } else { parts.get(part) })
+  own = Name.parse(own_cells.map(cell => look_up(folded, cell)).join(" "))
+  var lent = copy parts
+  if own.gender is none and names.written_title(look_up(folded, whole)) is some(title) {
+    lent[:prefix] = if parts.get(:prefix) is some(prefix) { "{prefix} {title}" } else { title }
+  }
+
+  if own.generation is none and lender.written_generation() is some(generation) {
+    lent[:suffix] = if parts.get(:suffix) is some(suffix) {
+      "{generation} {suffix}"
+    } else {
+      generation
+    }
+  }
+
+  lent
 }
 
 // Beside Surname, a Name column often holds just the given name.
@@ -106,7 +148,7 @@ fn second_release_name(cells: [NameCell], folded: Map<Text, Text>) -> Text {
     _ = parts.swap_remove(:contact)
   }
 
-  choose(parts, folded)
+  basic_name(parts, folded)
 }
 
 fn look_up(folded: Map<Text, Text>, cell: Str) -> Text {

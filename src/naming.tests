@@ -42,6 +42,26 @@ test "any other whole name gives way to the parts" {
   expect name_in("Name,First,Last\nJ Smith,Mrs J,Smith") == "Mrs J Smith"
 }
 
+test "a whole name that gives way lends the title and generation that its parts lack" {
+  (line, name) = each(
+    (",MRS. J. SMITH,Jane,Smith,", "Mrs Jane Smith"),
+    (`Prof,"Smith, Sir J., III",John,Smith,PhD`, "Prof Sir John Smith III PhD"),
+    (`,"Dame, Ms A.",Ann,Dame,`, "Ms Ann Dame"),
+    (",Mr J. Null Jr,John,Null,", "Mr John Null Jr"),
+    ("Mrs,Mr J. Smith,Jane,Smith,", "Mrs Jane Smith"),
+    (",Mr J. Smith,Mrs Jane,Smith,", "Mrs Jane Smith"),
+    (",Mr J. Smith Sr,John,Smith,Jr", "Mr John Smith Jr"),
+    (",Dr J. Smith PhD,John,Smith,", "John Smith"),
+  )
+  expect name_in("Title,Name,First,Last,Suffix\n{line}") == name
+}
+
+test "a firm or a couple lends no title" {
+  family = each("Lee", "Null")
+  whole = each("Mr Kipling Ltd", "Mr {family} Ltd II", "Mr & Mrs {family}")
+  expect name_in("Name,First,Last\n{whole},Ann,{family}") == "Ann {family}"
+}
+
 test "a given name goes in front of a whole name that lacks it" {
   expect name_in(each("First name,Name\nAnn,Lee", "Name,First,Last\nLee,Ann,")) == "Ann Lee"
   expect name_in("Title,First name,Name,Suffix\nMr,John,Johnson,Jr") == "Mr John Johnson Jr"
