@@ -424,6 +424,21 @@ test "a Jr or Sr counts, though its whole name gives way to the parts" with scen
   })
 }
 
+test "a middle name counts beside a whole name" with scenarios {
+  rays = """
+    Name,First Name,Middle Name,Last Name,Email
+    Tom Ray,Tom,Adam,Ray,rays@home.example
+    Tom Ray,Tom,Brian,Ray,rays@home.example
+    """
+  header = each("First name,Middle name,Name", "Name,Middle Name,Surname")
+  fair = "{header},Email\nTom,Brian,Ray,rays@home.example"
+  with_tool(() => {
+    expect merge_exports([("crm.csv", rays), ("fair.csv", fair)])
+      == printed("3 rows, 2 contacts, 1 pair")
+    expect merged_names() == ["Tom Adam Ray", "Tom Brian Ray"]
+  })
+}
+
 table Note  | text: Str {
   blank     | ""
   plain     | "Leeds"
