@@ -183,6 +183,39 @@ test "a title and a generation mean the same in every arrangement" {
   expect name.gender == gender and (name.generation else "") == generation.lower_ascii()
 }
 
+// The cells that exports have beside a Middle Name column.
+table BesideMiddle   | header: Str               | line: Str {
+  parts              | "Title,First,Last,Suffix" | "<title>,<given>,<family>,<jr>"
+  whole_and_parts    | "Name,First,Last"         | "<title> <given> <family> <jr>,<given>,<family>"
+  reversed_and_parts | "Name,First,Last"         | `"<family> <jr>,<title> <given>",<given>,<family>`
+  full_and_parts     | "Name,First,Last"         | "<title> <given> <middle> <family> <jr>,<given>,<family>"
+  nickname_and_parts | "Name,First,Last"         | "<title> Bo <family> <jr>,<given>,<family>"
+  family_as_name     | "First,Name"              | "<title> <given>,<family> <jr>"
+  rest_as_name       | "First,Name"              | "<title> <given>,<middle> <family> <jr>"
+  given_and_whole    | "First,Name"              | "<given>,<title> <given> <family> <jr>"
+  given_and_full     | "First,Name"              | "<given>,<title> <given> <middle> <family> <jr>"
+  given_as_name      | "Name,Surname"            | "<title> <given>,<family> <jr>"
+  forenames_as_name  | "Name,Surname"            | "<title> <given> <middle>,<family> <jr>"
+  contact_and_family | "Contact Name,Surname"    | `"<family>, <title> <given>, <jr>",<family>`
+  full_and_family    | "Name,Surname"            | "<title> <given> <middle> <family> <jr>,<family>"
+}
+
+test "whatever is beside a middle name, the name has it once, in the middle" {
+  beside = each(BesideMiddle.all)
+  (title, generation) = each(("", ""), ("Mr", "Jr"))
+  (given, family) = each(("John", "Smith"), ("Mary Ann", "van Dyke"))
+  middle = each("Adam", "B", "Cy Dee")
+  line = beside.line
+    .replace("<title>", title)
+    .replace("<given>", given)
+    .replace("<middle>", middle)
+    .replace("<family>", family)
+    .replace("<jr>", generation)
+  export = exports.parse("x", "Middle Name,{beside.header}\n{middle},{line}")
+  expect rows.prepare(export.records, none)[0].name
+    == Name.parse("{title} {given} {middle} {family} {generation}".lower_ascii())
+}
+
 table Filler | text: Str {
   unknown    | "Unknown"
   not_given  | "n/a"
