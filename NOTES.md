@@ -4,7 +4,6 @@
 - **How are rows marked as different people?** The spec doesn't say. Here a person writes `yes` beside a pair in the review file, and passes that file to the next run.
 - **Should a reviewer be able to mark two rows as the same person?** The spec has only marks that keep rows apart, so there is no such mark. To join a doubtful pair, correct an export.
 - **Are "A. Lee" and "Ann Lee" two names?** They're taken to be, which is the safer reading. So a mailbox doesn't merge them unless a phone number matches too.
-- **Should a whole name that gives way to its parts still keep rows apart?** Only the chosen name is compared. So beside John and Smith, "J. Smith Jr" and "J. Smith Sr" are both John Smith, and a mailbox merges them. So it does two Contact Names beside a firm in First and Last Name. A middle name's column is likewise unused beside a whole name, so John Adam and John Brian Smith merge if both have the Name "John Smith". The unchosen cells could keep rows apart instead, which would send more true matches to review.
 - **Is a lone family name, a firm's name or no name enough to merge on?** It is now. Two rows called Lee merge on a mailbox, as under `Initials,Surname`, and so do two rows named only by "Acme <info@acme.example>". Two rows without names merge on a mailbox and a number. They could all go to review instead.
 - **Should a whole contact that matches two people equally well wait for review?** Only a single row does. If two rows of J Smith have joined, and one matches John and the other Jane, both go to whoever is first, and the other pair is listed for review.
 - **Is Contact Number a phone column?** It isn't, since it may be an id. Its numbers are carried along, and aren't evidence.
@@ -35,6 +34,7 @@
 - If its given and family names are both filled, its name is put together from its parts. But the whole name is kept if it begins with that given name and ends with that family name, read as names are for comparison, and has any Mrs or Jr that's in their cells. "Smith Jr, John" is kept too.
 - A whole name that gives way, and ends with that family name, lends the parts its man's or woman's title and its generation, each where they have none. They're shown in their usual spelling, such as Mrs and Jr. "Mr & Mrs Smith" lends no title.
 - With a given name and no family name, the given name goes in front of a whole name that lacks it. With a family name and no given name, the family name goes after one that lacks it.
+- A filled middle name goes after the given name, in a name that would otherwise have only given and family names. If just one of those two has its own cell, any further words are taken to belong to the other, as in "John van Dyke", unless they include an initial or match the middle name. If neither has, only a name of two words gets it.
 - A title or suffix in its own column is added to a name that lacks it.
 - The chosen name is the one that's compared and shown. The other name cells are still in values.csv.
 

@@ -5,3 +5,8 @@ pub port Folding {
   // Commas are kept, since they show that the family name comes first.
   fold(names: [Text]) readonly within forever -> List<Text>
 }
+
+// Returns the folded form of a name cell, or of a piece of one.
+pub fn look_up(folded: Map<Text, Text>, text: Str) -> Text {
+  folded.get(text) else panic("every name cell has been folded")
+}

@@ -75,6 +75,7 @@ test "a mark from an earlier release still applies, under the name that it gave 
     ("Name,Contact First Name,Contact Last Name,Middle\nAcme Ltd,Ann,Lee,NULL", "Ann NULL Lee"),
     ("Contact Name,Name,Email\nNULL,n/a,Ann Lee <info@acme.example>", "n/a"),
     ("Name,First,Last\nMr J. Smith Jr,John,Smith", "John Smith"),
+    ("Name,Middle Name,Surname\nJohn,Adam,Smith", "John Smith"),
   )
   prepared = preparation.prepare(exports.parse("x", "{export}\n,").records, none)
   expect parse("{header}x:2,x:3,yes,{each(former_name, prepared[0].written_name)}", prepared)

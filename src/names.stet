@@ -202,6 +202,27 @@ pub fn Name.runs_from(self, given: Name, family: Name) -> Bool {
     and @has_title_and_generation_of(family)
 }
 
+// Counts the words that `middle` belongs after. It's none if the name lacks a given or a family
+// name, or already has a middle one. `given` and `family` are empty unless they have their own
+// cells.
+pub fn Name.place_for_middle(self, given: [Text], middle: [Text], family: [Text]) -> Size? {
+  (start, end) = (max(given.size, 1), @words.size - max(family.size, 1))
+  if start > end { return none }
+
+  // A given name of Mary Ann may have its Ann repeated as the middle name.
+  inner = Name { words: @words[1..@words.size - 1] }
+  if inner.has(Name { words: middle }) { return none }
+  if start == end { return start }
+
+  // If just one end has a cell, these may be the rest of the other, like the van of van Dyke.
+  between = @words[start..end]
+  is_middle_name = given.is_empty() == family.is_empty()
+    or between.any(word => is_initial(word))
+    or middle_names_match(between, middle)
+    or middle_names_match(middle, between)
+  if is_middle_name { none } else if given.is_empty() { end } else { start }
+}
+
 // Whether adding `part` would tell nothing new.
 pub fn Name.covers(self, part: Name) -> Bool {
   not part.words.is_empty() and @has(part) and @has_title_and_generation_of(part)
@@ -266,10 +287,12 @@ fn middle_names_match(few: [Text], many: [Text]) -> Bool {
 
 fn words_match(a: Str, b: Str) -> Bool { a == b or is_initial_of(a, b) or is_initial_of(b, a) }
 
-// A character of three bytes or more, as in Chinese or Korean, is a name and not an initial.
 fn is_initial_of(initial: Str, word: Str) -> Bool {
-  initial.size <= 2 and initial.char_count() == 1 and word.starts_with(initial)
+  is_initial(initial) and word.starts_with(initial)
 }
+
+// A character of three bytes or more, as in Chinese or Korean, is a name and not an initial.
+fn is_initial(word: Str) -> Bool { word.size <= 2 and word.char_count() == 1 }
 
 // Whether one letter was changed, added or dropped, or two were swapped. The first and last letters
 // have to agree, which keeps Petrov and Petrova apart.

@@ -1,6 +1,8 @@
 // Chooses a row's name from its name cells, one of which may well hold a firm's name.
 import unicode
+import ./folding { look_up }
 import ./names { Name }
+import ./splicing
 
 // These are in the order that a name is written. `contact` and `full` are both whole names.
 pub type NamePart = prefix | contact | full | given | middle | family | suffix
@@ -14,7 +16,19 @@ type NameParts = Map<NamePart, Text>
 // `former` is what earlier releases called the row, which old marks still use.
 pub data Naming { chosen: Text, former: List<Text> }
 
-// `folded` has the folded form of each cell, and `display_names` come from the row's mailboxes.
+// What `name_row` needs folded: each cell, and its pieces if a middle name may go between two.
+pub fn texts_to_fold(cells: [NameCell]) -> List<Text> {
+  var texts = cells.map(cell => cell.text)
+  if cells.any(cell => cell.part is :middle) and cells.any(cell => cell.part is :contact | :full) {
+    for cell in cells {
+      texts.append(splicing.pieces_of(cell.text).map(piece => piece.text))
+    }
+  }
+
+  texts
+}
+
+// `folded` covers `texts_to_fold`, and `display_names` come from the row's mailboxes.
 pub fn name_row(
   cells: [NameCell],
   former_name: Str,
@@ -93,15 +107,29 @@ fn gives_way(whole: Str, parts: NameParts, folded: Map<Text, Text>) -> Bool {
 fn filled_out(basic: Str, parts: NameParts, folded: Map<Text, Text>) -> Text {
   whole = whole_name(parts) else return basic
   if gives_way(whole, parts, folded) { return put_together(with_loans(parts, whole, folded), "") }
-  basic
+  with_middle_name(basic, parts, folded) else basic
+}
+
+// Returns none if the row has no middle name, or the name has no place for it.
+fn with_middle_name(name: Str, parts: NameParts, folded: Map<Text, Text>) -> Text? {
+  middle = try parts.get(:middle)
+  read = Name.parse(splicing.pieces_of(name).map(piece => look_up(folded, piece.text)).join(" "))
+  place = try read.place_for_middle(
+    words_of(parts, :given, folded),
+    words_of(parts, :middle, folded),
+    words_of(parts, :family, folded),
+  )
+  splicing.insert_after(name, read.words[..place], middle, folded)
+}
+
+fn words_of(parts: NameParts, part: NamePart, folded: Map<Text, Text>) -> List<Text> {
+  names.words_of_part(look_up(folded, parts.get(part) else return []))
 }
 
 // "Mr J. Smith Jr" lends John and Smith its Mr and its Jr, but "Mr Kipling Ltd" lends them nothing.
 fn with_loans(parts: NameParts, whole: Str, folded: Map<Text, Text>) -> NameParts {
   lender = Name.parse(look_up(folded, whole))
-  if not lender.words.ends_with(names.words_of_part(look_up(folded, parts[:family]))) {
-    return parts
-  }
+  if not lender.words.ends_with(words_of(parts, :family, folded)) { return parts }
 
   own_cells =
     NamePart.all.filter_map(part => if part is :contact | :full { none } else { parts.get(part) })
@@ -149,10 +177,6 @@ fn second_release_name(cells: [NameCell], folded: Map<Text, Text>) -> Text {
   }
 
   basic_name(parts, folded)
-}
-
-fn look_up(folded: Map<Text, Text>, cell: Str) -> Text {
-  folded.get(cell) else panic("every name cell has been folded")
 }
 
 // Writes out the name that has `whole` as its whole name, or has none if that's empty.

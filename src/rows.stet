@@ -82,7 +82,7 @@ spec fn pieces_of(cell: Cell) -> List<Text> {
 // Folds each different text in the name columns once.
 fn fold_name_cells(records: [Record]) -> Map<Text, Text> {
   var distinct = Set<Text>()
-  for record in records { distinct.extend(record.name_cells.map(cell => cell.text)) }
+  for record in records { distinct.extend(naming.texts_to_fold(record.name_cells)) }
 
   texts = distinct.keys()
   folded = fold_names(texts)
