@@ -439,6 +439,24 @@ test "a middle name counts beside a whole name" with scenarios {
   })
 }
 
+test "Contact Names tell two people apart, though a firm's name is chosen" with scenarios {
+  books = """
+    Contact {each("Name", "Person")},First Name,Last Name,Email
+    Ann Lee,Acme,Ltd,info@acme.example
+    Bob Ray,Acme,Ltd,info@acme.example
+    "Lee, Ann",Acme,Ltd,info@acme.example
+    """
+  with_tool(() => {
+    expect merge_exports([("books.csv", books)]) == printed("3 rows, 2 contacts, 1 pair")
+    expect merged_names() == ["Acme Ltd", "Acme Ltd"]
+    expect saved_table("review.csv")[1][7..10] == [
+      "45",
+      "the names conflict",
+      "different names (Contact Names Ann Lee and Bob Ray); mailbox info@acme.example (on 3 rows)",
+    ]
+  })
+}
+
 table Note  | text: Str {
   blank     | ""
   plain     | "Leeds"
