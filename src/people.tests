@@ -216,6 +216,41 @@ test "whatever is beside a middle name, the name has it once, in the middle" {
     == Name.parse("{title} {given} {middle} {family} {generation}".lower_ascii())
 }
 
+// `person` is who the cell has to mean, and is empty if it could be either.
+table ContactCell | text: Str    | person: Str {
+  ann             | "Ann Lee"    | "ann"
+  ann_reversed    | `"LEE, Ánn"` | "ann"
+  alan            | "Alan Lee"   | "alan"
+  initial         | "A. Lee"     | ""
+  placeholder     | "n/a"        | ""
+  blank           | ""           | ""
+}
+
+// Everyone has the same mailbox and number.
+table ContactLayout | header: Str                              | line: Str {
+  alone             | "Contact Name"                           | "<cell>"
+  beside_firm       | "Contact Name,First,Last"                | "<cell>,Acme,Ltd"
+  beside_initial    | "First,Last,Contact Person"              | "A,Lee,<cell>"
+  after_placeholder | "Contact Name,Contact Person,First,Last" | "-,<cell>,Acme,Ltd"
+  after_firm        | "Contact Name,Contact Person"            | "Acme Ltd,<cell>"
+}
+
+test "whatever names are chosen, no contact has two people as its Contact Name" (
+  drawn: List<(ContactLayout, ContactCell)>,
+) {
+  var records = List<exports.Record>()
+  for index, (layout, cell) in drawn {
+    line = "{layout.line.replace("<cell>", cell.text)},info@acme.example,020 7946 0001"
+    records.append(exports.parse("{index}", "{layout.header},Email,Phone\n{line}").records)
+  }
+
+  people = People { rows: rows.prepare(records, none), marks: Set() }
+  for members in merging.merge(people, 1000).contacts.members {
+    meant = members.map(row => drawn[row].1.person)
+    expect not (meant.has("ann") and meant.has("alan"))
+  }
+}
+
 table Filler | text: Str {
   unknown    | "Unknown"
   not_given  | "n/a"
