@@ -20,6 +20,7 @@
 6. A run never overwrites a file, and never leaves half a result.
 7. A `yes` is never ignored. It's applied and handed on in review.csv, or the run is refused.
 8. A mark with checks never applies to a row whose filled cells have changed.
+9. No contact holds two rows whose Contact Names conflict, even through other rows.
 
 ## Other rules
 
@@ -37,6 +38,7 @@
 - A filled middle name goes after the given name, in a name that would otherwise have only given and family names. If just one of those two has its own cell, any further words are taken to belong to the other, as in "John van Dyke", unless they include an initial or match the middle name. If neither has, only a name of two words gets it.
 - A title or suffix in its own column is added to a name that lacks it.
 - The chosen name is the one that's compared and shown. The other name cells are still in values.csv.
+- Two rows whose Contact Names conflict have conflicting names, whichever were chosen, and review.csv's evidence gives both. A Contact Person counts as a Contact Name, and a bare Contact doesn't. If a row has both, the second from the left is compared only with others under its own heading.
 
 ### Names
 - Case, Latin accents, punctuation, and the titles and degrees in README.md are ignored, and "Lee, Ann" is Ann Lee.
@@ -57,7 +59,7 @@
 
 ### Review and marks
 - Two contacts are listed once, by their strongest pair of rows, and not at all if a mark separates them.
-- Rows of one name that share only widespread values are each paired with the first of them, and not with one another.
+- Rows of one name that share only widespread values are each paired with the first of them, and not with one another. If a row's Contact Name conflicts with that one's, it's paired with the first that has the same Contact Name, or else with the first that has none. A merely similar one isn't looked for.
 - review.csv ends with the run's marks, so the next run needs only the latest one. `--marks` may be repeated, and `no` is the same as a blank.
 - A file of marks is refused if it repeats one of the columns `different`, `row_a`, `row_b`, `name_a`, `name_b`, `check_a` and `check_b`.
 - A check is `k` and twelve hex digits. It covers each filled cell, less the spaces around it, and the heading that it's under. So moving a column or adding a blank one changes no check, but renaming a filled one does, beyond the case and spacing that headings ignore.

@@ -58,13 +58,13 @@ pub data Evidence {
 
 // Only the rarest shared mailbox and number count, so two role mailboxes are no better than one.
 pub fn Census.compare(self, a: Row, b: Row) -> Evidence {
-  claim result.names == names.compare(a.name, b.name)
+  claim result.names == a.compare_names(b)
   claim (result.mailbox is not none) == a.mailboxes.any(key => b.mailboxes.has(key))
   claim (result.phone is not none) == a.phones.any(key => b.phones.has(key))
 
   name_holders = max(count_holders(@names, a.name.key()), count_holders(@names, b.name.key()))
   Evidence {
-    names: names.compare(a.name, b.name),
+    names: a.compare_names(b),
     name_frequency: @frequency(name_holders),
     mailbox: @rarest_shared(a.mailboxes, b.mailboxes, @mailboxes),
     phone: @rarest_shared(a.phones, b.phones, @phones),

@@ -1,6 +1,7 @@
 // Finds the name, mailbox and phone columns of an export by their headings.
 import unicode
 import ./checks { Checker }
+import ./contact_names { ContactCell }
 import ./names
 import ./naming { NameCell, NamePart }
 import ./sheets { InvalidFile, SheetRow }
@@ -16,6 +17,7 @@ pub data Record {
   source: Text,
   check: Text,
   name_cells: List<NameCell>,
+  contact_cells: List<ContactCell>,
   former_name: Text,
   cells: List<Cell>,
 }
@@ -90,6 +92,9 @@ pub fn parse(label: Str, bytes: [u8]) -> Export {
   sheet = sheets.parse(bytes)
   var fields = List.filled_by(sheet.headings.size, index => field_for(sheet.headings[index], index))
   var name_columns = find_name_columns(sheet.headings, name_part)
+  contact_columns = name_columns
+    .filter(column => column.part is :contact)
+    .map(column => (column.index, letters_of(sheet.headings[column.index])))
   if not hold_a_name(name_columns) { add_bare_columns(edit name_columns, edit fields) }
   if fields.all(field => field is :other(_))
       and name_columns.all(column => column.part is :prefix) {
@@ -97,12 +102,15 @@ pub fn parse(label: Str, bytes: [u8]) -> Export {
   }
 
   former_columns = find_name_columns(sheet.headings, former_name_part)
-  checker = Checker.new(sheet.headings.map(heading => words_of(heading).join("")))
+  checker = Checker.new(sheet.headings.map(heading => letters_of(heading)))
   Export {
     records: sheet.rows.map(row => Record {
       source: "{label}:{row.number}",
       check: checker.check_of(row.cells),
       name_cells: name_cells_of(row.cells, name_columns),
+      contact_cells: contact_columns
+        .map(((index, heading)) => ContactCell { heading, text: row.cells[index] })
+        .filter(cell => not cell.text.is_empty()),
       former_name: naming.first_release_name(name_cells_of(row.cells, former_columns)),
       cells: filled_cells(row.cells, fields),
     }),
@@ -115,6 +123,8 @@ spec fn is_record_of(record: Record, label: Str, row: SheetRow) -> Bool {
   record.source == "{label}:{row.number}"
     and record.cells.map(cell => cell.text) == row.cells.filter(text => not text.is_empty())
 }
+
+fn letters_of(heading: Str) -> Text { words_of(heading).join("") }
 
 fn words_of(heading: Str) -> List<Text> {
   unicode.split_where(unicode.lower(heading), is_between_words)
@@ -140,7 +150,7 @@ fn field_for(heading: Str, index: Size) -> Field {
 fn find_name_columns(headings: [Text], part_for: fn(Str) -> NamePart?) -> List<NameColumn> {
   var columns = List<NameColumn>()
   for index, heading in headings {
-    part = part_for(words_of(heading).join("")) else continue
+    part = part_for(letters_of(heading)) else continue
     columns.push(NameColumn { index, part })
   }
 

@@ -21,6 +21,7 @@ test "every row becomes a record, even an empty one" {
       source: "crm.csv:2",
       check: "k13b2d0beb7f5",  // Review files keep these, so no release may change them.
       name_cells: [NameCell { part: :full, text: "Ann" }],
+      contact_cells: [],
       former_name: "Ann",
       cells: [Cell { field: :name, text: "Ann" }, Cell { field: :other("city"), text: "Oslo" }],
     },
@@ -28,6 +29,7 @@ test "every row becomes a record, even an empty one" {
       source: "crm.csv:3",
       check: "kef46db3751d8",
       name_cells: [],
+      contact_cells: [],
       former_name: "",
       cells: [],
     },

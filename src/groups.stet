@@ -1,4 +1,5 @@
 // Joins rows into groups, and refuses any join that would fuse different people.
+import ./contact_names
 import ./names
 import ./rows { Row }
 
@@ -15,10 +16,11 @@ pub fn Pair.of(a: Size, b: Size) -> Pair {
 pub data People { rows: List<Row>, marks: Set<Pair> }
 
 fn People.are_different(self, pair: Pair) -> Bool {
-  @marks.has(pair) or names.compare(@rows[pair.first].name, @rows[pair.second].name) is :conflicting
+  @marks.has(pair) or @rows[pair.first].compare_names(@rows[pair.second]) is :conflicting
 }
 
-// No two rows that have the same label are marked as different, or have names that conflict.
+// No two rows that have the same label are marked as different, or have chosen names or Contact
+// Names that conflict.
 pub spec fn keeps_different_people_apart(people: People, labels: [Size]) -> Bool {
   labels.size == people.rows.size and every second in 0..labels.size {
     every first in 0..second {
@@ -31,6 +33,10 @@ spec fn may_be_together(people: People, first: Int, second: Int) -> Bool {
   0 <= first < second < people.rows.size
     and not people.marks.has(Pair { first, second })
     and names.compare(people.rows[first].name, people.rows[second].name) is not :conflicting
+    and not contact_names.conflict(
+      people.rows[first].contact_names,
+      people.rows[second].contact_names,
+    )
 }
 
 // However the rows of a label are split in two, a row on one side is tied to a row on the other.

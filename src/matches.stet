@@ -1,7 +1,7 @@
 // Finds the pairs of rows that have notable evidence, without comparing every row with every other.
 import ./evidence { Census, Evidence, Holders, RareLimit }
 import ./groups { Pair }
-import ./names
+import ./names { Name }
 import ./rows { Row }
 
 pub data Match { pair: Pair, evidence: Evidence }
@@ -63,16 +63,33 @@ fn add_all_pairs(edit pairs: Set<Pair>, holders: [Size]) {
 fn add_namesakes(edit pairs: Set<Pair>, rows: [Row], holders: [Size]) {
   // The same words may make several names, with Mr or Mrs, or Jr or Sr. Each has a first row.
   var firsts_by_words = Map<Text, List<Size>>()
+  var firsts_by_contact = Map<(Text, List<Text>), List<Size>>()
   for row in holders {
-    edit firsts = firsts_by_words.get_or_insert(rows[row].name.key(), [])
-    if not firsts.any(first => rows[first].name == rows[row].name) { firsts.push(row) }
+    (name, contacts) = (rows[row].name, contacts_of(rows[row]))
+    edit firsts = firsts_by_words.get_or_insert(name.key(), [])
+    if not firsts.any(first => rows[first].name == name) { firsts.push(row) }
+
+    edit alike = firsts_by_contact.get_or_insert((name.key(), contact_keys(rows[row])), [])
+    if not alike.any(first => rows[first].name == name and contacts_of(rows[first]) == contacts) {
+      alike.push(row)
+    }
   }
 
+  // If its Contact Name conflicts with the first row's, a row takes the first with its own, or with
+  // none. Trying every other would take a firm's thousand contacts a million steps.
   for row in holders {
-    name = rows[row].name
-    namesake = firsts_by_words[name.key()].first_where(
-      first => first != row and names.compare(rows[first].name, name) is :same
-    )
+    key = rows[row].name.key()
+    namesake = find_namesake(rows, row, firsts_by_words[key])
+      else find_namesake(rows, row, firsts_by_contact[(key, contact_keys(rows[row]))])
+      else find_namesake(rows, row, firsts_by_contact.get((key, [])) else [])
     if namesake is some(first) { pairs.add(Pair.of(first, row)) }
   }
+}
+
+fn contacts_of(row: Row) -> List<Name> { row.contact_names.map(each => each.name) }
+
+fn contact_keys(row: Row) -> List<Text> { row.contact_names.map(each => each.name.key()) }
+
+fn find_namesake(rows: [Row], row: Size, firsts: [Size]) -> Size? {
+  firsts.first_where(first => first != row and rows[first].compare_names(rows[row]) is :same)
 }

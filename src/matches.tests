@@ -1,4 +1,6 @@
+import ./exports
 import ./helpers { Sample, rows_for, rows_from }
+import ./rows as preparation
 
 test "the strongest matches come first, and ties are in row order" {
   found = find(rows_from(["ann lee||", "ann lee|m|", "ann lee|m|", "bob ray||"]), 4)
@@ -14,6 +16,23 @@ test "a father's row doesn't keep his son's rows from being paired" {
   (father, son) = ("john smith sr|m|", "john smith jr|m|")
   found = find(rows_from([father, son, son, son, "|m|", "|m|", "|m|"]), 2)
   expect found.map(each => each.pair) == [Pair.of(1, 2), Pair.of(1, 3)]
+}
+
+test "nor does a colleague's row, whose Contact Name conflicts with theirs" {
+  lines = [
+    "Bob Ray",
+    each("Ann Lee", ""),
+    "ANN LEE",
+    "Ann Lee",
+    "Bob Ray",
+    "Bob Ray",
+    "Bob Ray",
+  ].map(contact => "{contact},Acme,Ltd,info@acme.example")
+  export = exports.parse("x", "Contact Name,First,Last,Email\n{lines.join("\n")}")
+  pairs = find(preparation.prepare(export.records, none), 2).map(each => each.pair)
+  for row in 0..lines.size {
+    expect pairs.any(pair => pair.first == row or pair.second == row)
+  }
 }
 
 test "comparing all pairs finds nothing more, but for namesakes with a widespread value" (

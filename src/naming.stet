@@ -48,7 +48,7 @@ pub fn name_row(
   Naming { former: former.filter(each => each != chosen), chosen }
 }
 
-fn is_placeholder(cell: NameCell, folded: Map<Text, Text>) -> Bool {
+pub fn is_placeholder(cell: NameCell, folded: Map<Text, Text>) -> Bool {
   text = look_up(folded, cell.text)
   match (cell.part, cell.text[..]) {
     // Spelled like this, they may well be a family name and two initials.

@@ -235,8 +235,10 @@ table ContactLayout | header: Str                              | line: Str {
   after_firm        | "Contact Name,Contact Person"            | "Acme Ltd,<cell>"
 }
 
+type ContactRows = List<(ContactLayout, ContactCell)> where it.size <= 40
+
 test "whatever names are chosen, no contact has two people as its Contact Name" (
-  drawn: List<(ContactLayout, ContactCell)>,
+  drawn: ContactRows,
 ) {
   var records = List<exports.Record>()
   for index, (layout, cell) in drawn {

@@ -1,9 +1,10 @@
 // Lays out values.csv and review.csv.
+import ./contact_names
 import ./contacts { Contacts }
-import ./evidence { Evidence, SharedValue }
+import ./evidence { SharedValue }
 import ./exports { Field }
 import ./groups { Pair, People }
-import ./merging { Outcome }
+import ./merging { Doubt, Outcome }
 import ./names { Agreement }
 import ./rows { Row, Value }
 import ./tables { Table }
@@ -109,7 +110,11 @@ pub fn review(people: People, outcome: Outcome) -> Table {
       is_line_for(table.lines[index + 1], "", outcome.doubts[index].pair, people.rows)
     }
 
-    remarks: List<Text> = ["{doubt.evidence.score()}", doubt.reason.text, describe(doubt.evidence)]
+    remarks: List<Text> = [
+      "{doubt.evidence.score()}",
+      doubt.reason.text,
+      describe(doubt, people.rows),
+    ]
     table.add_cell_by_cell(pair_cells("", doubt.pair, remarks, people.rows, outcome.contacts))
   }
 
@@ -178,8 +183,14 @@ fn pair_cells(
   cells
 }
 
-fn describe(evidence: Evidence) -> Text {
+fn describe(doubt: Doubt, rows: [Row]) -> Text {
+  evidence = doubt.evidence
   var parts: List<Text> = [describe_names(evidence.names)]
+  (a, b) = (rows[doubt.pair.first].contact_names, rows[doubt.pair.second].contact_names)
+  if contact_names.find_conflict(a, b) is some((i, j)) {
+    parts[0].add(" (Contact Names {a[i].cell.text} and {b[j].cell.text})")
+  }
+
   if evidence.mailbox is some(shared) { parts.push(describe_shared("mailbox", shared)) }
   if evidence.phone is some(shared) { parts.push(describe_shared("phone", shared)) }
   parts.join("; ")

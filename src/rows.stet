@@ -1,10 +1,11 @@
 // Prepares records for matching. This is the only module that calls Python.
 import unicode
+import ./contact_names { ContactName }
 import ./exports { Cell, Field, Record }
 import ./folding { Folding }
 import ./headers { Header, Headers }
 import ./mailboxes
-import ./names { Name }
+import ./names { Agreement, Name }
 import ./naming
 import ./phones { CountryCode }
 
@@ -17,9 +18,26 @@ pub data Row {
   written_name: Text,
   former_names: List<Text> = [],  // Any other `written_name` that an earlier release gave it.
   name: Name,
+  contact_names: List<ContactName> = [],
   mailboxes: List<Text>,  // These and the phones are keys, each listed once.
   phones: List<Text>,
   values: List<Value>,  // Everything in the row, for the output.
+}
+
+// The chosen names decide, unless the Contact Names conflict.
+pub fn Row.compare_names(self, other: Row) -> Agreement {
+  claim result
+    == if contact_names.conflict(@contact_names, other.contact_names) {
+      :conflicting
+    } else {
+      names.compare(@name, other.name)
+    }
+
+  if contact_names.find_conflict(@contact_names, other.contact_names) is not none {
+    return :conflicting
+  }
+
+  names.compare(@name, other.name)
 }
 
 // Returns a row for each record, in the same order. Python is called three times for the whole
@@ -157,6 +175,7 @@ fn row_of(
     written_name,
     former_names: named.former,
     name: Name {},
+    contact_names: contact_names.of_cells(record.contact_cells, folded_cells),
     mailboxes: keys_of(values, :email),
     phones: keys_of(values, :phone),
     values,

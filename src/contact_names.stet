@@ -1,0 +1,45 @@
+// A row's Contact Name and Contact Person tell it from other rows, whichever name was chosen for
+// it.
+import ./folding { look_up }
+import ./names { Name }
+import ./naming { NameCell }
+
+pub data ContactCell { heading: Text, text: Text }
+pub data ContactName { cell: ContactCell, name: Name }
+
+// Reads the leftmost name under each of the two headings.
+pub fn of_cells(cells: [ContactCell], folded: Map<Text, Text>) -> List<ContactName> {
+  var found = List<ContactName>()
+  for cell in cells {
+    if found.any(earlier => earlier.cell.heading == cell.heading) { continue }
+    if naming.is_placeholder(NameCell { part: :contact, text: cell.text }, folded) { continue }
+    found.push(ContactName { cell, name: Name.parse(look_up(folded, cell.text)) })
+  }
+
+  found
+}
+
+// Two rows' leftmost names are compared, and so are those under one heading. A row may have a firm
+// under one and a person under the other, and mustn't then conflict with its own copy.
+pub spec fn conflict(a: [ContactName], b: [ContactName]) -> Bool {
+  any i, x in a {
+    any j, y in b {
+      ((i == 0 and j == 0) or x.cell.heading == y.cell.heading)
+        and names.compare(x.name, y.name) is :conflicting
+    }
+  }
+}
+
+// Returns the positions of two names that conflict.
+pub fn find_conflict(a: [ContactName], b: [ContactName]) -> (Size, Size)? {
+  claim (result is not none) == conflict(a, b)
+
+  for i, x in a {
+    for j, y in b {
+      are_compared = (i == 0 and j == 0) or x.cell.heading == y.cell.heading
+      if are_compared and names.compare(x.name, y.name) is :conflicting { return (i, j) }
+    }
+  }
+
+  none
+}
