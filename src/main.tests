@@ -457,6 +457,27 @@ test "Contact Names tell two people apart, though a firm's name is chosen" with 
   })
 }
 
+test "one word takes both a mailbox and a number to merge" with scenarios {
+  club = """
+    Initials,Surname,Email,Phone
+    A,Lee,lees@home.example,
+    B,Lee,lees@home.example,
+    ,,Acme <info@acme.example>,07700 900001
+    ,,Acme <info@acme.example>,07700 900002
+    ,Ray,ray@home.example,020 7946 0001
+    ,Ray,ray@home.example,020 7946 0001
+    ,王伟,wang@home.example,
+    ,王伟,wang@home.example,
+    """
+  with_tool(() => {
+    expect merge_exports([("club.csv", club)]) == printed("8 rows, 6 contacts, 2 pairs")
+    expect merged_names() == ["Lee", "Lee", "Acme", "Acme", "Ray", "王伟"]
+    for line in saved_table("review.csv")[1..] {
+      expect line[7..9] == ["95", "not enough evidence"]
+    }
+  })
+}
+
 table Note  | text: Str {
   blank     | ""
   plain     | "Leeds"
