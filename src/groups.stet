@@ -65,8 +65,9 @@ spec fn splits_no_label(labels: [Size], sides: [Bool]) -> Bool {
 }
 
 // It takes two of a name, a mailbox and a phone number, so no number of mailboxes is enough.
+// One word isn't a name here.
 spec fn are_tied(a: Row, b: Row) -> Bool {
-  if have_one_name(a, b) and not a.name.words.is_empty() {
+  if have_one_name(a, b) and not a.name.words.is_empty() and not a.name.is_one_word() {
     share_a_mailbox(a, b) or share_a_phone(a, b)
   } else {
     share_a_mailbox(a, b) and share_a_phone(a, b)

@@ -1,4 +1,5 @@
 // Takes a folded name apart, and says how well two names agree.
+import unicode
 
 pub type Gender = male | female
 
@@ -188,6 +189,18 @@ fn capitalized(word: Str) -> Text { "{word[..1].upper_ascii()}{word[1..]}" }
 
 // Names that agree as `:same` have the same key. It's empty for a missing name.
 pub fn Name.key(self) -> Text { @words.join(" ") }
+
+// Whether the name is like Lee or Acme, which a whole household or firm could go by.
+pub fn Name.is_one_word(self) -> Bool {
+  claim if @words is [only] and not is_cjk(only) { result }
+
+  not @words.is_empty() and count_after_titles(@words) <= 1 and not @words.any(word => is_cjk(word))
+}
+
+// Chinese, Japanese and Korean write a whole name without a space.
+fn is_cjk(word: Str) -> Bool {
+  word.chars.any(char => unicode.script(char) is :han | :bopomofo | :hiragana | :katakana | :hangul)
+}
 
 // Whether the name has these words in a row. Every name has a missing one.
 pub fn Name.has(self, part: Name) -> Bool {
