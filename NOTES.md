@@ -4,7 +4,6 @@
 - **How are rows marked as different people?** The spec doesn't say. Here a person writes `yes` beside a pair in the review file, and passes that file to the next run.
 - **Should a reviewer be able to mark two rows as the same person?** The spec has only marks that keep rows apart, so there is no such mark. To join a doubtful pair, correct an export.
 - **Are "A. Lee" and "Ann Lee" two names?** They're taken to be, which is the safer reading. So a mailbox doesn't merge them unless a phone number matches too.
-- **Is a lone family name, a firm's name or no name enough to merge on?** It is now. Two rows called Lee merge on a mailbox, as under `Initials,Surname`, and so do two rows named only by "Acme <info@acme.example>". Two rows without names merge on a mailbox and a number. They could all go to review instead.
 - **Should a whole contact that matches two people equally well wait for review?** Only a single row does. If two rows of J Smith have joined, and one matches John and the other Jane, both go to whoever is first, and the other pair is listed for review.
 - **Is Contact Number a phone column?** It isn't, since it may be an id. Its numbers are carried along, and aren't evidence.
 - **With several of a bare Contact, Customer and Client, is the choice made for the export or for each row?** For each row, so a blank Contact falls back on Customer. That may show a number as a name, but a row with no name is more easily fused. All but the best of these columns are still carried along.
@@ -14,7 +13,7 @@
 ## Rules that must always hold
 1. Every input row belongs to exactly one output contact.
 2. Two rows marked as different people never end up together, even through a third row.
-3. A shared mailbox alone is never enough to merge two names.
+3. A shared mailbox alone is never enough to merge two names, or two rows known by one word.
 4. A chain of near matches never puts two conflicting names in one contact.
 5. Every value in the output names the row that it came from, and no value is lost.
 6. A run never overwrites a file, and never leaves half a result.
@@ -48,7 +47,8 @@
 - PhD, MD and Esq without dots are also ignored after one word, if it has a comma or a title, as in "Lee, PhD" and "Dr Lee MD".
 - Names are similar if they differ by initials, missing middle names, a missing Jr, the order of two words, or one typo inside a family name of five letters or more. A lone given or family name is similar too.
 - Any other names conflict. That includes nicknames, typos in a given name, Mr against Mrs, and Jr against Sr.
-- A row with no name takes the display name of its mailboxes, if they have just one.
+- A row with no name takes the display name of its mailboxes, if they have just one. Rows that still have no name merge on a mailbox and a number.
+- Words are counted as names are compared. So "Mrs Lee", "Mr & Mrs Lee" and "Lee Jr" are one word, and "Smith-Jones" is two. A name with any Chinese, Japanese or Korean letter is never one word.
 
 ### Mailboxes and numbers
 - Mailboxes are compared without case. Dots and +tags count.

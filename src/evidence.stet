@@ -51,6 +51,7 @@ pub data SharedValue { key: Text, holders: Int, frequency: Frequency }
 
 pub data Evidence {
   names: Agreement,
+  is_one_word: Bool,  // Whether either name is.
   name_frequency: Frequency,
   mailbox: SharedValue?,
   phone: SharedValue?,
@@ -65,6 +66,7 @@ pub fn Census.compare(self, a: Row, b: Row) -> Evidence {
   name_holders = max(count_holders(@names, a.name.key()), count_holders(@names, b.name.key()))
   Evidence {
     names: a.compare_names(b),
+    is_one_word: a.name.is_one_word() or b.name.is_one_word(),
     name_frequency: @frequency(name_holders),
     mailbox: @rarest_shared(a.mailboxes, b.mailboxes, @mailboxes),
     phone: @rarest_shared(a.phones, b.phones, @phones),
@@ -99,11 +101,15 @@ pub fn Evidence.is_firm(self) -> Bool {
   // Whatever the weights are, it takes two kinds of evidence, and three for names that differ.
   claim if result { @mailbox is not none or @phone is not none }
   claim if result and @names is not :same { @mailbox is not none and @phone is not none }
+  claim if result and @is_one_word { @mailbox is not none and @phone is not none }
   claim if @names is :conflicting { not result }
 
-  // The same name with a rare mailbox is always enough.
-  claim if @names is :same and @mailbox is some(shared) and shared.frequency is :rare { result }
+  // The same name with a rare mailbox is always enough, unless it's one word.
+  claim if @names is :same and @mailbox is some(shared) and shared.frequency is :rare {
+    result == (not @is_one_word or @phone is not none)
+  }
 
+  if @is_one_word and (@mailbox is none or @phone is none) { return false }
   @names is not :conflicting and @score() >= firm_score
 }
 

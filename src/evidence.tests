@@ -22,6 +22,21 @@ test "a similar or missing name needs both a mailbox and a number" {
   expect verdict("ann lee|m n|p", "{name}|m n|q") == :doubtful
 }
 
+test "so does one word, whatever titles it has" {
+  name = each("lee", "mrs lee", "prof dr lee", "mr mrs lee", "lee jr", "dame", "иванов", "สมชาย")
+  expect verdict("{name}|m|p", "{name}|m|p") == :firm
+  expect verdict("{name}|m n|p q", "{name}|{each("m n|", "|p q", "|")}") == :doubtful
+}
+
+test "one word with both still needs its points" {
+  expect verdict("lee|m|p", "lee|m|p", "|m|p", 11) == :doubtful
+}
+
+test "a Chinese, Japanese or Korean name is never one word" {
+  name = each("王伟", "王", "𠮷田", "さくら", "リー", "김민수")
+  expect verdict("{name}|m|p", "{name}|{each("m|", "|p")}") == :firm
+}
+
 test "conflicting names are never firm" {
   expect verdict("ann lee|m|p", each("bob lee|m|p", "bob lee|m|")) == :doubtful
   expect verdict("ann lee|m|p", "bob lee||p") == :unrelated
