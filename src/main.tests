@@ -478,6 +478,23 @@ test "one word takes both a mailbox and a number to merge" with scenarios {
   })
 }
 
+test "two rows that have joined, and match two people equally, join neither" with scenarios {
+  smiths = """
+    Name,Email,Email 2,Phone,Mobile
+    John Smith,john@acme.example,,020 7946 0001,
+    Jane Smith,jane@acme.example,,020 7946 0002,
+    J Smith,john@acme.example,js@home.example,020 7946 0001,07700 900001
+    J Smith,jane@acme.example,js@home.example,020 7946 0002,07700 900001
+    """
+  with_tool(() => {
+    expect merge_exports([("crm.csv", smiths)]) == printed("4 rows, 3 contacts, 2 pairs")
+    expect rows_by_contact("merged") == ["crm.csv:2", "crm.csv:3", "crm.csv:4; crm.csv:5"]
+    for line in saved_table("review.csv")[1..] {
+      expect line[8] == "a row matches someone else at least as well"
+    }
+  })
+}
+
 table Note  | text: Str {
   blank     | ""
   plain     | "Leeds"
