@@ -60,7 +60,7 @@ test "a row that matches two people equally joins neither, though it's through t
   expect outcome.reasons()[..2] == [(1, 4, :ambiguous), (3, 4, :ambiguous)]
 }
 
-// Each of two people has two rows, and a fifth row matches the second of each equally well.
+// Each of two people has two rows, and a third contact matches the second of each equally well.
 table Difference | rows: [Str; 4]                                      | mark: (Size, Size)? {
   near_names     | ["j smith", "john smith", "j smith", "jane smith"]  | none
   far_names      | ["john smith", "j smith", "jane smith", "j smith"]  | none
@@ -70,14 +70,24 @@ table Difference | rows: [Str; 4]                                      | mark: (
   one_far_mark   | ["j smith", "j smith", "j smith", "j smith"]        | (0, 3)
 }
 
+// The rows of that third contact. On five rows Smith is a common name, so all three contacts have
+// formed before the matches between them come up.
+const go_betweens: List<List<Text>> = [
+  ["|m n|p q"],
+  ["smith|m x|p 8", "smith|n x|q 8", "smith|x y|8 9", "smith|y|9", "smith|y|9"],
+  ["smith|m x|p 8", "smith|x|8", "smith|x y|8 9", "smith|y|9", "smith|n y|q 9"],
+]
+
 test "whatever tells two people apart, the order of the rows never chooses between them" (
-  keys: [u8; 5],
+  keys: [u8; 9],
 ) {
   difference = each(Difference.all)
   [a, b, c, d] = difference.rows
-  lines: List<Text> = ["{a}|a|1", "{b}|a m|1 p", "{c}|b|2", "{d}|b n|2 q", "|m n|p q"]
-  order = List.filled_by(5, row => row).sorted_by(row => keys[row])
-  places = List.filled_by(5, row => order.find(row) else panic("every row has a place"))
+  go_between = each(go_betweens)
+  var lines: List<Text> = ["{a}|a|1", "{b}|a m|1 p", "{c}|b|2", "{d}|b n|2 q"]
+  lines.extend(go_between)
+  order = List.filled_by(lines.size, row => row).sorted_by(row => keys[row])
+  places = List.filled_by(lines.size, row => order.find(row) else panic("every row has a place"))
   marks: List<Pair> = if difference.mark is some((x, y)) {
     [Pair.of(places[x], places[y])]
   } else {
@@ -86,7 +96,7 @@ test "whatever tells two people apart, the order of the rows never chooses betwe
 
   contacts = merged(order.map(row => lines[row]), marks).contacts
   found = contacts.members.map(members => members.map(place => order[place]).sorted())
-  expect found.sorted() == [[0, 1], [2, 3], [4]]
+  expect found.sorted() == [[0, 1], [2, 3], List.filled_by(go_between.size, row => row + 4)]
 }
 
 test "the rules hold for any rows and marks" (samples: List<Sample>, marked: List<(u8, u8)>) {
