@@ -4,7 +4,6 @@
 - **How are rows marked as different people?** The spec doesn't say. Here a person writes `yes` beside a pair in the review file, and passes that file to the next run.
 - **Should a reviewer be able to mark two rows as the same person?** The spec has only marks that keep rows apart, so there is no such mark. To join a doubtful pair, correct an export.
 - **Are "A. Lee" and "Ann Lee" two names?** They're taken to be, which is the safer reading. So a mailbox doesn't merge them unless a phone number matches too.
-- **Should a whole contact that matches two people equally well wait for review?** Only a single row does. If two rows of J Smith have joined, and one matches John and the other Jane, both go to whoever is first, and the other pair is listed for review.
 - **Is Contact Number a phone column?** It isn't, since it may be an id. Its numbers are carried along, and aren't evidence.
 - **With several of a bare Contact, Customer and Client, is the choice made for the export or for each row?** For each row, so a blank Contact falls back on Customer. That may show a number as a name, but a row with no name is more easily fused. All but the best of these columns are still carried along.
 - **Is Mba a degree or a family name?** After two words it's a degree, so "Ann Marie Mba" is compared as Ann Marie. "Mba, Ann Marie" isn't. Initials are open to the same doubt: "DR Smith" and "MS Smith" are read as titles, and a mailbox merges them.
@@ -58,6 +57,7 @@
 - Only the rarest mailbox and the rarest number that two rows share are scored.
 
 ### Review and marks
+- A firm match waits for review if any row of either contact so far has one at least as strong with a different person, whom that contact could still join.
 - Two contacts are listed once, by their strongest pair of rows, and not at all if a mark separates them.
 - Rows of one name that share only widespread values are each paired with the first of them, and not with one another. If a row's Contact Name conflicts with that one's, it's paired with the first that has the same Contact Name, or else with the first that has none. A merely similar one isn't looked for.
 - review.csv ends with the run's marks, so the next run needs only the latest one. `--marks` may be repeated, and `no` is the same as a blank.

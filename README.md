@@ -61,7 +61,7 @@ Any other title or degree counts as part of the name.
 | a shared mailbox | 45 | 25 | 10 |
 | a shared phone number | 40 | 15 | 10 |
 
-A value is rare if it's on at most `--rare-limit` rows, which by default is the number of exports plus two. It's common on up to three times as many. Pairs with 80 points are joined, strongest first, unless that would put marked rows or conflicting names together, or a row matches two different people equally well. A name of one word, titles aside, keeps its points, but takes both a shared mailbox and a shared number to join. A name in Chinese, Japanese or Korean script never counts as one word. Other pairs with 45 points go to review. NOTES.md has the details.
+A value is rare if it's on at most `--rare-limit` rows, which by default is the number of exports plus two. It's common on up to three times as many. Pairs with 80 points are joined, strongest first, unless that would put marked rows or conflicting names together, or a contact so far matches two different people equally well, through any of its rows. A name of one word, titles aside, keeps its points, but takes both a shared mailbox and a shared number to join. A name in Chinese, Japanese or Korean script never counts as one word. Other pairs with 45 points go to review. NOTES.md has the details.
 
 ## What's proved
 

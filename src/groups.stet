@@ -117,7 +117,7 @@ pub proof fn mailboxes_never_merge_names(rows: [Row], labels: [Size], a: Size, b
 pub type Groups {
   pub readonly people: read People,
   pub readonly group_of: List<Size>,
-  members: List<List<Size>>,
+  pub readonly members: List<List<Size>>,
 }
   claim @group_of.size == @people.rows.size and @members.size == @people.rows.size
   claim every row, group in @group_of { group < @members.size and @members[group].has(row) }

@@ -50,17 +50,32 @@ fn firm_partners(found: [Match], row_count: Size) -> List<List<Partner>> {
   partners
 }
 
-// Whether either row could just as well join a different person. If J Smith matches both John and
-// Jane, only the order of the rows could choose between them, so a reviewer has to.
+// Whether either row's group could just as well join a different person. If J Smith matches both
+// John and Jane, only the order of the rows could choose between them, so a reviewer has to.
 fn is_ambiguous(proposed: Match, partners: [List<Partner>], joined: Groups) -> Bool {
   Pair { first, second } = proposed.pair
   score = proposed.evidence.score()
-  [(first, second), (second, first)].any(((row, partner)) => partners[row].any(rival => {
-    rival.row != partner
-      and rival.score >= score
-      and joined.are_different_people(Pair.of(partner, rival.row))
-      and joined.can_join(Pair.of(row, rival.row))
-  }))
+  has_rival(first, Partner { row: second, score }, partners, joined)
+    or has_rival(second, Partner { row: first, score }, partners, joined)
+}
+
+// A rival's match with any row of the group counts.
+fn has_rival(row: Size, partner: Partner, partners: [List<Partner>], joined: Groups) -> Bool {
+  group = joined.group_of[row]
+  var tried = Set.of([group, joined.group_of[partner.row]])
+  for member in joined.members[group] {
+    for rival in partners[member] {
+      rival_group = joined.group_of[rival.row]
+      if rival.score < partner.score or tried.has(rival_group) { continue }
+      tried.add(rival_group)
+      if joined.are_different_people(Pair.of(partner.row, rival.row))
+          and joined.can_join(Pair.of(row, rival.row)) {
+        return true
+      }
+    }
+  }
+
+  false
 }
 
 // Returns the strongest match between each two contacts, unless a mark has settled the question.

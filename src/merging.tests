@@ -60,6 +60,12 @@ test "a row that matches two people equally joins neither, though it's through t
   expect outcome.reasons()[..2] == [(1, 4, :ambiguous), (3, 4, :ambiguous)]
 }
 
+test "a contact between two people joins one, if the other's match is weaker or marked" {
+  lines: List<Text> = ["john smith|a|1", "jane smith|b|2", "j smith|a m|1 p", "j smith|b m|2 p"]
+  expect merged(lines, [Pair.of(0, 3)]).contacts.members == [[0], [1, 2, 3]]
+  expect merged(lines + ["||1", "||1", "||1"]).contacts.members[..2] == [[0], [1, 2, 3]]
+}
+
 // Each of two people has two rows, and a third contact matches the second of each equally well.
 table Difference | rows: [Str; 4]                                      | mark: (Size, Size)? {
   near_names     | ["j smith", "john smith", "j smith", "jane smith"]  | none
