@@ -4,7 +4,6 @@
 - **How are rows marked as different people?** The spec doesn't say. Here a person writes `yes` beside a pair in the review file, and passes that file to the next run.
 - **Should a reviewer be able to mark two rows as the same person?** The spec has only marks that keep rows apart, so there is no such mark. To join a doubtful pair, correct an export.
 - **Are "A. Lee" and "Ann Lee" two names?** They're taken to be, which is the safer reading. So a mailbox doesn't merge them unless a phone number matches too.
-- **Is Contact Number a phone column?** It isn't, since it may be an id. Its numbers are carried along, and aren't evidence.
 - **With several of a bare Contact, Customer and Client, is the choice made for the export or for each row?** For each row, so a blank Contact falls back on Customer. That may show a number as a name, but a row with no name is more easily fused. All but the best of these columns are still carried along.
 - **Is Mba a degree or a family name?** After two words it's a degree, so "Ann Marie Mba" is compared as Ann Marie. "Mba, Ann Marie" isn't. Initials are open to the same doubt: "DR Smith" and "MS Smith" are read as titles, and a mailbox merges them.
 - **Is a name cell of "n/a" filled?** It's taken not to be, since it would hide the row's other names. But "Null", spelled so, is kept as a family name, and "N.A." as initials.
@@ -25,6 +24,7 @@
 ### Exports
 - A row's number is the one that a spreadsheet shows. An export is known by its file's name, or by its path if another export has that name or it begins with a space. A path that begins with a space gets `./` before it.
 - The separator may be a comma, a semicolon, a tab or a bar. If several split the header, it's the one that most of the first 20 rows fit, and then the one that gives more columns. A comma loses a tie. Blank lines aren't rows, but a row of empty cells is, and becomes a contact.
+- Contact Number and Contact No may come with the same words as any phone heading, as in Work Contact No 2. Customer Number and Emergency Contact Number are only carried along.
 - The run is refused if an export isn't UTF-8, has broken quotes, ends its lines with a lone CR, has a row longer than its header, has no name, email or phone column, or is listed twice.
 
 ### Choosing a row's name

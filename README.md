@@ -25,7 +25,7 @@ A mark names its rows by number, so each line of review.csv ends with `check_a` 
 
 **Marks without checks, and marks on identical rows, can still move** when an export's rows are added, removed or sorted. Without a check, a change is noticed only if the row's name no longer matches the one beside the mark.
 
-Exports are UTF-8, with a header row. Columns are found by headings such as Name, First name, Surname, E-mail 2 and Mobile, and any others are carried along. List the most trusted export first. The exit code is 2 for bad input, 3 if the folder can't be created, and 1 if Python doesn't answer.
+Exports are UTF-8, with a header row. Columns are found by headings such as Name, First name, Surname, E-mail 2, Mobile, Contact Number and Contact No, and any others are carried along. List the most trusted export first. The exit code is 2 for bad input, 3 if the folder can't be created, and 1 if Python doesn't answer.
 
 ### Name headings
 

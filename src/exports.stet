@@ -143,7 +143,9 @@ fn field_for(heading: Str, index: Size) -> Field {
   if name_part(words.join("")) is some(:contact | :full) { return :name }
 
   var letters = words.map(word => word.trim_chars(ascii_set("0123456789"))).join("")
+  is_contact_number = letters.contains("contactnumber") or letters.contains("contactno")
   for qualifier in qualifiers { letters = letters.replace(qualifier, "") }
+  if is_contact_number and letters.is_empty() { return :phone }
   channel(letters) else :other(words.join("_"))
 }
 

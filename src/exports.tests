@@ -5,6 +5,8 @@ test "columns are found by their usual headings" {
     == :name
   expect field_of(each("Email", "E-mail Address", "E-mail 2 - Value", "workEmail")) == :email
   expect field_of(each("Phone", "Tel.", "Mobile Phone", "phone2", "Phone (home)")) == :phone
+  expect field_of(each("Contact Number", "contact_no", "Contact No. 2", "Work Contact No"))
+    == :phone
 }
 
 test "other columns are carried along, and aren't evidence" {
@@ -12,6 +14,7 @@ test "other columns are carried along, and aren't evidence" {
   expect field_of("Assistant's Phone") == :other("assistant's_phone")
   expect field_of("Company Name") == :other("company_name")
   expect field_of("Home Address") == :other("home_address")
+  expect field_of(each("Customer Number", "Contact Notes", "Emergency Contact No")) is :other(_)
   expect field_of("") == :other("column_1")
 }
 

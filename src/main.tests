@@ -495,6 +495,15 @@ test "two rows that have joined, and match two people equally, join neither" wit
   })
 }
 
+test "Contact Number and Contact No are phone columns" with scenarios {
+  with_tool(() => {
+    expect merge_exports([
+      ("calls.csv", "Name,Contact Number\nAnn Lee,020 7946 0001\n"),
+      ("fair.csv", "Name,Contact No.\nAnn Lee,02079460001\n"),
+    ]) == printed("2 rows, 1 contact, 0 pairs")
+  })
+}
+
 table Note  | text: Str {
   blank     | ""
   plain     | "Leeds"
