@@ -113,6 +113,21 @@ pub proof fn mailboxes_never_merge_names(rows: [Row], labels: [Size], a: Size, b
   prove not cuts_no_tie(rows, labels, sides)
 }
 
+// A row that's known by one word is alone under its label, unless it shares a number with a row
+// there.
+pub proof fn mailboxes_never_merge_one_word(rows: [Row], labels: [Size], a: Size, b: Size) {
+  require is_held_together_by_ties(rows, labels), a < rows.size, b < rows.size
+  require a != b, labels[a] == labels[b], rows[a].name.is_one_word()
+  claim any other in 0..rows.size {
+    other != a and labels[other] == labels[a] and share_a_phone(rows[a], rows[other])
+  }
+
+  sides = range_list(0, rows.size).map(row => row == a)
+  prove sides[a] != sides[b]
+  prove not splits_no_label(labels, sides)
+  prove not cuts_no_tie(rows, labels, sides)
+}
+
 // A group is known by one of its rows. The other rows' lists of members are empty.
 pub type Groups {
   pub readonly people: read People,
