@@ -145,6 +145,7 @@ fn with_contacts(a: Str, b: Str) -> Agreement {
 }
 
 test "Contact Names count only if they conflict" {
+  expect with_contacts("-,Alan Lee", "-,Ann Lee") == :conflicting
   expect with_contacts("Ms Ann Lee", each("Bob Ray", "Mr A Lee", ",Bob Ray", "n/a,Bob Ray"))
     == :conflicting
   expect with_contacts("Ms Ann Lee", each("A. Lee", ",Ann Lee", "", "Unknown", "a@x.com")) == :same
