@@ -1,12 +1,8 @@
 # Notes
 
 ## Open questions
-- **How are rows marked as different people?** The spec doesn't say. Here a person writes `yes` beside a pair in the review file, and passes that file to the next run.
-- **Should a reviewer be able to mark two rows as the same person?** The spec has only marks that keep rows apart, so there is no such mark. To join a doubtful pair, correct an export.
-- **Are "A. Lee" and "Ann Lee" two names?** They're taken to be, which is the safer reading. So a mailbox doesn't merge them unless a phone number matches too.
-- **With several of a bare Contact, Customer and Client, is the choice made for the export or for each row?** For each row, so a blank Contact falls back on Customer. That may show a number as a name, but a row with no name is more easily fused. All but the best of these columns are still carried along.
-- **Is Mba a degree or a family name?** After two words it's a degree, so "Ann Marie Mba" is compared as Ann Marie. "Mba, Ann Marie" isn't. Initials are open to the same doubt: "DR Smith" and "MS Smith" are read as titles, and a mailbox merges them.
-- **Is a name cell of "n/a" filled?** It's taken not to be, since it would hide the row's other names. But "Null", spelled so, is kept as a family name, and "N.A." as initials.
+- **Should a family or firm's name of several words count as one word?** It doesn't. So under `Initials,Surname`, two Smith-Joneses or van Dykes still merge on a mailbox, as do two rows named only by "Acme Ltd <info@acme.example>". Reading Initials as a given name would mend the first kind.
+- **Should matches of equal strength be judged together?** They're taken in row order, and a rival counts only for the contact so far. So if two rows of J Smith match each other no more strongly than one matches John and the other Jane, row order still decides whether they join each other, or John and Jane.
 
 ## Rules that must always hold
 1. Every input row belongs to exactly one output contact.
@@ -28,8 +24,9 @@
 - The run is refused if an export isn't UTF-8, has broken quotes, ends its lines with a lone CR, has a row longer than its header, has no name, email or phone column, or is listed twice.
 
 ### Choosing a row's name
-- A cell with only "Unknown", "n/a", "None", "NULL", "No name", punctuation or an address counts as blank. A row that has no other name shows the first such cell, and is compared only by its Mr or Mrs.
+- A cell with only "Unknown", "n/a", "None", "NULL", "No name", punctuation or an address counts as blank. But "Null", spelled so, is kept as a family name, and "N.A." as initials. A row that has no other name shows the first such cell, and is compared only by its Mr or Mrs.
 - Its whole name is its Contact Name or Contact Person (the leftmost), if filled, and otherwise the leftmost filled whole-name column. Of several columns for one part, too, the leftmost filled one counts.
+- Among a bare Contact, Customer and Client, the choice is made for each row, so a blank Contact falls back on Customer, even if that's a number. All but the best of these columns are still carried along.
 - If its given and family names are both filled, its name is put together from its parts. But the whole name is kept if it begins with that given name and ends with that family name, read as names are for comparison, and has any Mrs or Jr that's in their cells. "Smith Jr, John" is kept too.
 - A whole name that gives way, and ends with that family name, lends the parts its man's or woman's title and its generation, each where they have none. They're shown in their usual spelling, such as Mrs and Jr. "Mr & Mrs Smith" lends no title.
 - With a given name and no family name, the given name goes in front of a whole name that lacks it. With a family name and no given name, the family name goes after one that lacks it.
@@ -42,9 +39,10 @@
 - Case, Latin accents, punctuation, and the titles and degrees in README.md are ignored, and "Lee, Ann" is Ann Lee.
 - An address in a name is ignored, up to the nearest space, bracket, comma, semicolon, slash or bar.
 - Mr and Mrs are the only titles that count after the family name, without a comma. "Naosuke Ii" has no generation.
+- After two words Mba is a degree, so "Ann Marie Mba" is compared as Ann Marie, though "Mba, Ann Marie" isn't. "DR Smith" and "MS Smith" have titles, and not initials.
 - A title isn't one of the two words that a degree has to follow, so "Mrs Ann Mba" keeps her family name. "Lee, A.M.D." has three initials.
 - PhD, MD and Esq without dots are also ignored after one word, if it has a comma or a title, as in "Lee, PhD" and "Dr Lee MD".
-- Names are similar if they differ by initials, missing middle names, a missing Jr, the order of two words, or one typo inside a family name of five letters or more. A lone given or family name is similar too.
+- Names are similar if they differ by initials, missing middle names, a missing Jr, the order of two words, or one typo inside a family name of five letters or more. A lone given or family name is similar too. Similar names, such as "A. Lee" and "Ann Lee", are two names, so it takes a mailbox and a number to merge them.
 - Any other names conflict. That includes nicknames, typos in a given name, Mr against Mrs, and Jr against Sr.
 - A row with no name takes the display name of its mailboxes, if they have just one. Rows that still have no name merge on a mailbox and a number.
 - Words are counted as names are compared. So "Mrs Lee", "Mr & Mrs Lee" and "Lee Jr" are one word, and "Smith-Jones" is two. A name with any Chinese, Japanese or Korean letter is never one word.
@@ -57,6 +55,7 @@
 - Only the rarest mailbox and the rarest number that two rows share are scored.
 
 ### Review and marks
+- The only mark is a `yes` in the `different` column of a file that's passed to `--marks`. No mark says that two rows are one person, so to join a doubtful pair, correct an export.
 - A firm match waits for review if any row of either contact so far has one at least as strong with a different person, whom that contact could still join.
 - Two contacts are listed once, by their strongest pair of rows, and not at all if a mark separates them.
 - Rows of one name that share only widespread values are each paired with the first of them, and not with one another. If a row's Contact Name conflicts with that one's, it's paired with the first that has the same Contact Name, or else with the first that has none. A merely similar one isn't looked for.

@@ -69,29 +69,31 @@ These hold for any exports and marks, whatever Python returns, in every run that
 
 **Reading**
 - Every row below the header of every export becomes one row of the merge, in order. It keeps each of its filled cells, less the spaces around it, and has no other value but its chosen name. A mailbox or phone cell is kept as the pieces that it's split into.
-- Every `yes` in every file of marks becomes a mark on the two rows that it names, and there are no other marks. That no two rows have one source is checked whenever marks are read.
+- Every `yes` in every file of marks becomes a mark on the two rows that it names, and there are no other marks. Each check that's filled in beside a `yes` is the one that its row has now. That no two rows have one source is checked whenever marks are read.
 - A mailbox whose reading from Python has a serious defect gets no form to be matched on. Pairing each mailbox with its reading, and passing the result on to its row, are only tested.
 
 **Merging**
 - Every row is in exactly one contact.
 - Two rows marked as different people are never in one contact, even through other rows.
-- No two names in a contact conflict, however they were chained. Mr conflicts with Mrs, and Jr with Sr. Finding those words in a name, and which other names conflict, are only tested.
+- No two rows of a contact have chosen names that conflict, or Contact Names that do, however they were chained. Mr conflicts with Mrs, and Jr with Sr. Finding a row's Contact Names, finding those words in a name, and which other names conflict, are only tested.
 - Any two rows of a contact are connected by a chain of its rows, in which each step has two of the same name, a shared mailbox and a shared phone number. So mailboxes alone never put two names together, or join two parts of a contact. "John Smith Jr" and "John Smith" are two names here, and two missing names never count as the same name.
+- A row that's known by one word is a contact by itself, unless it shares a phone number with another row of its contact. Setting titles aside, and which scripts are exempt, are only tested.
 - The matches are found in a list that's sorted strongest first. That the joins and review.csv follow that order is only tested.
 
 **Writing**
 - contacts.csv has a line for each contact that lists just its rows, so each row is shown once. Each field's source is one of those rows, and has the value that's shown. Every field has a column, and a field's first column is blank only if none of the contact's rows has a value for it.
 - values.csv has every value of every row, beside that row and its contact, and no other value.
-- review.csv has a `yes` line for every mark of the run, an unanswered line for every doubtful pair, and no other line.
+- review.csv has a `yes` line for every mark of the run, an unanswered line for every doubtful pair, and no other line. Each ends with its two rows' checks.
 - The text that's handed over for saving reads back as those lines, once the ' marks that guard formulas are removed. This, and the reading of CSV, rely on the proofs of Stet's csv package.
 
 ## What's only tested
 
 - **Before the proofs start:** guessing a file's separator, the numbers and labels in sources such as `crm.csv:2`, what each heading means, and that splitting a cell loses only spaces and separators.
+- **That a row's check changes with its filled cells,** and not with the options, the separator or other rows. It's a 48-bit hash, so a change could go unnoticed by a chance of about one in 10^14.
 - **What rows are compared by:** choosing and preparing each row's name, and turning its mailboxes and numbers into the forms that are matched. The proofs about merging take those as given.
-- **That good input is accepted, and true matches are joined.** A program that refused every file, or merged nothing, would meet the proofs. The points, the order of the joins and the choice of doubtful pairs are tested too.
-- **The rest of the output:** which of a contact's values it shows, the second mailbox and number, that values.csv repeats no value, values.csv's `field`, `compared_as` and `problem` columns, and review.csv's columns after the two names.
+- **That good input is accepted, and true matches are joined.** A program that refused every file, or merged nothing, would meet the proofs. The points, the order of the joins, holding back a contact that matches two people, and the choice of doubtful pairs are tested too.
+- **The rest of the output:** which of a contact's values it shows, the second mailbox and number, that values.csv repeats no value, values.csv's `field`, `compared_as` and `problem` columns, and review.csv's columns between the two names and the checks.
 - **That the next run accepts a review file, and finds the same marks in it.** What's written and what's made of a `yes` are each proved, but not the two together.
 - **Saving,** which is tested against kills, power cuts and a second run at the same time.
 
-A script checks 66,000 generated rows against their known owners. 330,000 rows took about half a minute and 630 MB.
+A script checks 66,000 generated rows against their known owners. 330,000 rows took under a minute and about 660 MB.
