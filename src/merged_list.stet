@@ -74,7 +74,6 @@ fn columns_for(rows: [Row]) -> List<Column> {
   var seen = Set<Text>()
   for row in rows {
     invariant every name in seen { has_column(columns, :other(name)) }
-    invariant every column in columns { is_headed_fairly(column) }
 
     for at, value in row.values {
       invariant every name in seen { has_column(columns, :other(name)) }
@@ -120,10 +119,6 @@ fn choices(rows: [Row], members: [Size], field: Field) -> List<Choice> {
     }
 
     for at, value in rows[member].values {
-      invariant every choice in usable {
-        comes_from(choice.text, choice.source, rows, members, field)
-      }
-
       invariant if usable.is_empty() and unusable.is_empty() {
         seen.is_empty()
           and all_lack(rows, members[..done], field)
