@@ -1,19 +1,19 @@
 # Notes
 
 ## Open questions
-- **Should a family or firm's name of several words count as one word?** It doesn't. So under `Initials,Surname`, two Smith-Joneses or van Dykes still merge on a mailbox, as do two rows named only by "Acme Ltd <info@acme.example>". Reading Initials as a given name would mend the first kind.
-- **Should matches of equal strength be judged together?** They're taken in row order, and a rival counts only for the contact so far. So if two rows of J Smith match each other no more strongly than one matches John and the other Jane, row order still decides whether they join each other, or John and Jane.
+- **Should two rows whose own names conflict be a firm match, once a contact holds that conflict?** They aren't, since a mark changes what bars a join and not what's firm. So after Robert Lee is marked as Bob Lee, another Bob Lee who shares a mailbox and a number only with Robert's row goes to review. He joins if he firmly matches a row of Bob.
 
 ## Rules that must always hold
 1. Every input row belongs to exactly one output contact.
 2. Two rows marked as different people never end up together, even through a third row.
-3. A shared mailbox alone is never enough to merge two names, or two rows known by one word.
-4. A chain of near matches never puts two conflicting names in one contact.
+3. Unless `same` marks link them, a shared mailbox alone is never enough to merge two names, or two rows known by one word.
+4. Every conflict of names within a contact is one that `same` marks alone put together. A chain of near matches never adds one.
 5. Every value in the output names the row that it came from, and no value is lost.
 6. A run never overwrites a file, and never leaves half a result.
 7. A `yes` is never ignored. It's applied and handed on in review.csv, or the run is refused.
 8. A mark with checks never applies to a row whose filled cells have changed.
-9. No contact holds two rows whose Contact Names conflict, even through other rows.
+9. Rule 4 holds for Contact Names too, apart from the chosen names.
+10. Two rows marked as the same person are in one contact, in every run that succeeds.
 
 ## Other rules
 
@@ -45,7 +45,7 @@
 - Names are similar if they differ by initials, missing middle names, a missing Jr, the order of two words, or one typo inside a family name of five letters or more. A lone given or family name is similar too. Similar names, such as "A. Lee" and "Ann Lee", are two names, so it takes a mailbox and a number to merge them.
 - Any other names conflict. That includes nicknames, typos in a given name, Mr against Mrs, and Jr against Sr.
 - A row with no name takes the display name of its mailboxes, if they have just one. Rows that still have no name merge on a mailbox and a number.
-- Words are counted as names are compared. So "Mrs Lee", "Mr & Mrs Lee" and "Lee Jr" are one word, and "Smith-Jones" is two. A name with any Chinese, Japanese or Korean letter is never one word.
+- Words are counted as names are compared. So "Mrs Lee", "Mr & Mrs Lee" and "Lee Jr" are one word, and "Smith-Jones", "van Dyke" and "Acme Ltd" are two, though they name a family or a firm. A name with any Chinese, Japanese or Korean letter is never one word.
 
 ### Mailboxes and numbers
 - Mailboxes are compared without case. Dots and +tags count.
@@ -55,15 +55,25 @@
 - Only the rarest mailbox and the rarest number that two rows share are scored.
 
 ### Review and marks
-- The only mark is a `yes` in the `different` column of a file that's passed to `--marks`. No mark says that two rows are one person, so to join a doubtful pair, correct an export.
-- A firm match waits for review if any row of either contact so far has one at least as strong with a different person, whom that contact could still join.
+- A mark is a `yes` in the `different` or `same` column of a file that's passed to `--marks`. `same` marks apply first, whatever the names or evidence, and chain through other rows.
+- The run is refused if `same` marks link two rows that are marked as different, or one line says both. The message names the first such pair, and a shortest chain between them.
+- A conflict bars a join unless one of the contacts being joined already holds it. A conflict is two names' words, a man's title with a woman's, or two generations, and each is judged by itself. So Jr with Sr doesn't excuse Jr with III, and a conflict of chosen names doesn't excuse one of Contact Names.
+- A firm match waits for review if any row of either contact so far has one at least as strong with a different person, whom that contact could still join. A conflict that any of the three contacts holds doesn't make a different person.
+- Matches of equal strength are taken in row order, each once, and a rival counts only for the contact so far. So if two rows of J Smith match each other no more strongly than one matches John and the other Jane, row order decides whether they join each other, or John and Jane.
 - Two contacts are listed once, by their strongest pair of rows, and not at all if a mark separates them.
 - Rows of one name that share only widespread values are each paired with the first of them, and not with one another. If a row's Contact Name conflicts with that one's, it's paired with the first that has the same Contact Name, or else with the first that has none. A merely similar one isn't looked for.
-- review.csv ends with the run's marks, so the next run needs only the latest one. `--marks` may be repeated, and `no` is the same as a blank.
-- A file of marks is refused if it repeats one of the columns `different`, `row_a`, `row_b`, `name_a`, `name_b`, `check_a` and `check_b`.
+- review.csv ends with the run's marks, in the order they were read, so the next run needs only the latest one. `--marks` may be repeated, and `no` is the same as a blank.
+- A file of marks is refused if it has neither `different` nor `same`, or repeats one of the columns `different`, `same`, `row_a`, `row_b`, `name_a`, `name_b`, `check_a` and `check_b`.
 - A check is `k` and twelve hex digits. It covers each filled cell, less the spaces around it, and the heading that it's under. So moving a column or adding a blank one changes no check, but renaming a filled one does, beyond the case and spacing that headings ignore.
 - A check matters only beside a `yes`. A mark that had none is handed on with its rows' checks as they are now.
-- A mark is refused if its row doesn't exist, or no longer has the name that the file gives. The name that an earlier release showed for the row, such as its firm's, is accepted too, so that older review files still apply.
+- A mark is refused if it names one row twice, or if its row doesn't exist or no longer has the name that the file gives. The name that an earlier release showed for the row, such as its firm's, is accepted too, so that older review files still apply.
+
+### Repeats
+- Rows of one `--repeats` export are repeats if, as compared, they have identical names (with any man's or woman's title, and generation), Contact Names, and sets of readable mailboxes and numbers. They need two of a name that isn't one word, a mailbox and a number.
+- A set of repeats never spans two exports. Naming an export twice in `--repeats` is the same as naming it once.
+- Each set is joined whole, after the marks and before any match, in the order of the sets' first rows. It brings along the contacts that its rows are already in, and a conflict that any one of those holds isn't new.
+- If a `different` mark or a new conflict bars that, none of the set's rows is a repeat.
+- A joined set counts as its first row alone, for points, for review.csv's "on 3 rows", and when pairs are found. A mark may still name any of its rows.
 
 ### Output
 - Contacts are in the order of their first rows. Each shows its fullest name, its first two mailboxes and numbers (readable ones first), and its first value for any other column.
