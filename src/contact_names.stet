@@ -43,3 +43,18 @@ pub fn find_conflict(a: [ContactName], b: [ContactName]) -> (Size, Size)? {
 
   none
 }
+
+// Whether they're the same names under the same headings, however they were written.
+pub fn are_alike(a: [ContactName], b: [ContactName]) -> Bool {
+  claim result
+    == (a.size == b.size and every i in 0..a.size {
+      a[i].cell.heading == b[i].cell.heading and a[i].name == b[i].name
+    })
+
+  if a.size != b.size { return false }
+  for i, x in a {
+    if x.cell.heading != b[i].cell.heading or x.name != b[i].name { return false }
+  }
+
+  true
+}

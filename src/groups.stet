@@ -1,6 +1,7 @@
 // Joins rows into groups, and refuses any join that would fuse different people.
 import ./contact_names
 import ./names
+import ./partition { Partition }
 import ./rows { Row }
 
 // Two rows, by their positions in the whole list.
@@ -14,10 +15,6 @@ pub fn Pair.of(a: Size, b: Size) -> Pair {
 
 // What's known about who is who: the rows, and the pairs that are marked as different people.
 pub data People { rows: List<Row>, marks: Set<Pair> }
-
-fn People.are_different(self, pair: Pair) -> Bool {
-  @marks.has(pair) or @rows[pair.first].compare_names(@rows[pair.second]) is :conflicting
-}
 
 // No two rows that have the same label are marked as different, or have chosen names or Contact
 // Names that conflict.
@@ -91,6 +88,11 @@ pub spec fn is_tie(rows: [Row], pair: Pair) -> Bool {
   pair.second < rows.size and are_tied(rows[pair.first], rows[pair.second])
 }
 
+pub spec fn are_tied_to_first(rows: [Row], listed: [Size]) -> Bool {
+  every row in listed { row < rows.size }
+    and every later in 1..listed.size { are_tied(rows[listed[0]], rows[listed[later]]) }
+}
+
 // The spec's rule, which follows from the ties. If a label has two names, then a row of the first
 // shares a phone number with a row of some other name there.
 pub proof fn mailboxes_never_merge_names(rows: [Row], labels: [Size], a: Size, b: Size) {
@@ -128,76 +130,76 @@ pub proof fn mailboxes_never_merge_one_word(rows: [Row], labels: [Size], a: Size
   prove not cuts_no_tie(rows, labels, sides)
 }
 
-// A group is known by one of its rows. The other rows' lists of members are empty.
 pub type Groups {
   pub readonly people: read People,
-  pub readonly group_of: List<Size>,
-  pub readonly members: List<List<Size>>,
+  pub readonly partition: Partition,
+  marked_apart: Map<Size, List<Size>>,  // For each row, those that it's marked as different from.
 }
-  claim @group_of.size == @people.rows.size and @members.size == @people.rows.size
-  claim every row, group in @group_of { group < @members.size and @members[group].has(row) }
-  claim every group, listed in @members {
-    every row in listed { row < @group_of.size and @group_of[row] == group }
-  }
-  claim keeps_different_people_apart(@people, @group_of)
-  claim is_held_together_by_ties(@people.rows, @group_of)
+  claim @partition.rows == @people.rows
+  claim lists_marks(@marked_apart, @people.marks)
+  claim keeps_different_people_apart(@people, @partition.group_of)
+  claim is_held_together_by_ties(@people.rows, @partition.group_of)
 
 // Puts each row in a group of its own.
 pub fn Groups.new(people: People) -> Groups {
-  count = people.rows.size
-  Groups {
-    people,
-    group_of: List.filled_by(count, row => row),
-    members: List.filled_by(count, row => [row]),
+  Groups { people, partition: Partition.new(people.rows), marked_apart: index_marks(people.marks) }
+}
+
+fn index_marks(marks: Set<Pair>) -> Map<Size, List<Size>> {
+  claim lists_marks(result, marks)
+
+  var index = Map<Size, List<Size>>()
+  for pair in marks {
+    index.get_or_insert(pair.first, []).push(pair.second)
+    index.get_or_insert(pair.second, []).push(pair.first)
+  }
+
+  index
+}
+
+spec fn lists_marks(index: Map<Size, List<Size>>, marks: Set<Pair>) -> Bool {
+  every pair in marks {
+    lists(index, pair.first, pair.second) and lists(index, pair.second, pair.first)
   }
 }
 
-// Joins the groups of two rows, unless a row of one and a row of the other are different people.
-pub fn Groups.join(edit self, pair: Pair) {
-  proved require is_tie(@people.rows, pair)
-
-  if not @can_join(pair) { return }
-
-  // Moving the smaller group means that no row moves more than log n times.
-  (a, b) = (@group_of[pair.first], @group_of[pair.second])
-  (from, to) = if @members[a].size < @members[b].size { (a, b) } else { (b, a) }
-  moved = replace(edit @members[from], [])
-  relabel(edit @group_of, moved, to)
-  @members[to].extend(moved)
+spec fn lists(index: Map<Size, List<Size>>, row: Size, other: Size) -> Bool {
+  index.get(row) is some(others) and others.has(other)
 }
 
-fn relabel(edit labels: [Size], moved: [Size], to: Size) {
-  require every row in moved { row < labels.size }
-  claim every row in 0..labels.size {
-    labels[row] == if moved.has(row) { to } else { (old labels)[row] }
-  }
+// Joins the groups of all these rows, or none of them if two hold different people.
+pub fn Groups.join(edit self, rows: [Size]) {
+  proved require are_tied_to_first(@people.rows, rows)
 
-  for row in moved { labels[row] = to }
+  if @can_join(rows) { @partition.unite(@partition.groups_of(rows)) }
 }
 
-// Whether two rows are in separate groups that `join` would put together.
-pub fn Groups.can_join(self, pair: Pair) -> Bool {
-  (a, b) = (@group_of[pair.first], @group_of[pair.second])
-  a != b and not @hold_different_people(a, b)
+// Whether these rows would be in one group after `join`.
+pub fn Groups.can_join(self, rows: [Size]) -> Bool {
+  groups = @partition.groups_of(rows)
+  not @are_marked_apart(groups) and not @would_add_conflict(groups)
 }
 
-// Whether two rows are in separate groups that can never be put together.
-pub fn Groups.are_different_people(self, pair: Pair) -> Bool {
-  @group_of[pair.first] != @group_of[pair.second] and not @can_join(pair)
+pub fn Groups.are_together(self, pair: Pair) -> Bool {
+  @partition.group_of[pair.first] == @partition.group_of[pair.second]
 }
 
-fn Groups.hold_different_people(self, a: Size, b: Size) -> Bool {
-  require a < @members.size, b < @members.size, a != b
-  claim if not result {
-    every second in 0..@group_of.size {
-      every first in 0..second {
-        if (@group_of[first] == a and @group_of[second] == b)
-            or (@group_of[first] == b and @group_of[second] == a) {
-          may_be_together(@people, first, second)
-        }
-      }
-    }
-  }
+// A mark between two of the groups has an end outside the largest, whose rows needn't be visited.
+fn Groups.are_marked_apart(self, groups: Set<Size>) -> Bool {
+  largest = @partition.largest(groups)
+  groups.any(
+    group => group != largest and @partition.members[group].any(row => {
+      @marked_apart.get(row) is some(others)
+        and others.any(other => groups.has(@partition.group_of[other]))
+    })
+  )
+}
 
-  @members[a].any(x => @members[b].any(y => @people.are_different(Pair.of(x, y))))
+fn Groups.would_add_conflict(self, groups: Set<Size>) -> Bool {
+  (largest, examples) = (@partition.largest(groups), @partition.examples_of(groups))
+  examples.any(
+    a => @partition.group_of[a] != largest and examples.any(b => {
+      @people.rows[a].compare_names(@people.rows[b]) is :conflicting
+    })
+  )
 }

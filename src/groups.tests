@@ -3,8 +3,8 @@ import ./helpers { rows_from }
 fn groups_after(lines: [Text], marks: [Pair], joins: [Pair]) -> List<Size> {
   people = People { rows: rows_from(lines), marks: Set.of(marks) }
   var groups = Groups.new(people)
-  for pair in joins { groups.join(pair) }
-  groups.group_of
+  for pair in joins { groups.join([pair.first, pair.second]) }
+  groups.partition.group_of
 }
 
 const three_alike: List<Text> = ["ann lee|m|p", "ann lee|m|p", "ann lee|m|p"]
@@ -28,4 +28,12 @@ test "a short or missing name can't bridge two that conflict" {
 test "a chain of typos stops where its ends no longer match" {
   lines: List<Text> = ["al barton|m|p", "al burton|m|p", "al button|m|p"]
   expect groups_after(lines, [], [Pair.of(0, 1), Pair.of(1, 2)]) == [0, 0, 2]
+}
+
+test "several rows are joined whole, or not at all" {
+  (marks, expected): (List<Pair>, List<Size>) = each(([], [0, 0, 0]), ([Pair.of(1, 2)], [0, 1, 2]))
+  people = People { rows: rows_from(three_alike), marks: Set.of(marks) }
+  var groups = Groups.new(people)
+  groups.join([0, 1, 2])
+  expect groups.partition.group_of == expected
 }

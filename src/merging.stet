@@ -26,15 +26,13 @@ pub fn merge(people: People, rare_limit: RareLimit) -> Outcome {
   partners = firm_partners(found, people.rows.size)
   var joined = Groups.new(people), ambiguous = Set<Pair>()
   for each in found {
-    if not each.evidence.is_firm() or not joined.can_join(each.pair) { continue }
-    if is_ambiguous(each, partners, joined) {
-      ambiguous.add(each.pair)
-    } else {
-      joined.join(each.pair)
-    }
+    if not each.evidence.is_firm() or joined.are_together(each.pair) { continue }
+    ends = [each.pair.first, each.pair.second]
+    if not joined.can_join(ends) { continue }
+    if is_ambiguous(each, partners, joined) { ambiguous.add(each.pair) } else { joined.join(ends) }
   }
 
-  contacts = Contacts.of(joined.group_of)
+  contacts = Contacts.of(joined.partition.group_of)
   Outcome { doubts: doubts_among(contacts, people, found, ambiguous), contacts }
 }
 
@@ -61,15 +59,14 @@ fn is_ambiguous(proposed: Match, partners: [List<Partner>], joined: Groups) -> B
 
 // A rival's match with any row of the group counts.
 fn has_rival(row: Size, partner: Partner, partners: [List<Partner>], joined: Groups) -> Bool {
-  group = joined.group_of[row]
-  var tried = Set.of([group, joined.group_of[partner.row]])
-  for member in joined.members[group] {
+  group = joined.partition.group_of[row]
+  var tried = Set.of([group, joined.partition.group_of[partner.row]])
+  for member in joined.partition.members[group] {
     for rival in partners[member] {
-      rival_group = joined.group_of[rival.row]
+      rival_group = joined.partition.group_of[rival.row]
       if rival.score < partner.score or tried.has(rival_group) { continue }
       tried.add(rival_group)
-      if joined.are_different_people(Pair.of(partner.row, rival.row))
-          and joined.can_join(Pair.of(row, rival.row)) {
+      if not joined.can_join([partner.row, rival.row]) and joined.can_join([row, rival.row]) {
         return true
       }
     }
