@@ -36,12 +36,18 @@ pub fn find_conflict(a: [ContactName], b: [ContactName]) -> (Size, Size)? {
 
   for i, x in a {
     for j, y in b {
-      are_compared = (i == 0 and j == 0) or x.cell.heading == y.cell.heading
-      if are_compared and names.compare(x.name, y.name) is :conflicting { return (i, j) }
+      if are_compared(i, x, j, y) and names.compare(x.name, y.name) is :conflicting {
+        return (i, j)
+      }
     }
   }
 
   none
+}
+
+// `i` and `j` are the names' positions in their rows.
+pub fn are_compared(i: Size, x: ContactName, j: Size, y: ContactName) -> Bool {
+  (i == 0 and j == 0) or x.cell.heading == y.cell.heading
 }
 
 // Whether they're the same names under the same headings, however they were written.

@@ -1,17 +1,21 @@
+import ./contact_names { ContactCell, ContactName }
 import ./groups { Pair }
 import ./names { Name }
 import ./rows { Row }
 
-// Builds rows without Python, from lines such as "ann lee|mailbox1 mailbox2|phone".
+// Builds rows without Python, from lines such as "ann lee|mailbox1 mailbox2|phone". A Contact
+// Name and a Contact Person may follow the name, as in "acme ltd/ann lee/bob ray".
 pub fn rows_from(lines: [Text]) -> List<Row> {
   var built = List<Row>()
   for index, line in lines {
-    [name, mailboxes, phones] = line.split('|').list() else panic("a line has three parts")
+    [written, mailboxes, phones] = line.split('|').list() else panic("a line has three parts")
+    (name, contacts) = written.cut('/')
     built.push(Row {
       source: "x.csv:{index + 2}",
       check: "k{index + 2}",
       written_name: name,
       name: Name.parse(name),
+      contact_names: contact_names_from(contacts else ""),
       mailboxes: mailboxes.words().map(word => "{word}"),
       phones: phones.words().map(word => "{word}"),
       values: [],
@@ -19,6 +23,16 @@ pub fn rows_from(lines: [Text]) -> List<Row> {
   }
 
   built
+}
+
+fn contact_names_from(written: Str) -> List<ContactName> {
+  (name, person) = written.cut('/')
+  [("contactname", name), ("contactperson", person else "")]
+    .filter(((_, text)) => not text.is_empty())
+    .map(((heading, text)) => ContactName {
+      cell: ContactCell { heading, text },
+      name: Name.parse(text),
+    })
 }
 
 // A generated row. There are few values of each kind, so that rows often match.

@@ -263,10 +263,12 @@ pub fn compare(a: Name, b: Name) -> Agreement {
   if are_both_known_and_unequal(a.generation, b.generation) { return :conflicting }
   if a.words.is_empty() or b.words.is_empty() { return :unknown }
   if a.words == b.words and a.generation == b.generation { return :same }
+  if words_conflict(a.words, b.words) { :conflicting } else { :similar }
+}
 
-  // Both ways are tried, so that the order of the rows can't matter.
-  if could_stand_for(a.words, b.words) or could_stand_for(b.words, a.words) { return :similar }
-  :conflicting
+// Both ways are tried, so that the order of the rows can't matter.
+pub fn words_conflict(a: [Text], b: [Text]) -> Bool {
+  not (a.is_empty() or b.is_empty() or could_stand_for(a, b) or could_stand_for(b, a))
 }
 
 fn are_both_known_and_unequal<T: Equal>(a: T?, b: T?) -> Bool {
