@@ -13,8 +13,15 @@ pub fn Pair.of(a: Size, b: Size) -> Pair {
   Pair { first: min(a, b), second: max(a, b) }
 }
 
-// What's known about who is who: the rows, and the pairs that are marked as different people.
-pub data People { rows: List<Row>, marks: Set<Pair> }
+// What a reviewer can say of two rows. Each has a column of its name in review.csv.
+pub table Answer | reason: Str {
+  different      | "marked as different people"
+}
+
+pub data Mark { answer: Answer, pair: Pair }
+
+// What's known about who is who.
+pub data People { rows: List<Row>, marks: Set<Mark> }
 
 // No two rows that have the same label are marked as different, or have chosen names or Contact
 // Names that conflict.
@@ -28,7 +35,7 @@ pub spec fn keeps_different_people_apart(people: People, labels: [Size]) -> Bool
 
 spec fn may_be_together(people: People, first: Int, second: Int) -> Bool {
   0 <= first < second < people.rows.size
-    and not people.marks.has(Pair { first, second })
+    and not people.marks.has(Mark { answer: :different, pair: Pair { first, second } })
     and names.compare(people.rows[first].name, people.rows[second].name) is not :conflicting
     and not contact_names.conflict(
       people.rows[first].contact_names,
@@ -145,11 +152,11 @@ pub fn Groups.new(people: People) -> Groups {
   Groups { people, partition: Partition.new(people.rows), marked_apart: index_marks(people.marks) }
 }
 
-fn index_marks(marks: Set<Pair>) -> Map<Size, List<Size>> {
+fn index_marks(marks: Set<Mark>) -> Map<Size, List<Size>> {
   claim lists_marks(result, marks)
 
   var index = Map<Size, List<Size>>()
-  for pair in marks {
+  for Mark { pair, .. } in marks {
     index.get_or_insert(pair.first, []).push(pair.second)
     index.get_or_insert(pair.second, []).push(pair.first)
   }
@@ -157,9 +164,10 @@ fn index_marks(marks: Set<Pair>) -> Map<Size, List<Size>> {
   index
 }
 
-spec fn lists_marks(index: Map<Size, List<Size>>, marks: Set<Pair>) -> Bool {
-  every pair in marks {
-    lists(index, pair.first, pair.second) and lists(index, pair.second, pair.first)
+spec fn lists_marks(index: Map<Size, List<Size>>, marks: Set<Mark>) -> Bool {
+  every mark in marks {
+    lists(index, mark.pair.first, mark.pair.second)
+      and lists(index, mark.pair.second, mark.pair.first)
   }
 }
 

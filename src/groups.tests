@@ -1,6 +1,6 @@
-import ./helpers { rows_from }
+import ./helpers { different, rows_from }
 
-fn groups_after(lines: [Text], marks: [Pair], joins: [Pair]) -> List<Size> {
+fn groups_after(lines: [Text], marks: [Mark], joins: [Pair]) -> List<Size> {
   people = People { rows: rows_from(lines), marks: Set.of(marks) }
   var groups = Groups.new(people)
   for pair in joins { groups.join([pair.first, pair.second]) }
@@ -14,7 +14,7 @@ test "joins carry through a third row" {
 }
 
 test "marked rows stay apart, even through a third row" {
-  marks = [Pair.of(2, 0)]
+  marks = [different(2, 0)]
   expect groups_after(three_alike, marks, [Pair.of(0, 2)]) == [0, 1, 2]
   expect groups_after(three_alike, marks, [Pair.of(0, 1), Pair.of(1, 2)]) == [0, 0, 2]
   expect groups_after(three_alike, marks, [Pair.of(1, 2), Pair.of(0, 1)]) == [0, 1, 1]
@@ -31,7 +31,8 @@ test "a chain of typos stops where its ends no longer match" {
 }
 
 test "several rows are joined whole, or not at all" {
-  (marks, expected): (List<Pair>, List<Size>) = each(([], [0, 0, 0]), ([Pair.of(1, 2)], [0, 1, 2]))
+  (marks, expected): (List<Mark>, List<Size>) =
+    each(([], [0, 0, 0]), ([different(1, 2)], [0, 1, 2]))
   people = People { rows: rows_from(three_alike), marks: Set.of(marks) }
   var groups = Groups.new(people)
   groups.join([0, 1, 2])

@@ -1,5 +1,5 @@
 import ./contact_names { ContactCell, ContactName }
-import ./groups { Pair }
+import ./groups { Mark, Pair }
 import ./names { Name }
 import ./rows { Row }
 
@@ -59,13 +59,15 @@ pub fn rows_for(samples: [Sample]) -> List<Row> {
   rows_from(samples.map(row => "{row.name.text}|{row.mailbox.text}|{row.phone.text}"))
 }
 
+pub fn different(a: Size, b: Size) -> Mark { Mark { answer: :different, pair: Pair.of(a, b) } }
+
 // Turns generated numbers into marks on that many rows.
-pub fn marks_among(row_count: Size, marked: [(u8, u8)]) -> Set<Pair> {
-  var marks = Set<Pair>()
+pub fn marks_among(row_count: Size, marked: [(u8, u8)]) -> Set<Mark> {
+  var marks = Set<Mark>()
   if row_count == 0 { return marks }
   for (x, y) in marked {
     (a, b) = (Int(x) % row_count, Int(y) % row_count)
-    if a != b { marks.add(Pair.of(a, b)) }
+    if a != b { marks.add(different(a, b)) }
   }
 
   marks

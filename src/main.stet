@@ -7,7 +7,7 @@ import io
 import system
 import ./evidence { RareLimit }
 import ./exports { Record }
-import ./groups { Pair, People }
+import ./groups { Mark, People }
 import ./marks
 import ./merged_list
 import ./merging { Outcome }
@@ -116,7 +116,7 @@ spec fn parsed_records() -> List<Record> {
   })
 }
 
-fn read_marks(files: [cli.File], prepared: [Row]) -> Set<Pair> {
+fn read_marks(files: [cli.File], prepared: [Row]) -> Set<Mark> {
   // Each file is parsed in turn, and the marks are those of all of them.
   claim before marks.parse(bytes, known) {
     files.get(marks.parse.calls.size) is some(file)
@@ -131,18 +131,18 @@ fn read_marks(files: [cli.File], prepared: [Row]) -> Set<Pair> {
   }
 
   claim if succeeds {
-    every pair: Pair {
-      result.has(pair) == any marks.parse(_, _) returned found { found.has(pair) }
+    every mark: Mark {
+      result.has(mark) == any marks.parse(_, _) returned found { found.has(mark) }
     }
   }
 
-  var pairs = Set<Pair>()
+  var all = Set<Mark>()
   for file in files {
     contents = read_input(file)
-    pairs.extend(marks.parse(contents, prepared) catch e { fail in_file(file, e) })
+    all.extend(marks.parse(contents, prepared) catch e { fail in_file(file, e) })
   }
 
-  pairs
+  all
 }
 
 // Each output file's name and text.

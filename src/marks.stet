@@ -1,14 +1,14 @@
 // Reads the pairs of rows that a person has marked as different people.
 import csv
-import ./groups { Pair }
+import ./groups { Answer, Mark, Pair }
 import ./rows { Row }
 import ./sheets { InvalidFile, Sheet, SheetRow }
 
 // Reads a file with the columns row_a, row_b and different, such as an earlier run's review.csv.
 // A mark that can't be applied is refused, since ignoring it could merge the two people.
-pub fn parse(bytes: [u8], rows: [Row]) -> List<Pair> {
+pub fn parse(bytes: [u8], rows: [Row]) -> List<Mark> {
   claim if succeeds {
-    sheets.parse(bytes) returns sheet and are_marks_of(result, sheet, rows)
+    sheets.parse(bytes) returns sheet and are_marks_of(result, sheet, sheet.rows, rows)
   }
 
   sheet = sheets.parse(bytes)
@@ -16,19 +16,9 @@ pub fn parse(bytes: [u8], rows: [Row]) -> List<Pair> {
   (side_a, side_b) = (Side.of(sheet, "a"), Side.of(sheet, "b"))
   positions = positions_by_source(rows)
 
-  var marks = List<Pair>()
+  var marks = List<Mark>()
   for done, line in sheet.rows {
-    invariant every earlier in sheet.rows[..done] {
-      if says_yes(sheet, earlier) {
-        any mark in marks { is_about(sheet, earlier, rows, mark) }
-      }
-    }
-
-    invariant every mark in marks {
-      any source in sheet.rows {
-        says_yes(sheet, source) and is_about(sheet, source, rows, mark)
-      }
-    }
+    invariant are_marks_of(marks, sheet, sheet.rows[..done], rows)
 
     answer = line.cells[answer_column].lower_ascii()
     if answer is "" | "no" { continue }
@@ -43,27 +33,33 @@ pub fn parse(bytes: [u8], rows: [Row]) -> List<Pair> {
 
     prove is_row_a(sheet, line, rows, a)
     prove is_row_b(sheet, line, rows, b)
-    marks.push(Pair.of(a, b))
+    marks.push(Mark { answer: :different, pair: Pair.of(a, b) })
   }
 
   marks
 }
 
-// Each line that says yes has a mark on its two rows, and there are no other marks.
-spec fn are_marks_of(marks: [Pair], sheet: Sheet, rows: [Row]) -> Bool {
-  every line in sheet.rows {
-    if says_yes(sheet, line) {
-      any mark in marks { is_about(sheet, line, rows, mark) }
+// Each yes has a mark on its line's two rows, and there are no other marks.
+spec fn are_marks_of(marks: [Mark], sheet: Sheet, lines: [SheetRow], rows: [Row]) -> Bool {
+  every line in lines {
+    every answer: Answer {
+      if says_yes(sheet, line, answer) {
+        any mark in marks {
+          mark.answer == answer and is_about(sheet, line, rows, mark.pair)
+        }
+      }
     }
   }
     and every mark in marks {
-      any line in sheet.rows { says_yes(sheet, line) and is_about(sheet, line, rows, mark) }
+      any line in lines {
+        says_yes(sheet, line, mark.answer) and is_about(sheet, line, rows, mark.pair)
+      }
     }
 }
 
-spec fn says_yes(sheet: Sheet, line: SheetRow) -> Bool {
+spec fn says_yes(sheet: Sheet, line: SheetRow, answer: Answer) -> Bool {
   any index, cell in line.cells {
-    is_headed(sheet, index, "different") and cell.lower_ascii() == "yes"
+    is_headed(sheet, index, answer.name) and cell.lower_ascii() == "yes"
   }
 }
 

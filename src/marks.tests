@@ -1,8 +1,8 @@
 import ./exports
-import ./helpers { rows_from }
+import ./helpers { different, rows_from }
 import ./rows as preparation
 
-fn marks_in(text: Str) -> List<Pair> { parse(text, rows_from(["ann||", "bob||", "=cy||"])) }
+fn marks_in(text: Str) -> List<Mark> { parse(text, rows_from(["ann||", "bob||", "=cy||"])) }
 
 fn refusal(text: Str) -> Text {
   _ = marks_in(text) catch e { return e.message }
@@ -18,15 +18,15 @@ test "only the pairs that say yes are marks" {
     x.csv:2,x.csv:4,no
     x.csv:3,x.csv:4,
     """
-  expect marks_in(text) == [Pair.of(0, 1)]
+  expect marks_in(text) == [different(0, 1)]
 }
 
 test "a name that was escaped for a spreadsheet still matches" {
-  expect marks_in("{header}x.csv:2,x.csv:4,yes,ann,'=cy") == [Pair.of(0, 2)]
+  expect marks_in("{header}x.csv:2,x.csv:4,yes,ann,'=cy") == [different(0, 2)]
 }
 
 test "a pair that's added by hand needs no names" {
-  expect marks_in("{header}x.csv:2,x.csv:3,yes") == [Pair.of(0, 1)]
+  expect marks_in("{header}x.csv:2,x.csv:3,yes") == [different(0, 1)]
 }
 
 test "a mark that can't be applied is refused" {
@@ -51,7 +51,7 @@ test "a mark is refused if its row now holds someone else" {
 
 test "a check may be blank, and matters only beside a yes" {
   expect marks_in("{header}x.csv:3,x.csv:2,yes,,,{each("k3", "")},{each("k2", "")}")
-    == [Pair.of(0, 1)]
+    == [different(0, 1)]
   expect marks_in("{header}x.csv:2,x.csv:3,{each("no", "")},,,k8,k9").is_empty()
 }
 
@@ -79,6 +79,6 @@ test "a mark from an earlier release still applies, under the name that it gave 
   )
   prepared = preparation.prepare(exports.parse("x", "{export}\n,").records, none)
   expect parse("{header}x:2,x:3,yes,{each(former_name, prepared[0].written_name)}", prepared)
-    == [Pair.of(0, 1)]
+    == [different(0, 1)]
   expect parse("{header}x:2,x:3,yes,Dee Fox", prepared) fails InvalidFile { .. }
 }

@@ -84,7 +84,9 @@ fn doubts_among(
 ) -> List<Doubt> {
   var settled = Set<Pair>()
   for mark in people.marks {
-    settled.add(Pair.of(contacts.contact_of[mark.first], contacts.contact_of[mark.second]))
+    settled.add(
+      Pair.of(contacts.contact_of[mark.pair.first], contacts.contact_of[mark.pair.second])
+    )
   }
 
   var doubts = List<Doubt>()

@@ -1,6 +1,7 @@
-import ./helpers { Sample, marks_among, rows_for, rows_from }
+import ./groups { Mark }
+import ./helpers { Sample, different, marks_among, rows_for, rows_from }
 
-fn merged(lines: [Text], marks: [Pair] = []) -> Outcome {
+fn merged(lines: [Text], marks: [Mark] = []) -> Outcome {
   merge(People { rows: rows_from(lines), marks: Set.of(marks) }, 4)
 }
 
@@ -36,7 +37,7 @@ test "the stronger match wins, wherever its row is" {
 }
 
 test "a mark holds through a third row, and isn't asked about again" {
-  outcome = merged(["ann lee||p", "ann lee|m|p", "ann lee|m|"], [Pair.of(0, 2)])
+  outcome = merged(["ann lee||p", "ann lee|m|p", "ann lee|m|"], [different(0, 2)])
   expect outcome.contacts.members == [[0], [1, 2]] and outcome.doubts.is_empty()
 }
 
@@ -49,8 +50,8 @@ test "a row that matches two people equally joins neither" {
 }
 
 test "marking it as different from one of them lets it join the other" {
-  expect merged(household, [Pair.of(1, 2)]).contacts.members == [[0, 1], [2, 3]]
-  expect merged(household, [Pair.of(0, 1)]).contacts.members == [[0], [1, 2, 3]]
+  expect merged(household, [different(1, 2)]).contacts.members == [[0, 1], [2, 3]]
+  expect merged(household, [different(0, 1)]).contacts.members == [[0], [1, 2, 3]]
 }
 
 test "a row that matches two people equally joins neither, though it's through their initials" {
@@ -62,7 +63,7 @@ test "a row that matches two people equally joins neither, though it's through t
 
 test "a contact between two people joins one, if the other's match is weaker or marked" {
   lines: List<Text> = ["john smith|a|1", "jane smith|b|2", "j smith|a m|1 p", "j smith|b m|2 p"]
-  expect merged(lines, [Pair.of(0, 3)]).contacts.members == [[0], [1, 2, 3]]
+  expect merged(lines, [different(0, 3)]).contacts.members == [[0], [1, 2, 3]]
   expect merged(lines + ["||1", "||1", "||1"]).contacts.members[..2] == [[0], [1, 2, 3]]
 }
 
@@ -94,8 +95,8 @@ test "whatever tells two people apart, the order of the rows never chooses betwe
   lines.extend(go_between)
   order = List.filled_by(lines.size, row => row).sorted_by(row => keys[row])
   places = List.filled_by(lines.size, row => order.find(row) else panic("every row has a place"))
-  marks: List<Pair> = if difference.mark is some((x, y)) {
-    [Pair.of(places[x], places[y])]
+  marks: List<Mark> = if difference.mark is some((x, y)) {
+    [different(places[x], places[y])]
   } else {
     []
   }
@@ -112,7 +113,7 @@ test "the rules hold for any rows and marks" (samples: List<Sample>, marked: Lis
   expect outcome.contacts.members.flat_map(members => members).sorted()
     == List.filled_by(rows.size, row => row)
   for members in outcome.contacts.members {
-    expect not marks.any(mark => members.has(mark.first) and members.has(mark.second))
+    expect not marks.any(mark => members.has(mark.pair.first) and members.has(mark.pair.second))
 
     written = Set.of(members.map(row => rows[row].written_name))
     expect not (written.has("jane smith") and written.any(name => name.starts_with("john")))

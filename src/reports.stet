@@ -3,7 +3,7 @@ import ./contact_names
 import ./contacts { Contacts }
 import ./evidence { SharedValue }
 import ./exports { Field }
-import ./groups { Pair, People }
+import ./groups { Answer, Pair, People }
 import ./merging { Doubt, Outcome }
 import ./names { Agreement }
 import ./rows { Row, Value }
@@ -92,12 +92,12 @@ pub fn review(people: People, outcome: Outcome) -> Table {
 
   // Every mark is handed on.
   claim every mark in people.marks {
-    any line in result.lines[1..] { is_line_for(line, "yes", mark, people.rows) }
+    any line in result.lines[1..] { is_line_for(line, mark.answer, mark.pair, people.rows) }
   }
 
   // Every doubt is put to the reviewer, unanswered.
   claim every doubt in outcome.doubts {
-    any line in result.lines[1..] { is_line_for(line, "", doubt.pair, people.rows) }
+    any line in result.lines[1..] { is_line_for(line, none, doubt.pair, people.rows) }
   }
 
   // There are no other lines, so none says yes that a person didn't mark.
@@ -107,7 +107,7 @@ pub fn review(people: People, outcome: Outcome) -> Table {
   for done, doubt in outcome.doubts {
     invariant table.lines.size == done + 1 and table.lines[0] == review_header
     invariant every index in 0..done {
-      is_line_for(table.lines[index + 1], "", outcome.doubts[index].pair, people.rows)
+      is_line_for(table.lines[index + 1], none, outcome.doubts[index].pair, people.rows)
     }
 
     remarks: List<Text> = [
@@ -115,23 +115,25 @@ pub fn review(people: People, outcome: Outcome) -> Table {
       doubt.reason.text,
       describe(doubt, people.rows),
     ]
-    table.add_cell_by_cell(pair_cells("", doubt.pair, remarks, people.rows, outcome.contacts))
+    table.add_cell_by_cell(pair_cells(none, doubt.pair, remarks, people.rows, outcome.contacts))
   }
 
   for mark in people.marks {
     invariant table.lines.size > outcome.doubts.size and table.lines[0] == review_header
     invariant every index, doubt in outcome.doubts {
-      is_line_for(table.lines[index + 1], "", doubt.pair, people.rows)
+      is_line_for(table.lines[index + 1], none, doubt.pair, people.rows)
     }
 
     invariant every line in table.lines[1..] { is_review_line(line, people, outcome) }
     invariant every done in people.marks {
       _rest.has(done)
-        or any line in table.lines[1..] { is_line_for(line, "yes", done, people.rows) }
+        or any line in table.lines[1..] { is_line_for(line, done.answer, done.pair, people.rows) }
     }
 
-    remarks: List<Text> = ["", "marked as different people", ""]
-    table.add_cell_by_cell(pair_cells("yes", mark, remarks, people.rows, outcome.contacts))
+    remarks: List<Text> = ["", mark.answer.reason, ""]
+    table.add_cell_by_cell(
+      pair_cells(mark.answer, mark.pair, remarks, people.rows, outcome.contacts)
+    )
   }
 
   table
@@ -143,15 +145,15 @@ const review_header: List<Text> = [
 ]
 
 spec fn is_review_line(line: [Text], people: People, outcome: Outcome) -> Bool {
-  any mark in people.marks { is_line_for(line, "yes", mark, people.rows) }
-    or any doubt in outcome.doubts { is_line_for(line, "", doubt.pair, people.rows) }
+  any mark in people.marks { is_line_for(line, mark.answer, mark.pair, people.rows) }
+    or any doubt in outcome.doubts { is_line_for(line, none, doubt.pair, people.rows) }
 }
 
 // This covers the seven columns that the next run reads.
-spec fn is_line_for(line: [Text], answer: Str, pair: Pair, rows: [Row]) -> Bool {
+spec fn is_line_for(line: [Text], answer: Answer?, pair: Pair, rows: [Row]) -> Bool {
   line.size == review_header.size
     and pair.second < rows.size
-    and line[0] == answer
+    and line[0] == (if answer == :different { "yes" } else { "" })
     and line[1] == rows[pair.first].source
     and line[2] == rows[pair.second].source
     and line[3] == rows[pair.first].written_name
@@ -161,7 +163,7 @@ spec fn is_line_for(line: [Text], answer: Str, pair: Pair, rows: [Row]) -> Bool 
 }
 
 fn pair_cells(
-  answer: Str,
+  answer: Answer?,
   pair: Pair,
   remarks: [Text],
   rows: [Row],
@@ -170,7 +172,7 @@ fn pair_cells(
   (a, b) = (rows[pair.first], rows[pair.second])
   (contact_a, contact_b) = (contacts.contact_of[pair.first], contacts.contact_of[pair.second])
   var cells: List<Text> = [
-    answer,
+    if answer == :different { "yes" } else { "" },
     a.source,
     b.source,
     a.written_name,

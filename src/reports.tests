@@ -1,6 +1,6 @@
 import csv
 import ./exports
-import ./helpers { Sample, marks_among, rows_for, rows_from }
+import ./helpers { Sample, different, marks_among, rows_for, rows_from }
 import ./marks
 import ./merging
 import ./phones { CountryCode }
@@ -51,8 +51,8 @@ test "the review file carries the marks to the next run, whatever the names are"
   var export = csv.Writer.for_programs(',')
   for cell in ["name", name, "{each("=", "'=", "-", "a,@")}{name}"] { export.write_row([cell, ""]) }
   prepared = preparation.prepare(exports.parse("=x", export.take_text()).records, none)
-  people = People { rows: prepared, marks: Set.of([Pair.of(0, 1)]) }
-  expect marks.parse(review_text(people), prepared) == [Pair.of(0, 1)]
+  people = People { rows: prepared, marks: Set.of([different(0, 1)]) }
+  expect marks.parse(review_text(people), prepared) == [different(0, 1)]
 }
 
 test "the next run reads back just this run's marks, and any new yes" (
@@ -63,7 +63,8 @@ test "the next run reads back just this run's marks, and any new yes" (
   text = review_text(people)
   expect Set.of(marks.parse(text, people.rows)) == people.marks
 
-  doubts = merging.merge(people, 4).doubts.map(doubt => doubt.pair)
+  doubts =
+    merging.merge(people, 4).doubts.map(doubt => different(doubt.pair.first, doubt.pair.second))
   expect marks.parse(text.replace("\n,", "\nyes,"), people.rows) == doubts + people.marks.keys()
 }
 
@@ -119,7 +120,7 @@ test "however an export changes, a yes applies just if its rows have the cells t
   format: Format,
   is_handed_on: Bool,
 ) {
-  mark = Pair.of(0, 1)
+  mark = different(0, 1)
   people = People {
     rows: Format.plain.rows(before, none),
     marks: if is_handed_on { Set.of([mark]) } else { Set() },
