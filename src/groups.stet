@@ -1,4 +1,6 @@
 // Joins rows into groups, and refuses any join that would fuse different people.
+import graph { Graph }
+import ./conflicts { Conflict }
 import ./contact_names
 import ./names
 import ./partition { Partition }
@@ -18,6 +20,7 @@ pub fn Pair.of(a: Size, b: Size) -> Pair {
 // What a reviewer can say of two rows. Each has a column of its name in review.csv.
 pub table Answer | reason: Str {
   different      | "marked as different people"
+  same           | "marked as the same person"
 }
 
 pub data Mark { answer: Answer, pair: Pair }
@@ -32,19 +35,47 @@ pub type Groups {
 }
   claim @partition.rows == @people.rows
   claim lists_marks(@marked_apart, @people.marks)
-  claim keeps_different_people_apart(@people, @partition.group_of)
-  claim is_held_together_by_ties(@people.rows, @partition.group_of)
+  claim follows_marks(@people.marks, @partition.group_of)
+  claim has_only_marked_conflicts(@people, @partition.group_of)
+  claim is_held_together_by_ties(@people, @partition.group_of)
 
-// Puts each row in a group of its own.
+// `same` marks link each row of the chain to the next, but its ends are marked as different.
+pub data Contradiction { chain: List<Size> }
+
+// Puts together the rows that `same` marks link, and each other row in a group of its own.
 pub fn Groups.new(people: People) -> Groups {
-  Groups { people, partition: Partition.new(people.rows), marked_apart: index_marks(people.marks) }
+  var linked = Partition.new(people.rows)
+  for Mark { answer, pair } in people.marks {
+    if answer is :same { linked.unite(linked.groups_of([pair.first, pair.second])) }
+  }
+
+  for Mark { answer, pair } in people.marks {
+    if answer is :different and linked.are_together(pair.first, pair.second) {
+      fail Contradiction { chain: shortest_chain(people, pair) }
+    }
+  }
+
+  Groups { people, partition: linked, marked_apart: index_marks(people.marks) }
+}
+
+fn shortest_chain(people: People, ends: Pair) -> List<Size> {
+  var links = List.filled(people.rows.size, List<Int>())
+  for Mark { answer, pair } in people.marks {
+    if answer is not :same { continue }
+    links[pair.first].push(pair.second)
+    links[pair.second].push(pair.first)
+  }
+
+  chain = Graph.of_lists(links).shortest_path(ends.first, row => row == ends.second)
+  (chain else panic("marks link these rows")).map(row => Size(row))
 }
 
 fn index_marks(marks: Set<Mark>) -> Map<Size, List<Size>> {
   claim lists_marks(result, marks)
 
   var index = Map<Size, List<Size>>()
-  for Mark { pair, .. } in marks {
+  for Mark { answer, pair } in marks {
+    if answer is not :different { continue }
     index.get_or_insert(pair.first, []).push(pair.second)
     index.get_or_insert(pair.second, []).push(pair.first)
   }
@@ -54,8 +85,10 @@ fn index_marks(marks: Set<Mark>) -> Map<Size, List<Size>> {
 
 spec fn lists_marks(index: Map<Size, List<Size>>, marks: Set<Mark>) -> Bool {
   every mark in marks {
-    lists(index, mark.pair.first, mark.pair.second)
-      and lists(index, mark.pair.second, mark.pair.first)
+    if mark.answer is :different {
+      lists(index, mark.pair.first, mark.pair.second)
+        and lists(index, mark.pair.second, mark.pair.first)
+    }
   }
 }
 
@@ -74,10 +107,6 @@ pub fn Groups.join(edit self, rows: [Size]) {
 pub fn Groups.can_join(self, rows: [Size]) -> Bool {
   groups = @partition.groups_of(rows)
   not @are_marked_apart(groups) and not @would_add_conflict(groups)
-}
-
-pub fn Groups.are_together(self, pair: Pair) -> Bool {
-  @partition.group_of[pair.first] == @partition.group_of[pair.second]
 }
 
 // A mark between two of the groups has an end outside the largest, whose rows needn't be visited.

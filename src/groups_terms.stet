@@ -1,35 +1,72 @@
 // The rules that groups have to keep, as terms for claims.
 part of groups
 
-// No two rows that have the same label are marked as different, or have chosen names or Contact
-// Names that conflict.
-pub spec fn keeps_different_people_apart(people: People, labels: [Size]) -> Bool {
-  labels.size == people.rows.size and every second in 0..labels.size {
-    every first in 0..second {
-      if labels[first] == labels[second] { may_be_together(people, first, second) }
+// Two rows that are marked as the same person have one label, and two marked as different don't.
+pub spec fn follows_marks(marks: Set<Mark>, labels: [Size]) -> Bool {
+  every mark in marks {
+    mark.pair.second < labels.size
+      and (labels[mark.pair.first] == labels[mark.pair.second]) == (mark.answer is :same)
+  }
+}
+
+// Each conflict between two rows of a label is one that `same` marks alone put together there.
+pub spec fn has_only_marked_conflicts(people: People, labels: [Size]) -> Bool {
+  labels.size == people.rows.size and every a in 0..labels.size {
+    every b in 0..labels.size {
+      every conflict: Conflict {
+        if labels[a] == labels[b]
+            and conflicts.is_between(conflict, people.rows[a], people.rows[b]) {
+          is_marked_conflict(people, labels, labels[a], conflict)
+        }
+      }
     }
   }
 }
 
-spec fn may_be_together(people: People, first: Int, second: Int) -> Bool {
-  0 <= first < second < people.rows.size
-    and not people.marks.has(Mark { answer: :different, pair: Pair { first, second } })
-    and names.compare(people.rows[first].name, people.rows[second].name) is not :conflicting
-    and not contact_names.conflict(
-      people.rows[first].contact_names,
-      people.rows[second].contact_names,
-    )
-}
-
-// However the rows of a label are split in two, a row on one side is tied to a row on the other.
-// So any two of them are connected by a chain of ties that stays inside the label.
-pub spec fn is_held_together_by_ties(rows: [Row], labels: [Size]) -> Bool {
-  labels.size == rows.size and every sides: List<Bool> {
-    if cuts_no_tie(rows, labels, sides) { splits_no_label(labels, sides) }
+spec fn is_marked_conflict(people: People, labels: [Size], label: Int, conflict: Conflict) -> Bool {
+  labels.size == people.rows.size and any x in 0..labels.size {
+    any y in 0..labels.size {
+      labels[x] == label
+        and labels[y] == label
+        and are_linked(people, x, y)
+        and conflicts.is_between(conflict, people.rows[x], people.rows[y])
+    }
   }
 }
 
+// A chain of `same` marks links two rows just if no split can part them without cutting one.
 // `sides` says which side of a split each row is on.
+spec fn are_linked(people: People, a: Int, b: Int) -> Bool {
+  0 <= a < people.rows.size and 0 <= b < people.rows.size and every sides: List<Bool> {
+    if cuts_no_same_mark(people, sides) { sides[a] == sides[b] }
+  }
+}
+
+spec fn cuts_no_same_mark(people: People, sides: [Bool]) -> Bool {
+  sides.size == people.rows.size and every a in 0..sides.size {
+    every b in 0..sides.size {
+      if are_marked_same(people, a, b) { sides[a] == sides[b] }
+    }
+  }
+}
+
+spec fn are_marked_same(people: People, a: Int, b: Int) -> Bool {
+  any mark in people.marks {
+    mark.answer is :same and mark.pair.first == min(a, b) and mark.pair.second == max(a, b)
+  }
+}
+
+// However the rows of a label are split in two, a row on one side is tied to a row on the other,
+// or marked as the same person. So any two of them are connected by a chain of ties and marks that
+// stays inside the label.
+pub spec fn is_held_together_by_ties(people: People, labels: [Size]) -> Bool {
+  labels.size == people.rows.size and every sides: List<Bool> {
+    if cuts_no_tie(people.rows, labels, sides) and cuts_no_same_mark(people, sides) {
+      splits_no_label(labels, sides)
+    }
+  }
+}
+
 spec fn cuts_no_tie(rows: [Row], labels: [Size], sides: [Bool]) -> Bool {
   labels.size == rows.size and sides.size == rows.size and every a in 0..rows.size {
     every b in 0..rows.size {
@@ -79,17 +116,20 @@ pub spec fn are_tied_to_first(rows: [Row], listed: [Size]) -> Bool {
 }
 
 // The spec's rule, which follows from the ties. If a label has two names, then a row of the first
-// shares a phone number with a row of some other name there.
-pub proof fn mailboxes_never_merge_names(rows: [Row], labels: [Size], a: Size, b: Size) {
-  require is_held_together_by_ties(rows, labels), a < rows.size, b < rows.size
-  require labels[a] == labels[b], not have_one_name(rows[a], rows[b])
+// shares a phone number with a row of some other name there, or is marked as the same person.
+pub proof fn mailboxes_never_merge_names(people: People, labels: [Size], a: Size, b: Size) {
+  spec rows = people.rows
+
+  require is_held_together_by_ties(people, labels), follows_marks(people.marks, labels)
+  require a < rows.size, b < rows.size, labels[a] == labels[b], not have_one_name(rows[a], rows[b])
+
   claim any x in 0..rows.size {
     any y in 0..rows.size {
       labels[x] == labels[a]
         and labels[y] == labels[a]
         and have_one_name(rows[x], rows[a])
         and not have_one_name(rows[y], rows[a])
-        and share_a_phone(rows[x], rows[y])
+        and (share_a_phone(rows[x], rows[y]) or are_marked_same(people, x, y))
     }
   }
 
@@ -97,20 +137,40 @@ pub proof fn mailboxes_never_merge_names(rows: [Row], labels: [Size], a: Size, b
     .map(row => labels[row] == labels[a] and have_one_name(rows[row], rows[a]))
   prove sides[a] != sides[b]
   prove not splits_no_label(labels, sides)
-  prove not cuts_no_tie(rows, labels, sides)
+  prove not (cuts_no_tie(rows, labels, sides) and cuts_no_same_mark(people, sides))
 }
 
 // A row that's known by one word is alone under its label, unless it shares a number with a row
-// there.
-pub proof fn mailboxes_never_merge_one_word(rows: [Row], labels: [Size], a: Size, b: Size) {
-  require is_held_together_by_ties(rows, labels), a < rows.size, b < rows.size
-  require a != b, labels[a] == labels[b], rows[a].name.is_one_word()
+// there, or is marked as the same person.
+pub proof fn mailboxes_never_merge_one_word(people: People, labels: [Size], a: Size, b: Size) {
+  spec rows = people.rows
+
+  require is_held_together_by_ties(people, labels), follows_marks(people.marks, labels)
+  require a < rows.size, b < rows.size, a != b, labels[a] == labels[b], rows[a].name.is_one_word()
+
   claim any other in 0..rows.size {
-    other != a and labels[other] == labels[a] and share_a_phone(rows[a], rows[other])
+    other != a
+      and labels[other] == labels[a]
+      and (share_a_phone(rows[a], rows[other]) or are_marked_same(people, a, other))
   }
 
   sides = range_list(0, rows.size).map(row => row == a)
   prove sides[a] != sides[b]
   prove not splits_no_label(labels, sides)
-  prove not cuts_no_tie(rows, labels, sides)
+  prove not (cuts_no_tie(rows, labels, sides) and cuts_no_same_mark(people, sides))
+}
+
+// The harm that the rule on conflicts is there to prevent. Chosen names or Contact Names never
+// conflict under a label that has no `same` mark.
+pub proof fn only_marks_merge_conflicting_names(people: People, labels: [Size], a: Size, b: Size) {
+  spec rows = people.rows
+
+  require has_only_marked_conflicts(people, labels)
+  require a < rows.size, b < rows.size, labels[a] == labels[b]
+  require names.compare(rows[a].name, rows[b].name) is :conflicting
+    or contact_names.conflict(rows[a].contact_names, rows[b].contact_names)
+
+  claim any x in 0..rows.size {
+    any y in 0..rows.size { labels[x] == labels[a] and are_marked_same(people, x, y) }
+  }
 }

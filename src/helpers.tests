@@ -61,6 +61,8 @@ pub fn rows_for(samples: [Sample]) -> List<Row> {
 
 pub fn different(a: Size, b: Size) -> Mark { Mark { answer: :different, pair: Pair.of(a, b) } }
 
+pub fn same(a: Size, b: Size) -> Mark { Mark { answer: :same, pair: Pair.of(a, b) } }
+
 // Turns generated numbers into marks on that many rows.
 pub fn marks_among(row_count: Size, marked: [(u8, u8)]) -> Set<Mark> {
   var marks = Set<Mark>()

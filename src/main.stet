@@ -7,7 +7,7 @@ import io
 import system
 import ./evidence { RareLimit }
 import ./exports { Record }
-import ./groups { Mark, People }
+import ./groups { Contradiction, Mark, People }
 import ./marks
 import ./merged_list
 import ./merging { Outcome }
@@ -21,7 +21,7 @@ import ./tables
 data Options {
   exports: Exports,            // CSV files, the most trusted first
   out: cli.File,               // a new folder for contacts.csv, values.csv and review.csv
-  marks: List<cli.File>,       // a review.csv in which pairs are marked as different people
+  marks: List<cli.File>,       // a review.csv in which pairs are marked as different or the same
   country_code: CountryCode?,  // the calling code for numbers that have none, such as 44
   rare_limit: RareLimit?,      // discount a value on more than N rows (default: exports + 2)
 }
@@ -145,6 +145,12 @@ fn read_marks(files: [cli.File], prepared: [Row]) -> Set<Mark> {
   all
 }
 
+fn contradiction_in(prepared: [Row], contradiction: Contradiction) -> Failure {
+  chain = contradiction.chain.map(row => prepared[row].source)
+  ends = "{chain[0]} and {chain[chain.size - 1]}"
+  bad_input("{ends} are marked as different, but `same` marks link them: {chain.join(" = ")}")
+}
+
 // Each output file's name and text.
 fn results(people: People, outcome: Outcome) -> [(Str, Text); 3] {
   claim result[0].0 == "contacts.csv"
@@ -219,7 +225,8 @@ fn run(options: Options) {
   people = People { marks: read_marks(options.marks, prepared), rows: prepared }
 
   // One customer may well be in every export, and have been entered twice more.
-  outcome = merging.merge(people, options.rare_limit else (options.exports.size + 2))
+  rare_limit = options.rare_limit else (options.exports.size + 2)
+  outcome = merging.merge(people, rare_limit) catch e { fail contradiction_in(people.rows, e) }
   save(options.out, results(people, outcome))
   Console.print(summary(people.rows, outcome))
 }

@@ -50,7 +50,7 @@ test "two exports are merged" with scenarios {
     ]
     expect rows_by_contact("a") == ["crm.csv:2; shop.csv:2", "crm.csv:3; shop.csv:3", "crm.csv:4"]
     expect lines_of("a/review.csv")[1..] == [
-      "|crm.csv:3|crm.csv:4|Ann Lee|Bob Lee|2|3|45|the names conflict|"
+      "||crm.csv:3|crm.csv:4|Ann Lee|Bob Lee|2|3|45|the names conflict|"
         + "different names; mailbox lees@x.com (on 3 rows)|k60aed062622d|ke697a1950484",
     ]
   })
@@ -125,7 +125,7 @@ test "bad input is refused, and nothing is written" with scenarios {
     expect run_command("crm.csv ./crm.csv -o a")
       == refused("./crm.csv: this export is listed twice")
     expect run_command("crm.csv -o a --marks in/shop.csv")
-      == refused("in/shop.csv: it has no `different` column")
+      == refused("in/shop.csv: it has no `different` column and no `same` column")
     for arguments in ["-o a", "crm.csv", "crm.csv -o a --country-code 0"] {
       expect run_command(arguments).exit_code == 2
     }
@@ -449,7 +449,7 @@ test "Contact Names tell two people apart, though a firm's name is chosen" with 
   with_tool(() => {
     expect merge_exports([("books.csv", books)]) == printed("3 rows, 2 contacts, 1 pair")
     expect merged_names() == ["Acme Ltd", "Acme Ltd"]
-    expect saved_table("review.csv")[1][7..10] == [
+    expect saved_table("review.csv")[1][8..11] == [
       "45",
       "the names conflict",
       "different names (Contact Names Ann Lee and Bob Ray); mailbox info@acme.example (on 3 rows)",
@@ -473,7 +473,7 @@ test "one word takes both a mailbox and a number to merge" with scenarios {
     expect merge_exports([("club.csv", club)]) == printed("8 rows, 6 contacts, 2 pairs")
     expect merged_names() == ["Lee", "Lee", "Acme", "Acme", "Ray", "王伟"]
     for line in saved_table("review.csv")[1..] {
-      expect line[7..9] == ["95", "not enough evidence"]
+      expect line[8..10] == ["95", "not enough evidence"]
     }
   })
 }
@@ -490,7 +490,7 @@ test "two rows that have joined, and match two people equally, join neither" wit
     expect merge_exports([("crm.csv", smiths)]) == printed("4 rows, 3 contacts, 2 pairs")
     expect rows_by_contact("merged") == ["crm.csv:2", "crm.csv:3", "crm.csv:4; crm.csv:5"]
     for line in saved_table("review.csv")[1..] {
-      expect line[8] == "a row matches someone else at least as well"
+      expect line[9] == "a row matches someone else at least as well"
     }
   })
 }
@@ -501,6 +501,66 @@ test "Contact Number and Contact No are phone columns" with scenarios {
       ("calls.csv", "Name,Contact Number\nAnn Lee,020 7946 0001\n"),
       ("fair.csv", "Name,Contact No.\nAnn Lee,02079460001\n"),
     ]) == printed("2 rows, 1 contact, 0 pairs")
+  })
+}
+
+test "a same mark joins two rows whatever their names, in this run and the next" with scenarios {
+  with_tool(() => {
+    write_file("marks.csv", "same,row_a,row_b\nyes,crm.csv:4,crm.csv:2\n")
+    expect run_command("crm.csv --marks marks.csv -o a") == printed("3 rows, 2 contacts, 1 pair")
+    expect run_command("crm.csv --marks a/review.csv -o b") == printed("3 rows, 2 contacts, 1 pair")
+    expect rows_by_contact("b") == ["crm.csv:2; crm.csv:4", "crm.csv:3"]
+    expect lines_of("b/review.csv")[0].starts_with("different|same|row_a|")
+    expect lines_of("b/review.csv")[2]
+      .starts_with("|yes|crm.csv:2|crm.csv:4|José García|Bob Lee|1|1||marked as the same person||k")
+  })
+}
+
+test "a same mark lets in neither a conflicting name nor a row marked as different" with scenarios {
+  people = """
+    Name,Email,Phone
+    John Smith,john@acme.example,
+    Jane Smith,smiths@home.example,020 7946 0002
+    J. Smith,smiths@home.example,020 7946 0002
+    Ann Lee,info@lee.example,
+    Ann Lee,info@lee.example,
+    Annie Lee,annie@home.example,
+    """
+  answers = """
+    different,same,row_a,row_b
+    ,yes,crm.csv:2,crm.csv:4
+    no,yes,crm.csv:5,crm.csv:7
+    yes,no,crm.csv:6,crm.csv:7
+    """
+  with_tool(() => {
+    write_file("crm.csv", people)
+    write_file("marks.csv", answers)
+    expect run_command("crm.csv --marks marks.csv -o a") == printed("6 rows, 4 contacts, 1 pair")
+    expect rows_by_contact("a")
+      == ["crm.csv:2; crm.csv:4", "crm.csv:3", "crm.csv:5; crm.csv:7", "crm.csv:6"]
+  })
+}
+
+test "marks that contradict each other are refused, even from two files" with scenarios {
+  with_tool(() => {
+    write_file("same.csv", "same,row_a,row_b\nyes,crm.csv:2,crm.csv:3\nyes,crm.csv:3,crm.csv:4\n")
+    write_file("different.csv", "different,row_a,row_b\nyes,crm.csv:2,crm.csv:4\n")
+    expect run_command("crm.csv --marks same.csv --marks different.csv -o a") == refused(
+      "crm.csv:2 and crm.csv:4 are marked as different, but `same` marks link them: "
+        + "crm.csv:2 = crm.csv:3 = crm.csv:4"
+    )
+    expect read_file("a/contacts.csv") is none
+  })
+}
+
+test "a same mark is refused if its check doesn't fit" with scenarios {
+  with_tool(() => {
+    header = "different,same,row_a,row_b,check_a,check_b"
+    write_file("marks.csv", "{header}\n,yes,crm.csv:2,crm.csv:3,,k000000000000\n")
+    expect run_command("crm.csv --marks marks.csv -o a") == refused(
+      "marks.csv: row 2: crm.csv:3 no longer fits its check, so correct its number, "
+        + "or blank the check if it's still the same person"
+    )
   })
 }
 

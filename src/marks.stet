@@ -1,18 +1,18 @@
-// Reads the pairs of rows that a person has marked as different people.
+// Reads the pairs of rows that a person has marked as different people, or as the same person.
 import csv
 import ./groups { Answer, Mark, Pair }
 import ./rows { Row }
 import ./sheets { InvalidFile, Sheet, SheetRow }
 
-// Reads a file with the columns row_a, row_b and different, such as an earlier run's review.csv.
-// A mark that can't be applied is refused, since ignoring it could merge the two people.
+// Reads a file with the columns row_a, row_b, and different or same, such as an earlier run's
+// review.csv. A mark that can't be applied is refused, since ignoring it could merge two people.
 pub fn parse(bytes: [u8], rows: [Row]) -> List<Mark> {
   claim if succeeds {
     sheets.parse(bytes) returns sheet and are_marks_of(result, sheet, sheet.rows, rows)
   }
 
   sheet = sheets.parse(bytes)
-  answer_column = required_column(sheet, "different")
+  answer_columns = find_answer_columns(sheet)
   (side_a, side_b) = (Side.of(sheet, "a"), Side.of(sheet, "b"))
   positions = positions_by_source(rows)
 
@@ -20,20 +20,16 @@ pub fn parse(bytes: [u8], rows: [Row]) -> List<Mark> {
   for done, line in sheet.rows {
     invariant are_marks_of(marks, sheet, sheet.rows[..done], rows)
 
-    answer = line.cells[answer_column].lower_ascii()
-    if answer is "" | "no" { continue }
-    if answer != "yes" {
-      fail problem_in(line, "`different` has to be yes, no or blank")
-    }
+    for each in answer_columns {
+      if not each.is_yes(line) { continue }
 
-    (a, b) = (side_a.find(line, positions, rows), side_b.find(line, positions, rows))
-    if a == b {
-      fail problem_in(line, "a row can't be different from itself")
-    }
+      (a, b) = (side_a.find(line, positions, rows), side_b.find(line, positions, rows))
+      if a == b { fail problem_in(line, problem_with_one_row(each.answer)) }
 
-    prove is_row_a(sheet, line, rows, a)
-    prove is_row_b(sheet, line, rows, b)
-    marks.push(Mark { answer: :different, pair: Pair.of(a, b) })
+      prove is_row_a(sheet, line, rows, a)
+      prove is_row_b(sheet, line, rows, b)
+      marks.push(Mark { answer: each.answer, pair: Pair.of(a, b) })
+    }
   }
 
   marks
@@ -112,6 +108,34 @@ fn positions_by_source(rows: [Row]) -> Map<Text, Size> {
   }
 
   positions
+}
+
+data AnswerColumn { answer: Answer, index: Size }
+
+fn find_answer_columns(sheet: Sheet) -> List<AnswerColumn> {
+  var found = List<AnswerColumn>()
+  for answer in Answer.all {
+    if column(sheet, answer.name) is some(index) { found.push(AnswerColumn { answer, index }) }
+  }
+
+  if found.is_empty() {
+    fail InvalidFile { message: "it has no `different` column and no `same` column" }
+  }
+
+  found
+}
+
+fn AnswerColumn.is_yes(self, line: SheetRow) -> Bool {
+  match line.cells[@index].lower_ascii() {
+    "yes" => true
+    "no" | "" => false
+    else => fail problem_in(line, "`{@answer.name}` has to be yes, no or blank")
+  }
+}
+
+table problem_with_one_row(answer: Answer) -> Str {
+  :different => "a row can't be different from itself"
+  :same      => "a row can't be marked as the same as itself"
 }
 
 // The columns that describe one of a pair's two rows.

@@ -1,5 +1,5 @@
 import ./exports
-import ./helpers { different, rows_from }
+import ./helpers { different, rows_from, same }
 import ./rows as preparation
 
 fn marks_in(text: Str) -> List<Mark> { parse(text, rows_from(["ann||", "bob||", "=cy||"])) }
@@ -21,6 +21,28 @@ test "only the pairs that say yes are marks" {
   expect marks_in(text) == [different(0, 1)]
 }
 
+test "a yes under same is a mark too, with or without a different column" {
+  expect marks_in("Same,row_a,row_b\nYES,x.csv:3,x.csv:2\nno,x.csv:2,x.csv:4\n,x.csv:3,x.csv:4")
+    == [same(0, 1)]
+  expect marks_in("same,{header}yes,x.csv:2,x.csv:3,no\nno,x.csv:2,x.csv:4,yes")
+    == [same(0, 1), different(0, 2)]
+}
+
+test "neither yes is lost from a line that has both" {
+  expect marks_in("same,{header}yes,x.csv:2,x.csv:3,yes") == [different(0, 1), same(0, 1)]
+}
+
+test "a same mark is checked as a different one is" {
+  (line, problem) = each(
+    ("maybe,x.csv:2,x.csv:3,yes", "`same` has to be yes, no or blank"),
+    ("yes,x.csv:2,x.csv:9", "the exports have no row x.csv:9"),
+    ("yes,x.csv:2,x.csv:2", "a row can't be marked as the same as itself"),
+    ("yes,x.csv:2,x.csv:3,,ann,dee", `x.csv:3 is now "bob", and not "dee"`),
+  )
+  expect refusal("same,{header}{line}") == "row 2: {problem}"
+  expect refusal("same,SAME,{header}") == "it has more than one `same` column"
+}
+
 test "a name that was escaped for a spreadsheet still matches" {
   expect marks_in("{header}x.csv:2,x.csv:4,yes,ann,'=cy") == [different(0, 2)]
 }
@@ -30,7 +52,8 @@ test "a pair that's added by hand needs no names" {
 }
 
 test "a mark that can't be applied is refused" {
-  expect refusal("row_a,row_b\nx.csv:2,x.csv:3") == "it has no `different` column"
+  expect refusal("row_a,row_b\nx.csv:2,x.csv:3")
+    == "it has no `different` column and no `same` column"
   expect refusal("{header}x.csv:2,x.csv:3,maybe") == "row 2: `different` has to be yes, no or blank"
   expect refusal("{header}x.csv:2,x.csv:9,yes,ann") == "row 2: the exports have no row x.csv:9"
   expect refusal("{header}x.csv:2,x.csv:2,yes,ann,ann")

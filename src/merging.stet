@@ -18,18 +18,31 @@ pub data Outcome { contacts: Contacts, doubts: List<Doubt> }
 data Partner { row: Size, score: Int }
 
 pub fn merge(people: People, rare_limit: RareLimit) -> Outcome {
-  claim result.contacts.contact_of.size == people.rows.size
-  claim groups.keeps_different_people_apart(people, result.contacts.contact_of)
-  claim groups.is_held_together_by_ties(people.rows, result.contacts.contact_of)
+  claim if succeeds { result.contacts.contact_of.size == people.rows.size }
+  claim if succeeds {
+    groups.follows_marks(people.marks, result.contacts.contact_of)
+  }
 
+  claim if succeeds {
+    groups.has_only_marked_conflicts(people, result.contacts.contact_of)
+  }
+
+  claim if succeeds {
+    groups.is_held_together_by_ties(people, result.contacts.contact_of)
+  }
+
+  var joined = Groups.new(people), ambiguous = Set<Pair>()
   found = matches.find(people.rows, rare_limit)
   partners = firm_partners(found, people.rows.size)
-  var joined = Groups.new(people), ambiguous = Set<Pair>()
   for each in found {
-    if not each.evidence.is_firm() or joined.are_together(each.pair) { continue }
-    ends = [each.pair.first, each.pair.second]
-    if not joined.can_join(ends) { continue }
-    if is_ambiguous(each, partners, joined) { ambiguous.add(each.pair) } else { joined.join(ends) }
+    Pair { first, second } = each.pair
+    if not each.evidence.is_firm() or joined.partition.are_together(first, second) { continue }
+    if not joined.can_join([first, second]) { continue }
+    if is_ambiguous(each, partners, joined) {
+      ambiguous.add(each.pair)
+    } else {
+      joined.join([first, second])
+    }
   }
 
   contacts = Contacts.of(joined.partition.group_of)
@@ -84,6 +97,7 @@ fn doubts_among(
 ) -> List<Doubt> {
   var settled = Set<Pair>()
   for mark in people.marks {
+    if mark.answer is not :different { continue }
     settled.add(
       Pair.of(contacts.contact_of[mark.pair.first], contacts.contact_of[mark.pair.second])
     )

@@ -1,5 +1,5 @@
-import ./groups { Mark }
-import ./helpers { Sample, different, marks_among, rows_for, rows_from }
+import ./groups { Contradiction, Mark }
+import ./helpers { Sample, different, marks_among, rows_for, rows_from, same }
 
 fn merged(lines: [Text], marks: [Mark] = []) -> Outcome {
   merge(People { rows: rows_from(lines), marks: Set.of(marks) }, 4)
@@ -39,6 +39,18 @@ test "the stronger match wins, wherever its row is" {
 test "a mark holds through a third row, and isn't asked about again" {
   outcome = merged(["ann lee||p", "ann lee|m|p", "ann lee|m|"], [different(0, 2)])
   expect outcome.contacts.members == [[0], [1, 2]] and outcome.doubts.is_empty()
+}
+
+test "same marks chain, whatever the names and evidence" {
+  lines: List<Text> = ["mr bob lee jr||", "mrs ann ray sr/cy fox||", "acme/dee fox||", "||"]
+  expect merged(lines, [same(0, 1), same(2, 1)]).contacts.members == [[0, 1, 2], [3]]
+}
+
+test "a contradiction gives a shortest chain" {
+  lines = List.filled_by(5, _ => copy "||")
+  ring = [same(0, 1), same(1, 2), same(2, 3), same(3, 4), same(4, 0)]
+  expect merged(lines, [different(0, 3)] + ring) fails Contradiction { chain: [0, 4, 3] }
+  expect merged(lines, ring + [different(1, 2)]) fails Contradiction { chain: [1, 2] }
 }
 
 const household: List<Text> = ["john smith|m|p", "j smith|m|p", "jane smith|m|p", "jane smith|m|p"]

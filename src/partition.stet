@@ -43,6 +43,8 @@ pub fn Partition.new(rows: [Row]) -> Partition {
   }
 }
 
+pub fn Partition.are_together(self, a: Size, b: Size) -> Bool { @group_of[a] == @group_of[b] }
+
 pub fn Partition.groups_of(self, rows: [Size]) -> Set<Size> {
   Set.of(rows.map(row => @group_of[row]))
 }

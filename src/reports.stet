@@ -140,8 +140,8 @@ pub fn review(people: People, outcome: Outcome) -> Table {
 }
 
 const review_header: List<Text> = [
-  "different", "row_a", "row_b", "name_a", "name_b", "contact_a", "contact_b", "score", "reason",
-  "evidence", "check_a", "check_b",
+  "different", "same", "row_a", "row_b", "name_a", "name_b", "contact_a", "contact_b", "score",
+  "reason", "evidence", "check_a", "check_b",
 ]
 
 spec fn is_review_line(line: [Text], people: People, outcome: Outcome) -> Bool {
@@ -149,17 +149,18 @@ spec fn is_review_line(line: [Text], people: People, outcome: Outcome) -> Bool {
     or any doubt in outcome.doubts { is_line_for(line, none, doubt.pair, people.rows) }
 }
 
-// This covers the seven columns that the next run reads.
+// This covers the eight columns that the next run reads.
 spec fn is_line_for(line: [Text], answer: Answer?, pair: Pair, rows: [Row]) -> Bool {
   line.size == review_header.size
     and pair.second < rows.size
     and line[0] == (if answer == :different { "yes" } else { "" })
-    and line[1] == rows[pair.first].source
-    and line[2] == rows[pair.second].source
-    and line[3] == rows[pair.first].written_name
-    and line[4] == rows[pair.second].written_name
-    and line[10] == rows[pair.first].check
-    and line[11] == rows[pair.second].check
+    and line[1] == (if answer == :same { "yes" } else { "" })
+    and line[2] == rows[pair.first].source
+    and line[3] == rows[pair.second].source
+    and line[4] == rows[pair.first].written_name
+    and line[5] == rows[pair.second].written_name
+    and line[11] == rows[pair.first].check
+    and line[12] == rows[pair.second].check
 }
 
 fn pair_cells(
@@ -173,6 +174,7 @@ fn pair_cells(
   (contact_a, contact_b) = (contacts.contact_of[pair.first], contacts.contact_of[pair.second])
   var cells: List<Text> = [
     if answer == :different { "yes" } else { "" },
+    if answer == :same { "yes" } else { "" },
     a.source,
     b.source,
     a.written_name,

@@ -1,6 +1,6 @@
 import csv
 import ./exports
-import ./helpers { Sample, different, marks_among, rows_for, rows_from }
+import ./helpers { Sample, different, marks_among, rows_for, rows_from, same }
 import ./marks
 import ./merging
 import ./phones { CountryCode }
@@ -25,6 +25,7 @@ test "a doubtful pair is listed with its reason and evidence" {
   expect csv.rows(review_text(people), ',')[1..] == [
     [
       "",
+      "",
       "x.csv:2",
       "x.csv:3",
       "ann lee",
@@ -40,11 +41,11 @@ test "a doubtful pair is listed with its reason and evidence" {
   ]
 }
 
-test "a doubtful pair's line begins with a bare comma, so a text editor can put yes before it" {
+test "a doubtful pair's line begins with bare commas, so a text editor can put yes before either" {
   (name, evidence) = each(("a lee", "similar names"), ("", "a name is missing"))
   people = People { rows: rows_from(["ann lee|m|", "{name}|m|"]), marks: Set() }
   line = review_text(people).lines()[1]
-  expect line.starts_with(",x.csv:2,x.csv:3,") and line.contains("{evidence}; mailbox m")
+  expect line.starts_with(",,x.csv:2,x.csv:3,") and line.contains("{evidence}; mailbox m")
 }
 
 test "the review file carries the marks to the next run, whatever the names are" (name: Text) {
@@ -119,14 +120,15 @@ test "however an export changes, a yes applies just if its rows have the cells t
   change: Change,
   format: Format,
   is_handed_on: Bool,
+  is_same: Bool,
 ) {
-  mark = different(0, 1)
+  (mark, cells) = if is_same { (same(0, 1), ",yes") } else { (different(0, 1), "yes,") }
   people = People {
     rows: Format.plain.rows(before, none),
     marks: if is_handed_on { Set.of([mark]) } else { Set() },
   }
 
-  answered = review_text(people).replace("\n,x:2,x:3,", "\nyes,x:2,x:3,")
+  answered = review_text(people).replace("\n,,x:2,x:3,", "\n{cells},x:2,x:3,")
 
   after = changed(before, change)
   rows = format.rows(after, 44)

@@ -26,8 +26,8 @@ pub fn Table.add(edit self, line: [Text]) {
   proof csv.written_table_grows(@writer.pending_text(), before, @lines, @lines.size - 1, @writer)
 }
 
-// Quotes no cell before the first one that needs it, so a blank first cell can be filled in with a
-// text editor.
+// Quotes no cell before the first one that needs it, so blank cells at the front can be filled in
+// with a text editor.
 pub fn Table.add_cell_by_cell(edit self, line: [Text]) {
   require not line.is_empty()
   claim @lines == old @lines + [line]
