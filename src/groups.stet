@@ -96,7 +96,7 @@ spec fn lists(index: Map<Size, List<Size>>, row: Size, other: Size) -> Bool {
   index.get(row) is some(others) and others.has(other)
 }
 
-// Joins the groups of all these rows, or none of them if two hold different people.
+// Joins the groups of all these rows, or none of them if a mark or a new conflict bars it.
 pub fn Groups.join(edit self, rows: [Size]) {
   proved require are_tied_to_first(@people.rows, rows)
 
@@ -120,11 +120,24 @@ fn Groups.are_marked_apart(self, groups: Set<Size>) -> Bool {
   )
 }
 
+// Whether two of the groups have a conflict between them that none of them holds yet.
 fn Groups.would_add_conflict(self, groups: Set<Size>) -> Bool {
   (largest, examples) = (@partition.largest(groups), @partition.examples_of(groups))
-  examples.any(
-    a => @partition.group_of[a] != largest and examples.any(b => {
-      @people.rows[a].compare_names(@people.rows[b]) is :conflicting
-    })
-  )
+  for a in examples {
+    if @partition.group_of[a] == largest { continue }
+    if examples.any(b => not @partition.are_together(a, b) and @has_new_conflict(a, b, groups)) {
+      return true
+    }
+  }
+
+  false
+}
+
+fn Groups.has_new_conflict(self, a: Size, b: Size, groups: Set<Size>) -> Bool {
+  found = conflicts.between(@people.rows[a], @people.rows[b])
+  found.any(conflict => not @holds(groups, conflict))
+}
+
+fn Groups.holds(self, groups: Set<Size>, conflict: Conflict) -> Bool {
+  groups.any(group => conflict.is_among(@people.rows, @partition.examples[group]))
 }

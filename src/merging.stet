@@ -70,7 +70,8 @@ fn is_ambiguous(proposed: Match, partners: [List<Partner>], joined: Groups) -> B
     or has_rival(second, Partner { row: first, score }, partners, joined)
 }
 
-// A rival's match with any row of the group counts.
+// A rival's match with any row of the group counts. Bob is no rival to Robert for a group that
+// already holds both names, since it can take them both.
 fn has_rival(row: Size, partner: Partner, partners: [List<Partner>], joined: Groups) -> Bool {
   group = joined.partition.group_of[row]
   var tried = Set.of([group, joined.partition.group_of[partner.row]])
@@ -79,7 +80,7 @@ fn has_rival(row: Size, partner: Partner, partners: [List<Partner>], joined: Gro
       rival_group = joined.partition.group_of[rival.row]
       if rival.score < partner.score or tried.has(rival_group) { continue }
       tried.add(rival_group)
-      if not joined.can_join([partner.row, rival.row]) and joined.can_join([row, rival.row]) {
+      if joined.can_join([row, rival.row]) and not joined.can_join([row, partner.row, rival.row]) {
         return true
       }
     }

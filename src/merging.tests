@@ -53,6 +53,49 @@ test "a contradiction gives a shortest chain" {
   expect merged(lines, ring + [different(1, 2)]) fails Contradiction { chain: [1, 2] }
 }
 
+test "a marked conflict doesn't shut out either name's other rows, or make them rivals" {
+  lines: List<Text> = [
+    "robert lee|m|", "bob lee|n|", "robert lee|m|", "mr robert lee|m|", "bob lee|n|",
+  ]
+  outcome = merged(lines, [same(0, 1)])
+  expect outcome.contacts.members == [[0, 1, 2, 3, 4]] and outcome.doubts.is_empty()
+}
+
+// Three names are marked as one person, and a fourth firmly matches the first of them.
+table Newcomer          | marked: [Str; 3]                      | name: Str              | joins: Bool {
+  new_words             | ["robert lee", "bob lee", ""]         | "r lee"                | false
+  held_titles           | ["al lee", "mr al lee", "mrs al lee"] | "miss a lee"           | true
+  new_titles            | ["robert lee", "mr bob lee", ""]      | "mrs robert lee"       | false
+  titles_of_other_words | ["al lee", "mr bo lee", "mrs cy lee"] | "mrs al lee"           | true
+  held_generations      | ["al lee", "al lee jr", "al lee sr"]  | "a lee sr"             | true
+  new_generations       | ["al lee", "al lee jr", "al lee sr"]  | "al lee iii"           | false
+  held_contacts         | ["acme ltd", "/ann lee", "/bob ray"]  | "acme ltd//mr bob ray" | true
+  new_contacts          | ["acme ltd", "/ann lee", "/bob ray"]  | "acme ltd/b ray"       | false
+  held_only_as_chosen   | ["ann lee", "bob ray", "/ann lee"]    | "ann lee/bob ray"      | false
+  held_only_as_contacts | ["", "ann lee/ann lee", "/bob ray"]   | "bob ray"              | false
+}
+
+test "each kind of conflict is judged by itself" {
+  newcomer = each(Newcomer.all)
+  [a, b, c] = newcomer.marked
+  outcome = merged(["{a}|m|p", "{b}||", "{c}||", "{newcomer.name}|m|p"], [same(0, 1), same(1, 2)])
+  if newcomer.joins {
+    expect outcome.contacts.members == [[0, 1, 2, 3]]
+  } else {
+    expect outcome.reasons() == [(0, 3, :chained)]
+  }
+}
+
+test "one contact's marked conflict excuses no other's" {
+  lines: List<Text> = ["robert lee||", "bob lee||", "robert lee|m|p", "bob lee|m|p", "|m|p"]
+  expect merged(lines, [same(0, 1)]).contacts.members == [[0, 1], [2], [3], [4]]
+}
+
+test "a marked conflict doesn't make a match of those two names firm" {
+  outcome = merged(["robert lee|m|p", "bob lee||", "bob lee|m|p"], [same(0, 1)])
+  expect outcome.reasons() == [(0, 2, :conflicting_names)]
+}
+
 const household: List<Text> = ["john smith|m|p", "j smith|m|p", "jane smith|m|p", "jane smith|m|p"]
 
 test "a row that matches two people equally joins neither" {
