@@ -24,6 +24,9 @@ pub data Row {
   values: List<Value>,  // Everything in the row, for the output.
 }
 
+// The crm.csv of crm.csv:2.
+pub fn Row.export_label(self) -> Str { @source.cut_last(':').0 }
+
 // The chosen names decide, unless the Contact Names conflict.
 pub fn Row.compare_names(self, other: Row) -> Agreement {
   claim result
