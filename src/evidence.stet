@@ -25,9 +25,11 @@ pub type Census {
   pub readonly phones: Holders = Map(),
 }
 
-pub fn Census.of(rows: [Row], rare_limit: RareLimit) -> Census {
+// `repeats` aren't counted, since an earlier row stands for each.
+pub fn Census.of(rows: [Row], rare_limit: RareLimit, repeats: Set<Size> = Set()) -> Census {
   var census = Census { rare_limit }
   for index, row in rows {
+    if repeats.has(index) { continue }
     census.names.get_or_insert(row.name.key(), []).push(index)
     for key in row.mailboxes { census.mailboxes.get_or_insert(key, []).push(index) }
     for key in row.phones { census.phones.get_or_insert(key, []).push(index) }
@@ -83,7 +85,7 @@ fn Census.rarest_shared(self, a: [Text], b: [Text], index: Holders) -> SharedVal
 }
 
 fn count_holders(index: Holders, key: Str) -> Int {
-  (index.get(key) else panic("the census has counted every row")).size
+  (index.get(key) else panic("the census has counted every value")).size
 }
 
 pub fn Evidence.score(self) -> Int {

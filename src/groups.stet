@@ -97,10 +97,13 @@ spec fn lists(index: Map<Size, List<Size>>, row: Size, other: Size) -> Bool {
 }
 
 // Joins the groups of all these rows, or none of them if a mark or a new conflict bars it.
-pub fn Groups.join(edit self, rows: [Size]) {
+// Returns whether they're now together.
+pub fn Groups.join(edit self, rows: [Size]) -> ignorable Bool {
   proved require are_tied_to_first(@people.rows, rows)
 
-  if @can_join(rows) { @partition.unite(@partition.groups_of(rows)) }
+  if not @can_join(rows) { return false }
+  @partition.unite(@partition.groups_of(rows))
+  true
 }
 
 // Whether these rows would be in one group after `join`.

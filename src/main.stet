@@ -1,4 +1,5 @@
-// merge-contacts EXPORT... --out FOLDER [--marks FILE]... [--country-code N] [--rare-limit N]
+// merge-contacts EXPORT... --out FOLDER [--marks FILE]... [--repeats EXPORT]...
+//   [--country-code N] [--rare-limit N]
 //
 // Merges CSV exports of contacts, and writes the results to a new folder.
 import cli
@@ -22,6 +23,7 @@ data Options {
   exports: Exports,            // CSV files, the most trusted first
   out: cli.File,               // a new folder for contacts.csv, values.csv and review.csv
   marks: List<cli.File>,       // a review.csv in which pairs are marked as different or the same
+  repeats: List<cli.File>,     // an export that may have a customer on many rows
   country_code: CountryCode?,  // the calling code for numbers that have none, such as 44
   rare_limit: RareLimit?,      // discount a value on more than N rows (default: exports + 2)
 }
@@ -32,6 +34,7 @@ Options is cli.Cli {
   exports as "EXPORT",
   out as "-o --out FOLDER",
   marks as "--marks FILE",
+  repeats as "--repeats EXPORT",
   country_code as "--country-code N",
   rare_limit as "--rare-limit N"
 }
@@ -69,6 +72,16 @@ fn label_of(file: cli.File, all: [cli.File]) -> Text {
 }
 
 fn begins_with_space(text: Str) -> Bool { text.chars.first() is some(char) and char.is_space() }
+
+fn labels_of_repeating(options: Options) -> List<Text> {
+  options.repeats.map(file => {
+    if not options.exports.any(export => export.text() == file.text()) {
+      fail bad_input("--repeats {file.text()}: no export is listed with that spelling")
+    }
+
+    label_of(file, options.exports)
+  })
+}
 
 fn read_exports(files: [cli.File]) -> List<Record> {
   // Each file is parsed in turn, and the records are those of all of them, in order.
@@ -198,7 +211,7 @@ fn run(options: Options) {
     files == options.marks and last rows.prepare returned prepared and known == prepared
   }
 
-  claim before merging.merge(people, _) {
+  claim before merging.merge(people, _, _) {
     last rows.prepare returned prepared
       and people.rows == prepared
       and last read_marks returned marked
@@ -206,7 +219,7 @@ fn run(options: Options) {
   }
 
   claim before results(people, outcome) {
-    last merging.merge(merged, _) returned found
+    last merging.merge(merged, _, _) returned found
       and identical(people, merged)
       and identical(outcome, found)
   }
@@ -217,6 +230,7 @@ fn run(options: Options) {
 
   claim if succeeds { save returned _ }
 
+  repeating = labels_of_repeating(options)
   records = read_exports(options.exports)
   prepared = rows.prepare(records, options.country_code) catch _ {
     fail Failure { exit_code: 1, message: "Python didn't answer" }
@@ -226,7 +240,10 @@ fn run(options: Options) {
 
   // One customer may well be in every export, and have been entered twice more.
   rare_limit = options.rare_limit else (options.exports.size + 2)
-  outcome = merging.merge(people, rare_limit) catch e { fail contradiction_in(people.rows, e) }
+  outcome = merging.merge(people, rare_limit, repeating) catch e {
+    fail contradiction_in(people.rows, e)
+  }
+
   save(options.out, results(people, outcome))
   Console.print(summary(people.rows, outcome))
 }

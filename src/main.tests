@@ -564,6 +564,74 @@ test "a same mark is refused if its check doesn't fit" with scenarios {
   })
 }
 
+test "a customer's orders count as one row, and are all still listed" with scenarios {
+  orders = """
+    Order,Name,Email
+    1001,Ann Lee,ann@lee.example
+    1002,ANN LEE,Ann@Lee.example
+    1003,Ray,rays@home.example
+    1004,"Lee, Ann",ann@lee.example
+    1005,Ann Lee,ann@lee.example
+    1006,Ray,rays@home.example
+    1007,Ann Lee,ann@lee.example
+    1008,Ann Lee,ann@lee.example
+    1009,Mr Sam Fox,foxes@home.example
+    1010,Mrs Sam Fox,foxes@home.example
+    """
+  path = each("orders.csv", "in/orders.csv", "in/crm.csv")
+  with_tool(() => {
+    write_file("crm.csv", "Name,Email\nAnn Lee,ann@lee.example\n")
+    write_file(path, orders)
+    expect run_command("crm.csv {path} --repeats {path} -o merged")
+      == printed("11 rows, 5 contacts, 2 pairs")
+    expect rows_by_contact("merged")[0].split_text("; ").size == 7
+    expect saved_table("values.csv").count(line => line[2] == "order") == 10
+  })
+}
+
+test "one mark breaks up a set of repeats, and no other" with scenarios {
+  (walk_in, ann) = ("Walk-in Customer,till@shop.example\n", "Ann Lee,ann@lee.example\n")
+  with_tool(() => {
+    write_file("orders.csv", "Name,Email\n{walk_in.repeat(5)}{ann.repeat(4)}")
+    write_file("marks.csv", "different,row_a,row_b\nyes,orders.csv:3,orders.csv:5\n")
+    expect run_command("orders.csv --repeats orders.csv --marks marks.csv -o merged")
+      == printed("9 rows, 6 contacts, 9 pairs")
+  })
+}
+
+test "once Robert is marked as Bob, their other rows join, but R. goes to review" with scenarios {
+  lees = """
+    Name,Email,Phone
+    Robert Lee,lee@acme.example,020 7946 0001
+    Mr Robert Lee,lee@acme.example,020 7946 0001
+    R. Lee,lee@acme.example,020 7946 0001
+    """
+  bob = "Bob Lee,lee@acme.example\n"
+  answers = "same,row_a,row_b\nyes,crm.csv:2,orders.csv:4\nyes,orders.csv:8,orders.csv:4\n"
+  with_tool(() => {
+    write_file("crm.csv", lees)
+    write_file("orders.csv", "Name,Email\n{bob.repeat(6)},bob@home.example\n")
+    write_file("marks.csv", answers)
+    for options in ["--marks marks.csv -o first", "--marks first/review.csv -o merged"] {
+      expect run_command("crm.csv orders.csv --repeats orders.csv {options}")
+        == printed("10 rows, 2 contacts, 1 pair")
+    }
+
+    expect rows_by_contact("merged")[1] == "crm.csv:4"
+    expect lines_of("merged/review.csv")[1].contains("mailbox lee@acme.example (on 4 rows)")
+  })
+}
+
+test "--repeats has to name an export as it's listed" with scenarios {
+  export = each("orders.csv", "shop.csv", "./crm.csv")
+  with_tool(() => {
+    write_file("orders.csv", crm)
+    expect run_command("crm.csv in/shop.csv --repeats crm.csv --repeats {export} -o a")
+      == refused("--repeats {export}: no export is listed with that spelling")
+    expect read_file("a/contacts.csv") is none
+  })
+}
+
 table Note  | text: Str {
   blank     | ""
   plain     | "Leeds"

@@ -7,7 +7,8 @@ import ./rows { Row }
 pub data Match { pair: Pair, evidence: Evidence }
 
 // Returns the strongest matches first, and equally strong ones in the order of their rows.
-pub fn find(rows: [Row], rare_limit: RareLimit) -> List<Match> {
+// `repeats` are left out, since an earlier row stands for each.
+pub fn find(rows: [Row], rare_limit: RareLimit, repeats: Set<Size> = Set()) -> List<Match> {
   claim every each in result {
     if each.evidence.is_firm() { groups.is_tie(rows, each.pair) }
   }
@@ -16,7 +17,7 @@ pub fn find(rows: [Row], rare_limit: RareLimit) -> List<Match> {
     result[later - 1].evidence.score() >= result[later].evidence.score()
   }
 
-  census = Census.of(rows, rare_limit)
+  census = Census.of(rows, rare_limit, repeats)
   var found = List<Match>()
   for pair in candidates(rows, census) {
     evidence = census.compare(rows[pair.first], rows[pair.second])

@@ -1,8 +1,10 @@
-// Joins the strongest matches first, and lists the doubtful ones that are left.
+// Joins marked rows, then repeats, then the strongest matches first, and lists the doubtful matches
+// that are left.
 import ./contacts { Contacts }
 import ./evidence { Evidence, RareLimit }
 import ./groups { Groups, Pair, People }
 import ./matches { Match }
+import ./repeats
 
 pub table Reason    | text: Str {
   too_weak          | "not enough evidence"
@@ -17,7 +19,8 @@ pub data Outcome { contacts: Contacts, doubts: List<Doubt> }
 // One end of a firm match, as seen from the other.
 data Partner { row: Size, score: Int }
 
-pub fn merge(people: People, rare_limit: RareLimit) -> Outcome {
+// `repeating` has the labels of the exports that may have a customer on many rows.
+pub fn merge(people: People, rare_limit: RareLimit, repeating: [Text] = []) -> Outcome {
   claim if succeeds { result.contacts.contact_of.size == people.rows.size }
   claim if succeeds {
     groups.follows_marks(people.marks, result.contacts.contact_of)
@@ -32,7 +35,8 @@ pub fn merge(people: People, rare_limit: RareLimit) -> Outcome {
   }
 
   var joined = Groups.new(people), ambiguous = Set<Pair>()
-  found = matches.find(people.rows, rare_limit)
+  later_repeats = join_repeats(edit joined, repeating)
+  found = matches.find(people.rows, rare_limit, later_repeats)
   partners = firm_partners(found, people.rows.size)
   for each in found {
     Pair { first, second } = each.pair
@@ -47,6 +51,16 @@ pub fn merge(people: People, rare_limit: RareLimit) -> Outcome {
 
   contacts = Contacts.of(joined.partition.group_of)
   Outcome { doubts: doubts_among(contacts, people, found, ambiguous), contacts }
+}
+
+// Returns all but the first row of each set that could be joined.
+fn join_repeats(edit joined: Groups, repeating: [Text]) -> Set<Size> {
+  var later = Set<Size>()
+  for set in repeats.find(joined.people.rows, repeating) {
+    if joined.join(set) { later.extend(set[1..]) }
+  }
+
+  later
 }
 
 fn firm_partners(found: [Match], row_count: Size) -> List<List<Partner>> {

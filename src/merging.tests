@@ -5,6 +5,10 @@ fn merged(lines: [Text], marks: [Mark] = []) -> Outcome {
   merge(People { rows: rows_from(lines), marks: Set.of(marks) }, 4)
 }
 
+fn merged_with_repeats(lines: [Text], marks: [Mark]) -> Outcome {
+  merge(People { rows: rows_from(lines), marks: Set.of(marks) }, 2, ["x.csv"])
+}
+
 fn Outcome.reasons(self) -> List<(Size, Size, Reason)> {
   @doubts.map(doubt => (doubt.pair.first, doubt.pair.second, doubt.reason))
 }
@@ -94,6 +98,19 @@ test "one contact's marked conflict excuses no other's" {
 test "a marked conflict doesn't make a match of those two names firm" {
   outcome = merged(["robert lee|m|p", "bob lee||", "bob lee|m|p"], [same(0, 1)])
   expect outcome.reasons() == [(0, 2, :conflicting_names)]
+}
+
+test "a conflict between two of a set's contacts bars it, unless a third holds that conflict" {
+  lines: List<Text> = ["|m|p", "|m|p", "|m|p", "al lee||", "bo lee||", "al lee||", "bo lee||"]
+  marks = [same(0, 3), same(1, 4), same(2, 5), same(2, 6)]
+  expect merged_with_repeats(lines, marks[..3]).contacts.members == [[0, 3], [1, 4], [2, 5], [6]]
+  expect merged_with_repeats(lines, marks).contacts.members.size == 1
+}
+
+test "of two sets that can't both be joined, the one whose first row is earlier is" {
+  lines: List<Text> = ["|m|p", "|n|q", "|n|q", "|n|q", "|m|p", "|m|p"]
+  expect merged_with_repeats(lines, [same(0, 1), different(3, 5)]).contacts.members
+    == [[0, 1, 4, 5], [2], [3]]
 }
 
 const household: List<Text> = ["john smith|m|p", "j smith|m|p", "jane smith|m|p", "jane smith|m|p"]
