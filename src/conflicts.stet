@@ -1,93 +1,85 @@
-// Says just what conflicts between two rows' names, so that a mark can excuse that and no more.
-import ./contact_names
+// Says just what conflicts between rows' names, so that a mark can excuse that and no more.
 import ./names { Gender, Name }
 import ./rows { Row }
 
-pub type NameKind = chosen | contact
+// The parts of a name that can conflict, each of which is judged by itself.
 pub type Detail = words(List<Text>) | gender(Gender) | generation(Text)
 
-// Such as Robert Lee against Bob Lee, or Jr against Sr. `first` belongs to the first row's name.
-pub data Conflict { kind: NameKind, first: Detail, second: Detail }
+// Two rows' names are compared if they're in the same place. A row's leftmost Contact Name is in
+// two, since it's under its heading as well.
+pub type Place = chosen | leftmost_contact | under(Text)
+
+pub data Feature { place: Place, detail: Detail }
+
+// Such as Robert Lee against Bob Lee, or Jr against Sr, either in chosen names or in Contact Names.
+pub data Conflict { is_of_chosen_names: Bool, first: Detail, second: Detail }
 
 pub spec fn is_between(conflict: Conflict, a: Row, b: Row) -> Bool {
-  match conflict.kind {
-    :chosen => separates(conflict, a.name, b.name)
-    :contact => any i, x in a.contact_names {
-      any j, y in b.contact_names {
-        ((i == 0 and j == 0) or x.cell.heading == y.cell.heading)
-          and separates(conflict, x.name, y.name)
-      }
+  any x: Feature {
+    any y: Feature {
+      has_feature(a, x) and has_feature(b, y) and is_made_by(conflict, x, y)
     }
   }
 }
 
-spec fn separates(conflict: Conflict, a: Name, b: Name) -> Bool {
-  match (conflict.first, conflict.second) {
-    (:words(x), :words(y)) =>
-      a.words == x and b.words == y and names.words_conflict(a.words, b.words)
-    (:gender(x), :gender(y)) => a.gender == x and b.gender == y and x != y
-    (:generation(x), :generation(y)) => a.generation == x and b.generation == y and x != y
-    else => false
-  }
+pub spec fn is_made_by(conflict: Conflict, x: Feature, y: Feature) -> Bool {
+  x.conflicts_with(y) and conflict == Conflict.of(x, y)
 }
 
-pub fn between(a: Row, b: Row) -> List<Conflict> {
-  claim every conflict: Conflict { result.has(conflict) == is_between(conflict, a, b) }
-
-  var found = between_names(:chosen, a.name, b.name)
-  for i, x in a.contact_names {
-    for j, y in b.contact_names {
-      if contact_names.are_compared(i, x, j, y) {
-        found.append(between_names(:contact, x.name, y.name))
-      }
+pub spec fn has_feature(row: Row, feature: Feature) -> Bool {
+  (feature.place is :chosen and has_detail(row.name, feature.detail))
+    or any index, each in row.contact_names {
+      (feature.place == :under(each.cell.heading)
+          or (feature.place is :leftmost_contact and index == 0))
+        and has_detail(each.name, feature.detail)
     }
-  }
-
-  found
 }
 
-fn between_names(kind: NameKind, a: Name, b: Name) -> List<Conflict> {
-  claim every conflict: Conflict {
-    result.has(conflict) == (conflict.kind == kind and separates(conflict, a, b))
-  }
-
-  var found = List<Conflict>()
-  if names.words_conflict(a.words, b.words) {
-    found.push(Conflict { kind, first: :words(a.words), second: :words(b.words) })
-  }
-
-  if a.gender is some(x) and b.gender is some(y) and x != y {
-    found.push(Conflict { kind, first: :gender(x), second: :gender(y) })
-  }
-
-  if a.generation is some(x) and b.generation is some(y) and x != y {
-    found.push(Conflict { kind, first: :generation(x), second: :generation(y) })
-  }
-
-  found
-}
-
-// Whether two of these rows have this conflict.
-pub fn Conflict.is_among(self, rows: [Row], listed: [Size]) -> Bool {
-  claim if result {
-    any a in listed {
-      any b in listed { is_between(self, rows[a], rows[b]) }
-    }
-  }
-
-  firsts = listed.filter(row => @first.is_on(rows[row]))
-  seconds = listed.filter(row => @second.is_on(rows[row]))
-  firsts.any(a => seconds.any(b => between(rows[a], rows[b]).has(self)))
-}
-
-fn Detail.is_on(self, row: Row) -> Bool {
-  @is_in(row.name) or row.contact_names.any(each => @is_in(each.name))
-}
-
-fn Detail.is_in(self, name: Name) -> Bool {
-  match self {
+spec fn has_detail(name: Name, detail: Detail) -> Bool {
+  match detail {
     :words(words) => name.words == words
     :gender(gender) => name.gender == gender
     :generation(generation) => name.generation == generation
   }
+}
+
+pub fn features_of(row: Row) -> Set<Feature> {
+  claim every feature: Feature { result.has(feature) == has_feature(row, feature) }
+
+  var found = Set<Feature>()
+  add_features(edit found, :chosen, row.name)
+  for index, each in row.contact_names {
+    add_features(edit found, :under(each.cell.heading), each.name)
+    if index == 0 { add_features(edit found, :leftmost_contact, each.name) }
+  }
+
+  found
+}
+
+fn add_features(edit found: Set<Feature>, place: Place, name: Name) {
+  found.put(Feature { place, detail: :words(name.words) })
+  if name.gender is some(gender) { found.put(Feature { place, detail: :gender(gender) }) }
+  if name.generation is some(text) { found.put(Feature { place, detail: :generation(text) }) }
+}
+
+pub fn Feature.conflicts_with(self, other: Feature) -> Bool {
+  if @place != other.place { return false }
+  match @detail {
+    :words(a) => other.detail is :words(b) and names.words_conflict(a, b)
+    :gender(a) => other.detail is :gender(b) and a != b
+    :generation(a) => other.detail is :generation(b) and a != b
+  }
+}
+
+pub fn Conflict.of(a: Feature, b: Feature) -> Conflict {
+  Conflict { is_of_chosen_names: a.place is :chosen, first: a.detail, second: b.detail }
+}
+
+// Whether the rows that have these features hold this conflict.
+pub fn Conflict.is_among(self, features: Set<Feature>) -> Bool {
+  features.any(feature => {
+    (feature.place is :chosen) == @is_of_chosen_names
+      and feature.detail == @first
+      and features.has(Feature { place: feature.place, detail: copy @second })
+  })
 }

@@ -36,31 +36,10 @@ pub fn find_conflict(a: [ContactName], b: [ContactName]) -> (Size, Size)? {
 
   for i, x in a {
     for j, y in b {
-      if are_compared(i, x, j, y) and names.compare(x.name, y.name) is :conflicting {
-        return (i, j)
-      }
+      are_compared = (i == 0 and j == 0) or x.cell.heading == y.cell.heading
+      if are_compared and names.compare(x.name, y.name) is :conflicting { return (i, j) }
     }
   }
 
   none
-}
-
-// `i` and `j` are the names' positions in their rows.
-pub fn are_compared(i: Size, x: ContactName, j: Size, y: ContactName) -> Bool {
-  (i == 0 and j == 0) or x.cell.heading == y.cell.heading
-}
-
-// Whether they're the same names under the same headings, however they were written.
-pub fn are_alike(a: [ContactName], b: [ContactName]) -> Bool {
-  claim result
-    == (a.size == b.size and every i in 0..a.size {
-      a[i].cell.heading == b[i].cell.heading and a[i].name == b[i].name
-    })
-
-  if a.size != b.size { return false }
-  for i, x in a {
-    if x.cell.heading != b[i].cell.heading or x.name != b[i].name { return false }
-  }
-
-  true
 }

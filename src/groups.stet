@@ -1,6 +1,6 @@
 // Joins rows into groups, and refuses any join that would fuse different people.
 import graph { Graph }
-import ./conflicts { Conflict }
+import ./conflicts { Conflict, Feature }
 import ./contact_names
 import ./names
 import ./partition { Partition }
@@ -124,23 +124,23 @@ fn Groups.are_marked_apart(self, groups: Set<Size>) -> Bool {
 }
 
 // Whether two of the groups have a conflict between them that none of them holds yet.
+// It takes a feature that the group with the most of them lacks, so only those are tried.
 fn Groups.would_add_conflict(self, groups: Set<Size>) -> Bool {
-  (largest, examples) = (@partition.largest(groups), @partition.examples_of(groups))
-  for a in examples {
-    if @partition.group_of[a] == largest { continue }
-    if examples.any(b => not @partition.are_together(a, b) and @has_new_conflict(a, b, groups)) {
-      return true
-    }
+  richest = groups.keys().max_by(group => @partition.features[group].size) else return false
+  known = @partition.features[richest]
+  var added = Set<Feature>()
+  for group in groups {
+    if group != richest { added.add_all(@partition.features[group].difference(known)) }
   }
 
-  false
+  added.any(
+    a => known.any(b => @is_new_conflict(a, b, groups))
+      or added.any(b => @is_new_conflict(a, b, groups))
+  )
 }
 
-fn Groups.has_new_conflict(self, a: Size, b: Size, groups: Set<Size>) -> Bool {
-  found = conflicts.between(@people.rows[a], @people.rows[b])
-  found.any(conflict => not @holds(groups, conflict))
-}
-
-fn Groups.holds(self, groups: Set<Size>, conflict: Conflict) -> Bool {
-  groups.any(group => conflict.is_among(@people.rows, @partition.examples[group]))
+fn Groups.is_new_conflict(self, a: Feature, b: Feature, groups: Set<Size>) -> Bool {
+  if not a.conflicts_with(b) { return false }
+  conflict = Conflict.of(a, b)
+  not groups.any(group => conflict.is_among(@partition.features[group]))
 }

@@ -9,9 +9,9 @@ test "several groups become one, which is known by the largest" {
   expect partition.members == [[], [1], [2, 3, 0, 4], [], []]
 }
 
-test "a group keeps one example of each name, and a title or a generation makes another" {
+test "a group keeps its words, its title and its generation once each" {
   rows = rows_from(["ann lee||", "lee, ann|m|", "ms ann lee||", "ann lee ii||", "mrs ann lee||"])
   var partition = Partition.new(rows)
   partition.unite(partition.groups_of([0, 1, 2, 3, 4]))
-  expect partition.examples == [[0, 2, 3], [], [], [], []]
+  expect partition.features.map(held => held.size) == [3, 0, 0, 0, 0]
 }

@@ -43,11 +43,6 @@ pub fn Row.compare_names(self, other: Row) -> Agreement {
   names.compare(@name, other.name)
 }
 
-// Whether the two rows' names would compare in the same way with any other row's.
-pub fn Row.is_named_like(self, other: Row) -> Bool {
-  @name == other.name and contact_names.are_alike(@contact_names, other.contact_names)
-}
-
 // Returns a row for each record, in the same order. Python is called three times for the whole
 // list.
 pub fn prepare(records: [Record], country: CountryCode?) -> List<Row> {
