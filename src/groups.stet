@@ -112,6 +112,14 @@ pub fn Groups.can_join(self, rows: [Size]) -> Bool {
   not @are_marked_apart(groups) and not @would_add_conflict(groups)
 }
 
+// Whether the group of `other` has a feature that the group of `row` lacks, or a `different` mark.
+// If it has neither, joining it can't bar any later join.
+pub fn Groups.could_shut_others_out(self, row: Size, other: Size) -> Bool {
+  (own, group) = (@partition.group_of[row], @partition.group_of[other])
+  not @partition.features[own].has_all(@partition.features[group])
+    or @partition.members[group].any(member => @marked_apart.has(member))
+}
+
 // A mark between two of the groups has an end outside the largest, whose rows needn't be visited.
 fn Groups.are_marked_apart(self, groups: Set<Size>) -> Bool {
   largest = @partition.largest(groups)

@@ -87,6 +87,9 @@ fn is_ambiguous(proposed: Match, partners: [List<Partner>], joined: Groups) -> B
 // A rival's match with any row of the group counts. Bob is no rival to Robert for a group that
 // already holds both names, since it can take them both.
 fn has_rival(row: Size, partner: Partner, partners: [List<Partner>], joined: Groups) -> Bool {
+  // Marks can give a group thousands of matches, too many to go through again for each of them.
+  if not joined.could_shut_others_out(row, partner.row) { return false }
+
   group = joined.partition.group_of[row]
   var tried = Set.of([group, joined.partition.group_of[partner.row]])
   for member in joined.partition.members[group] {

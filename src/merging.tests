@@ -113,6 +113,13 @@ test "of two sets that can't both be joined, the one whose first row is earlier 
     == [[0, 1, 4, 5], [2], [3]]
 }
 
+test "a contact of thousands of marked rows takes in each one's match without delay" {
+  count = 3000
+  lines = List.filled_by(2 * count, row => "name{row % 300} lee|m{row % count}|")
+  marks = List.filled_by(count - 1, row => same(row, row + 1))
+  expect merged(lines, marks).contacts.members.size == 1
+}
+
 const household: List<Text> = ["john smith|m|p", "j smith|m|p", "jane smith|m|p", "jane smith|m|p"]
 
 test "a row that matches two people equally joins neither" {
