@@ -9,6 +9,8 @@ pub data ContactName { cell: ContactCell, name: Name }
 
 // Reads the leftmost name under each of the two headings.
 pub fn of_cells(cells: [ContactCell], folded: Map<Text, Text>) -> List<ContactName> {
+  claim have_distinct_headings(result)
+
   var found = List<ContactName>()
   for cell in cells {
     if found.any(earlier => earlier.cell.heading == cell.heading) { continue }
@@ -17,6 +19,12 @@ pub fn of_cells(cells: [ContactCell], folded: Map<Text, Text>) -> List<ContactNa
   }
 
   found
+}
+
+pub spec fn have_distinct_headings(listed: [ContactName]) -> Bool {
+  every j in 0..listed.size {
+    every i in 0..j { listed[i].cell.heading != listed[j].cell.heading }
+  }
 }
 
 // Two rows' leftmost names are compared, and so are those under one heading. A row may have a firm
@@ -33,6 +41,12 @@ pub spec fn conflict(a: [ContactName], b: [ContactName]) -> Bool {
 // Returns the positions of two names that conflict.
 pub fn find_conflict(a: [ContactName], b: [ContactName]) -> (Size, Size)? {
   claim (result is not none) == conflict(a, b)
+  claim if result is some((i, j)) {
+    i < a.size
+      and j < b.size
+      and ((i == 0 and j == 0) or a[i].cell.heading == b[j].cell.heading)
+      and names.compare(a[i].name, b[j].name) is :conflicting
+  }
 
   for i, x in a {
     for j, y in b {

@@ -6,7 +6,7 @@ import ./names
 import ./partition { Partition }
 import ./rows { Row }
 
-part groups_terms
+part groups_lemmas, groups_terms
 
 // Two rows, by their positions in the whole list.
 pub data Pair { first: Size, second: Size } where first < second
@@ -44,11 +44,11 @@ pub data Contradiction { chain: List<Size> }
 
 // Puts together the rows that `same` marks link, and each other row in a group of its own.
 pub fn Groups.new(people: People) -> Groups {
-  var linked = Partition.new(people.rows)
-  for Mark { answer, pair } in people.marks {
-    if answer is :same { linked.unite(linked.groups_of([pair.first, pair.second])) }
-  }
+  claim if succeeds { identical(result.people, people) }
+  claim fails == are_contradictory(people)
 
+  linked = link(people)
+  proof links_have_one_label(people, linked.group_of)
   for Mark { answer, pair } in people.marks {
     if answer is :different and linked.are_together(pair.first, pair.second) {
       fail Contradiction { chain: shortest_chain(people, pair) }
@@ -56,6 +56,27 @@ pub fn Groups.new(people: People) -> Groups {
   }
 
   Groups { people, partition: linked, marked_apart: index_marks(people.marks) }
+}
+
+fn link(people: People) -> Partition {
+  claim result.rows == people.rows and holds_only_linked_rows(people, result.group_of)
+  claim every mark in people.marks {
+    if mark.answer is :same { is_followed(mark, result.group_of) }
+  }
+
+  var linked = Partition.new(people.rows)
+  for Mark { answer, pair } in people.marks {
+    invariant linked.rows == people.rows and holds_only_linked_rows(people, linked.group_of)
+    invariant every done in people.marks {
+      if done.answer is :same and not _rest.has(done) { is_followed(done, linked.group_of) }
+    }
+
+    if answer is not :same { continue }
+    prove are_marked_same(people, pair.first, pair.second)
+    linked.unite(linked.groups_of([pair.first, pair.second]))
+  }
+
+  linked
 }
 
 fn shortest_chain(people: People, ends: Pair) -> List<Size> {
@@ -100,9 +121,16 @@ spec fn lists(index: Map<Size, List<Size>>, row: Size, other: Size) -> Bool {
 // Returns whether they're now together.
 pub fn Groups.join(edit self, rows: [Size]) -> ignorable Bool {
   proved require are_tied_to_first(@people.rows, rows)
+  claim identical(@people, old @people)
 
   if not @can_join(rows) { return false }
-  @partition.unite(@partition.groups_of(rows))
+
+  groups = @partition.groups_of(rows)
+  spec before = @partition
+  @partition.unite(groups)
+  proof union_follows_marks(@people, @partition.group_of, before.group_of, groups)
+  proof union_adds_no_conflict(@people, @partition.group_of, before, groups)
+  proof union_is_tied(@people, @partition.group_of, before.group_of, groups, rows)
   true
 }
 
@@ -122,6 +150,10 @@ pub fn Groups.could_shut_others_out(self, row: Size, other: Size) -> Bool {
 
 // A mark between two of the groups has an end outside the largest, whose rows needn't be visited.
 fn Groups.are_marked_apart(self, groups: Set<Size>) -> Bool {
+  claim if not result {
+    has_no_different_mark(@people.marks, @partition.group_of, groups)
+  }
+
   largest = @partition.largest(groups)
   groups.any(
     group => group != largest and @partition.members[group].any(row => {
@@ -134,11 +166,29 @@ fn Groups.are_marked_apart(self, groups: Set<Size>) -> Bool {
 // Whether two of the groups have a conflict between them that none of them holds yet.
 // It takes a feature that the group with the most of them lacks, so only those are tried.
 fn Groups.would_add_conflict(self, groups: Set<Size>) -> Bool {
+  claim if not result { has_no_new_conflict(@partition.features, groups) }
+
   richest = groups.keys().max_by(group => @partition.features[group].size) else return false
   known = @partition.features[richest]
   var added = Set<Feature>()
   for group in groups {
+    invariant every done in groups {
+      if not _rest.has(done) {
+        done < @partition.features.size and every feature in @partition.features[done] {
+          known.has(feature) or added.has(feature)
+        }
+      }
+    }
+
     if group != richest { added.add_all(@partition.features[group].difference(known)) }
+  }
+
+  prove every a in known {
+    every b in known { is_excused(@partition.features, groups, a, b) }
+  }
+
+  prove every feature: Feature {
+    if is_in_any(@partition.features, groups, feature) { known.has(feature) or added.has(feature) }
   }
 
   added.any(
@@ -148,6 +198,10 @@ fn Groups.would_add_conflict(self, groups: Set<Size>) -> Bool {
 }
 
 fn Groups.is_new_conflict(self, a: Feature, b: Feature, groups: Set<Size>) -> Bool {
+  claim if not result {
+    is_excused(@partition.features, groups, a, b) and is_excused(@partition.features, groups, b, a)
+  }
+
   if not a.conflicts_with(b) { return false }
   conflict = Conflict.of(a, b)
   not groups.any(group => conflict.is_among(@partition.features[group]))

@@ -3,9 +3,17 @@ part of groups
 
 // Two rows that are marked as the same person have one label, and two marked as different don't.
 pub spec fn follows_marks(marks: Set<Mark>, labels: [Size]) -> Bool {
-  every mark in marks {
-    mark.pair.second < labels.size
-      and (labels[mark.pair.first] == labels[mark.pair.second]) == (mark.answer is :same)
+  every mark in marks { is_followed(mark, labels) }
+}
+
+spec fn is_followed(mark: Mark, labels: [Size]) -> Bool {
+  mark.pair.second < labels.size
+    and (labels[mark.pair.first] == labels[mark.pair.second]) == (mark.answer is :same)
+}
+
+pub spec fn are_contradictory(people: People) -> Bool {
+  any mark in people.marks {
+    mark.answer is :different and are_linked(people, mark.pair.first, mark.pair.second)
   }
 }
 
@@ -166,11 +174,27 @@ pub proof fn only_marks_merge_conflicting_names(people: People, labels: [Size], 
   spec rows = people.rows
 
   require has_only_marked_conflicts(people, labels)
+  require every row in rows { contact_names.have_distinct_headings(row.contact_names) }
   require a < rows.size, b < rows.size, labels[a] == labels[b]
   require names.compare(rows[a].name, rows[b].name) is :conflicting
     or contact_names.conflict(rows[a].contact_names, rows[b].contact_names)
 
   claim any x in 0..rows.size {
     any y in 0..rows.size { labels[x] == labels[a] and are_marked_same(people, x, y) }
+  }
+
+  conflicts.covers_every_comparison(rows[a], rows[b])
+  prove every row in rows {
+    every conflict: Conflict { not conflicts.is_between(conflict, row, row) }
+  }
+
+  prove every x in 0..rows.size {
+    every y in 0..rows.size {
+      if x != y and are_linked(people, x, y) {
+        any other in 0..rows.size { are_marked_same(people, x, other) }
+      }
+    }
+  } by {
+    linked_row_has_a_mark(people, x, y)
   }
 }

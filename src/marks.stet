@@ -20,16 +20,18 @@ pub fn parse(bytes: [u8], rows: [Row]) -> List<Mark> {
   for done, line in sheet.rows {
     invariant are_marks_of(marks, sheet, sheet.rows[..done], rows)
 
-    for each in answer_columns {
-      if not each.is_yes(line) { continue }
+    answers = answers_on(line, answer_columns)
+    prove every answer: Answer { answers.has(answer) == says_yes(sheet, line, answer) }
+    if answers.is_empty() { continue }
 
-      (a, b) = (side_a.find(line, positions, rows), side_b.find(line, positions, rows))
-      if a == b { fail problem_in(line, problem_with_one_row(each.answer)) }
+    (a, b) = (side_a.find(line, positions, rows), side_b.find(line, positions, rows))
+    if a == b { fail problem_in(line, problem_with_one_row(answers[0])) }
 
-      prove is_row_a(sheet, line, rows, a)
-      prove is_row_b(sheet, line, rows, b)
-      marks.push(Mark { answer: each.answer, pair: Pair.of(a, b) })
-    }
+    pair = Pair.of(a, b)
+    prove is_row_a(sheet, line, rows, a)
+    prove is_row_b(sheet, line, rows, b)
+    prove is_about(sheet, line, rows, pair)
+    marks.extend(answers.map(answer => Mark { answer, pair }))
   }
 
   marks
@@ -113,6 +115,18 @@ fn positions_by_source(rows: [Row]) -> Map<Text, Size> {
 data AnswerColumn { answer: Answer, index: Size }
 
 fn find_answer_columns(sheet: Sheet) -> List<AnswerColumn> {
+  claim if succeeds {
+    every each in result { is_headed(sheet, each.index, each.answer.name) }
+  }
+
+  claim if succeeds {
+    every answer: Answer {
+      every index in 0..sheet.headings.size {
+        if is_headed(sheet, index, answer.name) { result.has(AnswerColumn { answer, index }) }
+      }
+    }
+  }
+
   var found = List<AnswerColumn>()
   for answer in Answer.all {
     if column(sheet, answer.name) is some(index) { found.push(AnswerColumn { answer, index }) }
@@ -125,12 +139,28 @@ fn find_answer_columns(sheet: Sheet) -> List<AnswerColumn> {
   found
 }
 
-fn AnswerColumn.is_yes(self, line: SheetRow) -> Bool {
-  match line.cells[@index].lower_ascii() {
-    "yes" => true
-    "no" | "" => false
-    else => fail problem_in(line, "`{@answer.name}` has to be yes, no or blank")
+// The answers that a line says yes to.
+fn answers_on(line: SheetRow, columns: [AnswerColumn]) -> List<Answer> {
+  claim if succeeds {
+    every answer: Answer {
+      result.has(answer) == any each in columns {
+        each.answer == answer
+          and each.index < line.cells.size
+          and line.cells[each.index].lower_ascii() == "yes"
+      }
+    }
   }
+
+  var answers = List<Answer>()
+  for AnswerColumn { answer, index } in columns {
+    match line.cells[index].lower_ascii() {
+      "yes" => answers.push(answer)
+      "no" | "" => {}
+      else => fail problem_in(line, "`{answer.name}` has to be yes, no or blank")
+    }
+  }
+
+  answers
 }
 
 table problem_with_one_row(answer: Answer) -> Str {

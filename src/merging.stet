@@ -21,6 +21,7 @@ data Partner { row: Size, score: Int }
 
 // `repeating` has the labels of the exports that may have a customer on many rows.
 pub fn merge(people: People, rare_limit: RareLimit, repeating: [Text] = []) -> Outcome {
+  claim fails == groups.are_contradictory(people)
   claim if succeeds { result.contacts.contact_of.size == people.rows.size }
   claim if succeeds {
     groups.follows_marks(people.marks, result.contacts.contact_of)
@@ -55,6 +56,8 @@ pub fn merge(people: People, rare_limit: RareLimit, repeating: [Text] = []) -> O
 
 // Returns all but the first row of each set that could be joined.
 fn join_repeats(edit joined: Groups, repeating: [Text]) -> Set<Size> {
+  claim identical(joined.people, (old joined).people)
+
   var later = Set<Size>()
   for set in repeats.find(joined.people.rows, repeating) {
     if joined.join(set) { later.extend(set[1..]) }

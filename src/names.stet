@@ -268,6 +268,8 @@ pub fn compare(a: Name, b: Name) -> Agreement {
 
 // Both ways are tried, so that the order of the rows can't matter.
 pub fn words_conflict(a: [Text], b: [Text]) -> Bool {
+  claim if a == b { not result }
+
   not (a.is_empty() or b.is_empty() or could_stand_for(a, b) or could_stand_for(b, a))
 }
 
@@ -292,8 +294,12 @@ fn could_stand_for(short: [Text], long: [Text]) -> Bool {
 
 // Whether each of `few` matches one of `many`, in order.
 fn middle_names_match(few: [Text], many: [Text]) -> Bool {
+  claim if few == many { result }
+
   var matched = 0
-  for word in many {
+  for done, word in many {
+    invariant if few == many { matched == done }
+
     if matched < few.size and words_match(few[matched], word) { matched += 1 }
   }
 

@@ -51,16 +51,25 @@ pub fn Partition.largest(self, groups: Set<Size>) -> Size {
 // Makes one group of several. Keeping the largest in place means that no row moves more than
 // log n times.
 pub fn Partition.unite(edit self, groups: Set<Size>) {
-  claim is_union(@group_of, old @group_of, groups)
+  claim @rows == old @rows and is_union(@group_of, old @group_of, groups)
 
   to = @largest(groups)
   for from in groups {
+    invariant @rows == old @rows
+    invariant every row, group in old @group_of {
+      @group_of[row] == if groups.has(group) and not _rest.has(group) { to } else { group }
+    }
+
     if from != to { @move_group(from, to) }
   }
 }
 
 fn Partition.move_group(edit self, from: Size, to: Size) {
   require from != to
+  claim @rows == old @rows
+  claim every row, group in old @group_of {
+    @group_of[row] == if group == from { to } else { group }
+  }
 
   moved = replace(edit @members[from], [])
   relabel(edit @group_of, moved, to)

@@ -28,12 +28,23 @@ pub fn find(rows: [Row], exports: [Text]) -> List<List<Size>> {
 
   var sets = Map<Customer, List<Size>>()
   for index, row in rows {
+    invariant every customer, set in sets {
+      every member in set { member < rows.size and is_row_of(rows[member], customer) }
+    }
+
     if exports.has(row.export_label()) and identifies_a_customer(row) {
       sets.get_or_insert(Customer.of(row), []).push(index)
     }
   }
 
   sets.values().filter(set => set.size > 1)
+}
+
+spec fn is_row_of(row: Row, customer: Customer) -> Bool {
+  identifies_a_customer(row)
+    and row.name == customer.name
+    and is_permutation(row.mailboxes, customer.mailboxes)
+    and is_permutation(row.phones, customer.phones)
 }
 
 fn identifies_a_customer(row: Row) -> Bool {

@@ -65,6 +65,7 @@ pub fn prepare(records: [Record], country: CountryCode?) -> List<Row> {
 spec fn is_row_of(row: Row, record: Record) -> Bool {
   row.source == record.source
     and row.check == record.check
+    and contact_names.have_distinct_headings(row.contact_names)
     and every cell in record.cells { holds_cell(row.values, cell) }
     and every value in row.values {
       (value.field is :name and value.written == row.written_name)
