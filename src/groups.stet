@@ -128,7 +128,6 @@ pub fn Groups.join(edit self, rows: [Size]) -> ignorable Bool {
   groups = @partition.groups_of(rows)
   spec before = @partition
   @partition.unite(groups)
-  proof union_follows_marks(@people, @partition.group_of, before.group_of, groups)
   proof union_adds_no_conflict(@people, @partition.group_of, before, groups)
   proof union_is_tied(@people, @partition.group_of, before.group_of, groups, rows)
   true

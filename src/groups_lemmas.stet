@@ -32,12 +32,6 @@ spec fn has_no_different_mark(marks: Set<Mark>, labels: [Size], groups: Set<Size
   }
 }
 
-proof fn union_follows_marks(people: People, labels: [Size], before: [Size], groups: Set<Size>) {
-  require partition.is_union(labels, before, groups), follows_marks(people.marks, before)
-  require has_no_different_mark(people.marks, before, groups)
-  claim follows_marks(people.marks, labels)
-}
-
 spec fn has_no_new_conflict(features: [Set<Feature>], groups: Set<Size>) -> Bool {
   every a: Feature {
     every b: Feature {

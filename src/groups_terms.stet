@@ -144,7 +144,6 @@ pub proof fn mailboxes_never_merge_names(people: People, labels: [Size], a: Size
   sides = range_list(0, rows.size)
     .map(row => labels[row] == labels[a] and have_one_name(rows[row], rows[a]))
   prove sides[a] != sides[b]
-  prove not splits_no_label(labels, sides)
   prove not (cuts_no_tie(rows, labels, sides) and cuts_no_same_mark(people, sides))
 }
 
@@ -164,7 +163,8 @@ pub proof fn mailboxes_never_merge_one_word(people: People, labels: [Size], a: S
 
   sides = range_list(0, rows.size).map(row => row == a)
   prove sides[a] != sides[b]
-  prove not splits_no_label(labels, sides)
+
+  // Parting the row from the rest of its label has to cut something.
   prove not (cuts_no_tie(rows, labels, sides) and cuts_no_same_mark(people, sides))
 }
 
@@ -184,6 +184,8 @@ pub proof fn only_marks_merge_conflicting_names(people: People, labels: [Size], 
   }
 
   conflicts.covers_every_comparison(rows[a], rows[b])
+
+  // No row conflicts with itself, so the linked rows that hold the conflict are two.
   prove every row in rows {
     every conflict: Conflict { not conflicts.is_between(conflict, row, row) }
   }

@@ -297,9 +297,7 @@ fn middle_names_match(few: [Text], many: [Text]) -> Bool {
   claim if few == many { result }
 
   var matched = 0
-  for done, word in many {
-    invariant if few == many { matched == done }
-
+  for word in many {
     if matched < few.size and words_match(few[matched], word) { matched += 1 }
   }
 

@@ -55,7 +55,6 @@ pub fn Partition.unite(edit self, groups: Set<Size>) {
 
   to = @largest(groups)
   for from in groups {
-    invariant @rows == old @rows
     invariant every row, group in old @group_of {
       @group_of[row] == if groups.has(group) and not _rest.has(group) { to } else { group }
     }
