@@ -21,11 +21,23 @@ To mark two rows as different people, write `yes` in the `different` column of r
 
     tmp/main sample/crm.csv sample/shop.csv --country-code 44 --marks sample/marks.csv --out tmp/second
 
+To mark two rows as one person, write `yes` in the `same` column. They're put in one contact, whatever their names or evidence, and such marks chain through other rows. Once Robert Lee is marked as Bob Lee, firm matches bring in other rows of either name, but R. Lee goes to review, since his conflict with Bob is new. If `same` marks link two rows that are marked as different, the run is refused, and the message gives the chain. A file of marks needs only one of the two columns.
+
 A mark names its rows by number, so each line of review.csv ends with `check_a` and `check_b`, short fingerprints of the two rows' filled cells. If an export changes so that a check beside a `yes` no longer fits, the run is refused. Correct the row's number, or blank the check if it's still the same person. A line that you add needs no checks.
 
 **Marks without checks, and marks on identical rows, can still move** when an export's rows are added, removed or sorted. Without a check, a change is noticed only if the row's name no longer matches the one beside the mark.
 
 Exports are UTF-8, with a header row. Columns are found by headings such as Name, First name, Surname, E-mail 2, Mobile, Contact Number and Contact No, and any others are carried along. List the most trusted export first. The exit code is 2 for bad input, 3 if the folder can't be created, and 1 if Python doesn't answer.
+
+### Repeat customers
+
+In an order list, a customer's own orders would make their mailbox look shared. Name each such export with `--repeats`, spelled as it's listed:
+
+    tmp/main crm.csv orders.csv --repeats orders.csv --out merged
+
+Its rows are repeats if they have identical names, Contact Names, mailboxes and numbers, as those are compared, and have two of a name that isn't one word, a mailbox and a number. Each set of repeats is joined, and then counts as one row. Every row is still in contacts.csv and values.csv.
+
+**A thousand rows of "Walk-in Customer" with the till's mailbox are repeats too, and become one contact.** To stop that, mark any two of them as different, which breaks up the whole set.
 
 ### Name headings
 
@@ -61,7 +73,7 @@ Any other title or degree counts as part of the name.
 | a shared mailbox | 45 | 25 | 10 |
 | a shared phone number | 40 | 15 | 10 |
 
-A value is rare if it's on at most `--rare-limit` rows, which by default is the number of exports plus two. It's common on up to three times as many. Pairs with 80 points are joined, strongest first, unless that would put marked rows or conflicting names together, or a contact so far matches two different people equally well, through any of its rows. A name of one word, titles aside, keeps its points, but takes both a shared mailbox and a shared number to join. A name in Chinese, Japanese or Korean script never counts as one word. Other pairs with 45 points go to review. NOTES.md has the details.
+A value is rare if it's on at most `--rare-limit` rows, which by default is the number of exports plus two. A joined set of repeats is one row. A value is common on up to three times as many. `same` marks are applied first, and then repeats. Pairs with 80 points, whose own names don't conflict, are then joined, strongest first, unless that would put together rows marked as different, or make a conflict of names that neither contact already holds, or a contact so far matches two different people equally well, through any of its rows. A name of one word, titles aside, keeps its points, but takes both a shared mailbox and a shared number to join. A name in Chinese, Japanese or Korean script never counts as one word. Other pairs with 45 points go to review. NOTES.md has the details.
 
 ## What's proved
 
@@ -69,21 +81,21 @@ These hold for any exports and marks, whatever Python returns, in every run that
 
 **Reading**
 - Every row below the header of every export becomes one row of the merge, in order. It keeps each of its filled cells, less the spaces around it, and has no other value but its chosen name. A mailbox or phone cell is kept as the pieces that it's split into.
-- Every `yes` in every file of marks becomes a mark on the two rows that it names, and there are no other marks. Each check that's filled in beside a `yes` is the one that its row has now. That no two rows have one source is checked whenever marks are read.
+- Every `yes` in every file of marks becomes a mark of its column's kind on the two rows that it names, and there are no other marks. Each check that's filled in beside a `yes` is the one that its row has now. That no two rows have one source is checked whenever marks are read.
 - A mailbox whose reading from Python has a serious defect gets no form to be matched on. Pairing each mailbox with its reading, and passing the result on to its row, are only tested.
 
 **Merging**
 - Every row is in exactly one contact.
-- Two rows marked as different people are never in one contact, even through other rows.
-- No two rows of a contact have chosen names that conflict, or Contact Names that do, however they were chained. Mr conflicts with Mrs, and Jr with Sr. Finding a row's Contact Names, finding those words in a name, and which other names conflict, are only tested.
-- Any two rows of a contact are connected by a chain of its rows, in which each step has two of the same name, a shared mailbox and a shared phone number. So mailboxes alone never put two names together, or join two parts of a contact. "John Smith Jr" and "John Smith" are two names here, and two missing names never count as the same name.
-- A row that's known by one word is a contact by itself, unless it shares a phone number with another row of its contact. Setting titles aside, and which scripts are exempt, are only tested.
+- Two rows marked as the same person are in one contact. Two marked as different people never are, even through other rows. The merge itself refuses a run just when a chain of `same` marks links two rows that are marked as different.
+- Every conflict in a contact is also between two of its rows that `same` marks alone link. Words, titles and generations are separate conflicts, and so are those of chosen names and of Contact Names. So in a contact with no `same` mark, no two rows have chosen names that conflict, or Contact Names that do, however they were chained. Mr conflicts with Mrs, and Jr with Sr. Finding a row's Contact Names, finding those words in a name, and which other names conflict, are only tested.
+- Any two rows of a contact are connected by a chain of its rows, in which each step is a `same` mark, or has two of the same name, a shared mailbox and a shared phone number. That goes for repeats too. So mailboxes alone never put two names together, or join two parts of a contact. "John Smith Jr" and "John Smith" are two names here, and two missing names never count as the same name.
+- A row that's known by one word is a contact by itself, unless it shares a phone number or a `same` mark with another row of its contact. Setting titles aside, and which scripts are exempt, are only tested.
 - The matches are found in a list that's sorted strongest first. That the joins and review.csv follow that order is only tested.
 
 **Writing**
 - contacts.csv has a line for each contact that lists just its rows, so each row is shown once. Each field's source is one of those rows, and has the value that's shown. Every field has a column, and a field's first column is blank only if none of the contact's rows has a value for it.
 - values.csv has every value of every row, beside that row and its contact, and no other value.
-- review.csv has a `yes` line for every mark of the run, an unanswered line for every doubtful pair, and no other line. Each ends with its two rows' checks.
+- review.csv has a line for every mark of the run, with `yes` in just its own column, an unanswered line for every doubtful pair, and no other line. Each ends with its two rows' checks.
 - The text that's handed over for saving reads back as those lines, once the ' marks that guard formulas are removed. This, and the reading of CSV, rely on the proofs of Stet's csv package.
 
 ## What's only tested
@@ -92,8 +104,9 @@ These hold for any exports and marks, whatever Python returns, in every run that
 - **That a row's check changes with its filled cells,** and not with the options, the separator or other rows. It's a 48-bit hash, so a change could go unnoticed by a chance of about one in 10^14.
 - **What rows are compared by:** choosing and preparing each row's name, and turning its mailboxes and numbers into the forms that are matched. The proofs about merging take those as given.
 - **That good input is accepted, and true matches are joined.** A program that refused every file, or merged nothing, would meet the proofs. The points, the order of the joins, holding back a contact that matches two people, and the choice of doubtful pairs are tested too.
+- **That a conflict which a contact already holds bars nothing,** which rows are repeats, that a set is joined whole or not at all and then counts once, and the chain in a refusal. These are compared with a slow model.
 - **The rest of the output:** which of a contact's values it shows, the second mailbox and number, that values.csv repeats no value, values.csv's `field`, `compared_as` and `problem` columns, and review.csv's columns between the two names and the checks.
 - **That the next run accepts a review file, and finds the same marks in it.** What's written and what's made of a `yes` are each proved, but not the two together.
 - **Saving,** which is tested against kills, power cuts and a second run at the same time.
 
-A script checks 66,000 generated rows against their known owners. 330,000 rows took under a minute and about 660 MB.
+A script checks 66,000 generated rows against their known owners, and another merges two lists of 50,000 orders. 330,000 rows took under a minute and about 670 MB, and one customer's 50,000 orders took about a second.
