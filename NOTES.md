@@ -1,7 +1,8 @@
 # Notes
 
 ## Open questions
-- **Should two rows whose own names conflict be a firm match, once a contact holds that conflict?** They aren't, since a mark changes what bars a join and not what's firm. So after Robert Lee is marked as Bob Lee, another Bob Lee who shares a mailbox and a number only with Robert's row goes to review. He joins if he firmly matches a row of Bob.
+- **Where should a sign-up go if its mailboxes belong to different contacts?** Any of them will do, so it joins the first that can take it, in the order that the row lists them. It never joins both, which could break rule 3. It could be left for review instead.
+- **Should two sign-ups that are marked as one person join their two customers?** They don't. Both go where the first is placed, since only mailboxes link the customers to the mark (rule 3). The customers stay apart even if they have the same name, until a `same` mark joins them.
 
 ## Rules that must always hold
 1. Every input row belongs to exactly one output contact.
@@ -14,6 +15,7 @@
 8. A mark with checks never applies to a row whose filled cells have changed.
 9. Rule 4 holds for Contact Names too, apart from the chosen names.
 10. Two rows marked as the same person are in one contact, in every run that succeeds.
+11. Placing sign-ups never parts two rows, and a run with no sign-ups writes what it would without that step.
 
 ## Other rules
 
@@ -44,7 +46,7 @@
 - PhD, MD and Esq without dots are also ignored after one word, if it has a comma or a title, as in "Lee, PhD" and "Dr Lee MD".
 - Names are similar if they differ by initials, missing middle names, a missing Jr, the order of two words, or one typo inside a family name of five letters or more. A lone given or family name is similar too. Similar names, such as "A. Lee" and "Ann Lee", are two names, so it takes a mailbox and a number to merge them.
 - Any other names conflict. That includes nicknames, typos in a given name, Mr against Mrs, and Jr against Sr.
-- A row with no name takes the display name of its mailboxes, if they have just one. Rows that still have no name merge on a mailbox and a number.
+- A row with no name takes the display name of its mailboxes, if they have just one. Rows that still have no name merge on a mailbox and a number, or are placed as sign-ups.
 - Words are counted as names are compared. So "Mrs Lee", "Mr & Mrs Lee" and "Lee Jr" are one word, and "Smith-Jones", "van Dyke" and "Acme Ltd" are two, though they name a family or a firm. A name with any Chinese, Japanese or Korean letter is never one word.
 
 ### Mailboxes and numbers
@@ -58,6 +60,7 @@
 - A mark is a `yes` in the `different` or `same` column of a file that's passed to `--marks`. `same` marks apply first, whatever the names or evidence, and chain through other rows.
 - The run is refused if `same` marks link two rows that are marked as different, or one line says both. The message names the first such pair, and a shortest chain between them.
 - A conflict bars a join unless one of the contacts being joined already holds it. A conflict is two names' words, a man's title with a woman's, or two generations, and each is judged by itself. So Jr with Sr doesn't excuse Jr with III, and a conflict of chosen names doesn't excuse one of Contact Names.
+- Two rows whose own names conflict are never a firm match, even once a contact holds that conflict. So after Robert Lee is marked as Bob Lee, another Bob Lee who shares a mailbox and a number only with Robert's row goes to review. He joins if he firmly matches a row of Bob.
 - A firm match waits for review if any row of either contact so far has one at least as strong with a different person, whom that contact could still join. A conflict that any of the three contacts holds doesn't make a different person.
 - Matches of equal strength are taken in row order, each once, and a rival counts only for the contact so far. So if two rows of J Smith match each other no more strongly than one matches John and the other Jane, row order decides whether they join each other, or John and Jane.
 - Two contacts are listed once, by their strongest pair of rows, and not at all if a mark separates them.
@@ -74,6 +77,13 @@
 - Each set is joined whole, after the marks and before any match, in the order of the sets' first rows. It brings along the contacts that its rows are already in, and a conflict that any one of those holds isn't new.
 - If a `different` mark or a new conflict bars that, none of the set's rows is a repeat.
 - A joined set counts as its first row alone, for points, for review.csv's "on 3 rows", and when pairs are found. A mark may still name any of its rows.
+
+### Sign-ups
+- A sign-up has a readable mailbox, no readable number, and no words in its chosen name, as that's compared. So "Mr Unknown" is no name, and nor are two different display names.
+- A mailbox belongs to a contact if that's the only contact with a name that has it, even on a row with no name. That's judged once, after the marks, repeats and matches, so a sign-up that's placed doesn't give its other mailboxes an owner.
+- Sign-ups are then placed in row order, whatever the points. Each brings along the contact that `same` marks have put it in.
+- A `different` mark or a new conflict, such as "Mr Unknown" with Mrs Lee, bars this as it does any join (rules 2, 4 and 9). The sign-up's next mailbox is then tried. Of two sign-ups that bar each other, the earlier is placed.
+- A sign-up whose contact has a name by its turn stays there, so placing never joins two contacts that have names.
 
 ### Output
 - Contacts are in the order of their first rows. Each shows its fullest name, its first two mailboxes and numbers (readable ones first), and its first value for any other column.
