@@ -40,6 +40,13 @@ pub fn Partition.new(rows: [Row]) -> Partition {
 
 pub fn Partition.are_together(self, a: Size, b: Size) -> Bool { @group_of[a] == @group_of[b] }
 
+// Whether this row or another in its group has a name.
+pub fn Partition.is_with_a_name(self, row: Size) -> Bool {
+  @features[@group_of[row]].any(
+    feature => feature.place is :chosen and feature.detail is :words(words) and not words.is_empty()
+  )
+}
+
 pub fn Partition.groups_of(self, rows: [Size]) -> Set<Size> {
   Set.of(rows.map(row => @group_of[row]))
 }

@@ -27,6 +27,14 @@ pub data Row {
 // The crm.csv of crm.csv:2.
 pub fn Row.export_label(self) -> Str { @source.cut_last(':').0 }
 
+// "Unknown" and a lone "Mr" are written, but have no words to compare.
+pub fn Row.has_name(self) -> Bool { not @name.words.is_empty() }
+
+// Whether it's a bare address, as from a newsletter's form.
+pub fn Row.is_sign_up(self) -> Bool {
+  not @mailboxes.is_empty() and @phones.is_empty() and not @has_name()
+}
+
 // The chosen names decide, unless the Contact Names conflict.
 pub fn Row.compare_names(self, other: Row) -> Agreement {
   claim result

@@ -1,0 +1,17 @@
+// Puts each sign-up with the customer that its mailbox belongs to.
+import ./partition { Partition }
+
+// For each of these mailboxes that just one group with a name has, a row there that has it.
+fn find_owners(partition: Partition, mailboxes: Set<Text>) -> Map<Text, Size> {
+  var owners = Map<Text, Size>(), disputed = Set<Text>()
+  for index, row in partition.rows {
+    for key in row.mailboxes {
+      if not mailboxes.has(key) or not partition.is_with_a_name(index) { continue }
+      first = owners.get_or_insert(key, index)
+      if not partition.are_together(first, index) { disputed.add(key) }
+    }
+  }
+
+  owners.retain((key, _) => not disputed.has(key))
+  owners
+}
