@@ -133,6 +133,14 @@ pub fn Groups.join(edit self, rows: [Size]) -> ignorable Bool {
   true
 }
 
+// Puts a sign-up's group with the owner's, unless a mark or a new conflict bars it. A group that
+// has a name stays where it is, or a sign-up's mailboxes could join two customers.
+pub fn Groups.place(edit self, sign_up: Size, owner: Size) {
+  if @partition.is_with_a_name(sign_up) or not @can_join([owner, sign_up]) { return }
+
+  @partition.unite(@partition.groups_of([owner, sign_up]))
+}
+
 // Whether these rows would be in one group after `join`.
 pub fn Groups.can_join(self, rows: [Size]) -> Bool {
   groups = @partition.groups_of(rows)

@@ -1,10 +1,11 @@
-// Joins marked rows, then repeats, then the strongest matches first, and lists the doubtful matches
-// that are left.
+// Joins marked rows, then repeats, then the strongest matches first, then sign-ups, and lists the
+// doubtful matches that are left.
 import ./contacts { Contacts }
 import ./evidence { Evidence, RareLimit }
 import ./groups { Groups, Pair, People }
 import ./matches { Match }
 import ./repeats
+import ./sign_ups
 
 pub table Reason    | text: Str {
   too_weak          | "not enough evidence"
@@ -50,6 +51,7 @@ pub fn merge(people: People, rare_limit: RareLimit, repeating: [Text] = []) -> O
     }
   }
 
+  sign_ups.place(edit joined)
   contacts = Contacts.of(joined.partition.group_of)
   Outcome { doubts: doubts_among(contacts, people, found, ambiguous), contacts }
 }

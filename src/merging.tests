@@ -194,7 +194,9 @@ test "the rules hold for any rows and marks" (samples: List<Sample>, marked: Lis
   for members in outcome.contacts.members {
     expect not marks.any(mark => members.has(mark.pair.first) and members.has(mark.pair.second))
 
-    written = Set.of(members.map(row => rows[row].written_name))
+    // A sign-up needs no number to join a name.
+    others = members.filter(row => not rows[row].is_sign_up())
+    written = Set.of(others.map(row => rows[row].written_name))
     expect not (written.has("jane smith") and written.any(name => name.starts_with("john")))
     if written.size > 1 {
       expect members.count(row => not rows[row].phones.is_empty()) >= 2

@@ -1,5 +1,6 @@
-// Compares the merge with a slow model of the rules for marks, conflicts, repeats and rivals. The
-// model borrows only the comparison of two names' words, and the matches among a list of rows.
+// Compares the merge with a slow model of the rules for marks, conflicts, repeats, rivals and
+// sign-ups. The model borrows only the comparison of two names' words, and the matches among a list
+// of rows.
 import ./groups { Contradiction, Mark, People }
 import ./helpers { different, rows_from, same }
 import ./marks as marks_file
@@ -111,6 +112,28 @@ fn Model.join_matches(edit self, counted: [Size]) {
   }
 }
 
+// A row of the only contact with a name that has the mailbox.
+fn Model.owner_of(self, mailbox: Str) -> Size? {
+  holders = @all().filter(row => {
+    @rows[row].mailboxes.has(mailbox)
+      and @around([row]).any(each => @rows[each].name.words.size > 0)
+  })
+
+  if Set.of(holders.map(row => @labels[row])).size == 1 { holders[0] } else { none }
+}
+
+fn Model.place_sign_ups(edit self) {
+  before = copy self
+  for index, row in before.rows {
+    if row.name.words.size > 0 or row.phones.size > 0 { continue }
+    for owner in row.mailboxes.filter_map(mailbox => before.owner_of(mailbox)) {
+      named = @around([index, owner]).filter(each => @rows[each].name.words.size > 0)
+      has_one_customer = named.all(each => before.labels[each] == before.labels[owner])
+      if has_one_customer and @can_join([index, owner]) { @unite([index, owner]) }
+    }
+  }
+}
+
 // Each run draws its rows from one cast, so that they often match and repeat.
 const casts: List<List<Text>> = [
   ["robert lee", "bob lee", "mr robert lee", "r lee", ""],
@@ -155,6 +178,7 @@ test "the contacts are the model's, and a run is refused just if its marks contr
   expect model.all().all(row => model.can_join([row]))
   counted = if has_repeats { model.join_repeats() } else { model.all() }
   model.join_matches(counted)
+  model.place_sign_ups()
   for members in outcome.contacts.members { expect members == model.around([members[0]]) }
   expect outcome.doubts.all(
     doubt => counted.has(doubt.pair.first) and counted.has(doubt.pair.second)

@@ -43,7 +43,7 @@ test "a doubtful pair is listed with its reason and evidence" {
 
 test "a doubtful pair's line begins with bare commas, so a text editor can put yes before either" {
   (name, evidence) = each(("a lee", "similar names"), ("", "a name is missing"))
-  people = People { rows: rows_from(["ann lee|m|", "{name}|m|"]), marks: Set() }
+  people = People { rows: rows_from(["ann lee|m|", "{name}|m|p"]), marks: Set() }
   line = review_text(people).lines()[1]
   expect line.starts_with(",,x.csv:2,x.csv:3,") and line.contains("{evidence}; mailbox m")
 }
