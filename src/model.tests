@@ -149,13 +149,11 @@ data DrawnRow { name: Draw, values: Draw }
 data DrawnMark { is_same: Bool, a: Draw, b: Draw }
 type DrawnMarks = List<DrawnMark> where it.size <= 6
 
-test "the contacts are the model's, and a run is refused just if its marks contradict" (
-  drawn: [DrawnRow; 10],
-  marked: DrawnMarks,
-) {
-  (cast, has_repeats) = (each(casts), each(false, true))
-  rows =
-    rows_from(drawn.map(row => "{cast[row.name % cast.size]}|{values[row.values % values.size]}"))
+fn rows_drawn(drawn: [DrawnRow], cast: [Text], choices: [Text]) -> List<Row> {
+  rows_from(drawn.map(row => "{cast[row.name % cast.size]}|{choices[row.values % choices.size]}"))
+}
+
+fn check_with_model(rows: [Row], marked: DrawnMarks, has_repeats: Bool) {
   marks = marked.map(mark => {
     a = mark.a % rows.size
     b = (a + 1 + mark.b % (rows.size - 1)) % rows.size
@@ -184,4 +182,22 @@ test "the contacts are the model's, and a run is refused just if its marks contr
     doubt => counted.has(doubt.pair.first) and counted.has(doubt.pair.second)
   )
   expect marks_file.parse(reports.review(people, outcome).into_text(), rows) == people.marks.keys()
+}
+
+test "the contacts are the model's, and a run is refused just if its marks contradict" (
+  drawn: [DrawnRow; 10],
+  marked: DrawnMarks,
+) {
+  check_with_model(rows_drawn(drawn, each(casts), values), marked, each(false, true))
+}
+
+// Few of these rows have a name or a number, so that a mailbox often has just one owner.
+const subscribers: List<Text> = [
+  "", "", "", "", "mr", "mrs", "/bo ray", "mrs al lee/al lee", "a lee", "lee",
+]
+
+const addresses: List<Text> = ["k|", "m|", "n|", "m n|", "n k|", "k m|", "m|p"]
+
+test "they're the model's among many sign-ups too" (drawn: [DrawnRow; 10], marked: DrawnMarks) {
+  check_with_model(rows_drawn(drawn, subscribers, addresses), marked, each(false, true))
 }
