@@ -37,7 +37,8 @@ pub type Groups {
   claim lists_marks(@marked_apart, @people.marks)
   claim follows_marks(@people.marks, @partition.group_of)
   claim has_only_marked_conflicts(@people, @partition.group_of)
-  claim is_held_together_by_ties(@people, @partition.group_of)
+  claim are_names_held_by_ties(@people, @partition.group_of)
+  claim is_held_by_ties_and_sign_ups(@people, @partition.group_of)
 
 // `same` marks link each row of the chain to the next, but its ends are marked as different.
 pub data Contradiction { chain: List<Size> }
@@ -45,6 +46,7 @@ pub data Contradiction { chain: List<Size> }
 // Puts together the rows that `same` marks link, and each other row in a group of its own.
 pub fn Groups.new(people: People) -> Groups {
   claim if succeeds { identical(result.people, people) }
+  claim if succeeds { is_held_together_by_ties(people, result.partition.group_of) }
   claim fails == are_contradictory(people)
 
   linked = link(people)
@@ -121,6 +123,10 @@ spec fn lists(index: Map<Size, List<Size>>, row: Size, other: Size) -> Bool {
 // Returns whether they're now together.
 pub fn Groups.join(edit self, rows: [Size]) -> ignorable Bool {
   proved require are_tied_to_first(@people.rows, rows)
+
+  // Sign-ups are placed last, or a later join could link two names through one.
+  proved require is_held_together_by_ties(@people, @partition.group_of)
+  claim is_held_together_by_ties(@people, @partition.group_of)
   claim identical(@people, old @people)
 
   if not @can_join(rows) { return false }
@@ -136,9 +142,17 @@ pub fn Groups.join(edit self, rows: [Size]) -> ignorable Bool {
 // Puts a sign-up's group with the owner's, unless a mark or a new conflict bars it. A group that
 // has a name stays where it is, or a sign-up's mailboxes could join two customers.
 pub fn Groups.place(edit self, sign_up: Size, owner: Size) {
+  proved require sign_up < @people.rows.size and owner < @people.rows.size
+  proved require is_sign_up_of(@people.rows[sign_up], @people.rows[owner])
+  claim identical(@people, old @people)
+
   if @partition.is_with_a_name(sign_up) or not @can_join([owner, sign_up]) { return }
 
-  @partition.unite(@partition.groups_of([owner, sign_up]))
+  groups = @partition.groups_of([owner, sign_up])
+  spec before = @partition
+  @partition.unite(groups)
+  proof union_adds_no_conflict(@people, @partition.group_of, before, groups)
+  proof placing_keeps_ties(@people, @partition.group_of, before.group_of, sign_up, owner)
 }
 
 // Whether these rows would be in one group after `join`.

@@ -130,6 +130,31 @@ proof fn union_is_tied(
   claim is_held_together_by_ties(people, labels)
 }
 
+proof fn placing_keeps_ties(
+  people: People,
+  labels: [Size],
+  before: [Size],
+  sign_up: Size,
+  owner: Size,
+) {
+  require are_names_held_by_ties(people, before), is_held_by_ties_and_sign_ups(people, before)
+  require sign_up < before.size, owner < before.size
+  require partition.is_union(labels, before, Set.of([before[owner], before[sign_up]]))
+  require is_sign_up_of(people.rows[sign_up], people.rows[owner])
+  require not partition.is_named(people.rows, before, sign_up)
+  claim are_names_held_by_ties(people, labels)
+  claim is_held_by_ties_and_sign_ups(people, labels)
+}
+
+pub proof fn renumbering_keeps_rules(people: People, labels: [Size], before: [Size]) {
+  require partition.is_union(labels, before, Set())
+  require has_only_marked_conflicts(people, before)
+  require are_names_held_by_ties(people, before), is_held_by_ties_and_sign_ups(people, before)
+  claim has_only_marked_conflicts(people, labels)
+  claim are_names_held_by_ties(people, labels)
+  claim is_held_by_ties_and_sign_ups(people, labels)
+}
+
 proof fn linked_row_has_a_mark(people: People, a: Size, b: Size) {
   require are_linked(people, a, b), a != b
   claim any other in 0..people.rows.size { are_marked_same(people, a, other) }

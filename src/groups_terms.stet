@@ -75,6 +75,49 @@ pub spec fn is_held_together_by_ties(people: People, labels: [Size]) -> Bool {
   }
 }
 
+// What's left of that once sign-ups are placed. Any two rows of a label that have names are still
+// connected by ties and marks alone.
+pub spec fn are_names_held_by_ties(people: People, labels: [Size]) -> Bool {
+  labels.size == people.rows.size and every sides: List<Bool> {
+    if cuts_no_tie(people.rows, labels, sides) and cuts_no_same_mark(people, sides) {
+      splits_no_names(people.rows, labels, sides)
+    }
+  }
+}
+
+// A chain to a row with no name may also step between a sign-up and a row that has its mailbox.
+pub spec fn is_held_by_ties_and_sign_ups(people: People, labels: [Size]) -> Bool {
+  labels.size == people.rows.size and every sides: List<Bool> {
+    if cuts_no_tie(people.rows, labels, sides)
+        and cuts_no_same_mark(people, sides)
+        and cuts_off_no_sign_up(people.rows, labels, sides) {
+      splits_no_label(labels, sides)
+    }
+  }
+}
+
+spec fn cuts_off_no_sign_up(rows: [Row], labels: [Size], sides: [Bool]) -> Bool {
+  labels.size == rows.size and sides.size == rows.size and every a in 0..rows.size {
+    every b in 0..rows.size {
+      if labels[a] == labels[b] and is_sign_up_of(rows[a], rows[b]) { sides[a] == sides[b] }
+    }
+  }
+}
+
+spec fn is_sign_up_of(row: Row, other: Row) -> Bool {
+  row.name.words.is_empty() and row.phones.is_empty() and share_a_mailbox(row, other)
+}
+
+spec fn splits_no_names(rows: [Row], labels: [Size], sides: [Bool]) -> Bool {
+  labels.size == rows.size and sides.size == rows.size and every a in 0..rows.size {
+    every b in 0..rows.size {
+      if labels[a] == labels[b] and rows[a].has_name() and rows[b].has_name() {
+        sides[a] == sides[b]
+      }
+    }
+  }
+}
+
 spec fn cuts_no_tie(rows: [Row], labels: [Size], sides: [Bool]) -> Bool {
   labels.size == rows.size and sides.size == rows.size and every a in 0..rows.size {
     every b in 0..rows.size {
@@ -128,8 +171,9 @@ pub spec fn are_tied_to_first(rows: [Row], listed: [Size]) -> Bool {
 pub proof fn mailboxes_never_merge_names(people: People, labels: [Size], a: Size, b: Size) {
   spec rows = people.rows
 
-  require is_held_together_by_ties(people, labels), follows_marks(people.marks, labels)
+  require are_names_held_by_ties(people, labels), follows_marks(people.marks, labels)
   require a < rows.size, b < rows.size, labels[a] == labels[b], not have_one_name(rows[a], rows[b])
+  require not rows[a].name.words.is_empty(), not rows[b].name.words.is_empty()
 
   claim any x in 0..rows.size {
     any y in 0..rows.size {
@@ -147,13 +191,14 @@ pub proof fn mailboxes_never_merge_names(people: People, labels: [Size], a: Size
   prove not (cuts_no_tie(rows, labels, sides) and cuts_no_same_mark(people, sides))
 }
 
-// A row that's known by one word is alone under its label, unless it shares a number with a row
-// there, or is marked as the same person.
+// A row that's known by one word is the only one with a name under its label, unless it shares a
+// number with a row there, or is marked as the same person.
 pub proof fn mailboxes_never_merge_one_word(people: People, labels: [Size], a: Size, b: Size) {
   spec rows = people.rows
 
-  require is_held_together_by_ties(people, labels), follows_marks(people.marks, labels)
+  require are_names_held_by_ties(people, labels), follows_marks(people.marks, labels)
   require a < rows.size, b < rows.size, a != b, labels[a] == labels[b], rows[a].name.is_one_word()
+  require not rows[b].name.words.is_empty()
 
   claim any other in 0..rows.size {
     other != a

@@ -33,7 +33,11 @@ pub fn merge(people: People, rare_limit: RareLimit, repeating: [Text] = []) -> O
   }
 
   claim if succeeds {
-    groups.is_held_together_by_ties(people, result.contacts.contact_of)
+    groups.are_names_held_by_ties(people, result.contacts.contact_of)
+  }
+
+  claim if succeeds {
+    groups.is_held_by_ties_and_sign_ups(people, result.contacts.contact_of)
   }
 
   var joined = Groups.new(people), ambiguous = Set<Pair>()
@@ -53,11 +57,14 @@ pub fn merge(people: People, rare_limit: RareLimit, repeating: [Text] = []) -> O
 
   sign_ups.place(edit joined)
   contacts = Contacts.of(joined.partition.group_of)
+  proof groups.renumbering_keeps_rules(people, contacts.contact_of, joined.partition.group_of)
   Outcome { doubts: doubts_among(contacts, people, found, ambiguous), contacts }
 }
 
 // Returns all but the first row of each set that could be joined.
 fn join_repeats(edit joined: Groups, repeating: [Text]) -> Set<Size> {
+  proved require groups.is_held_together_by_ties(joined.people, joined.partition.group_of)
+  claim groups.is_held_together_by_ties(joined.people, joined.partition.group_of)
   claim identical(joined.people, (old joined).people)
 
   var later = Set<Size>()

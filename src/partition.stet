@@ -42,9 +42,21 @@ pub fn Partition.are_together(self, a: Size, b: Size) -> Bool { @group_of[a] == 
 
 // Whether this row or another in its group has a name.
 pub fn Partition.is_with_a_name(self, row: Size) -> Bool {
+  claim result == is_named(@rows, @group_of, row)
+
+  prove every each in @rows {
+    conflicts.has_feature(each, Feature { place: :chosen, detail: :words(each.name.words) })
+  }
+
   @features[@group_of[row]].any(
     feature => feature.place is :chosen and feature.detail is :words(words) and not words.is_empty()
   )
+}
+
+pub spec fn is_named(rows: [Row], labels: [Size], row: Int) -> Bool {
+  labels.size == rows.size and 0 <= row < rows.size and any other in 0..rows.size {
+    labels[other] == labels[row] and not rows[other].name.words.is_empty()
+  }
 }
 
 pub fn Partition.groups_of(self, rows: [Size]) -> Set<Size> {
