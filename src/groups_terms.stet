@@ -187,7 +187,7 @@ pub proof fn mailboxes_never_merge_names(people: People, labels: [Size], a: Size
 
   sides = range_list(0, rows.size)
     .map(row => labels[row] == labels[a] and have_one_name(rows[row], rows[a]))
-  prove sides[a] != sides[b]
+  prove sides[a] != sides[b]  // This parts two rows that have names.
   prove not (cuts_no_tie(rows, labels, sides) and cuts_no_same_mark(people, sides))
 }
 
@@ -207,7 +207,7 @@ pub proof fn mailboxes_never_merge_one_word(people: People, labels: [Size], a: S
   }
 
   sides = range_list(0, rows.size).map(row => row == a)
-  prove sides[a] != sides[b]
+  prove sides[a] != sides[b]  // This parts two rows that have names.
 
   // Parting the row from the rest of its label has to cut something.
   prove not (cuts_no_tie(rows, labels, sides) and cuts_no_same_mark(people, sides))

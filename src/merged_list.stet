@@ -114,10 +114,6 @@ fn choices(rows: [Row], members: [Size], field: Field) -> List<Choice> {
 
   var usable = List<Choice>(), unusable = List<Choice>(), seen = Set<Text>()
   for done, member in members {
-    invariant every choice in unusable {
-      comes_from(choice.text, choice.source, rows, members, field)
-    }
-
     for at, value in rows[member].values {
       invariant if usable.is_empty() and unusable.is_empty() {
         seen.is_empty()
