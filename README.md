@@ -39,6 +39,16 @@ Its rows are repeats if they have identical names, Contact Names, mailboxes and 
 
 **A thousand rows of "Walk-in Customer" with the till's mailbox are repeats too, and become one contact.** To stop that, mark any two of them as different, which breaks up the whole set.
 
+### Sign-ups
+
+A sign-up is a row with a readable mailbox, no readable number and no name, such as a newsletter's form gives. "Unknown" is no name, but the display name in `Sue Ray <sue@ray.example>` is one.
+
+In every run, once all the other joins are done, a mailbox belongs to a contact if that's the only contact with a name that has it, on any of its rows. A name of one word will do. Then, in row order, each sign-up joins the contact that its mailbox belongs to, whatever the points, and however many rows have the mailbox. If its mailboxes belong to several contacts, it joins only the first that can take it.
+
+A sign-up stays where it was if its mailboxes belong to nobody, or if a `different` mark or a new conflict bars it, as "Mr Unknown" does with Mrs Lee. Two sign-ups that are marked as one person go together, and don't join two customers.
+
+**An info@ address goes to the only named customer who has it, though a colleague may have signed up.** That pair isn't in review.csv, so to undo it, add a line that marks the two rows as different.
+
 ### Name headings
 
 Case, spaces, line breaks, underscores and hyphens in a heading don't matter. **A person's name under any other heading isn't compared.** For each export with no whole, given or family name column, the run prints a line on standard error, and goes on.
@@ -73,7 +83,7 @@ Any other title or degree counts as part of the name.
 | a shared mailbox | 45 | 25 | 10 |
 | a shared phone number | 40 | 15 | 10 |
 
-A value is rare if it's on at most `--rare-limit` rows, which by default is the number of exports plus two. A joined set of repeats is one row. A value is common on up to three times as many. `same` marks are applied first, and then repeats. Pairs with 80 points, whose own names don't conflict, are then joined, strongest first, unless that would put together rows marked as different, or make a conflict of names that neither contact already holds, or a contact so far matches two different people equally well, through any of its rows. A name of one word, titles aside, keeps its points, but takes both a shared mailbox and a shared number to join. A name in Chinese, Japanese or Korean script never counts as one word. Other pairs with 45 points go to review. NOTES.md has the details.
+A value is rare if it's on at most `--rare-limit` rows, which by default is the number of exports plus two. A joined set of repeats is one row. A value is common on up to three times as many. `same` marks are applied first, and then repeats. Pairs with 80 points, whose own names don't conflict, are then joined, strongest first, unless that would put together rows marked as different, or make a conflict of names that neither contact already holds, or a contact so far matches two different people equally well, through any of its rows. A name of one word, titles aside, keeps its points, but takes both a shared mailbox and a shared number to join. A name in Chinese, Japanese or Korean script never counts as one word. Sign-ups are placed last. Pairs with 45 points that are still between two contacts go to review. NOTES.md has the details.
 
 ## What's proved
 
@@ -88,8 +98,9 @@ These hold for any exports and marks, whatever Python returns, in every run that
 - Every row is in exactly one contact.
 - Two rows marked as the same person are in one contact. Two marked as different people never are, even through other rows. The merge itself refuses a run just when a chain of `same` marks links two rows that are marked as different.
 - Every conflict in a contact is also between two of its rows that `same` marks alone link. Words, titles and generations are separate conflicts, and so are those of chosen names and of Contact Names. So in a contact with no `same` mark, no two rows have chosen names that conflict, or Contact Names that do, however they were chained. Mr conflicts with Mrs, and Jr with Sr. Finding a row's Contact Names, finding those words in a name, and which other names conflict, are only tested.
-- Any two rows of a contact are connected by a chain of its rows, in which each step is a `same` mark, or has two of the same name, a shared mailbox and a shared phone number. That goes for repeats too. So mailboxes alone never put two names together, or join two parts of a contact. "John Smith Jr" and "John Smith" are two names here, and two missing names never count as the same name.
-- A row that's known by one word is a contact by itself, unless it shares a phone number or a `same` mark with another row of its contact. Setting titles aside, and which scripts are exempt, are only tested.
+- Any two rows of a contact that have names are connected by a chain of its rows, in which each step is a `same` mark, or has two of the same name, a shared mailbox and a shared phone number. That goes for repeats too. So mailboxes alone never put two names together, even through a sign-up. Rows with no name are connected too, but there a step may also be between a sign-up and a row that has its mailbox. "John Smith Jr" and "John Smith" are two names here, and two missing names never count as the same name.
+- A row that's known by one word is the only row with a name in its contact, unless it shares a phone number or a `same` mark with another row of its contact. Setting titles aside, and which scripts are exempt, are only tested.
+- Placing sign-ups parts no rows, and moves none if there are no sign-ups. It only adds a nameless contact to one with a name, and only if it has a sign-up whose mailbox belonged to that one before any was placed. That every sign-up which can be placed is, their order, and the choice among several mailboxes, are compared with a slow model.
 - The matches are found in a list that's sorted strongest first. That the joins and review.csv follow that order is only tested.
 
 **Writing**
@@ -109,4 +120,4 @@ These hold for any exports and marks, whatever Python returns, in every run that
 - **That the next run accepts a review file, and finds the same marks in it.** What's written and what's made of a `yes` are each proved, but not the two together.
 - **Saving,** which is tested against kills, power cuts and a second run at the same time.
 
-A script checks 66,000 generated rows against their known owners, and another merges two lists of 50,000 orders. 330,000 rows took under a minute and about 670 MB, and one customer's 50,000 orders took about a second.
+A script checks 66,000 generated rows against their known owners, another merges two lists of 50,000 orders, and a third places 70,000 sign-ups. 330,000 rows took under a minute and about 670 MB, and one customer's 50,000 orders took about a second.
