@@ -95,16 +95,20 @@ These hold for any exports and marks, whatever Python returns, in every run that
 - A mailbox whose reading from Python has a serious defect gets no form to be matched on. Pairing each mailbox with its reading, and passing the result on to its row, are only tested.
 
 **Merging**
+
+These rules are about the names that the program reads from each row, and reading them is only tested. **If a row's name is missed, it can be taken for a sign-up, and join someone else on a mailbox alone.** That happens to a name under a heading that isn't listed above, and to some display names. Likewise, a Mr or Jr in its own column is missed if the row's name cells are blank, and then keeps nobody apart. REVIEWS.md has examples.
+
 - Every row is in exactly one contact.
 - Two rows marked as the same person are in one contact. Two marked as different people never are, even through other rows. The merge itself refuses a run just when a chain of `same` marks links two rows that are marked as different.
-- Every conflict in a contact is also between two of its rows that `same` marks alone link. Words, titles and generations are separate conflicts, and so are those of chosen names and of Contact Names. So in a contact with no `same` mark, no two rows have chosen names that conflict, or Contact Names that do, however they were chained. Mr conflicts with Mrs, and Jr with Sr. Finding a row's Contact Names, finding those words in a name, and which other names conflict, are only tested.
-- Any two rows of a contact that have names are connected by a chain of its rows, in which each step is a `same` mark, or has two of the same name, a shared mailbox and a shared phone number. That goes for repeats too. So mailboxes alone never put two names together, even through a sign-up. Rows with no name are connected too, but there a step may also be between a sign-up and a row that has its mailbox. "John Smith Jr" and "John Smith" are two names here, and two missing names never count as the same name.
+- In a contact with no `same` mark, no two rows have names that conflict, or Contact Names that do, however they were chained. Any other contact has only the conflicts that its `same` marks alone put together, with words, titles and generations each judged separately, and Contact Names apart from names. It's proved that Mr conflicts with Mrs, and Jr with Sr, once they're read. Which other names conflict is only tested.
+- Mailboxes alone never put two names together, even through a sign-up or a repeat. Any two named rows of a contact are connected by a chain of its rows, in which each step is a `same` mark, or shares two of these three: a name, a mailbox and a phone number. "John Smith Jr" and "John Smith" are two names here, and a missing name is never a shared one.
+- A row with no name is connected to the rest of its contact in the same way, except that a mailbox is enough for a step to or from a sign-up.
 - A row that's known by one word is the only row with a name in its contact, unless it shares a phone number or a `same` mark with another row of its contact. Setting titles aside, and which scripts are exempt, are only tested.
-- Placing sign-ups parts no rows, and moves none if there are no sign-ups. It only adds a nameless contact to one with a name, and only if it has a sign-up whose mailbox belonged to that one before any was placed. That every sign-up which can be placed is, their order, and the choice among several mailboxes, are compared with a slow model.
-- The matches are found in a list that's sorted strongest first. That the joins and review.csv follow that order is only tested.
+- Placing sign-ups parts no rows, and moves none if there are no sign-ups. It only adds a nameless contact to a named one, and only if a mailbox of one of its sign-ups belonged to the named one before any was placed. That every sign-up which can be placed is, their order, and the choice among several mailboxes, are only tested.
+- The list of matches is sorted strongest first. That the joins and review.csv follow that order is only tested.
 
 **Writing**
-- contacts.csv has a line for each contact that lists just its rows, so each row is shown once. Each field's source is one of those rows, and has the value that's shown. Every field has a column, and a field's first column is blank only if none of the contact's rows has a value for it.
+- contacts.csv has a line for each contact that lists just its rows, so each row is shown once. Each field's source is one of those rows, and has the value that's shown, though a mailbox may be shown in the form that's matched. Every field has a column, and a field's first column is blank only if none of the contact's rows has a value for it.
 - values.csv has every value of every row, beside that row and its contact, and no other value.
 - review.csv has a line for every mark of the run, with `yes` in just its own column, an unanswered line for every doubtful pair, and no other line. Each ends with its two rows' checks.
 - The text that's handed over for saving reads back as those lines, once the ' marks that guard formulas are removed. This, and the reading of CSV, rely on the proofs of Stet's csv package.
@@ -113,7 +117,7 @@ These hold for any exports and marks, whatever Python returns, in every run that
 
 - **Before the proofs start:** guessing a file's separator, the numbers and labels in sources such as `crm.csv:2`, what each heading means, and that splitting a cell loses only spaces and separators.
 - **That a row's check changes with its filled cells,** and not with the options, the separator or other rows. It's a 48-bit hash, so a change could go unnoticed by a chance of about one in 10^14.
-- **What rows are compared by:** choosing and preparing each row's name, and turning its mailboxes and numbers into the forms that are matched. The proofs about merging take those as given.
+- **What rows are compared by:** choosing and preparing each row's name and Contact Names, finding their titles and generations, and turning its mailboxes and numbers into the forms that are matched. The proofs about merging take those as given.
 - **That good input is accepted, and true matches are joined.** A program that refused every file, or merged nothing, would meet the proofs. The points, the order of the joins, holding back a contact that matches two people, and the choice of doubtful pairs are tested too.
 - **That a conflict which a contact already holds bars nothing,** which rows are repeats, that a set is joined whole or not at all and then counts once, and the chain in a refusal. These are compared with a slow model.
 - **The rest of the output:** which of a contact's values it shows, the second mailbox and number, that values.csv repeats no value, values.csv's `field`, `compared_as` and `problem` columns, and review.csv's columns between the two names and the checks.
