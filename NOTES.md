@@ -1,9 +1,5 @@
 # Notes
 
-## Open questions
-- **Where should a sign-up go if its mailboxes belong to different contacts?** Any of them will do, so it joins the first that can take it, in the order that the row lists them. It never joins both, which could break rule 3. It could be left for review instead.
-- **Should two sign-ups that are marked as one person join their two customers?** They don't. Both go where the first is placed, since only mailboxes link the customers to the mark (rule 3). The customers stay apart even if they have the same name, until a `same` mark joins them.
-
 ## Rules that must always hold
 1. Every input row belongs to exactly one output contact.
 2. Two rows marked as different people never end up together, even through a third row.
@@ -82,6 +78,8 @@
 - A sign-up has a readable mailbox, no readable number, and no words in its chosen name, as that's compared. So "Mr Unknown" is no name, and nor are two different display names.
 - A mailbox belongs to a contact if that's the only contact with a name that has it, even on a row with no name. That's judged once, after the marks, repeats and matches, so a sign-up that's placed doesn't give its other mailboxes an owner.
 - Sign-ups are then placed in row order, whatever the points. Each brings along the contact that `same` marks have put it in.
+- A sign-up whose mailboxes belong to different contacts joins the first that can take it, in the order that the row lists them, and never both.
+- Two sign-ups that are marked as one person both go where the first is placed. Their customers stay apart, even if they have the same name, until a `same` mark joins them.
 - A `different` mark or a new conflict, such as "Mr Unknown" with Mrs Lee, bars this as it does any join (rules 2, 4 and 9). The sign-up's next mailbox is then tried. Of two sign-ups that bar each other, the earlier is placed.
 - A sign-up whose contact has a name by its turn stays there, so placing never joins two contacts that have names.
 
