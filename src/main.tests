@@ -735,6 +735,39 @@ test "a Bob who matches only Robert's row goes to review, though Robert is a Bob
   })
 }
 
+test "a name under an unlisted heading keeps its row from being a sign-up" with scenarios {
+  customers = "Name,Email\nBob Ray,rays@home.example\nAnn Lee,ann@lee.example\n"
+  event = "Attendee,Email\nSue Ray,rays@home.example\nUnknown,ann@lee.example\n"
+  with_tool(() => {
+    expect merge_exports([("crm.csv", customers), ("event.csv", event)]) == CommandResult {
+      ..printed("4 rows, 3 contacts, 1 pair"),
+      stderr: no_name_column("event.csv"),
+    }
+
+    expect rows_by_contact("merged") == ["crm.csv:2", "crm.csv:3; event.csv:3", "event.csv:2"]
+    expect merged_names() == ["Bob Ray", "Ann Lee", ""]
+  })
+}
+
+test "a Billing Name may be a name, but a city, a date or a yes isn't" with scenarios {
+  customers = """
+    Name,Billing Name,City,Email
+    Bob Ray,,,rays@home.example
+    ,Sue Ray,,rays@home.example
+    Ann Lee,,,ann@lee.example
+    ,,Leeds,ann@lee.example
+    """
+  news = "Email,Joined,Consent\nann@lee.example,5 Jan 2027,Yes\n"
+  with_tool(() => {
+    expect merge_exports([("crm.csv", customers), ("news.csv", news)]) == CommandResult {
+      ..printed("5 rows, 3 contacts, 1 pair"),
+      stderr: no_name_column("news.csv"),
+    }
+
+    expect rows_by_contact("merged")[2] == "crm.csv:4; crm.csv:5; news.csv:2"
+  })
+}
+
 table Note  | text: Str {
   blank     | ""
   plain     | "Leeds"
