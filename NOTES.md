@@ -12,6 +12,7 @@
 9. Rule 4 holds for Contact Names too, apart from the chosen names.
 10. Two rows marked as the same person are in one contact, in every run that succeeds.
 11. Placing sign-ups never parts two rows, and a run with no sign-ups writes what it would without that step.
+12. A row that may have a name, in a cell that isn't read as one, is never taken for a sign-up.
 
 ## Other rules
 
@@ -76,6 +77,8 @@
 
 ### Sign-ups
 - A sign-up has a readable mailbox, no readable number, and no words in its chosen name, as that's compared. So "Mr Unknown" is no name, and nor are two different display names.
+- A row may have a name, and so isn't a sign-up, if it has a cell with a letter and no digit under an unlisted heading, and either that heading contains "name" or the export has no name column. A cell that would count as blank under Name doesn't count, "Mr Unknown" included, and nor does an answer such as Yes. Letters and digits may be of any script.
+- Such a row still has no name, so it's scored as any nameless row is, and gives no mailbox an owner.
 - A mailbox belongs to a contact if that's the only contact with a name that has it, even on a row with no name. That's judged once, after the marks, repeats and matches, so a sign-up that's placed doesn't give its other mailboxes an owner.
 - Sign-ups are then placed in row order, whatever the points. Each brings along the contact that `same` marks have put it in.
 - A sign-up whose mailboxes belong to different contacts joins the first that can take it, in the order that the row lists them, and never both.

@@ -43,6 +43,10 @@ Its rows are repeats if they have identical names, Contact Names, mailboxes and 
 
 A sign-up is a row with a readable mailbox, no readable number and no name, such as a newsletter's form gives. "Unknown" is no name, but the display name in `Sue Ray <sue@ray.example>` is one.
 
+A row that may have a name isn't a sign-up, though it's still scored as having none. That's guessed from a cell with a letter and no digit, under a heading that isn't one for a name, a mailbox or a number. The heading has to contain "name", as Billing Name does, unless the export has no name column. Placeholders such as Unknown, and answers such as Yes, don't count.
+
+**The guess can be wrong either way.** A name is missed if it has a digit, or is under a heading such as Attendee in an export that has a name column, and its row can then join someone else on a mailbox alone. And a newsletter with no name column isn't placed if it has a Status column that says Subscribed. Add an empty Name column to have it placed.
+
 In every run, once all the other joins are done, a mailbox belongs to a contact if that's the only contact with a name that has it, on any of its rows. A name of one word will do. Then, in row order, each sign-up joins the contact that its mailbox belongs to, whatever the points, and however many rows have the mailbox. If its mailboxes belong to several contacts, it joins only the first that can take it.
 
 A sign-up stays where it was if its mailboxes belong to nobody, or if a `different` mark or a new conflict bars it, as "Mr Unknown" does with Mrs Lee. Two sign-ups that are marked as one person go together, and don't join two customers.

@@ -13,12 +13,15 @@ pub data Cell { field: Field, text: Text }
 
 // One row of an export. `source` is like crm.csv:2, and `cells` leaves out the blank ones.
 // `former_name` is the name that the first release read from its cells, which old marks still use.
+// `unread_cells` are those under unlisted headings that could be a name, unless they're
+// placeholders.
 pub data Record {
   source: Text,
   check: Text,
   name_cells: List<NameCell>,
   contact_cells: List<ContactCell>,
   former_name: Text,
+  unread_cells: List<Text>,
   cells: List<Cell>,
 }
 
@@ -77,6 +80,11 @@ table channel(letters: Str) -> Field? {
   else                            => none
 }
 
+// Whether a whole cell just says yes or no.
+fn is_answer(text: Str) -> Bool {
+  text.lower_ascii() is "yes" | "no" | "y" | "n" | "true" | "false" | "x" | "1" | "0"
+}
+
 // Where a part of each row's name is found.
 type NameColumn { index: Size, part: NamePart }
 
@@ -102,6 +110,7 @@ pub fn parse(label: Str, bytes: [u8]) -> Export {
   }
 
   former_columns = find_name_columns(sheet.headings, former_name_part)
+  unread_columns = find_unread_columns(sheet.headings, fields, name_columns)
   checker = Checker.new(sheet.headings.map(heading => letters_of(heading)))
   Export {
     records: sheet.rows.map(row => Record {
@@ -112,6 +121,7 @@ pub fn parse(label: Str, bytes: [u8]) -> Export {
         .map(((index, heading)) => ContactCell { heading, text: row.cells[index] })
         .filter(cell => not cell.text.is_empty()),
       former_name: naming.first_release_name(name_cells_of(row.cells, former_columns)),
+      unread_cells: unread_columns.map(index => row.cells[index]).filter(could_be_a_name),
       cells: filled_cells(row.cells, fields),
     }),
     has_name_column: hold_a_name(name_columns),
@@ -174,6 +184,29 @@ fn add_bare_columns(edit name_columns: List<NameColumn>, edit fields: [Field]) {
       if is_best { field = :name }
     }
   }
+}
+
+// The columns with unlisted headings in which a person's name might be.
+fn find_unread_columns(
+  headings: [Text],
+  fields: [Field],
+  name_columns: [NameColumn],
+) -> List<Size> {
+  has_name_column = hold_a_name(name_columns)
+  var columns = List<Size>()
+  for index, heading in headings {
+    if fields[index] is not :other(_) or name_columns.any(column => column.index == index) {
+      continue
+    }
+
+    if not has_name_column or heading.lower_ascii().contains("name") { columns.push(index) }
+  }
+
+  columns
+}
+
+fn could_be_a_name(text: Str) -> Bool {
+  text.chars.any(unicode.is_letter) and not text.chars.any(unicode.is_digit) and not is_answer(text)
 }
 
 fn name_cells_of(texts: [Text], columns: [NameColumn]) -> List<NameCell> {

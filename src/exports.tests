@@ -26,6 +26,7 @@ test "every row becomes a record, even an empty one" {
       name_cells: [NameCell { part: :full, text: "Ann" }],
       contact_cells: [],
       former_name: "Ann",
+      unread_cells: [],
       cells: [Cell { field: :name, text: "Ann" }, Cell { field: :other("city"), text: "Oslo" }],
     },
     Record {
@@ -34,6 +35,7 @@ test "every row becomes a record, even an empty one" {
       name_cells: [],
       contact_cells: [],
       former_name: "",
+      unread_cells: [],
       cells: [],
     },
   ]

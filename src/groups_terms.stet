@@ -105,7 +105,10 @@ spec fn cuts_off_no_sign_up(rows: [Row], labels: [Size], sides: [Bool]) -> Bool 
 }
 
 spec fn is_sign_up_of(row: Row, other: Row) -> Bool {
-  row.name.words.is_empty() and row.phones.is_empty() and share_a_mailbox(row, other)
+  row.name.words.is_empty()
+    and not row.may_have_name
+    and row.phones.is_empty()
+    and share_a_mailbox(row, other)
 }
 
 spec fn splits_no_names(rows: [Row], labels: [Size], sides: [Bool]) -> Bool {

@@ -4,7 +4,8 @@ import ./names { Name }
 import ./rows { Row }
 
 // Builds rows without Python, from lines such as "ann lee|mailbox1 mailbox2|phone". A Contact
-// Name and a Contact Person may follow the name, as in "acme ltd/ann lee/bob ray".
+// Name and a Contact Person may follow the name, as in "acme ltd/ann lee/bob ray". A name of "?"
+// is one that may be there, but wasn't read.
 pub fn rows_from(lines: [Text]) -> List<Row> {
   var built = List<Row>()
   for index, line in lines {
@@ -14,7 +15,8 @@ pub fn rows_from(lines: [Text]) -> List<Row> {
       source: "x.csv:{index + 2}",
       check: "k{index + 2}",
       written_name: name,
-      name: Name.parse(name),
+      name: Name.parse(name.trim_prefix("?")),
+      may_have_name: name == "?",
       contact_names: contact_names_from(contacts else ""),
       mailboxes: mailboxes.words().map(word => "{word}"),
       phones: phones.words().map(word => "{word}"),

@@ -125,7 +125,7 @@ fn Model.owner_of(self, mailbox: Str) -> Size? {
 fn Model.place_sign_ups(edit self) {
   before = copy self
   for index, row in before.rows {
-    if row.name.words.size > 0 or row.phones.size > 0 { continue }
+    if row.name.words.size > 0 or row.may_have_name or row.phones.size > 0 { continue }
     for owner in row.mailboxes.filter_map(mailbox => before.owner_of(mailbox)) {
       named = @around([index, owner]).filter(each => @rows[each].name.words.size > 0)
       has_one_customer = named.all(each => before.labels[each] == before.labels[owner])
@@ -193,7 +193,7 @@ test "the contacts are the model's, and a run is refused just if its marks contr
 
 // Few of these rows have a name or a number, so that a mailbox often has just one owner.
 const subscribers: List<Text> = [
-  "", "", "", "", "mr", "mrs", "/bo ray", "mrs al lee/al lee", "a lee", "lee",
+  "", "", "", "", "mr", "mrs", "/bo ray", "mrs al lee/al lee", "a lee", "lee", "?",
 ]
 
 const addresses: List<Text> = ["k|", "m|", "n|", "m n|", "n k|", "k m|", "m|p"]

@@ -6,7 +6,7 @@ import ./folding { Folding }
 import ./headers { Header, Headers }
 import ./mailboxes
 import ./names { Agreement, Name }
-import ./naming
+import ./naming { NameCell }
 import ./phones { CountryCode }
 
 // `key` is the form in which a mailbox or a number is compared, and `problem` says why it has none.
@@ -18,6 +18,7 @@ pub data Row {
   written_name: Text,
   former_names: List<Text> = [],  // Any other `written_name` that an earlier release gave it.
   name: Name,
+  may_have_name: Bool = false,  // Whether it has what could be a name, but isn't read as one.
   contact_names: List<ContactName> = [],
   mailboxes: List<Text>,  // These and the phones are keys, each listed once.
   phones: List<Text>,
@@ -32,7 +33,7 @@ pub fn Row.has_name(self) -> Bool { not @name.words.is_empty() }
 
 // Whether it's a bare address, as from a newsletter's form.
 pub fn Row.is_sign_up(self) -> Bool {
-  not @mailboxes.is_empty() and @phones.is_empty() and not @has_name()
+  not @mailboxes.is_empty() and @phones.is_empty() and not @has_name() and not @may_have_name
 }
 
 // The chosen names decide, unless the Contact Names conflict.
@@ -109,10 +110,13 @@ spec fn pieces_of(cell: Cell) -> List<Text> {
   }
 }
 
-// Folds each different text in the name columns once.
+// Folds each different text that is or may be a name, once.
 fn fold_name_cells(records: [Record]) -> Map<Text, Text> {
   var distinct = Set<Text>()
-  for record in records { distinct.extend(naming.texts_to_fold(record.name_cells)) }
+  for record in records {
+    distinct.extend(naming.texts_to_fold(record.name_cells))
+    distinct.extend(record.unread_cells)
+  }
 
   texts = distinct.keys()
   folded = fold_names(texts)
@@ -187,6 +191,9 @@ fn row_of(
     written_name,
     former_names: named.former,
     name: Name {},
+    may_have_name: record.unread_cells.any(text => {
+      not naming.is_placeholder(NameCell { part: :full, text }, folded_cells)
+    }),
     contact_names: contact_names.of_cells(record.contact_cells, folded_cells),
     mailboxes: keys_of(values, :email),
     phones: keys_of(values, :phone),

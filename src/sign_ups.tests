@@ -34,6 +34,15 @@ test "a sign-up joins its mailbox's owner, but a row with a number or one word d
   expect merged(["ann lee|m|", "ann|m|"]) == [[0], [1]]
 }
 
+test "a row that may have a name isn't placed, and neither owns nor disputes a mailbox" {
+  expect merged(["bob ray|m|", "?|m|", "|m|"]) == [[0, 2], [1]]
+  expect merged(["?|m|", "|m|"]) == [[0], [1]]
+}
+
+test "it still merges on a mailbox and a number" {
+  expect merged(["bob ray|m|p", "?|m|p"]) == [[0, 1]]
+}
+
 test "a sign-up with two customers' mailboxes joins the first, and never both" {
   (a, b) = each(("ann lee", "bob ray"), ("ann lee", "a lee"), ("lee", "lee"), ("al lee", "al lee"))
   expect merged(["{a}|m|", "{b}|n|", "|n m|"]) == [[0], [1, 2]]
