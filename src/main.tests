@@ -768,6 +768,48 @@ test "a Billing Name may be a name, but a city, a date or a yes isn't" with scen
   })
 }
 
+test "a title in its own column counts beside a display name, no name or initials" with scenarios {
+  customers = """
+    Title,Name,Email
+    Mr,,Pat Lee <lees@home.example>
+    Mrs,Pat Lee,lees@home.example
+    Mr,,rays@home.example
+    Mrs,Ann Ray,rays@home.example
+    Ms,M.S. Patel,patels@home.example
+    Mr,M.S. Patel,patels@home.example
+    Mrs,,foxes@home.example
+    Mrs,Sue Fox,foxes@home.example
+    """
+  with_tool(() => {
+    expect merge_exports([("crm.csv", customers)]) == printed("8 rows, 7 contacts, 3 pairs")
+    expect merged_names() == [
+      "Mr Pat Lee", "Mrs Pat Lee", "", "Mrs Ann Ray", "Ms M.S. Patel", "Mr M.S. Patel",
+      "Mrs Sue Fox",
+    ]
+  })
+}
+
+test "so does a generation" with scenarios {
+  customers = """
+    Name,Suffix,Email,Phone
+    ,Jr,John Lee <lees@home.example>,
+    ,Sr,John Lee <lees@home.example>,
+    Unknown,Jr,rays@home.example,
+    Tom Ray Sr,,rays@home.example,
+    J.R. Fox,Jr,foxes@home.example,020 7946 0001
+    J.R. Fox,Sr,foxes@home.example,020 7946 0001
+    ,Jr,kims@home.example,
+    Al Kim Jr,,kims@home.example,
+    """
+  with_tool(() => {
+    expect merge_exports([("crm.csv", customers)]) == printed("8 rows, 7 contacts, 3 pairs")
+    expect merged_names() == [
+      "John Lee Jr", "John Lee Sr", "Unknown", "Tom Ray Sr", "J.R. Fox Jr", "J.R. Fox Sr",
+      "Al Kim Jr",
+    ]
+  })
+}
+
 table Note  | text: Str {
   blank     | ""
   plain     | "Leeds"
