@@ -13,6 +13,7 @@
 10. Two rows marked as the same person are in one contact, in every run that succeeds.
 11. Placing sign-ups never parts two rows, and a run with no sign-ups writes what it would without that step.
 12. A row that may have a name, in a cell that isn't read as one, is never taken for a sign-up.
+13. Unless `same` marks put them together, Mr never joins Mrs, nor Jr Sr, whether that's in the name, in its own column or in a name cell like "Mr Unknown".
 
 ## Other rules
 
@@ -23,14 +24,17 @@
 - The run is refused if an export isn't UTF-8, has broken quotes, ends its lines with a lone CR, has a row longer than its header, has no name, email or phone column, or is listed twice.
 
 ### Choosing a row's name
-- A cell with only "Unknown", "n/a", "None", "NULL", "No name", punctuation or an address counts as blank. But "Null", spelled so, is kept as a family name, and "N.A." as initials. A row that has no other name shows the first such cell, and is compared only by its Mr or Mrs.
+- A cell with only "Unknown", "n/a", "None", "NULL", "No name", punctuation or an address counts as blank. But "Null", spelled so, is kept as a family name, and "N.A." as initials. A row that has no other name shows the first such cell, and is compared only by its title and generation.
 - Its whole name is its Contact Name or Contact Person (the leftmost), if filled, and otherwise the leftmost filled whole-name column. Of several columns for one part, too, the leftmost filled one counts.
 - Among a bare Contact, Customer and Client, the choice is made for each row, so a blank Contact falls back on Customer, even if that's a number. All but the best of these columns are still carried along.
 - If its given and family names are both filled, its name is put together from its parts. But the whole name is kept if it begins with that given name and ends with that family name, read as names are for comparison, and has any Mrs or Jr that's in their cells. "Smith Jr, John" is kept too.
 - A whole name that gives way, and ends with that family name, lends the parts its man's or woman's title and its generation, each where they have none. They're shown in their usual spelling, such as Mrs and Jr. "Mr & Mrs Smith" lends no title.
 - With a given name and no family name, the given name goes in front of a whole name that lacks it. With a family name and no given name, the family name goes after one that lacks it.
 - A filled middle name goes after the given name, in a name that would otherwise have only given and family names. If just one of those two has its own cell, any further words are taken to belong to the other, as in "John van Dyke", unless they include an initial or match the middle name. If neither has, only a name of two words gets it.
-- A title or suffix in its own column is added to a name that lacks it.
+- A listed title or generation counts in every Title or Suffix column, and in any whole, given or family name cell that has no words, such as "Mrs" or "Mr Unknown". It's shown with a name that lacks it, a display name too, and initials that spell it don't stand for it. Alone it's no name, and changes nothing that's shown.
+- Any other text in the leftmost filled Suffix column is added to a name from the name cells, but not to a display name.
+- A whole name of just "Mrs" gives way to a name in any other cell, even if it's the Contact Name.
+- If a row's cells give both a man's and a woman's title, or two generations, it conflicts with every row that has just one.
 - The chosen name is the one that's compared and shown. The other name cells are still in values.csv.
 - Two rows whose Contact Names conflict have conflicting names, whichever were chosen, and review.csv's evidence gives both. A Contact Person counts as a Contact Name, and a bare Contact doesn't. If a row has both, the second from the left is compared only with others under its own heading.
 

@@ -76,7 +76,9 @@ A whole name may be a firm's, so it gives way to given and family names that it 
 - The degrees PhD, MD, Esq, MBA, CPA, BSc and MSc are ignored, with or without dots or a comma, after a name of two words or more. "Lee, M.D." means the initials M. D.
 - Jr, Sr, II, III and IV tell people of one name apart, after the given name or the family name.
 
-Any other title or degree counts as part of the name.
+Any other title or degree in a name counts as part of it.
+
+A listed title or generation in its own column always counts, and so does the title in a name cell such as "Mrs" or "Mr Unknown". It's shown with the name, as in Mr Pat Lee. Alone it's no name, so the row can still be a sign-up. **A Title cell that isn't exactly one listed title is only carried along,** so "Dr Mrs", "Frau" or "Lady" there keeps nobody apart.
 
 ## How rows are matched
 
@@ -100,7 +102,7 @@ These hold for any exports and marks, whatever Python returns, in every run that
 
 **Merging**
 
-These rules are about the names that the program reads from each row, and reading them is only tested. **If a row's name is missed, it can be taken for a sign-up, and join someone else on a mailbox alone.** That happens to a name under a heading that isn't listed above, and to some display names. Likewise, a Mr or Jr in its own column is missed if the row's name cells are blank, and then keeps nobody apart. REVIEWS.md has examples.
+These rules are about the names that the program reads from each row, and reading them is only tested. **If a row's name is missed, it can be taken for a sign-up, and join someone else on a mailbox alone.** That happens to a name under a heading that isn't listed above, and to some display names. REVIEWS.md has examples.
 
 - Every row is in exactly one contact.
 - Two rows marked as the same person are in one contact. Two marked as different people never are, even through other rows. The merge itself refuses a run just when a chain of `same` marks links two rows that are marked as different.

@@ -182,3 +182,13 @@ test "a generation counts in its column, wherever the name is" {
     suffixes: [each(Suffix.jr, Suffix.sr)],
   })
 }
+
+test "a row whose name contradicts its column joins neither side" {
+  (heading, cell, name, other) = each(
+    ("Title", "Mr", "Mrs Pat Lee", each("Mr Lee", "Mrs Lee", "Mr", "Mrs")),
+    ("Suffix", "Jr", "Pat Lee Sr", each("Unknown Jr", "Unknown Sr", "Pat Lee Jr", "Pat Lee Sr")),
+  )
+  shared: Columns = [("Phone", "020 7946 0001")]
+  named: Columns = each([("Name", "{name}")] + mailbox, [("Email", "{name} <rays@home.example>")])
+  expect not are_merged([(heading, cell)] + named + shared, [("Name", other)] + mailbox + shared)
+}

@@ -1,6 +1,6 @@
 // Decides which of the mailboxes that Python has parsed can be trusted as evidence.
 import unicode
-import ./headers { Header }
+import ./headers { Address, Header }
 
 // `key` is the address in the form that's compared.
 pub data Mailbox { key: Text, display_name: Text }
@@ -37,6 +37,8 @@ pub fn interpret(header: Header) -> Reading {
   // Dots and +tags are kept, since only some hosts ignore them.
   :usable(header.addresses.map(address => Mailbox {
     key: unicode.lower(unicode.nfc("{address.username}@{address.domain}")),
-    display_name: unicode.trim(address.display_name),
+    display_name: display_name_of(address),
   }))
 }
+
+pub fn display_name_of(address: Address) -> Text { unicode.trim(address.display_name) }

@@ -99,6 +99,10 @@ test "a mark from an earlier release still applies, under the name that it gave 
     ("Contact Name,Name,Email\nNULL,n/a,Ann Lee <info@acme.example>", "n/a"),
     ("Name,First,Last\nMr J. Smith Jr,John,Smith", "John Smith"),
     ("Name,Middle Name,Surname\nJohn,Adam,Smith", "John Smith"),
+    ("Title,Name,Email\nMr,,Pat Lee <lees@home.example>", "Pat Lee"),
+    ("Title,Name,Suffix\nMs,M.S. Patel,Jr", "M.S. Patel Jr"),
+    ("Contact Name,Name\nMrs,Sue Ray", "Mrs"),
+    ("Name,Email\nMrs,Eve Fox <foxes@home.example>", "Mrs"),
   )
   prepared = preparation.prepare(exports.parse("x", "{export}\n,").records, none)
   expect parse("{header}x:2,x:3,yes,{each(former_name, prepared[0].written_name)}", prepared)

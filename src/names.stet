@@ -1,7 +1,8 @@
 // Takes a folded name apart, and says how well two names agree.
 import unicode
 
-pub type Gender = male | female
+// A row whose cells disagree is `both`, which conflicts with either.
+pub type Gender = male | female | both
 
 pub data Name {
   words: List<Text> = [],    // The given name comes first. There are none if the name is missing.
@@ -14,6 +15,9 @@ pub type Agreement = same | similar | unknown | conflicting
 const placeholders: List<Text> = ["unknown", "n a", "none", "null", "no name"]
 const neutral_titles: List<Text> = ["dr", "doctor", "prof", "professor", "rev", "mx"]
 const generations: List<Text> = ["jr", "sr", "ii", "iii", "iv"]
+
+// The generation of a row whose cells disagree, which conflicts with every other.
+const several_generations = "several"
 
 // These titles and generations are family names too, so they count only in their usual places.
 const also_family_names: List<Text> = ["sir", "dame", "doctor", "ii", "iv"]
@@ -40,6 +44,10 @@ table gender_of_title(word: Str) -> Gender? {
 pub fn is_title(word: Str) -> Bool {
   gender_of_title(word) is not none or neutral_titles.has(word)
 }
+
+pub fn is_generation(word: Str) -> Bool { generations.has(word) }
+
+pub fn split_words(folded: Str) -> List<Str> { folded.split_in(ascii_set(" ,")).list() }
 
 // Reads a name that came from `Folding.fold`, such as "dr ann lee" or "smith, john, jr".
 pub fn Name.parse(folded: Str) -> Name { Name.parse_beside(folded, other_words: 0) }
@@ -176,16 +184,75 @@ pub fn written_title(folded: Str) -> Text? {
   if is_couple { return none }
 
   // In "Dame, Ms Ann", the title is the one that isn't part of the name.
-  titles = folded.split_in(ascii_set(" ,")).filter(word => gender_of_title(word) == gender)
-  capitalized(try titles.min_by(title => name.words.has(title)))
+  titles = split_words(folded).filter(word => gender_of_title(word) == gender)
+  usual_spelling(try titles.min_by(title => name.words.has(title)))
 }
 
-pub fn Name.written_generation(self) -> Text? {
-  generation = try @generation
-  if generation is "jr" | "sr" { capitalized(generation) } else { generation.upper_ascii() }
+// How a folded title or generation is written.
+pub fn usual_spelling(word: Str) -> Text {
+  if word is "ii" | "iii" | "iv" {
+    word.upper_ascii()
+  } else {
+    "{word[..1].upper_ascii()}{word[1..]}"
+  }
 }
 
-fn capitalized(word: Str) -> Text { "{word[..1].upper_ascii()}{word[1..]}" }
+// What a title or a generation says by itself.
+pub fn Name.of_detail(word: Str) -> Name {
+  Name { gender: gender_of_title(word), generation: if is_generation(word) { word } else { none } }
+}
+
+// The II of "Lee II" is read as a family name, unless it's known to be the generation.
+pub fn Name.settle_generation(edit self, word: Str) {
+  if @generation is none and is_generation(word) and @words is [_, last] and last == word {
+    @generation = @words.pop()
+  }
+}
+
+// Whether a name that was read from `folded` has this title or generation, or one that means the
+// same. Initials that spell it don't count, but the Mrs of "Mr & Mrs Lee" does.
+pub fn Name.shows(self, word: Str, folded: Str) -> Bool {
+  if is_generation(word) {
+    return @generation == word or (@generation is not none and @words.has(word))
+  }
+
+  gender = gender_of_title(word) else return split_words(folded).has(word)
+  @gender == gender or (@gender is not none and @words.has(word))
+}
+
+// Adds the man's or woman's title and the generation that another cell of the row gives.
+pub fn Name.add_details_of(edit self, other: Name) {
+  claim @words == old @words
+
+  // Nothing is made up, and nothing is lost. What conflicted with either name still conflicts,
+  // unless its own cells disagree.
+  claim @gender == old @gender or other.gender is not none
+  claim @generation == old @generation or other.generation is not none
+  claim every gender in [Gender.male, Gender.female] {
+    if differs(old @gender, gender) or differs(other.gender, gender) { differs(@gender, gender) }
+  }
+
+  claim every generation: Text {
+    if generation != several_generations
+        and (differs(old @generation, generation) or differs(other.generation, generation)) {
+      differs(@generation, generation)
+    }
+  }
+
+  if other.gender is some(gender) {
+    @gender = if @gender is none or @gender == gender { gender } else { :both }
+  }
+
+  if other.generation is some(generation) {
+    @generation = if @generation is none or @generation == generation {
+      generation
+    } else {
+      several_generations
+    }
+  }
+}
+
+spec fn differs<T: Equal>(detail: T?, other: T) -> Bool { detail is some(own) and own != other }
 
 // Names that agree as `:same` have the same key. It's empty for a missing name.
 pub fn Name.key(self) -> Text { @words.join(" ") }

@@ -3,6 +3,7 @@ import unicode
 import ./folding { look_up }
 import ./names { Name }
 import ./splicing
+import ./titles
 
 // These are in the order that a name is written. `contact` and `full` are both whole names.
 pub type NamePart = prefix | contact | full | given | middle | family | suffix
@@ -13,10 +14,18 @@ pub data NameCell { part: NamePart, text: Text }
 // A row's leftmost cell for each part.
 type NameParts = Map<NamePart, Text>
 
-// `former` is what earlier releases called the row, which old marks still use.
-pub data Naming { chosen: Text, former: List<Text> }
+// What a row's name cells spell. Any of the texts may be empty.
+pub data Draft {
+  written: Text,
+  bare: Text,         // The same, without the title and suffix columns.
+  previous: Text,     // What `written` was in the previous release.
+  older: List<Text>,  // The row's names in the second and third releases.
+}
 
-// What `name_row` needs folded: each cell, and its pieces if a middle name may go between two.
+// `former` is what earlier releases called the row, which old marks still use.
+pub data Naming { chosen: Text, name: Name, former: List<Text> }
+
+// What `Draft.of` needs folded: each cell, and its pieces if a middle name may go between two.
 pub fn texts_to_fold(cells: [NameCell]) -> List<Text> {
   var texts = cells.map(cell => cell.text)
   if cells.any(cell => cell.part is :middle) and cells.any(cell => cell.part is :contact | :full) {
@@ -28,24 +37,86 @@ pub fn texts_to_fold(cells: [NameCell]) -> List<Text> {
   texts
 }
 
-// `folded` covers `texts_to_fold`, and `display_names` come from the row's mailboxes.
+// `folded` covers `texts_to_fold`.
+pub fn Draft.of(cells: [NameCell], folded: Map<Text, Text>) -> Draft {
+  // If "n/a" hid the names beside it, their rows would have nothing to keep them apart.
+  real_cells = cells.filter(cell => not is_placeholder(cell, folded))
+  parts = leftmost(real_cells)
+  basic = basic_name(parts, folded)
+  previous = filled_out(basic, parts, folded)
+
+  var older = List<Text>()
+  if not basic.is_empty() { older.push(basic) }
+  if real_cells.size < cells.size { older.push(second_release_name(cells, folded)) }
+
+  used = without_lone_titles(real_cells, folded)
+  bare_cells = used.filter(cell => cell.part is not :prefix | :suffix)
+  Draft {
+    written: if used == real_cells { previous } else { spell(leftmost(used), folded) },
+    bare: if bare_cells == real_cells { basic } else { basic_name(leftmost(bare_cells), folded) },
+    previous,
+    older,
+  }
+}
+
+fn spell(parts: NameParts, folded: Map<Text, Text>) -> Text {
+  filled_out(basic_name(parts, folded), parts, folded)
+}
+
+// A whole name of just Mrs mustn't hide a name in another cell. `titles.add_to` puts it back.
+fn without_lone_titles(cells: [NameCell], folded: Map<Text, Text>) -> List<NameCell> {
+  others = cells.filter(cell => not is_lone_title(cell, folded))
+  if others.size == cells.size
+      or others.any(cell => holds_a_name(cell.part) and is_a_name(cell.text, folded)) {
+    others
+  } else {
+    cells
+  }
+}
+
+fn is_lone_title(cell: NameCell, folded: Map<Text, Text>) -> Bool {
+  cell.part is :contact | :full
+    and names.is_title(look_up(folded, cell.text))
+    and not is_a_name(cell.text, folded)
+}
+
+fn is_a_name(text: Str, folded: Map<Text, Text>) -> Bool {
+  not Name.parse(look_up(folded, text)).words.is_empty()
+}
+
+// `display_names` come from the row's mailboxes. `folded` covers them, the cells, and the draft's
+// `written` and `bare`.
 pub fn name_row(
+  draft: Draft,
   cells: [NameCell],
   former_name: Str,
   display_names: [Text],
   folded: Map<Text, Text>,
 ) -> Naming {
-  // If "n/a" hid the names beside it, their rows would have nothing to keep them apart.
-  real_cells = cells.filter(cell => not is_placeholder(cell, folded))
-  parts = leftmost(real_cells)
-  basic = basic_name(parts, folded)
-  name = or_display_name(filled_out(basic, parts, folded), display_names)
-  chosen = if name.is_empty() { stand_in(cells) } else { name }
+  own = Name.parse(look_up(folded, draft.bare))
+  written = if not own.words.is_empty() {
+    draft.written
+  } else if display_names is [only] {
+    only
+  } else {
+    draft.bare
+  }
 
-  var former: List<Text> = [or_display_name(former_name, display_names)]
-  if not basic.is_empty() { former.push(basic) }
-  if real_cells.size < cells.size { former.push(second_release_name(cells, folded)) }
-  Naming { former: former.filter(each => each != chosen), chosen }
+  var (titled, name) = titles.add_to(written, cells, folded)
+  name.add_details_of(own)
+
+  // A title or a generation alone still counts, but doesn't change what's shown.
+  chosen = if name.words.is_empty() {
+    or_stand_in(draft.written, display_names, cells)
+  } else {
+    titled
+  }
+
+  former = [
+    or_display_name(former_name, display_names),
+    or_stand_in(draft.previous, display_names, cells),
+  ] + draft.older
+  Naming { former: former.filter(each => each != chosen), chosen, name }
 }
 
 pub fn is_placeholder(cell: NameCell, folded: Map<Text, Text>) -> Bool {
@@ -64,8 +135,11 @@ fn or_display_name(name: Str, display_names: [Text]) -> Text {
   if name.is_empty() and display_names.size == 1 { display_names[0] } else { name }
 }
 
-// What's shown for a row that has only placeholders, such as "Mr Unknown".
-fn stand_in(cells: [NameCell]) -> Text {
+// Falls back on the display name, and then on a placeholder, such as "Mr Unknown".
+fn or_stand_in(written: Str, display_names: [Text], cells: [NameCell]) -> Text {
+  name = or_display_name(written, display_names)
+  if not name.is_empty() { return name }
+
   cell = cells.first_where(cell => holds_a_name(cell.part)) else return ""
   put_together(leftmost(cells.filter(each => each.part is :prefix)), cell.text)
 }
@@ -139,7 +213,8 @@ fn with_loans(parts: NameParts, whole: Str, folded: Map<Text, Text>) -> NamePart
     lent[:prefix] = if parts.get(:prefix) is some(prefix) { "{prefix} {title}" } else { title }
   }
 
-  if own.generation is none and lender.written_generation() is some(generation) {
+  if own.generation is none and lender.generation is some(word) {
+    generation = names.usual_spelling(word)
     lent[:suffix] = if parts.get(:suffix) is some(suffix) {
       "{generation} {suffix}"
     } else {

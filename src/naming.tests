@@ -124,3 +124,29 @@ test "a family name isn't added again because it's spelled without its accent" {
   expect name_in("Name,Surname\nJosé García,GARCIA") == "José García"
   expect name_in("Name,Surname\nAnn,Null") == "Ann Null"
 }
+
+test "a title or a generation in another cell is shown with the name, once" {
+  (line, name) = each(
+    ("Dr,,,Jr.,Pat Lee <a@x.com>", "Dr Pat Lee Jr."),
+    (",,DR UNKNOWN,\"III, PhD\",Pat Lee <a@x.com>", "Dr Pat Lee III"),
+    ("Mr,,Mr,Jr,Mr Pat Lee Jr <a@x.com>", "Mr Pat Lee Jr"),
+    ("Dr,,D.R. Lee,,", "Dr D.R. Lee"),
+    (",,JR Lee,Jr,", "JR Lee Jr"),
+    (",,Lee,II,", "Lee II"),
+    ("Mrs,,Mr & Mrs Lee,,", "Mr & Mrs Lee"),
+    (",{each("Mrs", "Mrs Unknown")},Sue Ray,,", "Mrs Sue Ray"),
+  )
+  expect name_in("Title,Contact Name,Name,Suffix,Email\n{line}") == name
+  expect name_in("Title,Salutation,Name\nDr,Mrs,Sue Ray") == "Mrs Dr Sue Ray"
+}
+
+test "alone it's no name, and changes nothing that's shown" {
+  (line, name) = each(
+    ("Mr,,Jr,a@x.com", ""),
+    ("Sir,-,,a@x.com", "Sir -"),
+    (",Mrs,Jr,a@x.com", "Mrs Jr"),
+    ("Mr,,Jr,Unknown <a@x.com>", "Unknown"),
+  )
+  row = rows.prepare(exports.parse("x", "Title,Name,Suffix,Email\n{line}").records, none)[0]
+  expect row.written_name == name and row.is_sign_up()
+}

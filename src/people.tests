@@ -291,7 +291,5 @@ fn name_with(slots: [Slot], mailbox: Str, uses_fillers: Bool) -> Name {
 
 test "a placeholder in any name column is as good as a blank" (slots: List<Slot>) {
   mailbox = each("info@acme.example", "Gil Hay <info@acme.example>")
-  (found, expected) = (name_with(slots, mailbox, true), name_with(slots, mailbox, false))
-  expect found.words == expected.words
-  if not expected.words.is_empty() { expect found == expected }
+  expect name_with(slots, mailbox, true) == name_with(slots, mailbox, false)
 }

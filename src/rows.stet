@@ -6,7 +6,7 @@ import ./folding { Folding }
 import ./headers { Header, Headers }
 import ./mailboxes
 import ./names { Agreement, Name }
-import ./naming { NameCell }
+import ./naming { Draft, NameCell }
 import ./phones { CountryCode }
 
 // `key` is the form in which a mailbox or a number is compared, and `problem` says why it has none.
@@ -61,12 +61,18 @@ pub fn prepare(records: [Record], country: CountryCode?) -> List<Row> {
   }
 
   headers = parse_mailboxes(records)
-  folded_cells = fold_name_cells(records)
-  var rows = records.map(record => row_of(record, folded_cells, headers, country))
+  var folded = Map<Text, Text>()
+  fold(edit folded, texts_to_fold(records, headers))
 
-  folded = fold_names(rows.map(row => row.written_name))
-  for index, edit row in rows { row.name = Name.parse(folded[index]) }
-  rows
+  drafts = records.map(record => Draft.of(record.name_cells, folded))
+  var spelled = Set<Text>()
+  for draft in drafts { spelled.extend([draft.written, draft.bare]) }
+  fold(edit folded, spelled)
+
+  List.filled_by(
+    records.size,
+    index => row_of(records[index], drafts[index], folded, headers, country),
+  )
 }
 
 // Whether the row has all that's in the record, and nothing else but its chosen name. That choice
@@ -110,24 +116,26 @@ spec fn pieces_of(cell: Cell) -> List<Text> {
   }
 }
 
-// Folds each different text that is or may be a name, once.
-fn fold_name_cells(records: [Record]) -> Map<Text, Text> {
-  var distinct = Set<Text>()
+// Each text that is or may be a name, or a part of one.
+fn texts_to_fold(records: [Record], headers: Map<Text, Header>) -> Set<Text> {
+  var texts = Set<Text>()
   for record in records {
-    distinct.extend(naming.texts_to_fold(record.name_cells))
-    distinct.extend(record.unread_cells)
+    texts.extend(naming.texts_to_fold(record.name_cells))
+    texts.extend(record.unread_cells)
   }
 
-  texts = distinct.keys()
-  folded = fold_names(texts)
-  var by_cell = Map<Text, Text>()
-  for index, text in texts { by_cell[text] = folded[index] }
-  by_cell
+  for _, header in headers {
+    texts.extend(header.addresses.map(mailboxes.display_name_of))
+  }
+
+  texts
 }
 
-fn fold_names(written: [Text]) -> List<Text> {
-  :ok(folded) = Folding.fold(written.map(name => without_addresses(name))) else fail NoAnswer {}
-  folded
+// Adds the folded form of each text that isn't there yet.
+fn fold(edit folded: Map<Text, Text>, texts: Set<Text>) {
+  missing = texts.keys().filter(text => not folded.has(text))
+  :ok(forms) = Folding.fold(missing.map(text => without_addresses(text))) else fail NoAnswer {}
+  for index, text in missing { folded[text] = forms[index] }
 }
 
 // Some programs put the mailbox in the name, and it mustn't then count twice.
@@ -162,10 +170,10 @@ fn parse_mailboxes(records: [Record]) -> Map<Text, Header> {
   headers
 }
 
-// The row's `name` is left for the caller to fill in.
 fn row_of(
   record: Record,
-  folded_cells: Map<Text, Text>,
+  draft: Draft,
+  folded: Map<Text, Text>,
   headers: Map<Text, Header>,
   country: CountryCode?,
 ) -> Row {
@@ -180,7 +188,7 @@ fn row_of(
     values.append(cell_values(cell, headers, country, edit display_names))
   }
 
-  named = naming.name_row(record.name_cells, record.former_name, display_names, folded_cells)
+  named = naming.name_row(draft, record.name_cells, record.former_name, display_names, folded)
   written_name = named.chosen
   name_value = Value { field: :name, written: written_name }
   if not written_name.is_empty() and not values.has(name_value) { values.insert(0, name_value) }
@@ -190,11 +198,11 @@ fn row_of(
     check: record.check,
     written_name,
     former_names: named.former,
-    name: Name {},
+    name: named.name,
     may_have_name: record.unread_cells.any(text => {
-      not naming.is_placeholder(NameCell { part: :full, text }, folded_cells)
+      not naming.is_placeholder(NameCell { part: :full, text }, folded)
     }),
-    contact_names: contact_names.of_cells(record.contact_cells, folded_cells),
+    contact_names: contact_names.of_cells(record.contact_cells, folded),
     mailboxes: keys_of(values, :email),
     phones: keys_of(values, :phone),
     values,
