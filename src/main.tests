@@ -810,6 +810,35 @@ test "so does a generation" with scenarios {
   })
 }
 
+test "display names are compared as names, and Unknown is passed over" with scenarios {
+  customers = """
+    Name,Email
+    Bob Ray,rays@home.example
+    ,Sue Ray <rays@home.example>; SUE RAY <sue@work.example>
+    ,Unknown <rays@home.example>; Al Ray <al@work.example>
+    Sue Ray,sue@work.example
+    Al Ray,al@work.example
+    """
+  with_tool(() => {
+    expect merge_exports([("crm.csv", customers)]) == printed("5 rows, 3 contacts, 3 pairs")
+    expect merged_names() == ["Bob Ray", "Sue Ray", "Al Ray"]
+  })
+}
+
+test "two display names make no sign-up, and a Mrs doesn't hide one" with scenarios {
+  customers = """
+    Name,Email
+    Ann Lee,info@acme.example
+    ,Bob Ray <info@acme.example>; Sue Ray <sue@work.example>
+    Tom Fox,foxes@home.example
+    Mrs,Eve Fox <foxes@home.example>
+    """
+  with_tool(() => {
+    expect merge_exports([("crm.csv", customers)]) == printed("4 rows, 4 contacts, 2 pairs")
+    expect merged_names() == ["Ann Lee", "", "Tom Fox", "Mrs Eve Fox"]
+  })
+}
+
 table Note  | text: Str {
   blank     | ""
   plain     | "Leeds"
