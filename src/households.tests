@@ -3,6 +3,7 @@ import csv
 import ./exports
 import ./groups { People }
 import ./merging
+import ./names { Name }
 import ./rows
 
 // Each column's heading and cell.
@@ -191,4 +192,44 @@ test "a row whose name contradicts its column joins neither side" {
   shared: Columns = [("Phone", "020 7946 0001")]
   named: Columns = each([("Name", "{name}")] + mailbox, [("Email", "{name} <rays@home.example>")])
   expect not are_merged([(heading, cell)] + named + shared, [("Name", other)] + mailbox + shared)
+}
+
+// Those with one `means` are the same name.
+table Display | text: Str          | means: Str    | has_words: Bool {
+  sue         | "Sue Ray"          | "sue ray"     | true
+  shouted     | "SÜE RAY"          | "sue ray"     | true
+  reversed    | "Ray, Dr Sue"      | "sue ray"     | true
+  mrs         | "Mrs Sue Ray"      | "mrs sue ray" | true
+  junior      | "Sue Ray Jr"       | "sue ray jr"  | true
+  initial     | "S. Ray"           | "s ray"       | true
+  al          | "Al"               | "al"          | true
+  unknown     | "Unknown"          | ""            | false
+  address     | "sue@work.example" | ""            | false
+  mr_unknown  | "Mr Unknown"       | "mr"          | false
+}
+
+type Displays = List<Display> where it.size <= 4
+
+// Name cells that have no words.
+const nameless: List<Columns> = [
+  [],
+  [("Name", "n/a")],
+  [("Name", "Dr")],
+  [("First", "Dr"), ("Last", "")],
+  [("First", "No"), ("Last", "Name")],
+]
+
+test "a row takes the one name that it displays, and is a sign-up only if it has none" (
+  displays: Displays,
+) {
+  listed = displays.map(display => "\"{display.text}\" <{display.name}@x.example>")
+  separator = each("; ", ", ")
+  columns = each(nameless) + mailbox + [("Email 2", listed.join(separator))]
+  row = rows.prepare(exports.parse("x", export_of(columns)).records, none)[0]
+
+  worded = displays.filter(display => display.has_words)
+  meant = Set.of((if worded.is_empty() { displays } else { worded }).map(each => "{each.means}"))
+  expect row.name == if meant.keys() is [only] { Name.parse(only) } else { Name {} }
+  if row.has_name() { expect row.written_name.ends_with(worded[0].text) }
+  expect are_merged(bob, columns) == (worded.is_empty() and meant.size <= 1)
 }
