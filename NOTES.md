@@ -12,7 +12,7 @@
 9. Rule 4 holds for Contact Names too, apart from the chosen names.
 10. Two rows marked as the same person are in one contact, in every run that succeeds.
 11. Placing sign-ups never parts two rows, and a run with no sign-ups writes what it would without that step.
-12. A row that may have a name, in a cell that isn't read as one, is never taken for a sign-up.
+12. A row that may have a name, in a cell that isn't read as one or among display names that differ, is never taken for a sign-up.
 13. Unless `same` marks put them together, Mr never joins Mrs, nor Jr Sr, whether that's in the name, in its own column or in a name cell like "Mr Unknown".
 
 ## Other rules
@@ -47,7 +47,8 @@
 - PhD, MD and Esq without dots are also ignored after one word, if it has a comma or a title, as in "Lee, PhD" and "Dr Lee MD".
 - Names are similar if they differ by initials, missing middle names, a missing Jr, the order of two words, or one typo inside a family name of five letters or more. A lone given or family name is similar too. Similar names, such as "A. Lee" and "Ann Lee", are two names, so it takes a mailbox and a number to merge them.
 - Any other names conflict. That includes nicknames, typos in a given name, Mr against Mrs, and Jr against Sr.
-- A row with no name takes the display name of its mailboxes, if they have just one. Rows that still have no name merge on a mailbox and a number, or are placed as sign-ups.
+- A row's display names are compared as names, and any with no words are passed over, title and all, if another has some. If they're identical, as for repeats, a row with no words in its name cells takes the first. If they differ, it takes nothing from them, and isn't a sign-up.
+- Rows that still have no name merge on a mailbox and a number, or are placed as sign-ups.
 - Words are counted as names are compared. So "Mrs Lee", "Mr & Mrs Lee" and "Lee Jr" are one word, and "Smith-Jones", "van Dyke" and "Acme Ltd" are two, though they name a family or a firm. A name with any Chinese, Japanese or Korean letter is never one word.
 
 ### Mailboxes and numbers
@@ -80,7 +81,7 @@
 - A joined set counts as its first row alone, for points, for review.csv's "on 3 rows", and when pairs are found. A mark may still name any of its rows.
 
 ### Sign-ups
-- A sign-up has a readable mailbox, no readable number, and no words in its chosen name, as that's compared. So "Mr Unknown" is no name, and nor are two different display names.
+- A sign-up has a readable mailbox, no readable number, and no words in its chosen name, as that's compared. So "Mr Unknown" is no name.
 - A row may have a name, and so isn't a sign-up, if it has a cell with a letter and no digit under an unlisted heading, and either that heading contains "name" or the export has no name column. A cell that would count as blank under Name doesn't count, "Mr Unknown" included, and nor does an answer such as Yes. Letters and digits may be of any script.
 - Such a row still has no name, so it's scored as any nameless row is, and gives no mailbox an owner.
 - A mailbox belongs to a contact if that's the only contact with a name that has it, even on a row with no name. That's judged once, after the marks, repeats and matches, so a sign-up that's placed doesn't give its other mailboxes an owner.

@@ -41,7 +41,7 @@ Its rows are repeats if they have identical names, Contact Names, mailboxes and 
 
 ### Sign-ups
 
-A sign-up is a row with a readable mailbox, no readable number and no name, such as a newsletter's form gives. "Unknown" is no name, but the display name in `Sue Ray <sue@ray.example>` is one.
+A sign-up is a row with a readable mailbox, no readable number and no name, such as a newsletter's form gives. "Unknown" is no name, but the display name in `Sue Ray <sue@ray.example>` is one. A row with several display names takes the first if they're the same name, such as Sue Ray and SUE RAY. If they differ, it has no name, but isn't a sign-up.
 
 A row that may have a name isn't a sign-up, though it's still scored as having none. That's guessed from a cell with a letter and no digit, under a heading that isn't one for a name, a mailbox or a number. The heading has to contain "name", as Billing Name does, unless the export has no name column. Placeholders such as Unknown, and answers such as Yes, don't count.
 

@@ -23,7 +23,7 @@ pub data Draft {
 }
 
 // `former` is what earlier releases called the row, which old marks still use.
-pub data Naming { chosen: Text, name: Name, former: List<Text> }
+pub data Naming { chosen: Text, name: Name, may_have_name: Bool, former: List<Text> }
 
 // What `Draft.of` needs folded: each cell, and its pieces if a middle name may go between two.
 pub fn texts_to_fold(cells: [NameCell]) -> List<Text> {
@@ -94,9 +94,10 @@ pub fn name_row(
   folded: Map<Text, Text>,
 ) -> Naming {
   own = Name.parse(look_up(folded, draft.bare))
+  displayed = different_names(display_names, folded)
   written = if not own.words.is_empty() {
     draft.written
-  } else if display_names is [only] {
+  } else if displayed is [only] {
     only
   } else {
     draft.bare
@@ -106,17 +107,31 @@ pub fn name_row(
   name.add_details_of(own)
 
   // A title or a generation alone still counts, but doesn't change what's shown.
-  chosen = if name.words.is_empty() {
-    or_stand_in(draft.written, display_names, cells)
-  } else {
-    titled
-  }
-
+  chosen = if name.words.is_empty() { or_stand_in(draft.written, displayed, cells) } else { titled }
   former = [
     or_display_name(former_name, display_names),
     or_stand_in(draft.previous, display_names, cells),
   ] + draft.older
-  Naming { former: former.filter(each => each != chosen), chosen, name }
+  Naming {
+    may_have_name: displayed.size > 1 or displayed.any(text => is_a_name(text, folded)),
+    former: former.filter(each => each != chosen),
+    chosen,
+    name,
+  }
+}
+
+// The first spelling of each name. Those with no words are passed over, if any has some.
+fn different_names(written: [Text], folded: Map<Text, Text>) -> List<Text> {
+  var firsts = Map<Name, Text>()
+  for text in written {
+    _ = firsts.get_or_insert(Name.parse(look_up(folded, text)), text)
+  }
+
+  if firsts.any((name, _) => not name.words.is_empty()) {
+    firsts.retain((name, _) => not name.words.is_empty())
+  }
+
+  firsts.values()
 }
 
 pub fn is_placeholder(cell: NameCell, folded: Map<Text, Text>) -> Bool {

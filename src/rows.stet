@@ -18,7 +18,7 @@ pub data Row {
   written_name: Text,
   former_names: List<Text> = [],  // Any other `written_name` that an earlier release gave it.
   name: Name,
-  may_have_name: Bool = false,  // Whether it has what could be a name, but isn't read as one.
+  may_have_name: Bool = false,  // Whether a display name or an unread cell could be its name.
   contact_names: List<ContactName> = [],
   mailboxes: List<Text>,  // These and the phones are keys, each listed once.
   phones: List<Text>,
@@ -199,7 +199,7 @@ fn row_of(
     written_name,
     former_names: named.former,
     name: named.name,
-    may_have_name: record.unread_cells.any(text => {
+    may_have_name: named.may_have_name or record.unread_cells.any(text => {
       not naming.is_placeholder(NameCell { part: :full, text }, folded)
     }),
     contact_names: contact_names.of_cells(record.contact_cells, folded),
