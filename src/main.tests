@@ -839,6 +839,33 @@ test "two display names make no sign-up, and a Mrs doesn't hide one" with scenar
   })
 }
 
+test "an opt-out keeps its own heading, in both outputs" with scenarios {
+  customers = """
+    Name,Email,Direct Mail,No Email
+    Ann Lee,ann@x.example,Yes,
+    Bob Ray,bob@x.example,,Yes
+    """
+  with_tool(() => {
+    expect merge_exports([("crm.csv", customers)]) == printed("2 rows, 2 contacts, 0 pairs")
+    expect saved_table("contacts.csv").map(line => [6, 12, 14].map(at => line[at]).join("|"))
+      == ["email_2|direct_mail|no_email", "|Yes|", "||Yes"]
+    expect lines_of("merged/values.csv").filter(line => line.contains("Yes"))
+      == ["1|crm.csv:2|direct_mail|Yes||", "2|crm.csv:3|no_email|Yes||"]
+  })
+}
+
+test "an answer isn't an unreadable value, but other text is" with scenarios {
+  customers = """
+    Name,Email,Direct Mail,No Email,No Phone,Phone
+    Ann Lee,ann@x.example,Yes,,n,ask
+    Bob Ray,bob@x.example,,TRUE,1,
+    """
+  with_tool(() => {
+    expect merge_exports([("crm.csv", customers)])
+      == CommandResult { stdout: "2 rows, 2 contacts, 0 pairs to review, 1 unreadable value\n" }
+  })
+}
+
 table Note  | text: Str {
   blank     | ""
   plain     | "Leeds"
