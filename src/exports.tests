@@ -87,3 +87,26 @@ test "only a whole, given or family name is a name column" {
   other = each("Title", "Middle Name", "Suffix", "Billing Name", "Contact Title", "Customer No")
   expect not parse("x", "Email,{other}").has_name_column
 }
+
+type Qualifier = no | direct | work | contact | address
+type Channel = email | mail | phone | mobile | contact_no
+type Qualifiers = List<Qualifier> where it.size <= 2
+
+const answers: List<Text> = ["yes", "no", "y", "n", "true", "false", "x", "1", "0"]
+
+test "under any mailbox or phone heading, an answer says which question it's to" (
+  before: Qualifiers,
+  channel: Channel,
+  is_capital: [Bool; 5],
+) {
+  heading = (before.map(word => word.name) + [channel.name]).join("_")
+  var answer = ""
+  for at, letter in each(answers).bytes {
+    answer.push(if is_capital[at] { letter.upper_ascii() } else { letter })
+  }
+
+  records =
+    parse("x", "Name,{heading.upper_ascii()}\n, {answer} \n,{answer}.\n,{answer};no").records
+  expect records[0].cells == [Cell { field: :other(heading), text: answer }]
+  expect records[1..].all(record => record.cells[0].field is :email | :phone)
+}
