@@ -93,5 +93,5 @@
 
 ### Output
 - Contacts are in the order of their first rows. Each shows its fullest name, its first two mailboxes and numbers (readable ones first), and its first value for any other column.
-- An export's heading that clashes with one of the list's gets `export_` before it.
+- An export's heading that clashes with one of the list's gets `export_` before it. So a No under Email is shown as `export_email` in contacts.csv, and as `email` in values.csv.
 - The files begin with a byte-order mark, and a cell that a spreadsheet could run as a formula gets a ' before it.

@@ -29,6 +29,10 @@ A mark names its rows by number, so each line of review.csv ends with `check_a` 
 
 Exports are UTF-8, with a header row. Columns are found by headings such as Name, First name, Surname, E-mail 2, Mobile, Contact Number and Contact No, and any others are carried along. List the most trusted export first. The exit code is 2 for bad input, 3 if the folder can't be created, and 1 if Python doesn't answer.
 
+### Opt-outs
+
+Headings such as Direct Mail, No Email and No Phone look like those for a mailbox or a number. Under any such heading, a whole cell of Yes, No, Y, N, True, False, X, 1 or 0, in any case, is an answer. It's carried along under its own heading, such as `no_email`, and isn't unreadable. **Any other text there, such as "Opted out", is read as a mailbox or a number,** so it's counted as unreadable, and loses its heading.
+
 ### Repeat customers
 
 In an order list, a customer's own orders would make their mailbox look shared. Name each such export with `--repeats`, spelled as it's listed:

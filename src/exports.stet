@@ -122,7 +122,7 @@ pub fn parse(label: Str, bytes: [u8]) -> Export {
         .filter(cell => not cell.text.is_empty()),
       former_name: naming.first_release_name(name_cells_of(row.cells, former_columns)),
       unread_cells: unread_columns.map(index => row.cells[index]).filter(could_be_a_name),
-      cells: filled_cells(row.cells, fields),
+      cells: filled_cells(row.cells, fields, sheet.headings),
     }),
     has_name_column: hold_a_name(name_columns),
   }
@@ -156,8 +156,10 @@ fn field_for(heading: Str, index: Size) -> Field {
   is_contact_number = letters.contains("contactnumber") or letters.contains("contactno")
   for qualifier in qualifiers { letters = letters.replace(qualifier, "") }
   if is_contact_number and letters.is_empty() { return :phone }
-  channel(letters) else :other(words.join("_"))
+  channel(letters) else carried_under(words)
 }
+
+fn carried_under(heading_words: [Text]) -> Field { :other(heading_words.join("_")) }
 
 fn find_name_columns(headings: [Text], part_for: fn(Str) -> NamePart?) -> List<NameColumn> {
   var columns = List<NameColumn>()
@@ -223,12 +225,20 @@ fn name_cells_of(texts: [Text], columns: [NameColumn]) -> List<NameCell> {
   cells
 }
 
-fn filled_cells(texts: [Text], fields: [Field]) -> List<Cell> {
+fn filled_cells(texts: [Text], fields: [Field], headings: [Text]) -> List<Cell> {
   claim result.map(cell => cell.text) == texts.filter(text => not text.is_empty())
+  claim every cell in result {
+    if cell.field is :email | :phone { not is_answer(cell.text) }
+  }
 
   var cells = List<Cell>()
   for index, text in texts {
-    if not text.is_empty() { cells.push(Cell { field: fields[index], text }) }
+    if text.is_empty() { continue }
+
+    // A Yes under No Email or Direct Mail means nothing without its heading.
+    is_carried = fields[index] is :email | :phone and is_answer(text)
+    field = if is_carried { carried_under(words_of(headings[index])) } else { fields[index] }
+    cells.push(Cell { field, text })
   }
 
   cells

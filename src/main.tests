@@ -854,6 +854,17 @@ test "an opt-out keeps its own heading, in both outputs" with scenarios {
   })
 }
 
+test "an answer under Email is carried along, and still counts in its row's check" with scenarios {
+  with_tool(() => {
+    write_file("crm.csv", "Name,Email\nAnn Lee,No\nAnn Lee,ann@x.example\n")
+    write_file("marks.csv", "same,row_a,row_b,check_a\nyes,crm.csv:2,crm.csv:3,ke8df71f85cda\n")
+    expect run_command("crm.csv --marks marks.csv --out merged")
+      == printed("2 rows, 1 contact, 0 pairs")
+    expect saved_table("contacts.csv").map(line => [4, 6, 12].map(at => line[at]).join("|"))
+      == ["email|email_2|export_email", "ann@x.example||No"]
+  })
+}
+
 test "an answer isn't an unreadable value, but other text is" with scenarios {
   customers = """
     Name,Email,Direct Mail,No Email,No Phone,Phone
