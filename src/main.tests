@@ -877,6 +877,20 @@ test "an answer isn't an unreadable value, but other text is" with scenarios {
   })
 }
 
+test "colleagues go by their own names, and not their payer's" with scenarios {
+  books = """
+    Billing First Name,Billing Last Name,Contact First Name,Contact Last Name,Email
+    Pat,Fox,Ann,Lee,info@acme.example
+    Pat,Fox,Bob,Ray,info@acme.example
+    Pat,Fox,,,pat@fox.example
+    Pat,Fox,,,pat@fox.example
+    """
+  with_tool(() => {
+    expect merge_exports([("books.csv", books)]) == printed("4 rows, 3 contacts, 1 pair")
+    expect merged_names() == ["Ann Lee", "Bob Ray", "Pat Fox"]
+  })
+}
+
 table Note  | text: Str {
   blank     | ""
   plain     | "Leeds"
