@@ -111,6 +111,42 @@ test "the leftmost filled column of a part counts" {
   expect name_in("Billing First Name,First Name\n,Cy") == "Cy"
 }
 
+table Owner | prefix: Str {
+  nobody    | ""
+  contact   | "CONTACT_"
+  customer  | "Customer "
+  client    | "Client"
+  billing   | "Billing "
+}
+
+type Part = first | middle | surname
+type Filling = name | blank | placeholder
+
+data PartColumn { owner: Owner, part: Part, filling: Filling }
+type PartColumns = List<PartColumn> where it.size <= 12
+
+test "each part of a name is the contact's if that's filled, and otherwise the leftmost" (
+  drawn: PartColumns,
+) {
+  columns = drawn + Part.all.map(part => PartColumn { owner: :nobody, part, filling: :name })
+  var header = List<Text>(), cells = List<Text>(), best = Map<Part, Text>(), settled = Set<Part>()
+  for index, PartColumn { owner, part, filling } in columns {
+    header.push("{owner.prefix}{part.name}")
+    cells.push(match filling {
+      :name => "Word{index}"
+      :blank => ""
+      :placeholder => "n/a"
+    })
+
+    if filling is not :name or settled.has(part) { continue }
+    if owner is :contact { settled.add(part) }
+    if owner is :contact or not best.has(part) { best[part] = cells[index] }
+  }
+
+  expect name_in("{header.join(",")}\n{cells.join(",")}")
+    == Part.all.map(part => best[part]).join(" ")
+}
+
 test "Null may be a family name, and N.A. initials" {
   expect name_in(each("First,Last\nAnn,Null", "First name,Name\nAnn,Null")) == "Ann Null"
   expect name_in("First,Last\nN.A.,Lee") == "N.A. Lee"
