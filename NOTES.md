@@ -25,7 +25,7 @@
 
 ### Choosing a row's name
 - A cell with only "Unknown", "n/a", "None", "NULL", "No name", punctuation or an address counts as blank. But "Null", spelled so, is kept as a family name, and "N.A." as initials. A row that has no other name shows the first such cell, and is compared only by its title and generation.
-- Its whole name is its Contact Name or Contact Person (the leftmost), if filled, and otherwise the leftmost filled whole-name column. Of several columns for one part, too, the leftmost filled one counts.
+- Its whole name is its Contact Name or Contact Person (the leftmost), if filled, and otherwise the leftmost filled whole-name column. Of several columns for a given, middle or family name, a filled one with Contact in front comes first, and otherwise the leftmost filled one counts. Each part is chosen by itself, so a blank Contact Last Name falls back on Billing Last Name.
 - Among a bare Contact, Customer and Client, the choice is made for each row, so a blank Contact falls back on Customer, even if that's a number. All but the best of these columns are still carried along.
 - If its given and family names are both filled, its name is put together from its parts. But the whole name is kept if it begins with that given name and ends with that family name, read as names are for comparison, and has any Mrs or Jr that's in their cells. "Smith Jr, John" is kept too.
 - A whole name that gives way, and ends with that family name, lends the parts its man's or woman's title and its generation, each where they have none. They're shown in their usual spelling, such as Mrs and Jr. "Mr & Mrs Smith" lends no title.

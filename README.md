@@ -70,7 +70,7 @@ Case, spaces, line breaks, underscores and hyphens in a heading don't matter. **
 | Title | Title, Prefix, Name Prefix, Salutation |
 | Suffix | Suffix, Name Suffix |
 
-A heading for a given, middle or family name may have Contact, Customer, Client or Billing in front. A bare Contact, Customer or Client, preferred in that order, is the whole name only in an export with no other whole, given or family name column.
+A heading for a given, middle or family name may have Contact, Customer, Client or Billing in front. Of several for one part, a filled one with Contact in front comes first, and otherwise the leftmost. A bare Contact, Customer or Client, preferred in that order, is the whole name only in an export with no other whole, given or family name column.
 
 A whole name may be a firm's, so it gives way to given and family names that it doesn't begin and end with. If it ends with the family name, its Mr, Mrs or Jr still counts. A middle name is added to a name that has none, and rows whose Contact Names conflict are never merged, whichever name is shown. NOTES.md has the rules.
 

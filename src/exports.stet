@@ -86,7 +86,7 @@ fn is_answer(text: Str) -> Bool {
 }
 
 // Where a part of each row's name is found.
-type NameColumn { index: Size, part: NamePart }
+type NameColumn { index: Size, part: NamePart, is_contacts: Bool = false }
 
 // `label` stands for the file in each row's source.
 pub fn parse(label: Str, bytes: [u8]) -> Export {
@@ -164,8 +164,9 @@ fn carried_under(heading_words: [Text]) -> Field { :other(heading_words.join("_"
 fn find_name_columns(headings: [Text], part_for: fn(Str) -> NamePart?) -> List<NameColumn> {
   var columns = List<NameColumn>()
   for index, heading in headings {
-    part = part_for(letters_of(heading)) else continue
-    columns.push(NameColumn { index, part })
+    letters = letters_of(heading)
+    part = part_for(letters) else continue
+    columns.push(NameColumn { index, part, is_contacts: letters.starts_with("contact") })
   }
 
   columns
@@ -219,7 +220,7 @@ fn name_cells_of(texts: [Text], columns: [NameColumn]) -> List<NameCell> {
 
     // A Title column holds "Mrs" in one export, and "Head of Sales" in another.
     if part is :prefix and not names.is_title(text.trim_suffix(".").lower_ascii()) { continue }
-    cells.push(NameCell { part, text })
+    cells.push(NameCell { part, text, is_contacts: column.is_contacts })
   }
 
   cells

@@ -102,6 +102,8 @@ test "a mark from an earlier release still applies, under the name that it gave 
     ("Title,Name,Email\nMr,,Pat Lee <lees@home.example>", "Pat Lee"),
     ("Title,Name,Suffix\nMs,M.S. Patel,Jr", "M.S. Patel Jr"),
     ("Contact Name,Name\nMrs,Sue Ray", "Mrs"),
+    ("Billing First,Billing Last,Contact First,Contact Last\nPat,Fox,Ann,Lee", "Pat Fox"),
+    ("Name,Billing First,Last,Contact First\nMr P. Fox,Pat,Fox,Ann", "Mr Pat Fox"),
     ("Name,Email\nn/a,Sue Ray <a@x.com>; SUE RAY <b@x.com>", "n/a"),
     ("Name,Email\nMrs,Eve Fox <foxes@home.example>", "Mrs"),
   )

@@ -9,7 +9,11 @@ import ./titles
 pub type NamePart = prefix | contact | full | given | middle | family | suffix
 
 // A filled cell of a name column. A row's are in the order of their columns.
-pub data NameCell { part: NamePart, text: Text }
+pub data NameCell {
+  part: NamePart,
+  text: Text,
+  is_contacts: Bool = false,  // Whether its heading has Contact in front.
+}
 
 // A row's leftmost cell for each part.
 type NameParts = Map<NamePart, Text>
@@ -49,7 +53,7 @@ pub fn Draft.of(cells: [NameCell], folded: Map<Text, Text>) -> Draft {
   if not basic.is_empty() { older.push(basic) }
   if real_cells.size < cells.size { older.push(second_release_name(cells, folded)) }
 
-  used = without_lone_titles(real_cells, folded)
+  used = without_lone_titles(preferring_contacts(real_cells), folded)
   bare_cells = used.filter(cell => cell.part is not :prefix | :suffix)
   Draft {
     written: if used == real_cells { previous } else { spell(leftmost(used), folded) },
@@ -61,6 +65,13 @@ pub fn Draft.of(cells: [NameCell], folded: Map<Text, Text>) -> Draft {
 
 fn spell(parts: NameParts, folded: Map<Text, Text>) -> Text {
   filled_out(basic_name(parts, folded), parts, folded)
+}
+
+// A Billing First Name may be a payer's, whom several contacts share.
+fn preferring_contacts(cells: [NameCell]) -> List<NameCell> {
+  cells.filter(cell => {
+    cell.is_contacts or not cells.any(other => other.is_contacts and other.part == cell.part)
+  })
 }
 
 // A whole name of just Mrs mustn't hide a name in another cell. `titles.add_to` puts it back.
