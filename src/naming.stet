@@ -50,7 +50,7 @@ pub fn Draft.of(cells: [NameCell], folded: Map<Text, Text>) -> Draft {
   previous = filled_out(basic, parts, folded)
 
   var older = List<Text>()
-  if not basic.is_empty() { older.push(basic) }
+  if basic != previous { older.push(basic) }
   if real_cells.size < cells.size { older.push(second_release_name(cells, folded)) }
 
   used = without_lone_titles(preferring_contacts(real_cells), folded)

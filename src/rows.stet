@@ -18,7 +18,7 @@ pub data Row {
   written_name: Text,
   former_names: List<Text> = [],  // Any other `written_name` that an earlier release gave it.
   name: Name,
-  may_have_name: Bool = false,  // Whether a display name or an unread cell could be its name.
+  may_have_name: Bool = false,  // This keeps a row with no name from being a sign-up.
   contact_names: List<ContactName> = [],
   mailboxes: List<Text>,  // These and the phones are keys, each listed once.
   phones: List<Text>,
@@ -52,7 +52,7 @@ pub fn Row.compare_names(self, other: Row) -> Agreement {
   names.compare(@name, other.name)
 }
 
-// Returns a row for each record, in the same order. Python is called three times for the whole
+// Returns a row for each record, in the same order. Python is called four times for the whole
 // list.
 pub fn prepare(records: [Record], country: CountryCode?) -> List<Row> {
   claim if succeeds { result.size == records.size }
@@ -69,10 +69,26 @@ pub fn prepare(records: [Record], country: CountryCode?) -> List<Row> {
   for draft in drafts { spelled.extend([draft.written, draft.bare]) }
   fold(edit folded, spelled)
 
-  List.filled_by(
+  var rows = List.filled_by(
     records.size,
     index => row_of(records[index], drafts[index], folded, headers, country),
   )
+
+  // Only a would-be sign-up's unread cells matter, and an export's notes take long to fold.
+  var unread = Set<Text>()
+  for index, row in rows {
+    if row.is_sign_up() { unread.extend(records[index].unread_cells) }
+  }
+
+  fold(edit folded, unread)
+  for index, edit row in rows {
+    if not row.is_sign_up() { continue }
+    row.may_have_name = records[index].unread_cells.any(text => {
+      not naming.is_placeholder(NameCell { part: :full, text }, folded)
+    })
+  }
+
+  rows
 }
 
 // Whether the row has all that's in the record, and nothing else but its chosen name. That choice
@@ -116,14 +132,10 @@ spec fn pieces_of(cell: Cell) -> List<Text> {
   }
 }
 
-// Each text that is or may be a name, or a part of one.
+// The name cells and the display names.
 fn texts_to_fold(records: [Record], headers: Map<Text, Header>) -> Set<Text> {
   var texts = Set<Text>()
-  for record in records {
-    texts.extend(naming.texts_to_fold(record.name_cells))
-    texts.extend(record.unread_cells)
-  }
-
+  for record in records { texts.extend(naming.texts_to_fold(record.name_cells)) }
   for _, header in headers {
     texts.extend(header.addresses.map(mailboxes.display_name_of))
   }
@@ -199,9 +211,7 @@ fn row_of(
     written_name,
     former_names: named.former,
     name: named.name,
-    may_have_name: named.may_have_name or record.unread_cells.any(text => {
-      not naming.is_placeholder(NameCell { part: :full, text }, folded)
-    }),
+    may_have_name: named.may_have_name,
     contact_names: contact_names.of_cells(record.contact_cells, folded),
     mailboxes: keys_of(values, :email),
     phones: keys_of(values, :phone),
