@@ -1,5 +1,9 @@
 # Notes
 
+## Open questions
+- **Should a row that may have a name stay out when a sign-up that's marked as the same person is placed?** It goes along, as any nameless row does, since the ticket only says that it isn't a sign-up itself. So Sue Ray under Attendee can still reach Bob Ray's contact, through a `same` mark with a bare address.
+- **Should "Mr Null" be a sign-up?** He is, since Null alone has no words as it's compared, and so he can join someone else on a mailbox alone. For the same reason, a display name replaces a lone Null.
+
 ## Rules that must always hold
 1. Every input row belongs to exactly one output contact.
 2. Two rows marked as different people never end up together, even through a third row.

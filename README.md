@@ -106,13 +106,13 @@ These hold for any exports and marks, whatever Python returns, in every run that
 
 **Merging**
 
-These rules are about the names that the program reads from each row, and reading them is only tested. **If a row's name is missed, it can be taken for a sign-up, and join someone else on a mailbox alone.** That happens to a name under a heading that isn't listed above, and to some display names. REVIEWS.md has examples.
+These rules are about the names that the program reads from each row, and reading them is only tested. **If a row's name is missed, it can be taken for a sign-up, and join someone else on a mailbox alone.** That can still happen if the guess under Sign-ups misses it, if it's written as a comment, as in `rays@home.example (Sue Ray)`, or if it's just the family name Null.
 
 - Every row is in exactly one contact.
 - Two rows marked as the same person are in one contact. Two marked as different people never are, even through other rows. The merge itself refuses a run just when a chain of `same` marks links two rows that are marked as different.
-- In a contact with no `same` mark, no two rows have names that conflict, or Contact Names that do, however they were chained. Any other contact has only the conflicts that its `same` marks alone put together, with words, titles and generations each judged separately, and Contact Names apart from names. It's proved that Mr conflicts with Mrs, and Jr with Sr, once they're read. Which other names conflict is only tested.
+- In a contact with no `same` mark, no two rows have names that conflict, or Contact Names that do, however they were chained. Any other contact has only the conflicts that its `same` marks alone put together, with words, titles and generations each judged separately, and Contact Names apart from names. It's proved that Mr conflicts with Mrs, and Jr with Sr, once they're read. Finding them in a row's cells, and which other names conflict, are only tested.
 - Mailboxes alone never put two names together, even through a sign-up or a repeat. Any two named rows of a contact are connected by a chain of its rows, in which each step is a `same` mark, or shares two of these three: a name, a mailbox and a phone number. "John Smith Jr" and "John Smith" are two names here, and a missing name is never a shared one.
-- A row with no name is connected to the rest of its contact in the same way, except that a mailbox is enough for a step to or from a sign-up.
+- A row with no name is connected to the rest of its contact in the same way, except that a mailbox is enough for a step to or from a sign-up. A row that's been found to have a possible name is never a sign-up. Finding that, from its display names and unlisted columns, is only tested.
 - A row that's known by one word is the only row with a name in its contact, unless it shares a phone number or a `same` mark with another row of its contact. Setting titles aside, and which scripts are exempt, are only tested.
 - Placing sign-ups parts no rows, and moves none if there are no sign-ups. It only adds a nameless contact to a named one, and only if a mailbox of one of its sign-ups belonged to the named one before any was placed. That every sign-up which can be placed is, their order, and the choice among several mailboxes, are only tested.
 - The list of matches is sorted strongest first. That the joins and review.csv follow that order is only tested.
@@ -125,7 +125,7 @@ These rules are about the names that the program reads from each row, and readin
 
 ## What's only tested
 
-- **Before the proofs start:** guessing a file's separator, the numbers and labels in sources such as `crm.csv:2`, what each heading means, and that splitting a cell loses only spaces and separators.
+- **Before the proofs start:** guessing a file's separator, the numbers and labels in sources such as `crm.csv:2`, what each heading means, which heading an answer is carried under, and that splitting a cell loses only spaces and separators.
 - **That a row's check changes with its filled cells,** and not with the options, the separator or other rows. It's a 48-bit hash, so a change could go unnoticed by a chance of about one in 10^14.
 - **What rows are compared by:** choosing and preparing each row's name and Contact Names, finding their titles and generations, and turning its mailboxes and numbers into the forms that are matched. The proofs about merging take those as given.
 - **That good input is accepted, and true matches are joined.** A program that refused every file, or merged nothing, would meet the proofs. The points, the order of the joins, holding back a contact that matches two people, and the choice of doubtful pairs are tested too.
@@ -134,4 +134,4 @@ These rules are about the names that the program reads from each row, and readin
 - **That the next run accepts a review file, and finds the same marks in it.** What's written and what's made of a `yes` are each proved, but not the two together.
 - **Saving,** which is tested against kills, power cuts and a second run at the same time.
 
-A script checks 66,000 generated rows against their known owners, another merges two lists of 50,000 orders, and a third places 70,000 sign-ups. 330,000 rows took under a minute and about 670 MB, and one customer's 50,000 orders took about a second.
+A script checks 66,000 generated rows against their known owners, another merges two lists of 50,000 orders, and a third places 70,000 sign-ups. 330,000 rows took under a minute and about 770 MB, and one customer's 50,000 orders took about a second.

@@ -1,5 +1,7 @@
 # Reviews
 
+Of the bugs below, the second review's 4, 5 and 6 are still open, and its 2 is now a limit that README.md gives. The others are fixed, except that text other than a yes or no under a heading such as Mail Address is still read as a mailbox.
+
 ## 2027-01-06, at b61701b (after sign-ups)
 
 **Tried,** with the built program: about 60 small lists with display names, titles, placeholders, unlisted headings and marks, including files that are cut short, linked, given twice, or the program's own contacts.csv. 400 random lists with marks and repeats agreed with the previous release plus a separate model of the ticket, and each one that wasn't refused gave the same files again from its own review.csv. 200,000 rows took 12 s, and 200,000 sign-ups with one mailbox took 1 s. Nothing panicked.
