@@ -1,9 +1,5 @@
 # Notes
 
-## Open questions
-- **Should a row that may have a name stay out when a sign-up that's marked as the same person is placed?** It goes along, as any nameless row does, since the ticket only says that it isn't a sign-up itself. So Sue Ray under Attendee can still reach Bob Ray's contact, through a `same` mark with a bare address.
-- **Should "Mr Null" be a sign-up?** He is, since Null alone has no words as it's compared, and so he can join someone else on a mailbox alone. For the same reason, a display name replaces a lone Null.
-
 ## Rules that must always hold
 1. Every input row belongs to exactly one output contact.
 2. Two rows marked as different people never end up together, even through a third row.
@@ -28,7 +24,7 @@
 - The run is refused if an export isn't UTF-8, has broken quotes, ends its lines with a lone CR, has a row longer than its header, has no name, email or phone column, or is listed twice.
 
 ### Choosing a row's name
-- A cell with only "Unknown", "n/a", "None", "NULL", "No name", punctuation or an address counts as blank. But "Null", spelled so, is kept as a family name, and "N.A." as initials. A row that has no other name shows the first such cell, and is compared only by its title and generation.
+- A cell with only "Unknown", "n/a", "None", "NULL", "No name", punctuation or an address counts as blank. But beside a given name, "Null", spelled so, is kept as a family name, and beside a family name, "N.A." is kept as initials. A row that has no other name shows the first such cell, and is compared only by its title and generation.
 - Its whole name is its Contact Name or Contact Person (the leftmost), if filled, and otherwise the leftmost filled whole-name column. Of several columns for a given, middle or family name, a filled one with Contact in front comes first, and otherwise the leftmost filled one counts. Each part is chosen by itself, so a blank Contact Last Name falls back on Billing Last Name.
 - Among a bare Contact, Customer and Client, the choice is made for each row, so a blank Contact falls back on Customer, even if that's a number. All but the best of these columns are still carried along.
 - If its given and family names are both filled, its name is put together from its parts. But the whole name is kept if it begins with that given name and ends with that family name, read as names are for comparison, and has any Mrs or Jr that's in their cells. "Smith Jr, John" is kept too.
@@ -89,7 +85,7 @@
 - A row may have a name, and so isn't a sign-up, if it has a cell with a letter and no digit under an unlisted heading, and either that heading contains "name" or the export has no name column. A cell that would count as blank under Name doesn't count, "Mr Unknown" included, and nor does an answer such as Yes. Letters and digits may be of any script.
 - Such a row still has no name, so it's scored as any nameless row is, and gives no mailbox an owner.
 - A mailbox belongs to a contact if that's the only contact with a name that has it, even on a row with no name. That's judged once, after the marks, repeats and matches, so a sign-up that's placed doesn't give its other mailboxes an owner.
-- Sign-ups are then placed in row order, whatever the points. Each brings along the contact that `same` marks have put it in.
+- Sign-ups are then placed in row order, whatever the points. Each brings along the contact that `same` marks have put it in, even a row there that may have a name.
 - A sign-up whose mailboxes belong to different contacts joins the first that can take it, in the order that the row lists them, and never both.
 - Two sign-ups that are marked as one person both go where the first is placed. Their customers stay apart, even if they have the same name, until a `same` mark joins them.
 - A `different` mark or a new conflict, such as "Mr Unknown" with Mrs Lee, bars this as it does any join (rules 2, 4 and 9). The sign-up's next mailbox is then tried. Of two sign-ups that bar each other, the earlier is placed.
