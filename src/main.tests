@@ -3,45 +3,18 @@ import csv
 import server/scenarios {
   CommandResult, check_all_or_nothing, check_concurrent, read_file, run_command, write_file,
 }
+import ./command {
+  crm, merge_exports, names_by_contact, no_name_column, printed, refused, rows_by_contact,
+  saved_lines, saved_table, with_tool,
+}
 import ./headers { Headers }
 import ./helpers { Sample }
-
-const crm = """
-  Name,Email,Phone
-  José García,jose@x.com,020 7946 0001
-  Ann Lee,lees@x.com,
-  Bob Lee,lees@x.com,
-  """
-
-const shop = """
-  First name;Last name;E-mail;Mobile;City
-  JOSE;GARCIA;jose@;+44 20 7946 0001;Leeds
-  Ann;Lee;Lees@X.com;;York
-  """
-
-fn with_tool(scene: fn()) {
-  scenarios.run(main, autostart: false, files: [("crm.csv", crm), ("in/shop.csv", shop)], scene)
-}
-
-fn lines_of(path: Str) -> List<Text> {
-  text = read_file(path) else panic("{path} wasn't written")
-  csv.rows(text, ',').map(cells => cells.join("|"))
-}
-
-fn rows_by_contact(folder: Str) -> List<Text> {
-  lines_of("{folder}/contacts.csv")[1..]
-    .filter_map(line => line.split('|').get(1).map(it => "{it}"))
-}
-
-fn refused(message: Str) -> CommandResult {
-  CommandResult { exit_code: 2, stderr: "merge-contacts: {message}\n" }
-}
 
 test "two exports are merged" with scenarios {
   with_tool(() => {
     expect run_command("crm.csv in/shop.csv --out a --country-code 44")
       == CommandResult { stdout: "5 rows, 3 contacts, 1 pair to review, 1 unreadable value\n" }
-    expect lines_of("a/contacts.csv")[..2] == [
+    expect saved_lines("a/contacts.csv")[..2] == [
       "contact|rows|name|name_source|email|email_source|email_2|email_2_source|phone|phone_source|"
         + "phone_2|phone_2_source|first_name|first_name_source|last_name|last_name_source|"
         + "city|city_source",
@@ -49,7 +22,7 @@ test "two exports are merged" with scenarios {
         + "020 7946 0001|crm.csv:2|||JOSE|shop.csv:2|GARCIA|shop.csv:2|Leeds|shop.csv:2",
     ]
     expect rows_by_contact("a") == ["crm.csv:2; shop.csv:2", "crm.csv:3; shop.csv:3", "crm.csv:4"]
-    expect lines_of("a/review.csv")[1..] == [
+    expect saved_lines("a/review.csv")[1..] == [
       "||crm.csv:3|crm.csv:4|Ann Lee|Bob Lee|2|3|45|the names conflict|"
         + "different names; mailbox lees@x.com (on 3 rows)|k60aed062622d|ke697a1950484",
     ]
@@ -159,21 +132,6 @@ test "of two runs into one folder, only one writes it" with scenarios {
   with_tool(() => check_concurrent("crm.csv -o a", "in/shop.csv -o a", busy: ["can't create a"]))
 }
 
-// Merges the exports into the folder `merged`.
-fn merge_exports(files: [(Str, Str)]) -> CommandResult {
-  for (name, text) in files { write_file(name, text) }
-  run_command("{files.map(file => file.0).join(" ")} --out merged")
-}
-
-fn printed(counts: Str) -> CommandResult {
-  CommandResult { stdout: "{counts} to review, 0 unreadable values\n" }
-}
-
-fn merged_names() -> List<Text> {
-  text = read_file("merged/contacts.csv") else panic("the list wasn't written")
-  csv.rows(text, ',')[1..].map(cells => cells[2])
-}
-
 test "a firm's name doesn't hide the given and family names beside it" with scenarios {
   books = """
     Name,First Name,Last Name,Email
@@ -182,8 +140,8 @@ test "a firm's name doesn't hide the given and family names beside it" with scen
     """
   with_tool(() => {
     expect merge_exports([("books.csv", books)]) == printed("2 rows, 2 contacts, 1 pair")
-    expect merged_names() == ["Ann Lee", "Bob Ray"]
-    expect lines_of("merged/values.csv").has("2|books.csv:3|name|Acme Ltd||")
+    expect names_by_contact("merged") == ["Ann Lee", "Bob Ray"]
+    expect saved_lines("merged/values.csv").has("2|books.csv:3|name|Acme Ltd||")
   })
 }
 
@@ -197,7 +155,7 @@ test "a firm's name doesn't hide the Contact Name beside it" with scenarios {
   with_tool(() => {
     expect merge_exports([("books.csv", books), ("crm.csv", people)])
       == printed("4 rows, 2 contacts, 1 pair")
-    expect merged_names() == ["Ann Lee", "Bob Ray"]
+    expect names_by_contact("merged") == ["Ann Lee", "Bob Ray"]
   })
 }
 
@@ -210,7 +168,7 @@ test "a whole name that agrees with its parts keeps its Jr or Sr" with scenarios
     """
   with_tool(() => {
     expect merge_exports([("crm.csv", smiths)]) == printed("3 rows, 2 contacts, 1 pair")
-    expect merged_names() == ["John Smith Jr", "John Smith Sr"]
+    expect names_by_contact("merged") == ["John Smith Jr", "John Smith Sr"]
   })
 }
 
@@ -222,7 +180,7 @@ test "colleagues are told apart by a bare Contact or Customer column" with scena
     """
   with_tool(() => {
     expect merge_exports([("calls.csv", calls)]) == printed("2 rows, 2 contacts, 1 pair")
-    expect merged_names() == ["Ann Lee", "Bob Ray"]
+    expect names_by_contact("merged") == ["Ann Lee", "Bob Ray"]
   })
 }
 
@@ -233,11 +191,9 @@ test "a household is told apart by Contact First Name, or by First name and Name
       ("fair.csv", "Contact First Name,Contact Last Name,Email\n{lees}"),
       ("shop.csv", "First name,Name,Email\n{lees}"),
     ]) == printed("4 rows, 2 contacts, 1 pair")
-    expect merged_names() == ["Ann Lee", "Bob Lee"]
+    expect names_by_contact("merged") == ["Ann Lee", "Bob Lee"]
   })
 }
-
-fn no_name_column(export: Str) -> Text { "merge-contacts: {export}: no name column was found\n" }
 
 test "an export with no name column is reported, and still merged" with scenarios {
   event = "Attendee,Email\nAnn Lee,ann@lee.example\nBob Ray,bob@ray.example\n"
@@ -274,7 +230,7 @@ test "under any heading, names are compared or the run says they aren't" (headin
     """
   with_tool(() => {
     run = merge_exports([("x.csv", export)])
-    is_compared = merged_names() == ["Ann Lee", "Bob Ray"]
+    is_compared = names_by_contact("merged") == ["Ann Lee", "Bob Ray"]
     expect run.exit_code == 0
     expect run.stderr == if is_compared { "" } else { no_name_column("x.csv") }
   })
@@ -353,7 +309,7 @@ test "a placeholder doesn't hide the name that the row has elsewhere" with scena
     """
   with_tool(() => {
     expect merge_exports([("calls.csv", calls)]) == printed("2 rows, 2 contacts, 1 pair")
-    expect merged_names() == ["Ann Lee", "Bob Ray"]
+    expect names_by_contact("merged") == ["Ann Lee", "Bob Ray"]
   })
 }
 
@@ -362,7 +318,7 @@ test "a database's NULL doesn't become part of a name" with scenarios {
   with_tool(() => {
     expect merge_exports([("a.csv", dump), ("b.csv", "Name,Email\nAnn Lee,ann@lee.example")])
       == printed("2 rows, 1 contact, 0 pairs")
-    expect merged_names() == ["Ann Lee"]
+    expect names_by_contact("merged") == ["Ann Lee"]
   })
 }
 
@@ -420,7 +376,7 @@ test "a Jr or Sr counts, though its whole name gives way to the parts" with scen
     """
   with_tool(() => {
     expect merge_exports([("crm.csv", people)]) == printed("4 rows, 3 contacts, 1 pair")
-    expect merged_names() == ["John Smith Jr", "John Smith Sr", "Ann Lee"]
+    expect names_by_contact("merged") == ["John Smith Jr", "John Smith Sr", "Ann Lee"]
   })
 }
 
@@ -435,7 +391,7 @@ test "a middle name counts beside a whole name" with scenarios {
   with_tool(() => {
     expect merge_exports([("crm.csv", rays), ("fair.csv", fair)])
       == printed("3 rows, 2 contacts, 1 pair")
-    expect merged_names() == ["Tom Adam Ray", "Tom Brian Ray"]
+    expect names_by_contact("merged") == ["Tom Adam Ray", "Tom Brian Ray"]
   })
 }
 
@@ -448,8 +404,8 @@ test "Contact Names tell two people apart, though a firm's name is chosen" with 
     """
   with_tool(() => {
     expect merge_exports([("books.csv", books)]) == printed("3 rows, 2 contacts, 1 pair")
-    expect merged_names() == ["Acme Ltd", "Acme Ltd"]
-    expect saved_table("review.csv")[1][8..11] == [
+    expect names_by_contact("merged") == ["Acme Ltd", "Acme Ltd"]
+    expect saved_table("merged/review.csv")[1][8..11] == [
       "45",
       "the names conflict",
       "different names (Contact Names Ann Lee and Bob Ray); mailbox info@acme.example (on 3 rows)",
@@ -471,8 +427,8 @@ test "one word takes both a mailbox and a number to merge" with scenarios {
     """
   with_tool(() => {
     expect merge_exports([("club.csv", club)]) == printed("8 rows, 6 contacts, 2 pairs")
-    expect merged_names() == ["Lee", "Lee", "Acme", "Acme", "Ray", "王伟"]
-    for line in saved_table("review.csv")[1..] {
+    expect names_by_contact("merged") == ["Lee", "Lee", "Acme", "Acme", "Ray", "王伟"]
+    for line in saved_table("merged/review.csv")[1..] {
       expect line[8..10] == ["95", "not enough evidence"]
     }
   })
@@ -489,7 +445,7 @@ test "two rows that have joined, and match two people equally, join neither" wit
   with_tool(() => {
     expect merge_exports([("crm.csv", smiths)]) == printed("4 rows, 3 contacts, 2 pairs")
     expect rows_by_contact("merged") == ["crm.csv:2", "crm.csv:3", "crm.csv:4; crm.csv:5"]
-    for line in saved_table("review.csv")[1..] {
+    for line in saved_table("merged/review.csv")[1..] {
       expect line[9] == "a row matches someone else at least as well"
     }
   })
@@ -510,8 +466,8 @@ test "a same mark joins two rows whatever their names, in this run and the next"
     expect run_command("crm.csv --marks marks.csv -o a") == printed("3 rows, 2 contacts, 1 pair")
     expect run_command("crm.csv --marks a/review.csv -o b") == printed("3 rows, 2 contacts, 1 pair")
     expect rows_by_contact("b") == ["crm.csv:2; crm.csv:4", "crm.csv:3"]
-    expect lines_of("b/review.csv")[0].starts_with("different|same|row_a|")
-    expect lines_of("b/review.csv")[2]
+    expect saved_lines("b/review.csv")[0].starts_with("different|same|row_a|")
+    expect saved_lines("b/review.csv")[2]
       .starts_with("|yes|crm.csv:2|crm.csv:4|José García|Bob Lee|1|1||marked as the same person||k")
   })
 }
@@ -585,7 +541,7 @@ test "a customer's orders count as one row, and are all still listed" with scena
     expect run_command("crm.csv {path} --repeats {path} -o merged")
       == printed("11 rows, 5 contacts, 2 pairs")
     expect rows_by_contact("merged")[0].split_text("; ").size == 7
-    expect saved_table("values.csv").count(line => line[2] == "order") == 10
+    expect saved_table("merged/values.csv").count(line => line[2] == "order") == 10
   })
 }
 
@@ -618,7 +574,7 @@ test "once Robert is marked as Bob, their other rows join, but R. goes to review
     }
 
     expect rows_by_contact("merged")[1] == "crm.csv:4"
-    expect lines_of("merged/review.csv")[1].contains("mailbox lee@acme.example (on 4 rows)")
+    expect saved_lines("merged/review.csv")[1].contains("mailbox lee@acme.example (on 4 rows)")
   })
 }
 
@@ -645,7 +601,7 @@ test "a sign-up joins the only named customer who has its mailbox" with scenario
     expect merge_exports([("crm.csv", customers), ("news.csv", news)])
       == printed("6 rows, 4 contacts, 1 pair")
     expect rows_by_contact("merged")[..2] == ["crm.csv:2; news.csv:2", "crm.csv:3; news.csv:3"]
-    expect merged_names() == ["Ann Lee", "Ray", "", ""]
+    expect names_by_contact("merged") == ["Ann Lee", "Ray", "", ""]
   })
 }
 
@@ -745,7 +701,7 @@ test "a name under an unlisted heading keeps its row from being a sign-up" with 
     }
 
     expect rows_by_contact("merged") == ["crm.csv:2", "crm.csv:3; event.csv:3", "event.csv:2"]
-    expect merged_names() == ["Bob Ray", "Ann Lee", ""]
+    expect names_by_contact("merged") == ["Bob Ray", "Ann Lee", ""]
   })
 }
 
@@ -782,7 +738,7 @@ test "a title in its own column counts beside a display name, no name or initial
     """
   with_tool(() => {
     expect merge_exports([("crm.csv", customers)]) == printed("8 rows, 7 contacts, 3 pairs")
-    expect merged_names() == [
+    expect names_by_contact("merged") == [
       "Mr Pat Lee", "Mrs Pat Lee", "", "Mrs Ann Ray", "Ms M.S. Patel", "Mr M.S. Patel",
       "Mrs Sue Fox",
     ]
@@ -803,7 +759,7 @@ test "so does a generation" with scenarios {
     """
   with_tool(() => {
     expect merge_exports([("crm.csv", customers)]) == printed("8 rows, 7 contacts, 3 pairs")
-    expect merged_names() == [
+    expect names_by_contact("merged") == [
       "John Lee Jr", "John Lee Sr", "Unknown", "Tom Ray Sr", "J.R. Fox Jr", "J.R. Fox Sr",
       "Al Kim Jr",
     ]
@@ -821,7 +777,7 @@ test "display names are compared as names, and Unknown is passed over" with scen
     """
   with_tool(() => {
     expect merge_exports([("crm.csv", customers)]) == printed("5 rows, 3 contacts, 3 pairs")
-    expect merged_names() == ["Bob Ray", "Sue Ray", "Al Ray"]
+    expect names_by_contact("merged") == ["Bob Ray", "Sue Ray", "Al Ray"]
   })
 }
 
@@ -835,7 +791,7 @@ test "two display names make no sign-up, and a Mrs doesn't hide one" with scenar
     """
   with_tool(() => {
     expect merge_exports([("crm.csv", customers)]) == printed("4 rows, 4 contacts, 2 pairs")
-    expect merged_names() == ["Ann Lee", "", "Tom Fox", "Mrs Eve Fox"]
+    expect names_by_contact("merged") == ["Ann Lee", "", "Tom Fox", "Mrs Eve Fox"]
   })
 }
 
@@ -847,9 +803,9 @@ test "an opt-out keeps its own heading, in both outputs" with scenarios {
     """
   with_tool(() => {
     expect merge_exports([("crm.csv", customers)]) == printed("2 rows, 2 contacts, 0 pairs")
-    expect saved_table("contacts.csv").map(line => [6, 12, 14].map(at => line[at]).join("|"))
+    expect saved_table("merged/contacts.csv").map(line => [6, 12, 14].map(at => line[at]).join("|"))
       == ["email_2|direct_mail|no_email", "|Yes|", "||Yes"]
-    expect lines_of("merged/values.csv").filter(line => line.contains("Yes"))
+    expect saved_lines("merged/values.csv").filter(line => line.contains("Yes"))
       == ["1|crm.csv:2|direct_mail|Yes||", "2|crm.csv:3|no_email|Yes||"]
   })
 }
@@ -860,7 +816,7 @@ test "an answer under Email is carried along, and still counts in its row's chec
     write_file("marks.csv", "same,row_a,row_b,check_a\nyes,crm.csv:2,crm.csv:3,ke8df71f85cda\n")
     expect run_command("crm.csv --marks marks.csv --out merged")
       == printed("2 rows, 1 contact, 0 pairs")
-    expect saved_table("contacts.csv").map(line => [4, 6, 12].map(at => line[at]).join("|"))
+    expect saved_table("merged/contacts.csv").map(line => [4, 6, 12].map(at => line[at]).join("|"))
       == ["email|email_2|export_email", "ann@x.example||No"]
   })
 }
@@ -887,7 +843,7 @@ test "colleagues go by their own names, and not their payer's" with scenarios {
     """
   with_tool(() => {
     expect merge_exports([("books.csv", books)]) == printed("4 rows, 3 contacts, 1 pair")
-    expect merged_names() == ["Ann Lee", "Bob Ray", "Pat Fox"]
+    expect names_by_contact("merged") == ["Ann Lee", "Bob Ray", "Pat Fox"]
   })
 }
 
@@ -933,12 +889,6 @@ fn write_export(path: Str, lines: [Line], separator: csv.Separator) -> List<List
   values
 }
 
-fn saved_table(name: Str) -> List<List<Text>> {
-  text = read_file("merged/{name}") else panic("{name} wasn't written")
-  expect text.starts_with("\u{feff}")
-  csv.rows(text, ',').map(line => line.map(cell => csv.unescape_formula(cell)))
-}
-
 // This covers what the proofs leave out: the separator, the rows' numbers and labels, and saving.
 test "the saved files have each row and value once, with its true source" (lines: Lines)
     with scenarios {
@@ -947,7 +897,7 @@ test "the saved files have each row and value once, with its true source" (lines
       + write_export("b/x.csv", lines.filter(line => not line.export), '|')
     expect run_command("a/x.csv b/x.csv -o merged").exit_code == 0
 
-    (list, values) = (saved_table("contacts.csv"), saved_table("values.csv")[1..])
+    (list, values) = (saved_table("merged/contacts.csv"), saved_table("merged/values.csv")[1..])
     listed_rows = list[1..].flat_map(line => line[1].split_text("; ").map(row => "{row}"))
     expect listed_rows.size == lines.size
     expect Set.of(listed_rows) == Set.of(written.map(value => value[0]))
