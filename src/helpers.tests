@@ -1,7 +1,33 @@
+import csv
 import ./contact_names { ContactCell, ContactName }
+import ./exports { Record }
 import ./groups { Mark, Pair }
 import ./names { Name }
+import ./phones { CountryCode }
 import ./rows { Row }
+
+// Reads an export as the command does, with Python.
+pub fn rows_in(export: Str, label: Str = "x", country: CountryCode? = none) -> List<Row> {
+  rows.prepare(exports.parse(label, export).records, country)
+}
+
+// Reads several exports, each of which is labeled with its position.
+pub fn rows_in_all(texts: [Text]) -> List<Row> {
+  var records = List<Record>()
+  for index, text in texts { records.append(exports.parse("{index}", text).records) }
+  rows.prepare(records, none)
+}
+
+// Each column's heading and cell.
+pub type Columns = List<(Text, Text)>
+
+// Writes an export of one row.
+pub fn export_of(columns: Columns) -> Text {
+  var writer = csv.Writer.for_programs(',')
+  writer.write_row(columns.map(column => column.0))
+  writer.write_row(columns.map(column => column.1))
+  writer.take_text()
+}
 
 // Builds rows without Python, from lines such as "ann lee|mailbox1 mailbox2|phone". A Contact
 // Name and a Contact Person may follow the name, as in "acme ltd/ann lee/bob ray". A name of "?"

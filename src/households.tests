@@ -1,25 +1,12 @@
 // Draws the rows of people who share a mailbox, with what tells them apart in any of their cells.
-import csv
-import ./exports
 import ./groups { People }
+import ./helpers { Columns, export_of, rows_in, rows_in_all }
 import ./merging
 import ./names { Name }
-import ./rows
-
-// Each column's heading and cell.
-type Columns = List<(Text, Text)>
-
-fn export_of(columns: Columns) -> Text {
-  var writer = csv.Writer.for_programs(',')
-  writer.write_row(columns.map(column => column.0))
-  writer.write_row(columns.map(column => column.1))
-  writer.take_text()
-}
 
 // Each row is an export of its own.
 fn are_merged(a: Columns, b: Columns) -> Bool {
-  records = exports.parse("a", export_of(a)).records + exports.parse("b", export_of(b)).records
-  people = People { rows: rows.prepare(records, none), marks: Set() }
+  people = People { rows: rows_in_all([export_of(a), export_of(b)]), marks: Set() }
   merging.merge(people, 4).contacts.members.size == 1
 }
 
@@ -225,7 +212,7 @@ test "a row takes the one name that it displays, and is a sign-up only if it has
   listed = displays.map(display => "\"{display.text}\" <{display.name}@x.example>")
   separator = each("; ", ", ")
   columns = each(nameless) + mailbox + [("Email 2", listed.join(separator))]
-  row = rows.prepare(exports.parse("x", export_of(columns)).records, none)[0]
+  row = rows_in(export_of(columns))[0]
 
   worded = displays.filter(display => display.has_words)
   meant = Set.of((if worded.is_empty() { displays } else { worded }).map(each => "{each.means}"))

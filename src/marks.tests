@@ -1,6 +1,4 @@
-import ./exports
-import ./helpers { different, rows_from, same }
-import ./rows as preparation
+import ./helpers { different, rows_from, rows_in, same }
 
 fn marks_in(text: Str) -> List<Mark> { parse(text, rows_from(["ann||", "bob||", "=cy||"])) }
 
@@ -107,7 +105,7 @@ test "a mark from an earlier release still applies, under the name that it gave 
     ("Name,Email\nn/a,Sue Ray <a@x.com>; SUE RAY <b@x.com>", "n/a"),
     ("Name,Email\nMrs,Eve Fox <foxes@home.example>", "Mrs"),
   )
-  prepared = preparation.prepare(exports.parse("x", "{export}\n,").records, none)
+  prepared = rows_in("{export}\n,")
   expect parse("{header}x:2,x:3,yes,{each(former_name, prepared[0].written_name)}", prepared)
     == [different(0, 1)]
   expect parse("{header}x:2,x:3,yes,Dee Fox", prepared) fails InvalidFile { .. }

@@ -1,6 +1,4 @@
-import ./exports
-import ./helpers { Sample, rows_for, rows_from }
-import ./rows as preparation
+import ./helpers { Sample, rows_for, rows_from, rows_in }
 
 test "the strongest matches come first, and ties are in row order" {
   found = find(rows_from(["ann lee||", "ann lee|m|", "ann lee|m|", "bob ray||"]), 4)
@@ -28,8 +26,8 @@ test "nor does a colleague's row, whose Contact Name conflicts with theirs" {
     "Bob Ray",
     "Bob Ray",
   ].map(contact => "{contact},Acme,Ltd,info@acme.example")
-  export = exports.parse("x", "Contact Name,First,Last,Email\n{lines.join("\n")}")
-  pairs = find(preparation.prepare(export.records, none), 2).map(each => each.pair)
+  export = "Contact Name,First,Last,Email\n{lines.join("\n")}"
+  pairs = find(rows_in(export), 2).map(each => each.pair)
   for row in 0..lines.size {
     expect pairs.any(pair => pair.first == row or pair.second == row)
   }

@@ -1,10 +1,9 @@
 import csv
-import ./exports
-import ./rows as preparation
+import ./helpers { rows_in }
 
 // Returns the merged list's cells by heading, for an export whose rows are all one contact.
 fn cells_for(export: Str) -> Map<Text, Text> {
-  prepared = preparation.prepare(exports.parse("x", export).records, none)
+  prepared = rows_in(export)
   lines = csv.rows(table_of(prepared, Contacts.of(List.filled(prepared.size, 0))).into_text(), ',')
   [header, only] = lines else panic("there's one contact")
 

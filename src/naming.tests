@@ -1,10 +1,7 @@
 import csv
-import ./exports
-import ./rows
+import ./helpers { rows_in }
 
-fn name_in(text: Str) -> Text {
-  rows.prepare(exports.parse("x.csv", text).records, none)[0].written_name
-}
+fn name_in(text: Str) -> Text { rows_in(text)[0].written_name }
 
 test "a name is put together from its parts" {
   expect name_in("Last Name,First Name,Suffix,Prefix\nSmith,John,Jr,Mr") == "Mr John Smith Jr"
@@ -183,6 +180,6 @@ test "alone it's no name, and changes nothing that's shown" {
     (",Mrs,Jr,a@x.com", "Mrs Jr"),
     ("Mr,,Jr,Unknown <a@x.com>", "Unknown"),
   )
-  row = rows.prepare(exports.parse("x", "Title,Name,Suffix,Email\n{line}").records, none)[0]
+  row = rows_in("Title,Name,Suffix,Email\n{line}")[0]
   expect row.written_name == name and row.is_sign_up()
 }

@@ -1,11 +1,10 @@
 // Writes known people into exports in many ways, and expects the merge to find just those people.
 import csv
-import ./exports
 import ./groups { People }
+import ./helpers { Columns, export_of, rows_in, rows_in_all }
 import ./merging
 import ./names { Name }
 import ./reports
-import ./rows
 
 // `plain` is the name without accents or punctuation.
 table Person | given: Str | family: Str    | suffix: Str | plain: Str {
@@ -50,11 +49,10 @@ type Layout =
   | numbers_and_whole
   | numbers_and_parts
 
-// Returns each column's heading and cell.
-fn Layout.columns(self, person: Person) -> List<(Text, Text)> {
+fn Layout.columns(self, person: Person) -> Columns {
   (given, family, suffix) = (person.given, person.family, person.suffix)
   (whole, last) = ("{given} {family} {suffix}", "{family} {suffix}")
-  both: List<(Text, Text)> = [("First Name", given), ("Last Name", family)]
+  both: Columns = [("First Name", given), ("Last Name", family)]
   parts = both + [("Suffix", suffix)]
   match self {
     :whole => [("Name", whole)]
@@ -105,25 +103,13 @@ fn Layout.columns(self, person: Person) -> List<(Text, Text)> {
 // An export of one row. Everyone has the same mailbox.
 data Entry { person: Person, layout: Layout, is_reversed: Bool }
 
-fn Entry.columns(self) -> List<(Text, Text)> {
+fn Entry.columns(self) -> Columns {
   columns = @layout.columns(@person) + [("Email", "info@acme.example")]
   if @is_reversed { columns.reversed() } else { columns }
 }
 
-fn Entry.export(self) -> Text {
-  var writer = csv.Writer.for_programs(',')
-  writer.write_row(@columns().map(column => column.0))
-  writer.write_row(@columns().map(column => column.1))
-  writer.take_text()
-}
-
 fn check_merge(entries: [Entry]) {
-  var records = List<exports.Record>()
-  for index, entry in entries {
-    records.append(exports.parse("{index}", entry.export()).records)
-  }
-
-  prepared = rows.prepare(records, none)
+  prepared = rows_in_all(entries.map(entry => export_of(entry.columns())))
 
   // The limit is high, so that the mailbox is never discounted.
   contacts = merging.merge(People { rows: prepared, marks: Set() }, 1000).contacts
@@ -178,7 +164,7 @@ test "a title and a generation mean the same in every arrangement" {
     .replace("<given>", given)
     .replace("<family>", family)
     .replace("<jr>", generation)
-  name = rows.prepare(exports.parse("x", "{arrangement.header}\n{line}").records, none)[0].name
+  name = rows_in("{arrangement.header}\n{line}")[0].name
   expect name.key() == "{given} {family}".lower_ascii()
   expect name.gender == gender and (name.generation else "") == generation.lower_ascii()
 }
@@ -211,8 +197,7 @@ test "whatever is beside a middle name, the name has it once, in the middle" {
     .replace("<middle>", middle)
     .replace("<family>", family)
     .replace("<jr>", generation)
-  export = exports.parse("x", "Middle Name,{beside.header}\n{middle},{line}")
-  expect rows.prepare(export.records, none)[0].name
+  expect rows_in("Middle Name,{beside.header}\n{middle},{line}")[0].name
     == Name.parse("{title} {given} {middle} {family} {generation}".lower_ascii())
 }
 
@@ -240,13 +225,12 @@ type ContactRows = List<(ContactLayout, ContactCell)> where it.size <= 40
 test "whatever names are chosen, no contact has two people as its Contact Name" (
   drawn: ContactRows,
 ) {
-  var records = List<exports.Record>()
-  for index, (layout, cell) in drawn {
+  exports = drawn.map(((layout, cell)) => {
     line = "{layout.line.replace("<cell>", cell.text)},info@acme.example,020 7946 0001"
-    records.append(exports.parse("{index}", "{layout.header},Email,Phone\n{line}").records)
-  }
+    "{layout.header},Email,Phone\n{line}"
+  })
 
-  people = People { rows: rows.prepare(records, none), marks: Set() }
+  people = People { rows: rows_in_all(exports), marks: Set() }
   for members in merging.merge(people, 1000).contacts.members {
     meant = members.map(row => drawn[row].1.person)
     expect not (meant.has("ann") and meant.has("alan"))
@@ -285,8 +269,7 @@ fn name_with(slots: [Slot], mailbox: Str, uses_fillers: Bool) -> Name {
     }
   })
 
-  export = exports.parse("x", "Title,{header}Email\nMs,{cells.join("")}{mailbox}")
-  rows.prepare(export.records, none)[0].name
+  rows_in("Title,{header}Email\nMs,{cells.join("")}{mailbox}")[0].name
 }
 
 test "a placeholder in any name column is as good as a blank" (slots: List<Slot>) {

@@ -1,15 +1,12 @@
 import csv
-import ./exports
-import ./helpers { Sample, different, marks_among, rows_for, rows_from, same }
+import ./helpers { Sample, different, marks_among, rows_for, rows_from, rows_in, same }
 import ./marks
 import ./merging
 import ./phones { CountryCode }
-import ./rows as preparation
 import ./sheets { InvalidFile }
 
 test "every value is listed with its row, and a formula can't run" {
-  prepared =
-    preparation.prepare(exports.parse("x", "name,email,note\nAnn,A@x.com;ann,=1+1").records, none)
+  prepared = rows_in("name,email,note\nAnn,A@x.com;ann,=1+1")
   expect csv.rows(values(prepared, Contacts.of([0])).into_text(), ',')[1..] == [
     ["1", "x:2", "name", "Ann", "", ""],
     ["1", "x:2", "email", "A@x.com", "a@x.com", ""],
@@ -51,7 +48,7 @@ test "a doubtful pair's line begins with bare commas, so a text editor can put y
 test "the review file carries the marks to the next run, whatever the names are" (name: Text) {
   var export = csv.Writer.for_programs(',')
   for cell in ["name", name, "{each("=", "'=", "-", "a,@")}{name}"] { export.write_row([cell, ""]) }
-  prepared = preparation.prepare(exports.parse("=x", export.take_text()).records, none)
+  prepared = rows_in(export.take_text(), label: "=x")
   people = People { rows: prepared, marks: Set.of([different(0, 1)]) }
   expect marks.parse(review_text(people), prepared) == [different(0, 1)]
 }
@@ -112,7 +109,7 @@ table Format | header: Str                  | line: Str {
 fn Format.rows(self, namesakes: [Namesake], country: CountryCode?) -> List<Row> {
   lines =
     namesakes.map(row => @line.replace("<city>", row.city.text).replace("<note>", row.note.text))
-  preparation.prepare(exports.parse("x", "{@header}\n{lines.join("\n")}").records, country)
+  rows_in("{@header}\n{lines.join("\n")}", country: country)
 }
 
 test "however an export changes, a yes applies just if its rows have the cells they had" (

@@ -1,8 +1,6 @@
-import ./exports
+import ./helpers { rows_in }
 
-fn row_for(line: Str) -> Row {
-  prepare(exports.parse("x.csv", "name,email,phone,city\n{line}").records, 44)[0]
-}
+fn row_for(line: Str) -> Row { rows_in("name,email,phone,city\n{line}", country: 44)[0] }
 
 test "a row has its keys once each, and keeps every value as it was written" {
   row = row_for(`"LEE, Ánn",A@x.com; a@x.com; a@,020 7946 0018; ask,Oslo`)
@@ -139,7 +137,7 @@ test "however an address is set off from a name, the name is all that's compared
 // Compares two rows of Acme Ltd, given the Contact Name and Contact Person of each.
 fn with_contacts(a: Str, b: Str) -> Agreement {
   export = "First,Last,Contact Name,Contact Person\nAcme,Ltd,{a}\nAcme,Ltd,{b}"
-  both = prepare(exports.parse("x", export).records, none)
+  both = rows_in(export)
   expect both[0].compare_names(both[1]) == both[1].compare_names(both[0])
   both[0].compare_names(both[1])
 }
