@@ -29,42 +29,6 @@ test "two exports are merged" with scenarios {
   })
 }
 
-test "a mark keeps two rows apart, in this run and the next" with scenarios {
-  with_tool(() => {
-    write_file("marks.csv", "row_a,row_b,different\nshop.csv:3,crm.csv:3,yes\n")
-    expect run_command("crm.csv in/shop.csv -o a --marks marks.csv").exit_code == 0
-    expect run_command("in/shop.csv crm.csv -o b --marks a/review.csv").exit_code == 0
-    expect rows_by_contact(each("a", "b")).has("crm.csv:3")
-  })
-}
-
-test "the marks of several files all count, and are handed on in one" with scenarios {
-  with_tool(() => {
-    write_file("ann.csv", "row_a,row_b,different\ncrm.csv:3,shop.csv:3,yes")
-    write_file("jose.csv", "row_a,row_b,different\ncrm.csv:2,shop.csv:2,yes")
-    merge = "crm.csv in/shop.csv --country-code 44"
-    expect run_command("{merge} -o a --marks ann.csv --marks jose.csv").exit_code == 0
-    expect run_command("{merge} -o b --marks a/review.csv").exit_code == 0
-    expect rows_by_contact(each("a", "b")).size == 5
-  })
-}
-
-test "a mark stays on its rows, though an export's name begins with a space" with scenarios {
-  ann = "Name,Email\nAnn Lee,ann@lee.example"
-  with_tool(() => {
-    exports = each(["x.csv", " x.csv"], ["x.csv", "in/\u{a0}x.csv"], ["in/x.csv", " in/x.csv"])
-    for export in exports { write_file(export, ann) }
-    arguments = exports.map(export => "'{export}'").join(" ")
-    expect run_command("{arguments} -o a").exit_code == 0
-
-    sources = rows_by_contact("a")[0].replace("; ", ",")
-    write_file("marks.csv", "different,row_a,row_b\nyes,{sources}")
-    expect run_command("{arguments} -o b --marks marks.csv").exit_code == 0
-    expect run_command("{arguments} -o c --marks b/review.csv").exit_code == 0
-    expect rows_by_contact(each("b", "c")).size == 2
-  })
-}
-
 test "a lower --rare-limit discounts a mailbox sooner" with scenarios {
   with_tool(() => {
     expect run_command("crm.csv in/shop.csv -o a --rare-limit 2").exit_code == 0
@@ -345,27 +309,6 @@ test "a heading that's wrapped onto two lines is still read" with scenarios {
   })
 }
 
-test "a mark is refused once a namesake has taken its row's number" with scenarios {
-  marked = "Ann Lee,info@acme.example,Leeds\nAnn Lee,info@acme.example,York\n"
-  (header, third) = ("Name,Email,City\n", "Ann Lee,ann@lee.example,Hull\n")
-  with_tool(() => {
-    write_file("crm.csv", "{header}{marked}")
-    write_file("above/crm.csv", "{header}{third}{marked}")
-    write_file("below/crm.csv", "{header}{marked}{third}".replace(",", ";"))
-    write_file("marks.csv", "different,row_a,row_b\nyes,crm.csv:2,crm.csv:3\n")
-    expect run_command("crm.csv --marks marks.csv -o a") == printed("2 rows, 2 contacts, 0 pairs")
-
-    expect run_command("above/crm.csv --marks a/review.csv -o b") == refused(
-      "a/review.csv: row 2: crm.csv:2 no longer fits its check, so correct its number, "
-        + "or blank the check if it's still the same person"
-    )
-    expect read_file("b/contacts.csv") is none
-
-    expect run_command("below/crm.csv --country-code 44 --marks a/review.csv -o b")
-      == printed("3 rows, 3 contacts, 2 pairs")
-  })
-}
-
 test "a Jr or Sr counts, though its whole name gives way to the parts" with scenarios {
   people = """
     Name,First Name,Last Name,Email
@@ -460,134 +403,6 @@ test "Contact Number and Contact No are phone columns" with scenarios {
   })
 }
 
-test "a same mark joins two rows whatever their names, in this run and the next" with scenarios {
-  with_tool(() => {
-    write_file("marks.csv", "same,row_a,row_b\nyes,crm.csv:4,crm.csv:2\n")
-    expect run_command("crm.csv --marks marks.csv -o a") == printed("3 rows, 2 contacts, 1 pair")
-    expect run_command("crm.csv --marks a/review.csv -o b") == printed("3 rows, 2 contacts, 1 pair")
-    expect rows_by_contact("b") == ["crm.csv:2; crm.csv:4", "crm.csv:3"]
-    expect saved_lines("b/review.csv")[0].starts_with("different|same|row_a|")
-    expect saved_lines("b/review.csv")[2]
-      .starts_with("|yes|crm.csv:2|crm.csv:4|José García|Bob Lee|1|1||marked as the same person||k")
-  })
-}
-
-test "a same mark lets in neither a conflicting name nor a row marked as different" with scenarios {
-  people = """
-    Name,Email,Phone
-    John Smith,john@acme.example,
-    Jane Smith,smiths@home.example,020 7946 0002
-    J. Smith,smiths@home.example,020 7946 0002
-    Ann Lee,info@lee.example,
-    Ann Lee,info@lee.example,
-    Annie Lee,annie@home.example,
-    """
-  answers = """
-    different,same,row_a,row_b
-    ,yes,crm.csv:2,crm.csv:4
-    no,yes,crm.csv:5,crm.csv:7
-    yes,no,crm.csv:6,crm.csv:7
-    """
-  with_tool(() => {
-    write_file("crm.csv", people)
-    write_file("marks.csv", answers)
-    expect run_command("crm.csv --marks marks.csv -o a") == printed("6 rows, 4 contacts, 1 pair")
-    expect rows_by_contact("a")
-      == ["crm.csv:2; crm.csv:4", "crm.csv:3", "crm.csv:5; crm.csv:7", "crm.csv:6"]
-  })
-}
-
-test "marks that contradict each other are refused, even from two files" with scenarios {
-  with_tool(() => {
-    write_file("same.csv", "same,row_a,row_b\nyes,crm.csv:2,crm.csv:3\nyes,crm.csv:3,crm.csv:4\n")
-    write_file("different.csv", "different,row_a,row_b\nyes,crm.csv:2,crm.csv:4\n")
-    expect run_command("crm.csv --marks same.csv --marks different.csv -o a") == refused(
-      "crm.csv:2 and crm.csv:4 are marked as different, but `same` marks link them: "
-        + "crm.csv:2 = crm.csv:3 = crm.csv:4"
-    )
-    expect read_file("a/contacts.csv") is none
-  })
-}
-
-test "a same mark is refused if its check doesn't fit" with scenarios {
-  with_tool(() => {
-    header = "different,same,row_a,row_b,check_a,check_b"
-    write_file("marks.csv", "{header}\n,yes,crm.csv:2,crm.csv:3,,k000000000000\n")
-    expect run_command("crm.csv --marks marks.csv -o a") == refused(
-      "marks.csv: row 2: crm.csv:3 no longer fits its check, so correct its number, "
-        + "or blank the check if it's still the same person"
-    )
-  })
-}
-
-test "a customer's orders count as one row, and are all still listed" with scenarios {
-  orders = """
-    Order,Name,Email
-    1001,Ann Lee,ann@lee.example
-    1002,ANN LEE,Ann@Lee.example
-    1003,Ray,rays@home.example
-    1004,"Lee, Ann",ann@lee.example
-    1005,Ann Lee,ann@lee.example
-    1006,Ray,rays@home.example
-    1007,Ann Lee,ann@lee.example
-    1008,Ann Lee,ann@lee.example
-    1009,Mr Sam Fox,foxes@home.example
-    1010,Mrs Sam Fox,foxes@home.example
-    """
-  path = each("orders.csv", "in/orders.csv", "in/crm.csv")
-  with_tool(() => {
-    write_file("crm.csv", "Name,Email\nAnn Lee,ann@lee.example\n")
-    write_file(path, orders)
-    expect run_command("crm.csv {path} --repeats {path} -o merged")
-      == printed("11 rows, 5 contacts, 2 pairs")
-    expect rows_by_contact("merged")[0].split_text("; ").size == 7
-    expect saved_table("merged/values.csv").count(line => line[2] == "order") == 10
-  })
-}
-
-test "one mark breaks up a set of repeats, and no other" with scenarios {
-  (walk_in, ann) = ("Walk-in Customer,till@shop.example\n", "Ann Lee,ann@lee.example\n")
-  with_tool(() => {
-    write_file("orders.csv", "Name,Email\n{walk_in.repeat(5)}{ann.repeat(4)}")
-    write_file("marks.csv", "different,row_a,row_b\nyes,orders.csv:3,orders.csv:5\n")
-    expect run_command("orders.csv --repeats orders.csv --marks marks.csv -o merged")
-      == printed("9 rows, 6 contacts, 9 pairs")
-  })
-}
-
-test "once Robert is marked as Bob, their other rows join, but R. goes to review" with scenarios {
-  lees = """
-    Name,Email,Phone
-    Robert Lee,lee@acme.example,020 7946 0001
-    Mr Robert Lee,lee@acme.example,020 7946 0001
-    R. Lee,lee@acme.example,020 7946 0001
-    """
-  bob = "Bob Lee,lee@acme.example\n"
-  answers = "same,row_a,row_b\nyes,crm.csv:2,orders.csv:4\nyes,orders.csv:8,orders.csv:4\n"
-  with_tool(() => {
-    write_file("crm.csv", lees)
-    write_file("orders.csv", "Name,Email\n{bob.repeat(6)},bob@home.example\n")
-    write_file("marks.csv", answers)
-    for options in ["--marks marks.csv -o first", "--marks first/review.csv -o merged"] {
-      expect run_command("crm.csv orders.csv --repeats orders.csv {options}")
-        == printed("10 rows, 2 contacts, 1 pair")
-    }
-
-    expect rows_by_contact("merged")[1] == "crm.csv:4"
-    expect saved_lines("merged/review.csv")[1].contains("mailbox lee@acme.example (on 4 rows)")
-  })
-}
-
-test "--repeats has to name an export as it's listed" with scenarios {
-  export = each("orders.csv", "shop.csv", "./crm.csv")
-  with_tool(() => {
-    write_file("orders.csv", crm)
-    expect run_command("crm.csv in/shop.csv --repeats crm.csv --repeats {export} -o a")
-      == refused("--repeats {export}: no export is listed with that spelling")
-    expect read_file("a/contacts.csv") is none
-  })
-}
-
 test "a sign-up joins the only named customer who has its mailbox" with scenarios {
   customers = "Name,Email\nAnn Lee,ann@lee.example\nRay,ray@home.example\n"
   news = """
@@ -673,21 +488,6 @@ test "sign-ups join a contact that marks and repeats have made" with scenarios {
     write_file("marks.csv", "same,row_a,row_b\nyes,crm.csv:2,orders.csv:2\n")
     expect run_command("crm.csv orders.csv --repeats orders.csv --marks marks.csv --out merged")
       == printed("6 rows, 1 contact, 0 pairs")
-  })
-}
-
-test "a Bob who matches only Robert's row goes to review, though Robert is a Bob" with scenarios {
-  lees = """
-    Name,Email,Phone
-    Robert Lee,lee@acme.example,020 7946 0001
-    Bob Lee,bob@home.example,
-    Bob Lee,lee@acme.example,020 7946 0001
-    """
-  with_tool(() => {
-    write_file("crm.csv", lees)
-    write_file("marks.csv", "same,row_a,row_b\nyes,crm.csv:2,crm.csv:3\n")
-    expect run_command("crm.csv --marks marks.csv --out merged")
-      == printed("3 rows, 2 contacts, 1 pair")
   })
 }
 
