@@ -1,7 +1,8 @@
 import csv
 import ./contact_names { ContactCell, ContactName }
 import ./exports { Record }
-import ./groups { Mark, Pair }
+import ./groups { Mark, Pair, People }
+import ./merging
 import ./names { Name }
 import ./phones { CountryCode }
 import ./rows { Row }
@@ -28,6 +29,15 @@ pub fn export_of(columns: Columns) -> Text {
   writer.write_row(columns.map(column => column.1))
   writer.take_text()
 }
+
+// Whether two rows, each in an export of its own, become one contact.
+pub fn are_merged(a: Columns, b: Columns) -> Bool {
+  people = People { rows: rows_in_all([export_of(a), export_of(b)]), marks: Set() }
+  merging.merge(people, 4).contacts.members.size == 1
+}
+
+pub const family_mailbox: Columns = [("Email", "rays@home.example")]
+pub const bob_row: Columns = [("Name", "Bob Ray")] + family_mailbox
 
 // Builds rows without Python, from lines such as "ann lee|mailbox1 mailbox2|phone". A Contact
 // Name and a Contact Person may follow the name, as in "acme ltd/ann lee/bob ray". A name of "?"

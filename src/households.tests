@@ -1,66 +1,6 @@
 // Draws the rows of people who share a mailbox, with what tells them apart in any of their cells.
-import ./groups { People }
-import ./helpers { Columns, export_of, rows_in, rows_in_all }
-import ./merging
+import ./helpers { Columns, are_merged, bob_row, export_of, family_mailbox, rows_in }
 import ./names { Name }
-
-// Each row is an export of its own.
-fn are_merged(a: Columns, b: Columns) -> Bool {
-  people = People { rows: rows_in_all([export_of(a), export_of(b)]), marks: Set() }
-  merging.merge(people, 4).contacts.members.size == 1
-}
-
-const mailbox: Columns = [("Email", "rays@home.example")]
-const bob: Columns = [("Name", "Bob Ray")] + mailbox
-
-table Heading | text: Str        | is_listed: Bool | says_name: Bool {
-  attendee    | "Attendee"       | false           | false
-  missing     | ""               | false           | false
-  across_gap  | "Plan Amendment" | false           | false
-  billing     | "Billing Name"   | false           | true
-  shouted     | "USERNAME *"     | false           | true
-  middle      | "Middle Name"    | true            | true
-  title       | "Name Prefix"    | true            | true
-  suffix      | "Suffix"         | true            | false
-  email       | "Work Email"     | true            | false
-  phone       | "Contact No"     | true            | false
-}
-
-table Content | text: Str          | could_be_a_name: Bool {
-  two_words   | "Sue Ray"          | true
-  one_word    | "Null"             | true
-  chinese     | "王芳"             | true
-  by_address  | "Sue (s@x.example" | true
-  like_answer | "No Ray"           | true
-  blank       | ""                 | false
-  date        | "5 Jan 2027"       | false
-  arabic_date | "٥ يناير"          | false
-  placeholder | "N/A"              | false
-  address     | "sue@work.example" | false
-  punctuation | "--"               | false
-  answer      | "fALSE"            | false
-  tick        | "x"                | false
-}
-
-type OtherCells = List<(Heading, Content)> where it.size <= 3
-
-fn check_sign_up(cells: OtherCells, has_name_column: Bool) {
-  may_have_name = cells.any(((heading, content)) => {
-    content.could_be_a_name and not heading.is_listed and (heading.says_name or not has_name_column)
-  })
-
-  var row = mailbox + cells.map(((heading, content)) => ("{heading.text}", "{content.text}"))
-  if has_name_column { row.push(("Surname", "")) }
-  expect are_merged(bob, row) == not may_have_name
-}
-
-test "a mailbox alone places a row just if no cell may be its name" (cells: OtherCells) {
-  check_sign_up(cells, each(false, true))
-}
-
-test "that holds for every cell under every heading" {
-  check_sign_up([(each(Heading.all), each(Content.all))], each(false, true))
-}
 
 // Where a row has its name, if it has one.
 type NamePlace = whole | parts | display | display_beside_unknown | nowhere | unknown
@@ -80,12 +20,12 @@ fn NamePlace.columns(self, person: Person) -> Columns {
   name = "{person.given} {person.family}"
   display: Columns = [("Email", "\"{name}\" <rays@home.example>")]
   match self {
-    :whole => [("Name", name)] + mailbox
-    :parts => [("First", "{person.given}"), ("Last", "{person.family}")] + mailbox
+    :whole => [("Name", name)] + family_mailbox
+    :parts => [("First", "{person.given}"), ("Last", "{person.family}")] + family_mailbox
     :display => display
     :display_beside_unknown => [("Name", "Unknown")] + display
-    :nowhere => mailbox
-    :unknown => [("Name", "Unknown")] + mailbox
+    :nowhere => family_mailbox
+    :unknown => [("Name", "Unknown")] + family_mailbox
   }
 }
 
@@ -177,8 +117,12 @@ test "a row whose name contradicts its column joins neither side" {
     ("Suffix", "Jr", "Pat Lee Sr", each("Unknown Jr", "Unknown Sr", "Pat Lee Jr", "Pat Lee Sr")),
   )
   shared: Columns = [("Phone", "020 7946 0001")]
-  named: Columns = each([("Name", "{name}")] + mailbox, [("Email", "{name} <rays@home.example>")])
-  expect not are_merged([(heading, cell)] + named + shared, [("Name", other)] + mailbox + shared)
+  named: Columns =
+    each([("Name", "{name}")] + family_mailbox, [("Email", "{name} <rays@home.example>")])
+  expect not are_merged(
+    [(heading, cell)] + named + shared,
+    [("Name", other)] + family_mailbox + shared,
+  )
 }
 
 // Those with one `means` are the same name.
@@ -211,12 +155,12 @@ test "a row takes the one name that it displays, and is a sign-up only if it has
 ) {
   listed = displays.map(display => "\"{display.text}\" <{display.name}@x.example>")
   separator = each("; ", ", ")
-  columns = each(nameless) + mailbox + [("Email 2", listed.join(separator))]
+  columns = each(nameless) + family_mailbox + [("Email 2", listed.join(separator))]
   row = rows_in(export_of(columns))[0]
 
   worded = displays.filter(display => display.has_words)
   meant = Set.of((if worded.is_empty() { displays } else { worded }).map(each => "{each.means}"))
   expect row.name == if meant.keys() is [only] { Name.parse(only) } else { Name {} }
   if row.has_name() { expect row.written_name.ends_with(worded[0].text) }
-  expect are_merged(bob, columns) == (worded.is_empty() and meant.size <= 1)
+  expect are_merged(bob_row, columns) == (worded.is_empty() and meant.size <= 1)
 }

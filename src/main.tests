@@ -403,127 +403,6 @@ test "Contact Number and Contact No are phone columns" with scenarios {
   })
 }
 
-test "a sign-up joins the only named customer who has its mailbox" with scenarios {
-  customers = "Name,Email\nAnn Lee,ann@lee.example\nRay,ray@home.example\n"
-  news = """
-    Email,Name
-    ANN@Lee.example,
-    ray@home.example,Unknown
-    zoe@fox.example,
-    zoe@fox.example,
-    """
-  with_tool(() => {
-    expect merge_exports([("crm.csv", customers), ("news.csv", news)])
-      == printed("6 rows, 4 contacts, 1 pair")
-    expect rows_by_contact("merged")[..2] == ["crm.csv:2; news.csv:2", "crm.csv:3; news.csv:3"]
-    expect names_by_contact("merged") == ["Ann Lee", "Ray", "", ""]
-  })
-}
-
-test "a sign-up whose mailbox two customers have goes to review" with scenarios {
-  customers = "Name,Email\nAnn Lee,info@acme.example; ann@lee.example\nBob Ray,info@acme.example\n"
-  news = "Email,Name\ninfo@acme.example,\nann@lee.example,\n"
-  with_tool(() => {
-    expect merge_exports([("crm.csv", customers), ("news.csv", news)])
-      == printed("4 rows, 3 contacts, 3 pairs")
-    expect rows_by_contact("merged") == ["crm.csv:2; news.csv:3", "crm.csv:3", "news.csv:2"]
-  })
-}
-
-test "owners are judged after the joins, however many rows have the mailbox" with scenarios {
-  (name, counts) =
-    each(("A. Lee", "19 rows, 18 contacts, 1 pair"), (`"Lee, Ann"`, "19 rows, 1 contact, 0 pairs"))
-  (header, sign_up, home) =
-    ("Name,Email,Phone", "ann@home.example\n", "ann@home.example,07700 900001")
-  with_tool(() => {
-    expect merge_exports([
-      ("news.csv", "Email\n{sign_up.repeat(16)}"),
-      ("crm.csv", "{header}\nAnn Lee,ann@acme.example,07700 900001\n"),
-      ("shop.csv", "{header}\nAnn Lee,{home}\n{name},{home}\n"),
-    ])
-      == CommandResult {
-        ..printed(counts),
-        stderr: "merge-contacts: news.csv: no name column was found\n",
-      }
-  })
-}
-
-test "a sign-up may have an unreadable number, but no readable one or display name" with scenarios {
-  customers = "Name,Email\nAnn Lee,ann@lee.example\nBob Ray,rays@home.example\n"
-  news = """
-    Email,Name,Phone
-    ann@lee.example,,07700 900009
-    ann@lee.example,,ask
-    Sue Ray <rays@home.example>,,
-    """
-  with_tool(() => {
-    expect merge_exports([("crm.csv", customers), ("news.csv", news)])
-      == CommandResult { stdout: "5 rows, 4 contacts, 2 pairs to review, 1 unreadable value\n" }
-    expect rows_by_contact("merged")[0] == "crm.csv:2; news.csv:3"
-  })
-}
-
-test "any of a sign-up's mailboxes will do, and its others gain no owner" with scenarios {
-  customers = "Name,Email\nAnn Lee,ann@lee.example\n"
-  news = "Email,Name\nlees@home.example; ann@lee.example,\nlees@home.example,\n"
-  with_tool(() => {
-    expect merge_exports([("crm.csv", customers), ("news.csv", news)])
-      == printed("3 rows, 2 contacts, 1 pair")
-    expect rows_by_contact("merged") == ["crm.csv:2; news.csv:2", "news.csv:3"]
-  })
-}
-
-test "sign-ups join a contact that marks and repeats have made" with scenarios {
-  orders = """
-    Order,Name,Email
-    1001,Bob Lee,lee@acme.example
-    1002,Bob Lee,lee@acme.example
-    1003,Bob Lee,lee@acme.example
-    1004,,lee@acme.example
-    1005,,lee@acme.example
-    """
-  with_tool(() => {
-    write_file("crm.csv", "Name,Email\nRobert Lee,lee@acme.example\n")
-    write_file("orders.csv", orders)
-    write_file("marks.csv", "same,row_a,row_b\nyes,crm.csv:2,orders.csv:2\n")
-    expect run_command("crm.csv orders.csv --repeats orders.csv --marks marks.csv --out merged")
-      == printed("6 rows, 1 contact, 0 pairs")
-  })
-}
-
-test "a name under an unlisted heading keeps its row from being a sign-up" with scenarios {
-  customers = "Name,Email\nBob Ray,rays@home.example\nAnn Lee,ann@lee.example\n"
-  event = "Attendee,Email\nSue Ray,rays@home.example\nUnknown,ann@lee.example\n"
-  with_tool(() => {
-    expect merge_exports([("crm.csv", customers), ("event.csv", event)]) == CommandResult {
-      ..printed("4 rows, 3 contacts, 1 pair"),
-      stderr: no_name_column("event.csv"),
-    }
-
-    expect rows_by_contact("merged") == ["crm.csv:2", "crm.csv:3; event.csv:3", "event.csv:2"]
-    expect names_by_contact("merged") == ["Bob Ray", "Ann Lee", ""]
-  })
-}
-
-test "a Billing Name may be a name, but a city, a date or a yes isn't" with scenarios {
-  customers = """
-    Name,Billing Name,City,Email
-    Bob Ray,,,rays@home.example
-    ,Sue Ray,,rays@home.example
-    Ann Lee,,,ann@lee.example
-    ,,Leeds,ann@lee.example
-    """
-  news = "Email,Joined,Consent\nann@lee.example,5 Jan 2027,Yes\n"
-  with_tool(() => {
-    expect merge_exports([("crm.csv", customers), ("news.csv", news)]) == CommandResult {
-      ..printed("5 rows, 3 contacts, 1 pair"),
-      stderr: no_name_column("news.csv"),
-    }
-
-    expect rows_by_contact("merged")[2] == "crm.csv:4; crm.csv:5; news.csv:2"
-  })
-}
-
 test "a title in its own column counts beside a display name, no name or initials" with scenarios {
   customers = """
     Title,Name,Email
@@ -578,20 +457,6 @@ test "display names are compared as names, and Unknown is passed over" with scen
   with_tool(() => {
     expect merge_exports([("crm.csv", customers)]) == printed("5 rows, 3 contacts, 3 pairs")
     expect names_by_contact("merged") == ["Bob Ray", "Sue Ray", "Al Ray"]
-  })
-}
-
-test "two display names make no sign-up, and a Mrs doesn't hide one" with scenarios {
-  customers = """
-    Name,Email
-    Ann Lee,info@acme.example
-    ,Bob Ray <info@acme.example>; Sue Ray <sue@work.example>
-    Tom Fox,foxes@home.example
-    Mrs,Eve Fox <foxes@home.example>
-    """
-  with_tool(() => {
-    expect merge_exports([("crm.csv", customers)]) == printed("4 rows, 4 contacts, 2 pairs")
-    expect names_by_contact("merged") == ["Ann Lee", "", "Tom Fox", "Mrs Eve Fox"]
   })
 }
 

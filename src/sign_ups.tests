@@ -1,3 +1,5 @@
+import server/scenarios { CommandResult, run_command, write_file }
+import ./command { merge_exports, names_by_contact, printed, rows_by_contact, with_tool }
 import ./groups { Mark, People }
 import ./helpers { different, rows_from, same }
 import ./merging
@@ -80,4 +82,92 @@ test "a sign-up that one owner can't take goes to the next" {
 test "placing a sign-up neither gives a mailbox an owner nor takes one away" {
   expect merged(["ann lee|m|", "|n m|", "|n|"]) == [[0, 1], [2]]
   expect merged(["ann lee|m|", "bob ray|n|", "|m n|", "|n|"]) == [[0, 2], [1, 3]]
+}
+
+test "a sign-up joins the only named customer who has its mailbox" with scenarios {
+  customers = "Name,Email\nAnn Lee,ann@lee.example\nRay,ray@home.example\n"
+  news = """
+    Email,Name
+    ANN@Lee.example,
+    ray@home.example,Unknown
+    zoe@fox.example,
+    zoe@fox.example,
+    """
+  with_tool(() => {
+    expect merge_exports([("crm.csv", customers), ("news.csv", news)])
+      == printed("6 rows, 4 contacts, 1 pair")
+    expect rows_by_contact("merged")[..2] == ["crm.csv:2; news.csv:2", "crm.csv:3; news.csv:3"]
+    expect names_by_contact("merged") == ["Ann Lee", "Ray", "", ""]
+  })
+}
+
+test "a sign-up whose mailbox two customers have goes to review" with scenarios {
+  customers = "Name,Email\nAnn Lee,info@acme.example; ann@lee.example\nBob Ray,info@acme.example\n"
+  news = "Email,Name\ninfo@acme.example,\nann@lee.example,\n"
+  with_tool(() => {
+    expect merge_exports([("crm.csv", customers), ("news.csv", news)])
+      == printed("4 rows, 3 contacts, 3 pairs")
+    expect rows_by_contact("merged") == ["crm.csv:2; news.csv:3", "crm.csv:3", "news.csv:2"]
+  })
+}
+
+test "owners are judged after the joins, however many rows have the mailbox" with scenarios {
+  (name, counts) =
+    each(("A. Lee", "19 rows, 18 contacts, 1 pair"), (`"Lee, Ann"`, "19 rows, 1 contact, 0 pairs"))
+  (header, sign_up, home) =
+    ("Name,Email,Phone", "ann@home.example\n", "ann@home.example,07700 900001")
+  with_tool(() => {
+    expect merge_exports([
+      ("news.csv", "Email\n{sign_up.repeat(16)}"),
+      ("crm.csv", "{header}\nAnn Lee,ann@acme.example,07700 900001\n"),
+      ("shop.csv", "{header}\nAnn Lee,{home}\n{name},{home}\n"),
+    ])
+      == CommandResult {
+        ..printed(counts),
+        stderr: "merge-contacts: news.csv: no name column was found\n",
+      }
+  })
+}
+
+test "a sign-up may have an unreadable number, but no readable one or display name" with scenarios {
+  customers = "Name,Email\nAnn Lee,ann@lee.example\nBob Ray,rays@home.example\n"
+  news = """
+    Email,Name,Phone
+    ann@lee.example,,07700 900009
+    ann@lee.example,,ask
+    Sue Ray <rays@home.example>,,
+    """
+  with_tool(() => {
+    expect merge_exports([("crm.csv", customers), ("news.csv", news)])
+      == CommandResult { stdout: "5 rows, 4 contacts, 2 pairs to review, 1 unreadable value\n" }
+    expect rows_by_contact("merged")[0] == "crm.csv:2; news.csv:3"
+  })
+}
+
+test "any of a sign-up's mailboxes will do, and its others gain no owner" with scenarios {
+  customers = "Name,Email\nAnn Lee,ann@lee.example\n"
+  news = "Email,Name\nlees@home.example; ann@lee.example,\nlees@home.example,\n"
+  with_tool(() => {
+    expect merge_exports([("crm.csv", customers), ("news.csv", news)])
+      == printed("3 rows, 2 contacts, 1 pair")
+    expect rows_by_contact("merged") == ["crm.csv:2; news.csv:2", "news.csv:3"]
+  })
+}
+
+test "sign-ups join a contact that marks and repeats have made" with scenarios {
+  orders = """
+    Order,Name,Email
+    1001,Bob Lee,lee@acme.example
+    1002,Bob Lee,lee@acme.example
+    1003,Bob Lee,lee@acme.example
+    1004,,lee@acme.example
+    1005,,lee@acme.example
+    """
+  with_tool(() => {
+    write_file("crm.csv", "Name,Email\nRobert Lee,lee@acme.example\n")
+    write_file("orders.csv", orders)
+    write_file("marks.csv", "same,row_a,row_b\nyes,crm.csv:2,orders.csv:2\n")
+    expect run_command("crm.csv orders.csv --repeats orders.csv --marks marks.csv --out merged")
+      == printed("6 rows, 1 contact, 0 pairs")
+  })
 }
