@@ -19,6 +19,9 @@ pub fn rows_in_all(texts: [Text]) -> List<Row> {
   rows.prepare(records, none)
 }
 
+// The name that's shown for an export's first row.
+pub fn name_in(export: Str) -> Text { rows_in(export)[0].written_name }
+
 // Each column's heading and cell.
 pub type Columns = List<(Text, Text)>
 

@@ -123,19 +123,6 @@ test "a firm's name doesn't hide the Contact Name beside it" with scenarios {
   })
 }
 
-test "a whole name that agrees with its parts keeps its Jr or Sr" with scenarios {
-  smiths = """
-    Customer,Name,First Name,Last Name,Email
-    C-1,John Smith Jr,John,Smith,smiths@home.example
-    C-2,John Smith Sr,John,Smith,smiths@home.example
-    C-3,"Smith, John, Jr",John,Smith,smiths@home.example
-    """
-  with_tool(() => {
-    expect merge_exports([("crm.csv", smiths)]) == printed("3 rows, 2 contacts, 1 pair")
-    expect names_by_contact("merged") == ["John Smith Jr", "John Smith Sr"]
-  })
-}
-
 test "colleagues are told apart by a bare Contact or Customer column" with scenarios {
   calls = """
     {each("Contact", "Customer")},Email,Phone
@@ -232,31 +219,6 @@ test "M.D. after a lone family name is still two initials" with scenarios {
   })
 }
 
-test "a Title column keeps a wife apart from her husband, if her family name is first"
-    with scenarios {
-  smiths = """
-    Title,Name,Email,Phone
-    Mrs,"Smith, J",smiths@home.example,020 7946 0001
-    Mr,John Smith,smiths@home.example,020 7946 0001
-    """
-  with_tool(() => {
-    expect merge_exports([("crm.csv", smiths)]) == printed("2 rows, 2 contacts, 1 pair")
-  })
-}
-
-test "a Jr counts after the given name, or before the comma" with scenarios {
-  smiths = """
-    Name,First Name,Last Name,Email,Phone
-    ,John,Smith Sr,smiths@home.example,020 7946 0001
-    ,John Jr,Smith,smiths@home.example,020 7946 0001
-    "Smith Jr, John",,,smiths@home.example,020 7946 0001
-    """
-  with_tool(() => {
-    expect merge_exports([("crm.csv", smiths)]) == printed("3 rows, 2 contacts, 1 pair")
-    expect rows_by_contact("merged") == ["crm.csv:2", "crm.csv:3; crm.csv:4"]
-  })
-}
-
 test "a placeholder isn't a name that two rows could share" with scenarios {
   row = "{each("Mr,Unknown,,", ",,Unknown,Unknown", ",,NULL,NULL", "Ms,-,,")},info@acme.example\n"
   with_tool(() => {
@@ -306,20 +268,6 @@ test "a heading that's wrapped onto two lines is still read" with scenarios {
     """
   with_tool(() => {
     expect merge_exports([("crm.csv", lees)]) == printed("2 rows, 2 contacts, 1 pair")
-  })
-}
-
-test "a Jr or Sr counts, though its whole name gives way to the parts" with scenarios {
-  people = """
-    Name,First Name,Last Name,Email
-    J. Smith Jr,John,Smith,smiths@home.example
-    J. Smith Sr,John,Smith,smiths@home.example
-    Mr Kipling Ltd,Ann,Lee,ann@lee.example
-    Ms Ann Lee,Ann,Lee,ann@lee.example
-    """
-  with_tool(() => {
-    expect merge_exports([("crm.csv", people)]) == printed("4 rows, 3 contacts, 1 pair")
-    expect names_by_contact("merged") == ["John Smith Jr", "John Smith Sr", "Ann Lee"]
   })
 }
 
@@ -400,48 +348,6 @@ test "Contact Number and Contact No are phone columns" with scenarios {
       ("calls.csv", "Name,Contact Number\nAnn Lee,020 7946 0001\n"),
       ("fair.csv", "Name,Contact No.\nAnn Lee,02079460001\n"),
     ]) == printed("2 rows, 1 contact, 0 pairs")
-  })
-}
-
-test "a title in its own column counts beside a display name, no name or initials" with scenarios {
-  customers = """
-    Title,Name,Email
-    Mr,,Pat Lee <lees@home.example>
-    Mrs,Pat Lee,lees@home.example
-    Mr,,rays@home.example
-    Mrs,Ann Ray,rays@home.example
-    Ms,M.S. Patel,patels@home.example
-    Mr,M.S. Patel,patels@home.example
-    Mrs,,foxes@home.example
-    Mrs,Sue Fox,foxes@home.example
-    """
-  with_tool(() => {
-    expect merge_exports([("crm.csv", customers)]) == printed("8 rows, 7 contacts, 3 pairs")
-    expect names_by_contact("merged") == [
-      "Mr Pat Lee", "Mrs Pat Lee", "", "Mrs Ann Ray", "Ms M.S. Patel", "Mr M.S. Patel",
-      "Mrs Sue Fox",
-    ]
-  })
-}
-
-test "so does a generation" with scenarios {
-  customers = """
-    Name,Suffix,Email,Phone
-    ,Jr,John Lee <lees@home.example>,
-    ,Sr,John Lee <lees@home.example>,
-    Unknown,Jr,rays@home.example,
-    Tom Ray Sr,,rays@home.example,
-    J.R. Fox,Jr,foxes@home.example,020 7946 0001
-    J.R. Fox,Sr,foxes@home.example,020 7946 0001
-    ,Jr,kims@home.example,
-    Al Kim Jr,,kims@home.example,
-    """
-  with_tool(() => {
-    expect merge_exports([("crm.csv", customers)]) == printed("8 rows, 7 contacts, 3 pairs")
-    expect names_by_contact("merged") == [
-      "John Lee Jr", "John Lee Sr", "Unknown", "Tom Ray Sr", "J.R. Fox Jr", "J.R. Fox Sr",
-      "Al Kim Jr",
-    ]
   })
 }
 

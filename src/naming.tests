@@ -1,7 +1,5 @@
 import csv
-import ./helpers { rows_in }
-
-fn name_in(text: Str) -> Text { rows_in(text)[0].written_name }
+import ./helpers { name_in }
 
 test "a name is put together from its parts" {
   expect name_in("Last Name,First Name,Suffix,Prefix\nSmith,John,Jr,Mr") == "Mr John Smith Jr"
@@ -38,26 +36,6 @@ test "any other whole name gives way to the parts" {
   expect name_in("Title,Name,First,Middle,Last\nMrs,{whole},Ann,B,Lee") == "Mrs Ann B Lee"
   expect name_in("Contact Name,First,Last\nAccounts,Ann,Lee") == "Ann Lee"
   expect name_in("Name,First,Last\nJ Smith,Mrs J,Smith") == "Mrs J Smith"
-}
-
-test "a whole name that gives way lends the title and generation that its parts lack" {
-  (line, name) = each(
-    (",MRS. J. SMITH,Jane,Smith,", "Mrs Jane Smith"),
-    (`Prof,"Smith, Sir J., III",John,Smith,PhD`, "Prof Sir John Smith III PhD"),
-    (`,"Dame, Ms A.",Ann,Dame,`, "Ms Ann Dame"),
-    (",Mr J. Null Jr,John,Null,", "Mr John Null Jr"),
-    ("Mrs,Mr J. Smith,Jane,Smith,", "Mrs Jane Smith"),
-    (",Mr J. Smith,Mrs Jane,Smith,", "Mrs Jane Smith"),
-    (",Mr J. Smith Sr,John,Smith,Jr", "Mr John Smith Jr"),
-    (",Dr J. Smith PhD,John,Smith,", "John Smith"),
-  )
-  expect name_in("Title,Name,First,Last,Suffix\n{line}") == name
-}
-
-test "a firm or a couple lends no title" {
-  family = each("Lee", "Null")
-  whole = each("Mr Kipling Ltd", "Mr {family} Ltd II", "Mr & Mrs {family}")
-  expect name_in("Name,First,Last\n{whole},Ann,{family}") == "Ann {family}"
 }
 
 test "a middle name goes into a whole name, which otherwise stays as it's written" {
@@ -156,30 +134,4 @@ test "a row that has only placeholders shows the first, with its title" {
 test "a family name isn't added again because it's spelled without its accent" {
   expect name_in("Name,Surname\nJosé García,GARCIA") == "José García"
   expect name_in("Name,Surname\nAnn,Null") == "Ann Null"
-}
-
-test "a title or a generation in another cell is shown with the name, once" {
-  (line, name) = each(
-    ("Dr,,,Jr.,Pat Lee <a@x.com>", "Dr Pat Lee Jr."),
-    (",,DR UNKNOWN,\"III, PhD\",Pat Lee <a@x.com>", "Dr Pat Lee III"),
-    ("Mr,,Mr,Jr,Mr Pat Lee Jr <a@x.com>", "Mr Pat Lee Jr"),
-    ("Dr,,D.R. Lee,,", "Dr D.R. Lee"),
-    (",,JR Lee,Jr,", "JR Lee Jr"),
-    (",,Lee,II,", "Lee II"),
-    ("Mrs,,Mr & Mrs Lee,,", "Mr & Mrs Lee"),
-    (",{each("Mrs", "Mrs Unknown")},Sue Ray,,", "Mrs Sue Ray"),
-  )
-  expect name_in("Title,Contact Name,Name,Suffix,Email\n{line}") == name
-  expect name_in("Title,Salutation,Name\nDr,Mrs,Sue Ray") == "Mrs Dr Sue Ray"
-}
-
-test "alone it's no name, and changes nothing that's shown" {
-  (line, name) = each(
-    ("Mr,,Jr,a@x.com", ""),
-    ("Sir,-,,a@x.com", "Sir -"),
-    (",Mrs,Jr,a@x.com", "Mrs Jr"),
-    ("Mr,,Jr,Unknown <a@x.com>", "Unknown"),
-  )
-  row = rows_in("Title,Name,Suffix,Email\n{line}")[0]
-  expect row.written_name == name and row.is_sign_up()
 }

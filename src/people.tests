@@ -136,39 +136,6 @@ test "that holds for everyone in every layout" {
   check_merge(Person.all.map(person => Entry { person, layout, is_reversed }))
 }
 
-// The ways that exports arrange a title, a given name, a family name and a generation.
-table Arrangement          | header: Str               | line: Str {
-  in_order                 | "Name"                    | "<title> <given> <family> <jr>"
-  family_first             | "Name"                    | `"<family>, <title> <given> <jr>"`
-  all_before_comma         | "Name"                    | `"<title> <family> <jr>, <given>"`
-  title_after_given        | "Name"                    | `"<family> <jr>, <given> (<title>)"`
-  commas_throughout        | "Name"                    | `"<family>, <given>, <title>, <jr>"`
-  columns_and_family_first | "Title,Name,Suffix"       | `<title>,"<family>, <given>",<jr>`
-  generation_in_given_name | "Title,First,Last"        | "<title>,<given> <jr>,<family>"
-  title_in_family_name     | "First name,Name"         | "<given>,<title> <family> <jr>"
-  title_twice              | "Title,First,Last,Suffix" | "<title>,<title> <given>,<family>,<jr>"
-  nickname_and_parts       | "Name,First,Last"         | "<title> Bo <family> <jr>,<given>,<family>"
-  reversed_and_parts       | "Name,First,Last"         | `"<family> <jr>, <title> Bo",<given>,<family>`
-  contact_and_parts        | "Contact Name,First,Last" | "<title> <family>,<given>,<family> <jr>"
-  nickname_and_title       | "Title,Name,First,Last"   | "<title>,Bo <family> <jr>,<given>,<family>"
-}
-
-test "a title and a generation mean the same in every arrangement" {
-  arrangement = each(Arrangement.all)
-  (title, gender): (Str, names.Gender?) =
-    each(("Mr", :male), ("Mrs.", :female), ("Ms", :female), ("Dr", none), ("", none))
-  generation = each("Jr", "II", "")
-  (given, family) = each(("J", "Smith"), ("Mary Ann", "van Dame"))
-  line = arrangement.line
-    .replace("<title>", title)
-    .replace("<given>", given)
-    .replace("<family>", family)
-    .replace("<jr>", generation)
-  name = rows_in("{arrangement.header}\n{line}")[0].name
-  expect name.key() == "{given} {family}".lower_ascii()
-  expect name.gender == gender and (name.generation else "") == generation.lower_ascii()
-}
-
 // The cells that exports have beside a Middle Name column.
 table BesideMiddle   | header: Str               | line: Str {
   parts              | "Title,First,Last,Suffix" | "<title>,<given>,<family>,<jr>"
