@@ -1,3 +1,5 @@
+import server/scenarios
+import ./command { merge_exports, names_by_contact, printed, saved_table, with_tool }
 import ./helpers { rows_from }
 
 type Verdict = firm | doubtful | unrelated
@@ -61,4 +63,25 @@ test "a name is discounted too" {
 
 test "the rarest shared value is the one that counts" {
   expect verdict("ann lee|info own|", "ann lee|info own|", "|info|", 20) == :firm
+}
+
+test "one word takes both a mailbox and a number to merge" with scenarios {
+  club = """
+    Initials,Surname,Email,Phone
+    A,Lee,lees@home.example,
+    B,Lee,lees@home.example,
+    ,,Acme <info@acme.example>,07700 900001
+    ,,Acme <info@acme.example>,07700 900002
+    ,Ray,ray@home.example,020 7946 0001
+    ,Ray,ray@home.example,020 7946 0001
+    ,王伟,wang@home.example,
+    ,王伟,wang@home.example,
+    """
+  with_tool(() => {
+    expect merge_exports([("club.csv", club)]) == printed("8 rows, 6 contacts, 2 pairs")
+    expect names_by_contact("merged") == ["Lee", "Lee", "Acme", "Acme", "Ray", "王伟"]
+    for line in saved_table("merged/review.csv")[1..] {
+      expect line[8..10] == ["95", "not enough evidence"]
+    }
+  })
 }

@@ -1,3 +1,8 @@
+import server/scenarios { CommandResult, run_command, write_file }
+import ./command {
+  merge_exports, names_by_contact, no_name_column, printed, saved_lines, saved_table, with_tool,
+}
+
 fn field_of(heading: Str) -> Field { field_for(heading, 0) }
 
 test "columns are found by their usual headings" {
@@ -109,4 +114,134 @@ test "under any mailbox or phone heading, an answer says which question it's to"
     parse("x", "Name,{heading.upper_ascii()}\n, {answer} \n,{answer}.\n,{answer};no").records
   expect records[0].cells == [Cell { field: :other(heading), text: answer }]
   expect records[1..].all(record => record.cells[0].field is :email | :phone)
+}
+
+test "an opt-out keeps its own heading, in both outputs" with scenarios {
+  customers = """
+    Name,Email,Direct Mail,No Email
+    Ann Lee,ann@x.example,Yes,
+    Bob Ray,bob@x.example,,Yes
+    """
+  with_tool(() => {
+    expect merge_exports([("crm.csv", customers)]) == printed("2 rows, 2 contacts, 0 pairs")
+    expect saved_table("merged/contacts.csv").map(line => [6, 12, 14].map(at => line[at]).join("|"))
+      == ["email_2|direct_mail|no_email", "|Yes|", "||Yes"]
+    expect saved_lines("merged/values.csv").filter(line => line.contains("Yes"))
+      == ["1|crm.csv:2|direct_mail|Yes||", "2|crm.csv:3|no_email|Yes||"]
+  })
+}
+
+test "an answer under Email is carried along, and still counts in its row's check" with scenarios {
+  with_tool(() => {
+    write_file("crm.csv", "Name,Email\nAnn Lee,No\nAnn Lee,ann@x.example\n")
+    write_file("marks.csv", "same,row_a,row_b,check_a\nyes,crm.csv:2,crm.csv:3,ke8df71f85cda\n")
+    expect run_command("crm.csv --marks marks.csv --out merged")
+      == printed("2 rows, 1 contact, 0 pairs")
+    expect saved_table("merged/contacts.csv").map(line => [4, 6, 12].map(at => line[at]).join("|"))
+      == ["email|email_2|export_email", "ann@x.example||No"]
+  })
+}
+
+test "an answer isn't an unreadable value, but other text is" with scenarios {
+  customers = """
+    Name,Email,Direct Mail,No Email,No Phone,Phone
+    Ann Lee,ann@x.example,Yes,,n,ask
+    Bob Ray,bob@x.example,,TRUE,1,
+    """
+  with_tool(() => {
+    expect merge_exports([("crm.csv", customers)])
+      == CommandResult { stdout: "2 rows, 2 contacts, 0 pairs to review, 1 unreadable value\n" }
+  })
+}
+
+test "colleagues are told apart by a bare Contact or Customer column" with scenarios {
+  calls = """
+    {each("Contact", "Customer")},Email,Phone
+    Ann Lee,info@acme.example,020 7946 0001
+    Bob Ray,info@acme.example,020 7946 0001
+    """
+  with_tool(() => {
+    expect merge_exports([("calls.csv", calls)]) == printed("2 rows, 2 contacts, 1 pair")
+    expect names_by_contact("merged") == ["Ann Lee", "Bob Ray"]
+  })
+}
+
+test "a household is told apart by Contact First Name, or by First name and Name" with scenarios {
+  lees = "Ann,Lee,lees@home.example\nBob,Lee,lees@home.example\n"
+  with_tool(() => {
+    expect merge_exports([
+      ("fair.csv", "Contact First Name,Contact Last Name,Email\n{lees}"),
+      ("shop.csv", "First name,Name,Email\n{lees}"),
+    ]) == printed("4 rows, 2 contacts, 1 pair")
+    expect names_by_contact("merged") == ["Ann Lee", "Bob Lee"]
+  })
+}
+
+test "a heading that's wrapped onto two lines is still read" with scenarios {
+  lees = """
+    Email,Surname,"First
+    Name"
+    lees@home.example,Lee,Ann
+    lees@home.example,Lee,Bob
+    """
+  with_tool(() => {
+    expect merge_exports([("crm.csv", lees)]) == printed("2 rows, 2 contacts, 1 pair")
+  })
+}
+
+test "Contact Number and Contact No are phone columns" with scenarios {
+  with_tool(() => {
+    expect merge_exports([
+      ("calls.csv", "Name,Contact Number\nAnn Lee,020 7946 0001\n"),
+      ("fair.csv", "Name,Contact No.\nAnn Lee,02079460001\n"),
+    ]) == printed("2 rows, 1 contact, 0 pairs")
+  })
+}
+
+test "an export with no name column is reported, and still merged" with scenarios {
+  event = "Attendee,Email\nAnn Lee,ann@lee.example\nBob Ray,bob@ray.example\n"
+  with_tool(() => {
+    expect merge_exports([("event.csv", event)]) == CommandResult {
+      ..printed("2 rows, 2 contacts, 0 pairs"),
+      stderr: no_name_column("event.csv"),
+    }
+  })
+}
+
+type HeadingWord =
+  | name
+  | contact
+  | customer
+  | client
+  | billing
+  | person
+  | first
+  | middle
+  | last
+  | title
+  | suffix
+  | attendee
+
+type Heading = List<HeadingWord> where it.size <= 3
+
+test "under any heading, names are compared or the run says they aren't" (heading: Heading)
+    with scenarios {
+  export = """
+    {heading.map(word => word.name).join(" ")},Email,Phone
+    Ann Lee,info@acme.example,020 7946 0001
+    Bob Ray,info@acme.example,020 7946 0001
+    """
+  with_tool(() => {
+    run = merge_exports([("x.csv", export)])
+    is_compared = names_by_contact("merged") == ["Ann Lee", "Bob Ray"]
+    expect run.exit_code == 0
+    expect run.stderr == if is_compared { "" } else { no_name_column("x.csv") }
+  })
+}
+
+test "each export with no name column gets one line, even if it has no rows" with scenarios {
+  with_tool(() => {
+    run = merge_exports([("a.csv", "Email"), ("b.csv", "Name\nAnn"), ("c.csv", "Phone,City\n,\n,")])
+    expect run.stderr == no_name_column("a.csv") + no_name_column("c.csv")
+  })
 }

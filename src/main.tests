@@ -4,8 +4,8 @@ import server/scenarios {
   CommandResult, check_all_or_nothing, check_concurrent, read_file, run_command, write_file,
 }
 import ./command {
-  crm, merge_exports, names_by_contact, no_name_column, printed, refused, rows_by_contact,
-  saved_lines, saved_table, with_tool,
+  crm, merge_exports, names_by_contact, printed, refused, rows_by_contact, saved_lines, saved_table,
+  with_tool,
 }
 import ./headers { Headers }
 import ./helpers { Sample }
@@ -123,77 +123,6 @@ test "a firm's name doesn't hide the Contact Name beside it" with scenarios {
   })
 }
 
-test "colleagues are told apart by a bare Contact or Customer column" with scenarios {
-  calls = """
-    {each("Contact", "Customer")},Email,Phone
-    Ann Lee,info@acme.example,020 7946 0001
-    Bob Ray,info@acme.example,020 7946 0001
-    """
-  with_tool(() => {
-    expect merge_exports([("calls.csv", calls)]) == printed("2 rows, 2 contacts, 1 pair")
-    expect names_by_contact("merged") == ["Ann Lee", "Bob Ray"]
-  })
-}
-
-test "a household is told apart by Contact First Name, or by First name and Name" with scenarios {
-  lees = "Ann,Lee,lees@home.example\nBob,Lee,lees@home.example\n"
-  with_tool(() => {
-    expect merge_exports([
-      ("fair.csv", "Contact First Name,Contact Last Name,Email\n{lees}"),
-      ("shop.csv", "First name,Name,Email\n{lees}"),
-    ]) == printed("4 rows, 2 contacts, 1 pair")
-    expect names_by_contact("merged") == ["Ann Lee", "Bob Lee"]
-  })
-}
-
-test "an export with no name column is reported, and still merged" with scenarios {
-  event = "Attendee,Email\nAnn Lee,ann@lee.example\nBob Ray,bob@ray.example\n"
-  with_tool(() => {
-    expect merge_exports([("event.csv", event)]) == CommandResult {
-      ..printed("2 rows, 2 contacts, 0 pairs"),
-      stderr: no_name_column("event.csv"),
-    }
-  })
-}
-
-type HeadingWord =
-  | name
-  | contact
-  | customer
-  | client
-  | billing
-  | person
-  | first
-  | middle
-  | last
-  | title
-  | suffix
-  | attendee
-
-type Heading = List<HeadingWord> where it.size <= 3
-
-test "under any heading, names are compared or the run says they aren't" (heading: Heading)
-    with scenarios {
-  export = """
-    {heading.map(word => word.name).join(" ")},Email,Phone
-    Ann Lee,info@acme.example,020 7946 0001
-    Bob Ray,info@acme.example,020 7946 0001
-    """
-  with_tool(() => {
-    run = merge_exports([("x.csv", export)])
-    is_compared = names_by_contact("merged") == ["Ann Lee", "Bob Ray"]
-    expect run.exit_code == 0
-    expect run.stderr == if is_compared { "" } else { no_name_column("x.csv") }
-  })
-}
-
-test "each export with no name column gets one line, even if it has no rows" with scenarios {
-  with_tool(() => {
-    run = merge_exports([("a.csv", "Email"), ("b.csv", "Name\nAnn"), ("c.csv", "Phone,City\n,\n,")])
-    expect run.stderr == no_name_column("a.csv") + no_name_column("c.csv")
-  })
-}
-
 test "a degree or a title doesn't make a name conflict with itself" with scenarios {
   ann = """
     Name,Email
@@ -259,18 +188,6 @@ test "an address doesn't take the family name that it touches with it" with scen
   })
 }
 
-test "a heading that's wrapped onto two lines is still read" with scenarios {
-  lees = """
-    Email,Surname,"First
-    Name"
-    lees@home.example,Lee,Ann
-    lees@home.example,Lee,Bob
-    """
-  with_tool(() => {
-    expect merge_exports([("crm.csv", lees)]) == printed("2 rows, 2 contacts, 1 pair")
-  })
-}
-
 test "a middle name counts beside a whole name" with scenarios {
   rays = """
     Name,First Name,Middle Name,Last Name,Email
@@ -304,53 +221,6 @@ test "Contact Names tell two people apart, though a firm's name is chosen" with 
   })
 }
 
-test "one word takes both a mailbox and a number to merge" with scenarios {
-  club = """
-    Initials,Surname,Email,Phone
-    A,Lee,lees@home.example,
-    B,Lee,lees@home.example,
-    ,,Acme <info@acme.example>,07700 900001
-    ,,Acme <info@acme.example>,07700 900002
-    ,Ray,ray@home.example,020 7946 0001
-    ,Ray,ray@home.example,020 7946 0001
-    ,王伟,wang@home.example,
-    ,王伟,wang@home.example,
-    """
-  with_tool(() => {
-    expect merge_exports([("club.csv", club)]) == printed("8 rows, 6 contacts, 2 pairs")
-    expect names_by_contact("merged") == ["Lee", "Lee", "Acme", "Acme", "Ray", "王伟"]
-    for line in saved_table("merged/review.csv")[1..] {
-      expect line[8..10] == ["95", "not enough evidence"]
-    }
-  })
-}
-
-test "two rows that have joined, and match two people equally, join neither" with scenarios {
-  smiths = """
-    Name,Email,Email 2,Phone,Mobile
-    John Smith,john@acme.example,,020 7946 0001,
-    Jane Smith,jane@acme.example,,020 7946 0002,
-    J Smith,john@acme.example,js@home.example,020 7946 0001,07700 900001
-    J Smith,jane@acme.example,js@home.example,020 7946 0002,07700 900001
-    """
-  with_tool(() => {
-    expect merge_exports([("crm.csv", smiths)]) == printed("4 rows, 3 contacts, 2 pairs")
-    expect rows_by_contact("merged") == ["crm.csv:2", "crm.csv:3", "crm.csv:4; crm.csv:5"]
-    for line in saved_table("merged/review.csv")[1..] {
-      expect line[9] == "a row matches someone else at least as well"
-    }
-  })
-}
-
-test "Contact Number and Contact No are phone columns" with scenarios {
-  with_tool(() => {
-    expect merge_exports([
-      ("calls.csv", "Name,Contact Number\nAnn Lee,020 7946 0001\n"),
-      ("fair.csv", "Name,Contact No.\nAnn Lee,02079460001\n"),
-    ]) == printed("2 rows, 1 contact, 0 pairs")
-  })
-}
-
 test "display names are compared as names, and Unknown is passed over" with scenarios {
   customers = """
     Name,Email
@@ -363,44 +233,6 @@ test "display names are compared as names, and Unknown is passed over" with scen
   with_tool(() => {
     expect merge_exports([("crm.csv", customers)]) == printed("5 rows, 3 contacts, 3 pairs")
     expect names_by_contact("merged") == ["Bob Ray", "Sue Ray", "Al Ray"]
-  })
-}
-
-test "an opt-out keeps its own heading, in both outputs" with scenarios {
-  customers = """
-    Name,Email,Direct Mail,No Email
-    Ann Lee,ann@x.example,Yes,
-    Bob Ray,bob@x.example,,Yes
-    """
-  with_tool(() => {
-    expect merge_exports([("crm.csv", customers)]) == printed("2 rows, 2 contacts, 0 pairs")
-    expect saved_table("merged/contacts.csv").map(line => [6, 12, 14].map(at => line[at]).join("|"))
-      == ["email_2|direct_mail|no_email", "|Yes|", "||Yes"]
-    expect saved_lines("merged/values.csv").filter(line => line.contains("Yes"))
-      == ["1|crm.csv:2|direct_mail|Yes||", "2|crm.csv:3|no_email|Yes||"]
-  })
-}
-
-test "an answer under Email is carried along, and still counts in its row's check" with scenarios {
-  with_tool(() => {
-    write_file("crm.csv", "Name,Email\nAnn Lee,No\nAnn Lee,ann@x.example\n")
-    write_file("marks.csv", "same,row_a,row_b,check_a\nyes,crm.csv:2,crm.csv:3,ke8df71f85cda\n")
-    expect run_command("crm.csv --marks marks.csv --out merged")
-      == printed("2 rows, 1 contact, 0 pairs")
-    expect saved_table("merged/contacts.csv").map(line => [4, 6, 12].map(at => line[at]).join("|"))
-      == ["email|email_2|export_email", "ann@x.example||No"]
-  })
-}
-
-test "an answer isn't an unreadable value, but other text is" with scenarios {
-  customers = """
-    Name,Email,Direct Mail,No Email,No Phone,Phone
-    Ann Lee,ann@x.example,Yes,,n,ask
-    Bob Ray,bob@x.example,,TRUE,1,
-    """
-  with_tool(() => {
-    expect merge_exports([("crm.csv", customers)])
-      == CommandResult { stdout: "2 rows, 2 contacts, 0 pairs to review, 1 unreadable value\n" }
   })
 }
 

@@ -1,3 +1,5 @@
+import server/scenarios
+import ./command { merge_exports, printed, rows_by_contact, saved_table, with_tool }
 import ./groups { Contradiction, Mark }
 import ./helpers { Sample, different, marks_among, rows_for, rows_from, same }
 
@@ -225,4 +227,21 @@ test "every notable match is merged or put up for review" (samples: List<Sample>
     expect a == b or reviewed.has(Pair.of(a, b))
     if found.evidence.is_firm() and not has_conflicts { expect a == b }
   }
+}
+
+test "two rows that have joined, and match two people equally, join neither" with scenarios {
+  smiths = """
+    Name,Email,Email 2,Phone,Mobile
+    John Smith,john@acme.example,,020 7946 0001,
+    Jane Smith,jane@acme.example,,020 7946 0002,
+    J Smith,john@acme.example,js@home.example,020 7946 0001,07700 900001
+    J Smith,jane@acme.example,js@home.example,020 7946 0002,07700 900001
+    """
+  with_tool(() => {
+    expect merge_exports([("crm.csv", smiths)]) == printed("4 rows, 3 contacts, 2 pairs")
+    expect rows_by_contact("merged") == ["crm.csv:2", "crm.csv:3", "crm.csv:4; crm.csv:5"]
+    for line in saved_table("merged/review.csv")[1..] {
+      expect line[9] == "a row matches someone else at least as well"
+    }
+  })
 }
