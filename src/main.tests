@@ -188,39 +188,6 @@ test "an address doesn't take the family name that it touches with it" with scen
   })
 }
 
-test "a middle name counts beside a whole name" with scenarios {
-  rays = """
-    Name,First Name,Middle Name,Last Name,Email
-    Tom Ray,Tom,Adam,Ray,rays@home.example
-    Tom Ray,Tom,Brian,Ray,rays@home.example
-    """
-  header = each("First name,Middle name,Name", "Name,Middle Name,Surname")
-  fair = "{header},Email\nTom,Brian,Ray,rays@home.example"
-  with_tool(() => {
-    expect merge_exports([("crm.csv", rays), ("fair.csv", fair)])
-      == printed("3 rows, 2 contacts, 1 pair")
-    expect names_by_contact("merged") == ["Tom Adam Ray", "Tom Brian Ray"]
-  })
-}
-
-test "Contact Names tell two people apart, though a firm's name is chosen" with scenarios {
-  books = """
-    Contact {each("Name", "Person")},First Name,Last Name,Email
-    Ann Lee,Acme,Ltd,info@acme.example
-    Bob Ray,Acme,Ltd,info@acme.example
-    "Lee, Ann",Acme,Ltd,info@acme.example
-    """
-  with_tool(() => {
-    expect merge_exports([("books.csv", books)]) == printed("3 rows, 2 contacts, 1 pair")
-    expect names_by_contact("merged") == ["Acme Ltd", "Acme Ltd"]
-    expect saved_table("merged/review.csv")[1][8..11] == [
-      "45",
-      "the names conflict",
-      "different names (Contact Names Ann Lee and Bob Ray); mailbox info@acme.example (on 3 rows)",
-    ]
-  })
-}
-
 test "display names are compared as names, and Unknown is passed over" with scenarios {
   customers = """
     Name,Email

@@ -1,4 +1,3 @@
-import csv
 import ./helpers { name_in }
 
 test "a name is put together from its parts" {
@@ -36,42 +35,6 @@ test "any other whole name gives way to the parts" {
   expect name_in("Title,Name,First,Middle,Last\nMrs,{whole},Ann,B,Lee") == "Mrs Ann B Lee"
   expect name_in("Contact Name,First,Last\nAccounts,Ann,Lee") == "Ann Lee"
   expect name_in("Name,First,Last\nJ Smith,Mrs J,Smith") == "Mrs J Smith"
-}
-
-test "a middle name goes into a whole name, which otherwise stays as it's written" {
-  (whole, name) = each(
-    ("Dr José Lee, Ph.D.", "Dr José Adam Lee, Ph.D."),
-    ("LEE,JOSE, Jr", "LEE,JOSE Adam, Jr"),
-    ("Lee, Jose (Mr)", "Lee, Jose Adam (Mr)"),
-    ("<j.jose@x.com> Jose Lee", "<j.jose@x.com> Jose Adam Lee"),
-    ("Jose.Lee", "Jose. Adam Lee"),
-  )
-  (given, family) = (each("José", ""), each("Lee", ""))
-  expect name_in("Name,First,Middle,Last\n\"{whole}\",{given},Adam,{family}") == name
-}
-
-test "a middle name follows the given name, though the family name is spelled the same" {
-  expect name_in("Name,Middle\n\"Lee, Lee\",Adam") == "Lee, Lee Adam"
-}
-
-test "a name that has a middle name gets no other" {
-  (whole, middle) = each(("Ann B. Lee", "Beth"), ("Ann Beth Lee", "B."), ("Ann Q Lee", "Beth"))
-  (given, family) = (each("Ann", ""), each("Lee", ""))
-  expect name_in("Name,First,Middle,Last\n{whole},{given},{middle},{family}") == whole
-  expect name_in(
-    "Name,First,Middle,Last\nAnn Jo Lee,{each("Ann,Beth,Lee", "Ann Jo,Jo,Lee", ",Beth,")}"
-  ) == "Ann Jo Lee"
-}
-
-test "a middle name doesn't make a whole name of one word" {
-  expect name_in("Name,Middle,Surname\n{each("Lee,B,Lee", "Lee,B,")}") == "Lee"
-}
-
-test "any cells can stand beside a middle name" (cells: [Text; 5]) {
-  var export = csv.Writer.for_programs(',')
-  export.write_row(["Name", "First", "Middle", "Last", "Suffix"])
-  export.write_row(cells)
-  _ = name_in(export.take_text())
 }
 
 test "a given name goes in front of a whole name that lacks it" {

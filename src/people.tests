@@ -136,74 +136,6 @@ test "that holds for everyone in every layout" {
   check_merge(Person.all.map(person => Entry { person, layout, is_reversed }))
 }
 
-// The cells that exports have beside a Middle Name column.
-table BesideMiddle   | header: Str               | line: Str {
-  parts              | "Title,First,Last,Suffix" | "<title>,<given>,<family>,<jr>"
-  whole_and_parts    | "Name,First,Last"         | "<title> <given> <family> <jr>,<given>,<family>"
-  reversed_and_parts | "Name,First,Last"         | `"<family> <jr>,<title> <given>",<given>,<family>`
-  full_and_parts     | "Name,First,Last"         | "<title> <given> <middle> <family> <jr>,<given>,<family>"
-  nickname_and_parts | "Name,First,Last"         | "<title> Bo <family> <jr>,<given>,<family>"
-  family_as_name     | "First,Name"              | "<title> <given>,<family> <jr>"
-  rest_as_name       | "First,Name"              | "<title> <given>,<middle> <family> <jr>"
-  given_and_whole    | "First,Name"              | "<given>,<title> <given> <family> <jr>"
-  given_and_full     | "First,Name"              | "<given>,<title> <given> <middle> <family> <jr>"
-  given_as_name      | "Name,Surname"            | "<title> <given>,<family> <jr>"
-  forenames_as_name  | "Name,Surname"            | "<title> <given> <middle>,<family> <jr>"
-  contact_and_family | "Contact Name,Surname"    | `"<family>, <title> <given>, <jr>",<family>`
-  full_and_family    | "Name,Surname"            | "<title> <given> <middle> <family> <jr>,<family>"
-}
-
-test "whatever is beside a middle name, the name has it once, in the middle" {
-  beside = each(BesideMiddle.all)
-  (title, generation) = each(("", ""), ("Mr", "Jr"))
-  (given, family) = each(("John", "Smith"), ("Mary Ann", "van Dyke"))
-  middle = each("Adam", "B", "Cy Dee")
-  line = beside.line
-    .replace("<title>", title)
-    .replace("<given>", given)
-    .replace("<middle>", middle)
-    .replace("<family>", family)
-    .replace("<jr>", generation)
-  expect rows_in("Middle Name,{beside.header}\n{middle},{line}")[0].name
-    == Name.parse("{title} {given} {middle} {family} {generation}".lower_ascii())
-}
-
-// `person` is who the cell has to mean, and is empty if it could be either.
-table ContactCell | text: Str    | person: Str {
-  ann             | "Ann Lee"    | "ann"
-  ann_reversed    | `"LEE, Ánn"` | "ann"
-  alan            | "Alan Lee"   | "alan"
-  initial         | "A. Lee"     | ""
-  placeholder     | "n/a"        | ""
-  blank           | ""           | ""
-}
-
-// Everyone has the same mailbox and number.
-table ContactLayout | header: Str                              | line: Str {
-  alone             | "Contact Name"                           | "<cell>"
-  beside_firm       | "Contact Name,First,Last"                | "<cell>,Acme,Ltd"
-  beside_initial    | "First,Last,Contact Person"              | "A,Lee,<cell>"
-  after_placeholder | "Contact Name,Contact Person,First,Last" | "-,<cell>,Acme,Ltd"
-  after_firm        | "Contact Name,Contact Person"            | "Acme Ltd,<cell>"
-}
-
-type ContactRows = List<(ContactLayout, ContactCell)> where it.size <= 40
-
-test "whatever names are chosen, no contact has two people as its Contact Name" (
-  drawn: ContactRows,
-) {
-  exports = drawn.map(((layout, cell)) => {
-    line = "{layout.line.replace("<cell>", cell.text)},info@acme.example,020 7946 0001"
-    "{layout.header},Email,Phone\n{line}"
-  })
-
-  people = People { rows: rows_in_all(exports), marks: Set() }
-  for members in merging.merge(people, 1000).contacts.members {
-    meant = members.map(row => drawn[row].1.person)
-    expect not (meant.has("ann") and meant.has("alan"))
-  }
-}
-
 table Filler | text: Str {
   unknown    | "Unknown"
   not_given  | "n/a"

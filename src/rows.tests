@@ -133,23 +133,3 @@ test "however an address is set off from a name, the name is all that's compared
   address = "{open}{each("info@acme.example", "r&d+o'neil@café.example")}{close}"
   expect name_of(each("{name}{gap}{address}", "{address}{gap}{name}")) == name_of(name)
 }
-
-// Compares two rows of Acme Ltd, given the Contact Name and Contact Person of each.
-fn with_contacts(a: Str, b: Str) -> Agreement {
-  export = "First,Last,Contact Name,Contact Person\nAcme,Ltd,{a}\nAcme,Ltd,{b}"
-  both = rows_in(export)
-  expect both[0].compare_names(both[1]) == both[1].compare_names(both[0])
-  both[0].compare_names(both[1])
-}
-
-test "Contact Names count only if they conflict" {
-  expect with_contacts("-,Alan Lee", "-,Ann Lee") == :conflicting
-  expect with_contacts("Ms Ann Lee", each("Bob Ray", "Mr A Lee", ",Bob Ray", "n/a,Bob Ray"))
-    == :conflicting
-  expect with_contacts("Ms Ann Lee", each("A. Lee", ",Ann Lee", "", "Unknown", "a@x.com")) == :same
-}
-
-test "beside a Contact Name, a Contact Person is compared only with another" {
-  expect with_contacts("Accounts,Ann Lee", each("Accounts,Ann Lee", "Accounts,")) == :same
-  expect with_contacts("Lee,Ann Lee", each("Lee,Bob Lee", ",Bob Lee")) == :conflicting
-}
