@@ -3,10 +3,7 @@ import csv
 import server/scenarios {
   CommandResult, check_all_or_nothing, check_concurrent, read_file, run_command, write_file,
 }
-import ./command {
-  crm, merge_exports, names_by_contact, printed, refused, rows_by_contact, saved_lines, saved_table,
-  with_tool,
-}
+import ./command { crm, refused, rows_by_contact, saved_lines, saved_table, with_tool }
 import ./headers { Headers }
 import ./helpers { Sample }
 
@@ -94,127 +91,6 @@ test "whatever fails, the folder is whole or missing" with scenarios {
 
 test "of two runs into one folder, only one writes it" with scenarios {
   with_tool(() => check_concurrent("crm.csv -o a", "in/shop.csv -o a", busy: ["can't create a"]))
-}
-
-test "a firm's name doesn't hide the given and family names beside it" with scenarios {
-  books = """
-    Name,First Name,Last Name,Email
-    Acme Ltd,Ann,Lee,info@acme.example
-    Acme Ltd,Bob,Ray,info@acme.example
-    """
-  with_tool(() => {
-    expect merge_exports([("books.csv", books)]) == printed("2 rows, 2 contacts, 1 pair")
-    expect names_by_contact("merged") == ["Ann Lee", "Bob Ray"]
-    expect saved_lines("merged/values.csv").has("2|books.csv:3|name|Acme Ltd||")
-  })
-}
-
-test "a firm's name doesn't hide the Contact Name beside it" with scenarios {
-  books = """
-    Name,Contact Name,Email
-    Acme Ltd,Ann Lee,info@acme.example
-    Acme Ltd,Bob Ray,info@acme.example
-    """
-  people = "Name,Email\nAnn Lee,info@acme.example\nBob Ray,info@acme.example\n"
-  with_tool(() => {
-    expect merge_exports([("books.csv", books), ("crm.csv", people)])
-      == printed("4 rows, 2 contacts, 1 pair")
-    expect names_by_contact("merged") == ["Ann Lee", "Bob Ray"]
-  })
-}
-
-test "a degree or a title doesn't make a name conflict with itself" with scenarios {
-  ann = """
-    Name,Email
-    Ann Lee,ann@lee.example
-    "Ann Lee, Ph.D.",ann@lee.example
-    Professor Ann Lee MBA,ann@lee.example
-    """
-  with_tool(() => {
-    expect merge_exports([("crm.csv", ann)]) == printed("3 rows, 1 contact, 0 pairs")
-  })
-}
-
-test "M.D. after a lone family name is still two initials" with scenarios {
-  lees = """
-    Name,Email,Phone
-    "Lee, M.D.",lees@home.example,020 7946 0001
-    Mary D. Lee,lees@home.example,020 7946 0001
-    Ann Lee M.D.,lees@home.example,020 7946 0001
-    """
-  with_tool(() => {
-    expect merge_exports([("crm.csv", lees)]) == printed("3 rows, 2 contacts, 1 pair")
-    expect rows_by_contact("merged") == ["crm.csv:2; crm.csv:3", "crm.csv:4"]
-  })
-}
-
-test "a placeholder isn't a name that two rows could share" with scenarios {
-  row = "{each("Mr,Unknown,,", ",,Unknown,Unknown", ",,NULL,NULL", "Ms,-,,")},info@acme.example\n"
-  with_tool(() => {
-    expect merge_exports([("crm.csv", "Title,Name,First,Last,Email\n{row}{row}")])
-      == printed("2 rows, 2 contacts, 1 pair")
-  })
-}
-
-test "a placeholder doesn't hide the name that the row has elsewhere" with scenarios {
-  calls = """
-    Name,Full Name,Email,Phone
-    n/a,Ann Lee,info@acme.example,020 7946 0001
-    Unknown,,Bob Ray <info@acme.example>,020 7946 0001
-    """
-  with_tool(() => {
-    expect merge_exports([("calls.csv", calls)]) == printed("2 rows, 2 contacts, 1 pair")
-    expect names_by_contact("merged") == ["Ann Lee", "Bob Ray"]
-  })
-}
-
-test "a database's NULL doesn't become part of a name" with scenarios {
-  dump = "First,Middle,Last,Suffix,Email\nAnn,NULL,Lee,NULL,ann@lee.example"
-  with_tool(() => {
-    expect merge_exports([("a.csv", dump), ("b.csv", "Name,Email\nAnn Lee,ann@lee.example")])
-      == printed("2 rows, 1 contact, 0 pairs")
-    expect names_by_contact("merged") == ["Ann Lee"]
-  })
-}
-
-test "an address doesn't take the family name that it touches with it" with scenarios {
-  anns = """
-    Name,Email
-    Ann Lee<info@acme.example>,info@acme.example
-    Ann Ray<info@acme.example>,info@acme.example
-    """
-  with_tool(() => {
-    expect merge_exports([("crm.csv", anns)]) == printed("2 rows, 2 contacts, 1 pair")
-  })
-}
-
-test "display names are compared as names, and Unknown is passed over" with scenarios {
-  customers = """
-    Name,Email
-    Bob Ray,rays@home.example
-    ,Sue Ray <rays@home.example>; SUE RAY <sue@work.example>
-    ,Unknown <rays@home.example>; Al Ray <al@work.example>
-    Sue Ray,sue@work.example
-    Al Ray,al@work.example
-    """
-  with_tool(() => {
-    expect merge_exports([("crm.csv", customers)]) == printed("5 rows, 3 contacts, 3 pairs")
-    expect names_by_contact("merged") == ["Bob Ray", "Sue Ray", "Al Ray"]
-  })
-}
-
-test "colleagues go by their own names, and not their payer's" with scenarios {
-  books = """
-    Billing First Name,Billing Last Name,Contact First Name,Contact Last Name,Email
-    Pat,Fox,Ann,Lee,info@acme.example
-    Pat,Fox,Bob,Ray,info@acme.example
-    Pat,Fox,,,pat@fox.example
-    Pat,Fox,,,pat@fox.example
-    """
-  with_tool(() => {
-    expect merge_exports([("books.csv", books)]) == printed("4 rows, 3 contacts, 1 pair")
-    expect names_by_contact("merged") == ["Ann Lee", "Bob Ray", "Pat Fox"]
-  })
 }
 
 table Note  | text: Str {

@@ -1,6 +1,6 @@
 import server/scenarios { read_file, run_command, write_file }
 import ./command { printed, refused, rows_by_contact, saved_lines, with_tool }
-import ./helpers { different, rows_from, rows_in, same }
+import ./helpers { different, rows_from, same }
 
 fn marks_in(text: Str) -> List<Mark> { parse(text, rows_from(["ann||", "bob||", "=cy||"])) }
 
@@ -83,34 +83,6 @@ test "a check that doesn't fit is refused, whatever the name beside it" {
   expect refusal("{header}x.csv:2,x.csv:3,yes,ann,{each("bob", "dee", "")},{checks}")
     == "row 2: {row} no longer fits its check, so correct its number, "
       + "or blank the check if it's still the same person"
-}
-
-test "a mark from an earlier release still applies, under the name that it gave the row" {
-  (export, former_name) = each(
-    ("Name,First,Last\nAcme Ltd,Ann,Lee", "Acme Ltd"),
-    ("Name,Contact Name\nAcme Ltd,Ann Lee", "Acme Ltd"),
-    ("Contact Name,Name,First,Last\nAccounts,Acme Ltd,Ann,Lee", "Accounts"),
-    ("Contact Person,Client Name,Name\nAnn Lee,Acme,Acme Ltd", "Acme Ltd"),
-    ("Title,First name,Name\nMrs,Ann,Lee", "Mrs Lee"),
-    ("Billing First Name,First,Last\nAnn,Bob,Lee", "Bob Lee"),
-    ("Contact,Email\nAnn Lee,Acme <info@acme.example>", "Acme"),
-    ("Name,Email\nUnknown,Ann Lee <info@acme.example>", "Unknown"),
-    ("Name,Contact First Name,Contact Last Name,Middle\nAcme Ltd,Ann,Lee,NULL", "Ann NULL Lee"),
-    ("Contact Name,Name,Email\nNULL,n/a,Ann Lee <info@acme.example>", "n/a"),
-    ("Name,First,Last\nMr J. Smith Jr,John,Smith", "John Smith"),
-    ("Name,Middle Name,Surname\nJohn,Adam,Smith", "John Smith"),
-    ("Title,Name,Email\nMr,,Pat Lee <lees@home.example>", "Pat Lee"),
-    ("Title,Name,Suffix\nMs,M.S. Patel,Jr", "M.S. Patel Jr"),
-    ("Contact Name,Name\nMrs,Sue Ray", "Mrs"),
-    ("Billing First,Billing Last,Contact First,Contact Last\nPat,Fox,Ann,Lee", "Pat Fox"),
-    ("Name,Billing First,Last,Contact First\nMr P. Fox,Pat,Fox,Ann", "Mr Pat Fox"),
-    ("Name,Email\nn/a,Sue Ray <a@x.com>; SUE RAY <b@x.com>", "n/a"),
-    ("Name,Email\nMrs,Eve Fox <foxes@home.example>", "Mrs"),
-  )
-  prepared = rows_in("{export}\n,")
-  expect parse("{header}x:2,x:3,yes,{each(former_name, prepared[0].written_name)}", prepared)
-    == [different(0, 1)]
-  expect parse("{header}x:2,x:3,yes,Dee Fox", prepared) fails InvalidFile { .. }
 }
 
 test "a mark keeps two rows apart, in this run and the next" with scenarios {

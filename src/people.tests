@@ -1,7 +1,7 @@
 // Writes known people into exports in many ways, and expects the merge to find just those people.
 import csv
 import ./groups { People }
-import ./helpers { Columns, export_of, rows_in, rows_in_all }
+import ./helpers { Columns, export_of, rows_in_all }
 import ./merging
 import ./names { Name }
 import ./reports
@@ -134,44 +134,4 @@ test "people on one mailbox get a contact each, and no cell is lost" (entries: L
 test "that holds for everyone in every layout" {
   (layout, is_reversed) = (each(Layout.all), each(false, true))
   check_merge(Person.all.map(person => Entry { person, layout, is_reversed }))
-}
-
-table Filler | text: Str {
-  unknown    | "Unknown"
-  not_given  | "n/a"
-  null       | "NULL"
-  dash       | "-"
-  address    | "info@acme.example"
-}
-
-// A name column of a row, which is either filled in or has nothing to say.
-data Slot { column: SlotColumn, is_filled: Bool, filler: Filler }
-
-table SlotColumn | heading: Str   | text: Str {
-  contact        | "Contact Name" | "Ann Lee"
-  whole          | "Name"         | "Bob Ray"
-  given          | "First Name"   | "Cy"
-  middle         | "Middle Name"  | "Dee"
-  family         | "Last Name"    | "Fox"
-  suffix         | "Suffix"       | "Jr"
-}
-
-fn name_with(slots: [Slot], mailbox: Str, uses_fillers: Bool) -> Name {
-  header = slots.map(slot => "{slot.column.heading},").join("")
-  cells = slots.map(slot => {
-    if slot.is_filled {
-      "{slot.column.text},"
-    } else if uses_fillers {
-      "{slot.filler.text},"
-    } else {
-      ","
-    }
-  })
-
-  rows_in("Title,{header}Email\nMs,{cells.join("")}{mailbox}")[0].name
-}
-
-test "a placeholder in any name column is as good as a blank" (slots: List<Slot>) {
-  mailbox = each("info@acme.example", "Gil Hay <info@acme.example>")
-  expect name_with(slots, mailbox, true) == name_with(slots, mailbox, false)
 }

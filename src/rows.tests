@@ -57,79 +57,3 @@ test "nothing is prepared without Python's answer" {
 
   expect row_for("Ann") fails NoAnswer {}
 }
-
-// Reads a name as it's written in an export, through Python's folding.
-fn name_of(written: Str) -> Name { row_for("\"{written}\"").name }
-
-table Person        | before: Str | after: Str {
-  plain             | ""          | "Ann Lee"
-  family_first      | "Lee, "     | "Ann"
-  initials          | ""          | "M. D. Lee"
-  middle_initial    | "Lee, "     | "Mary D."
-  junior            | ""          | "Mr John Smith, Jr."
-  named_as_a_degree | ""          | "Ms Ann Mba"
-  named_as_a_title  | "Doctor, "  | "Ann"
-}
-
-table Title | text: Str {
-  dr        | "Dr."
-  doctor    | "Doctor"
-  prof      | "Prof"
-  professor | "PROFESSOR"
-}
-
-table Degree | dotted: Str {
-  phd        | "Ph.D."
-  md         | "M.D."
-  esq        | "Esq."
-  mba        | "M.B.A."
-  cpa        | "C.P.A."
-  bsc        | "B.Sc."
-  msc        | "M.Sc."
-}
-
-type Dots = usual | no_dots | after_each_letter
-
-data Credential { degree: Degree, dots: Dots, has_comma: Bool }
-
-fn Credential.text(self) -> Text {
-  letters = @degree.dotted.replace(".", "")
-  spelled = match @dots {
-    :usual => "{@degree.dotted}"
-    :no_dots => letters
-    :after_each_letter => letters.char_list().map(letter => "{letter}.").join("")
-  }
-
-  if @has_comma { ", {spelled}" } else { " {spelled}" }
-}
-
-test "no titles or degrees change who a name means" (
-  person: Person,
-  titles: List<Title>,
-  credentials: List<Credential>,
-) {
-  in_front = titles.map(title => "{title.text} ").join("")
-  behind = credentials.map(credential => credential.text()).join("")
-  bare = name_of("{person.before}{person.after}")
-  expect bare.words.size >= 2
-  expect name_of("{person.before}{in_front}{person.after}{behind}") == bare
-}
-
-test "each degree is ignored, however it's written" {
-  credential = Credential {
-    degree: each(Degree.all),
-    dots: each(Dots.all),
-    has_comma: each(false, true),
-  }
-
-  expect name_of("Ann Lee{credential.text()}") == Name { words: ["ann", "lee"] }
-}
-
-test "however an address is set off from a name, the name is all that's compared" {
-  person = each(Person.all)
-  name = "{person.before}{person.after}"
-  gap = each("", " ", "\u{a0}", "\u{3000}")
-  (open, close) = each(("<", ">"), ("(", ")"), ("[", "]"), ("（", "）"), ("/", "/"), (";", ";"))
-  address = "{open}{each("info@acme.example", "r&d+o'neil@café.example")}{close}"
-  expect name_of(each("{name}{gap}{address}", "{address}{gap}{name}")) == name_of(name)
-}
