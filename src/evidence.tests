@@ -24,13 +24,13 @@ test "a similar or missing name needs both a mailbox and a number" {
   expect verdict("ann lee|m n|p", "{name}|m n|q") == :doubtful
 }
 
-test "so does one word, whatever titles it has" {
+test "a name of one word needs both a mailbox and a number, whatever titles it has" {
   name = each("lee", "mrs lee", "prof dr lee", "mr mrs lee", "lee jr", "dame", "иванов", "สมชาย")
   expect verdict("{name}|m|p", "{name}|m|p") == :firm
   expect verdict("{name}|m n|p q", "{name}|{each("m n|", "|p q", "|")}") == :doubtful
 }
 
-test "one word with both still needs its points" {
+test "a name of one word still needs its points, though a mailbox and a number are shared" {
   expect verdict("lee|m|p", "lee|m|p", "|m|p", 11) == :doubtful
 }
 
@@ -49,13 +49,13 @@ test "a number is discounted once more than the limit of rows hold it" {
   expect verdict("ann lee||p", "ann lee||p", "||p", 3) == :doubtful
 }
 
-test "a mailbox is discounted again beyond three times the limit" {
+test "a mailbox is discounted a second time beyond three times the limit" {
   expect verdict("ann lee|m|", "bob lee|m|", "|m|", 3) == :unrelated
   expect verdict("ann lee|m|p", "a lee|m|p", "|m|", 10) == :firm
   expect verdict("ann lee|m|p", "a lee|m|p", "|m|", 11) == :doubtful
 }
 
-test "a name is discounted too" {
+test "a name that many rows hold is discounted" {
   expect verdict("ann lee||", "ann lee||", "ann lee||", 3) == :unrelated
   expect verdict("ann lee||p", "ann lee||p", "ann lee||", 11) == :doubtful
   expect verdict("ann lee|m|", "ann lee|m|", "ann lee||", 11) == :firm

@@ -14,7 +14,7 @@ test "columns are found by their usual headings" {
     == :phone
 }
 
-test "other columns are carried along, and aren't evidence" {
+test "a column with an unlisted heading is carried along, and isn't evidence" {
   expect field_of("Email opt-in") == :other("email_opt_in")
   expect field_of("Assistant's Phone") == :other("assistant's_phone")
   expect field_of("Company Name") == :other("company_name")

@@ -25,12 +25,12 @@ test "a display name is trimmed, as it will be when it's read back from a review
   expect reading(`" Ann " <a@x.com>`) == :usable([Mailbox { key: "a@x.com", display_name: "Ann" }])
 }
 
-test "harmless defects are accepted" {
+test "a mailbox's harmless defects are accepted" {
   expect keys("John Q. Public <j@x.com>") == ["j@x.com"]
   expect keys("JOSÉ@x.com") == ["josé@x.com"]
 }
 
-test "any other defect makes the text unusable, though the parser offers an address" {
+test "a serious defect makes a mailbox unusable, though the parser offers an address" {
   expect reading("ann") == :unusable("addr-spec local part with no domain")
   expect keys(each("a b@x.com", "a..b@x.com", "<a@x.com", "a@x.com b@x.com", "a@x,com")) is none
   expect keys(each("=?utf-8?q?=FF?= <j@x.com>", `""@x.com`, "(nobody)")) is none

@@ -1,4 +1,4 @@
-// These tests run the real main, and the real Python, on a simulated machine.
+// Tests the command's options, refusals and saving. Each other subject has its own file.
 import csv
 import server/scenarios {
   CommandResult, check_all_or_nothing, check_concurrent, read_file, run_command, write_file,

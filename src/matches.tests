@@ -16,7 +16,7 @@ test "a father's row doesn't keep his son's rows from being paired" {
   expect found.map(each => each.pair) == [Pair.of(1, 2), Pair.of(1, 3)]
 }
 
-test "nor does a colleague's row, whose Contact Name conflicts with theirs" {
+test "a colleague's conflicting Contact Name doesn't keep a firm's other rows from being paired" {
   lines = [
     "Bob Ray",
     each("Ann Lee", ""),

@@ -30,7 +30,7 @@ test "two different mailboxes and numbers are shown, and readable ones come firs
   expect shows(cells, "name", "Ann", "x:3")
 }
 
-test "any other field comes from the first row that has it" {
+test "a field that's carried along comes from the first row that has it" {
   cells = cells_for("name,City\nAnn,\nAnn,Oslo\nAnn,Bergen")
   expect shows(cells, "city", "Oslo", "x:3") and shows(cells, "email", "", "")
 }

@@ -102,14 +102,14 @@ test "a marked conflict doesn't make a match of those two names firm" {
   expect outcome.reasons() == [(0, 2, :conflicting_names)]
 }
 
-test "a conflict between two of a set's contacts bars it, unless a third holds that conflict" {
+test "a conflict between two contacts bars a set of repeats, unless a third holds that conflict" {
   lines: List<Text> = ["|m|p", "|m|p", "|m|p", "al lee||", "bo lee||", "al lee||", "bo lee||"]
   marks = [same(0, 3), same(1, 4), same(2, 5), same(2, 6)]
   expect merged_with_repeats(lines, marks[..3]).contacts.members == [[0, 3], [1, 4], [2, 5], [6]]
   expect merged_with_repeats(lines, marks).contacts.members.size == 1
 }
 
-test "of two sets that can't both be joined, the one whose first row is earlier is" {
+test "of two sets of repeats that bar each other, the one that starts earlier is joined" {
   lines: List<Text> = ["|m|p", "|n|q", "|n|q", "|n|q", "|m|p", "|m|p"]
   expect merged_with_repeats(lines, [same(0, 1), different(3, 5)]).contacts.members
     == [[0, 1, 4, 5], [2], [3]]
@@ -130,7 +130,7 @@ test "a row that matches two people equally joins neither" {
   expect outcome.reasons() == [(0, 1, :ambiguous), (1, 2, :ambiguous), (0, 2, :conflicting_names)]
 }
 
-test "marking it as different from one of them lets it join the other" {
+test "a row that matches two people joins one, once it's marked as different from the other" {
   expect merged(household, [different(1, 2)]).contacts.members == [[0, 1], [2, 3]]
   expect merged(household, [different(0, 1)]).contacts.members == [[0], [1, 2, 3]]
 }

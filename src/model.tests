@@ -198,6 +198,9 @@ const subscribers: List<Text> = [
 
 const addresses: List<Text> = ["k|", "m|", "n|", "m n|", "n k|", "k m|", "m|p"]
 
-test "they're the model's among many sign-ups too" (drawn: [DrawnRow; 10], marked: DrawnMarks) {
+test "among many sign-ups, the contacts are the model's" (
+  drawn: [DrawnRow; 10],
+  marked: DrawnMarks,
+) {
   check_with_model(rows_drawn(drawn, subscribers, addresses), marked, each(false, true))
 }

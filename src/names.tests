@@ -49,7 +49,7 @@ test "a degree may come before a Jr, and PhD may follow one word" {
   expect agreement("lee", each("lee, phd", "dr lee phd")) == :same
 }
 
-test "any other title or degree is part of the name" {
+test "an unlisted title or degree is part of the name" {
   expect agreement("ann lee", each("ann lee, dds", "judge ann lee")) == :conflicting
 }
 
@@ -69,7 +69,7 @@ test "people who could share a household conflict" {
   expect agreement("a petrov", "anna petrova") == :conflicting
 }
 
-test "other family names conflict" {
+test "family names conflict if they differ by more than a typo in a long one" {
   expect agreement("li wang", "li wong") == :conflicting
   expect agreement("john smith", each("john smooth", "john jones", "jones")) == :conflicting
   expect agreement("山 太郎", "山田 太郎") == :conflicting

@@ -32,7 +32,7 @@ test "a whole name is kept if it runs from the given name to the family name" {
   expect name_in("Title,Name,First,Last,Suffix\nMs,Ann Lee,Ann,Lee,II") == "Ms Ann Lee II"
 }
 
-test "any other whole name gives way to the parts" {
+test "a whole name gives way to parts that it doesn't begin and end with" {
   whole = each("Mrs Acme Ltd", "Ann Lee Ltd", "Joann Lee", "Ann Ashlee", "Lee Ann", "Ann", "n/a")
   expect name_in("Title,Name,First,Middle,Last\nMrs,{whole},Ann,B,Lee") == "Mrs Ann B Lee"
   expect name_in("Contact Name,First,Last\nAccounts,Ann,Lee") == "Ann Lee"

@@ -131,7 +131,7 @@ test "people on one mailbox get a contact each, and no cell is lost" (entries: L
   check_merge(entries)
 }
 
-test "that holds for everyone in every layout" {
+test "in every layout, people on one mailbox get a contact each" {
   (layout, is_reversed) = (each(Layout.all), each(false, true))
   check_merge(Person.all.map(person => Entry { person, layout, is_reversed }))
 }

@@ -1,4 +1,4 @@
-test "punctuation is ignored" {
+test "a number's punctuation is ignored" {
   written = each("(415) 555-0134", "415.555.0134", "415\u{a0}555\u{2013}0134", "415/5550134")
   expect interpret(written, none) == :usable("4155550134")
 }

@@ -50,7 +50,7 @@ test "a mailbox alone places a row just if no cell may be its name" (cells: Othe
   check_sign_up(cells, each(false, true))
 }
 
-test "that holds for every cell under every heading" {
+test "each cell under each heading bars a sign-up just if it may be a name" {
   check_sign_up([(each(Heading.all), each(Content.all))], each(false, true))
 }
 

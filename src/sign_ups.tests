@@ -17,12 +17,12 @@ test "a mailbox belongs to the only contact with a name that has it" {
   expect owner_among(["ann lee|m|", "a lee|m|"], [0, 1]) == 0
 }
 
-test "any row of that contact may be the one that has it" {
+test "a contact owns a mailbox through any of its rows, even a nameless one" {
   expect owner_among(["ann lee||", "|m|p", "|m|"], [0, 1]) == 1
   expect owner_among(["ann lee||", "|m|p", "bob ray|m|"], [0, 1]) is none
 }
 
-test "it belongs to nobody if two contacts with names have it, or none does" {
+test "a mailbox belongs to nobody if two contacts with names have it, or none does" {
   expect owner_among(["lee|m|", "lee|m|", "lee|m|"], [0, each(0, 1, 2)]) is none
   expect owner_among(["|m|p", "|m|", "ann lee|n|"]) is none
 }
@@ -41,7 +41,7 @@ test "a row that may have a name isn't placed, and neither owns nor disputes a m
   expect merged(["?|m|", "|m|"]) == [[0], [1]]
 }
 
-test "it still merges on a mailbox and a number" {
+test "a row that may have a name still merges on a mailbox and a number" {
   expect merged(["bob ray|m|p", "?|m|p"]) == [[0, 1]]
 }
 

@@ -17,7 +17,7 @@ test "a title or a generation in another cell is shown with the name, once" {
   expect name_in("Title,Salutation,Name\nDr,Mrs,Sue Ray") == "Mrs Dr Sue Ray"
 }
 
-test "alone it's no name, and changes nothing that's shown" {
+test "a title or a generation alone is no name, and changes nothing that's shown" {
   (line, name) = each(
     ("Mr,,Jr,a@x.com", ""),
     ("Sir,-,,a@x.com", "Sir -"),
@@ -277,7 +277,8 @@ test "a title in its own column counts beside a display name, no name or initial
   })
 }
 
-test "so does a generation" with scenarios {
+test "a generation in its own column counts beside a display name, no name or initials"
+    with scenarios {
   customers = """
     Name,Suffix,Email,Phone
     ,Jr,John Lee <lees@home.example>,
