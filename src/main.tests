@@ -3,7 +3,7 @@ import csv
 import server/scenarios {
   CommandResult, check_all_or_nothing, check_concurrent, read_file, run_command, write_file,
 }
-import ./command { crm, refused, rows_by_contact, saved_lines, saved_table, with_tool }
+import ./command { crm, printed, refused, rows_by_contact, saved_lines, saved_table, with_tool }
 import ./headers { Headers }
 import ./helpers { Sample }
 
@@ -40,6 +40,23 @@ test "by default, a value is rare on two more rows than there are exports" with 
     write_file("bob.csv", "Name\nBob Ray")
     expect run_command("ann.csv bob.csv -o a").exit_code == 0
     expect rows_by_contact("a").size == contacts
+  })
+}
+
+test "--rare-limit and --country-code apply together, and an extension still counts"
+    with scenarios {
+  bobs = """
+    Bob Ray,,020 7946 0001 x12
+    Bob Ray,,+44 20 7946 0001 ext. 12
+    Bob Ray,,020 7946 0001 x13
+    """
+  with_tool(() => {
+    write_file("crm.csv", "Name,Email,Phone\n{"Ann Lee,ann@lee.example,\n".repeat(4)}{bobs}")
+    expect run_command("crm.csv --country-code 44 --rare-limit 4 --out merged")
+      == printed("7 rows, 3 contacts, 1 pair")
+
+    again = run_command("crm.csv --out merged")
+    expect again.exit_code == 3 and again.stdout == "" and again.stderr.contains("merged")
   })
 }
 

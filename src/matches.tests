@@ -1,3 +1,5 @@
+import server/scenarios
+import ./command { merge_exports, printed, saved_table, with_tool }
 import ./helpers { Sample, rows_for, rows_from, rows_in }
 
 test "the strongest matches come first, and ties are in row order" {
@@ -78,4 +80,20 @@ test "a row that has any notable match is in at least one pair" (drawn: List<Nam
       }
     }
   }
+}
+
+test "a firm's rows are paired by their Contact Names, or with the row that has none"
+    with scenarios {
+  (ann, bob) = ("Ann Lee", "Bob Ray")
+  lines = [bob, ann, ann, "Cy Fox", "", bob, ann, bob, ann, bob].map(
+    contact_name => "{contact_name},Acme,Ltd,info@acme.example\n"
+  )
+  with_tool(() => {
+    expect merge_exports([
+      ("books.csv", "Contact Name,First Name,Last Name,Email\n{lines.join("")}"),
+    ]) == printed("10 rows, 10 contacts, 9 pairs")
+    expect saved_table("merged/review.csv")[1..]
+        .map(line => "{line[2]} {line[3]}".replace("books.csv:", ""))
+      == ["2 6", "2 7", "2 9", "2 11", "3 4", "3 6", "3 8", "3 10", "5 6"]
+  })
 }

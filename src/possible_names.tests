@@ -1,5 +1,5 @@
 // Which nameless rows may have a name all the same, and so aren't sign-ups.
-import server/scenarios { CommandResult }
+import server/scenarios { CommandResult, run_command, write_file }
 import ./command {
   merge_exports, names_by_contact, no_name_column, printed, rows_by_contact, with_tool,
 }
@@ -98,5 +98,35 @@ test "two display names make no sign-up, and a Mrs doesn't hide one" with scenar
   with_tool(() => {
     expect merge_exports([("crm.csv", customers)]) == printed("4 rows, 4 contacts, 2 pairs")
     expect names_by_contact("merged") == ["Ann Lee", "", "Tom Fox", "Mrs Eve Fox"]
+  })
+}
+
+test "a Status may be a name, unless the export has a name column, even an empty one"
+    with scenarios {
+  with_tool(() => {
+    expect merge_exports([
+      ("crm.csv", "Name,Email\nAnn Lee,ann@lee.example\nBob Ray,bob@ray.example\n"),
+      ("news.csv", "Email,Status\nann@lee.example,Subscribed\n"),
+      ("club.csv", "Email,Status,Name\nbob@ray.example,Subscribed,\n"),
+    ])
+      == CommandResult {
+        ..printed("4 rows, 3 contacts, 1 pair"),
+        stderr: no_name_column("news.csv"),
+      }
+
+    expect rows_by_contact("merged") == ["crm.csv:2", "crm.csv:3; club.csv:2", "news.csv:2"]
+  })
+}
+
+test "a row that may have a name goes along with a sign-up that it's marked the same as"
+    with scenarios {
+  with_tool(() => {
+    write_file("crm.csv", "Name,Email\nBob Ray,bob@ray.example\n")
+    write_file("event.csv", "Attendee,Email\nBobby Ray,bobby@work.example\n,bob@ray.example\n")
+    write_file("marks.csv", "same,row_a,row_b\nyes,event.csv:2,event.csv:3\n")
+    expect run_command("crm.csv event.csv --marks marks.csv --out merged") == CommandResult {
+      ..printed("3 rows, 1 contact, 0 pairs"),
+      stderr: no_name_column("event.csv"),
+    }
   })
 }

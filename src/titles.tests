@@ -298,3 +298,19 @@ test "a generation in its own column counts beside a display name, no name or in
     ]
   })
 }
+
+test "a Contact Name of Mrs is a title, and a row with both Mr and Mrs joins neither"
+    with scenarios {
+  customers = """
+    Title,Salutation,Contact Name,Name,Email
+    ,,Mrs,Sue Ray,rays@home.example
+    Mrs,,,Sue Ray,rays@home.example
+    Mr,Mrs,,Pat Lee,lees@home.example
+    Mr,,,Pat Lee,lees@home.example
+    Mrs,,,Pat Lee,lees@home.example
+    """
+  with_tool(() => {
+    expect merge_exports([("crm.csv", customers)]) == printed("5 rows, 4 contacts, 3 pairs")
+    expect rows_by_contact("merged")[0] == "crm.csv:2; crm.csv:3"
+  })
+}
