@@ -1,4 +1,5 @@
 // Says just what conflicts between rows' names, so that a mark can excuse that and no more.
+import ./comparing
 import ./contact_names
 import ./names { Gender, Name }
 import ./rows { Row }
@@ -33,7 +34,7 @@ pub spec fn is_made_by(conflict: Conflict, x: Feature, y: Feature) -> Bool {
 
 pub spec fn clash(first: Detail, second: Detail) -> Bool {
   match (first, second) {
-    (:words(a), :words(b)) => names.words_conflict(a, b)
+    (:words(a), :words(b)) => comparing.words_conflict(a, b)
     (:gender(a), :gender(b)) => a != b
     (:generation(a), :generation(b)) => a != b
     else => false
@@ -59,7 +60,7 @@ spec fn has_detail(name: Name, detail: Detail) -> Bool {
 
 // Whenever two rows' chosen names or Contact Names compare as conflicting, there's a Conflict.
 pub proof fn covers_every_comparison(a: Row, b: Row) {
-  require names.compare(a.name, b.name) is :conflicting
+  require comparing.compare(a.name, b.name) is :conflicting
     or contact_names.conflict(a.contact_names, b.contact_names)
   claim any conflict: Conflict { is_between(conflict, a, b) }
 
@@ -73,7 +74,7 @@ pub proof fn covers_every_comparison(a: Row, b: Row) {
 }
 
 proof fn covers_names(a: Row, b: Row, place: Place, x: Name, y: Name) {
-  require names.compare(x, y) is :conflicting, has_name(a, place, x), has_name(b, place, y)
+  require comparing.compare(x, y) is :conflicting, has_name(a, place, x), has_name(b, place, y)
   claim any conflict: Conflict { is_between(conflict, a, b) }
 
   (first, second): (Detail, Detail) = if x.gender is some(p) and y.gender is some(q) and p != q {
@@ -141,7 +142,7 @@ pub fn Feature.conflicts_with(self, other: Feature) -> Bool {
 
   if @place != other.place { return false }
   match @detail {
-    :words(a) => other.detail is :words(b) and names.words_conflict(a, b)
+    :words(a) => other.detail is :words(b) and comparing.words_conflict(a, b)
     :gender(a) => other.detail is :gender(b) and a != b
     :generation(a) => other.detail is :generation(b) and a != b
   }

@@ -1,5 +1,6 @@
 // A row's Contact Name and Contact Person tell it from other rows, whichever name was chosen for
 // it.
+import ./comparing
 import ./folding { look_up }
 import ./names { Name }
 import ./naming { NameCell }
@@ -33,7 +34,7 @@ pub spec fn conflict(a: [ContactName], b: [ContactName]) -> Bool {
   any i, x in a {
     any j, y in b {
       ((i == 0 and j == 0) or x.cell.heading == y.cell.heading)
-        and names.compare(x.name, y.name) is :conflicting
+        and comparing.compare(x.name, y.name) is :conflicting
     }
   }
 }
@@ -45,13 +46,13 @@ pub fn find_conflict(a: [ContactName], b: [ContactName]) -> (Size, Size)? {
     i < a.size
       and j < b.size
       and ((i == 0 and j == 0) or a[i].cell.heading == b[j].cell.heading)
-      and names.compare(a[i].name, b[j].name) is :conflicting
+      and comparing.compare(a[i].name, b[j].name) is :conflicting
   }
 
   for i, x in a {
     for j, y in b {
       are_compared = (i == 0 and j == 0) or x.cell.heading == y.cell.heading
-      if are_compared and names.compare(x.name, y.name) is :conflicting { return (i, j) }
+      if are_compared and comparing.compare(x.name, y.name) is :conflicting { return (i, j) }
     }
   }
 

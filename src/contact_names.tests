@@ -1,9 +1,9 @@
 import server/scenarios
 import ./command { merge_exports, names_by_contact, printed, saved_table, with_tool }
+import ./comparing { Agreement }
 import ./groups { People }
 import ./helpers { rows_in, rows_in_all }
 import ./merging
-import ./names { Agreement }
 
 // Compares two rows of Acme Ltd, given the Contact Name and Contact Person of each.
 fn with_contacts(a: Str, b: Str) -> Agreement {

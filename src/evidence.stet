@@ -1,5 +1,5 @@
 // Weighs what two rows have in common.
-import ./names { Agreement }
+import ./comparing { Agreement }
 import ./rows { Row }
 
 // What a match is worth, by how many rows hold the value.

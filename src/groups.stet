@@ -1,8 +1,8 @@
 // Joins rows into groups, and refuses any join that would fuse different people.
 import graph { Graph }
+import ./comparing
 import ./conflicts { Conflict, Feature }
 import ./contact_names
-import ./names
 import ./partition { Partition }
 import ./rows { Row }
 

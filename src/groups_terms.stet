@@ -224,7 +224,7 @@ pub proof fn only_marks_merge_conflicting_names(people: People, labels: [Size], 
   require has_only_marked_conflicts(people, labels)
   require every row in rows { contact_names.have_distinct_headings(row.contact_names) }
   require a < rows.size, b < rows.size, labels[a] == labels[b]
-  require names.compare(rows[a].name, rows[b].name) is :conflicting
+  require comparing.compare(rows[a].name, rows[b].name) is :conflicting
     or contact_names.conflict(rows[a].contact_names, rows[b].contact_names)
 
   claim any x in 0..rows.size {

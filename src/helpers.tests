@@ -1,4 +1,5 @@
 import csv
+import ./comparing { Agreement }
 import ./contact_names { ContactCell, ContactName }
 import ./exports { Record }
 import ./groups { Mark, Pair, People }
@@ -114,4 +115,11 @@ pub fn marks_among(row_count: Size, marked: [(u8, u8)]) -> Set<Mark> {
   }
 
   marks
+}
+
+// Compares two folded names both ways round.
+pub fn agreement(a: Str, b: Str) -> Agreement {
+  forward = comparing.compare(Name.parse(a), Name.parse(b))
+  expect comparing.compare(Name.parse(b), Name.parse(a)) == forward
+  forward
 }

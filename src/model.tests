@@ -1,6 +1,7 @@
 // Compares the merge with a slow model of the rules for marks, conflicts, repeats, rivals and
 // sign-ups. The model borrows only the comparison of two names' words, and the matches among a list
 // of rows.
+import ./comparing
 import ./groups { Contradiction, Mark, People }
 import ./helpers { different, rows_from, same }
 import ./marks as marks_file
@@ -11,7 +12,7 @@ import ./reports
 import ./rows { Row }
 
 fn note_conflicts(edit found: Set<Text>, kind: Str, a: Name, b: Name) {
-  if names.compare(Name { words: a.words }, Name { words: b.words }) is :conflicting {
+  if comparing.compare(Name { words: a.words }, Name { words: b.words }) is :conflicting {
     found.add("{kind} words {a.key()}, {b.key()}")
   }
 

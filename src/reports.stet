@@ -1,11 +1,11 @@
 // Lays out values.csv and review.csv.
+import ./comparing { Agreement }
 import ./contact_names
 import ./contacts { Contacts }
 import ./evidence { SharedValue }
 import ./exports { Field }
 import ./groups { Answer, Pair, People }
 import ./merging { Doubt, Outcome }
-import ./names { Agreement }
 import ./rows { Row, Value }
 import ./tables { Table }
 

@@ -1,11 +1,12 @@
 // Prepares records for matching. This is the only module that calls Python.
 import unicode
+import ./comparing { Agreement }
 import ./contact_names { ContactName }
 import ./exports { Cell, Field, Record }
 import ./folding { Folding }
 import ./headers { Header, Headers }
 import ./mailboxes
-import ./names { Agreement, Name }
+import ./names { Name }
 import ./naming { Draft, NameCell }
 import ./phones { CountryCode }
 
@@ -42,14 +43,14 @@ pub fn Row.compare_names(self, other: Row) -> Agreement {
     == if contact_names.conflict(@contact_names, other.contact_names) {
       :conflicting
     } else {
-      names.compare(@name, other.name)
+      comparing.compare(@name, other.name)
     }
 
   if contact_names.find_conflict(@contact_names, other.contact_names) is not none {
     return :conflicting
   }
 
-  names.compare(@name, other.name)
+  comparing.compare(@name, other.name)
 }
 
 // Returns a row for each record, in the same order. Python is called four times for the whole
