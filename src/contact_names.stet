@@ -2,25 +2,28 @@
 // it.
 import ./comparing
 import ./folding { look_up }
+import ./name_cells { NameCell }
 import ./names { Name }
-import ./naming { NameCell }
 
-pub data ContactCell { heading: Text, text: Text }
-pub data ContactName { cell: ContactCell, name: Name }
+pub data ContactName { cell: NameCell, name: Name }
 
 // Reads the leftmost name under each of the two headings.
-pub fn of_cells(cells: [ContactCell], folded: Map<Text, Text>) -> List<ContactName> {
+pub fn of_cells(cells: [NameCell], folded: Map<Text, Text>) -> List<ContactName> {
   claim have_distinct_headings(result)
 
   var found = List<ContactName>()
   for cell in cells {
+    if not is_contact_name(cell) { continue }
     if found.any(earlier => earlier.cell.heading == cell.heading) { continue }
-    if naming.is_placeholder(NameCell { part: :contact, text: cell.text }, folded) { continue }
+    if name_cells.is_placeholder(cell, folded) { continue }
     found.push(ContactName { cell, name: Name.parse(look_up(folded, cell.text)) })
   }
 
   found
 }
+
+// A bare Contact may well hold a number, so it isn't one.
+fn is_contact_name(cell: NameCell) -> Bool { cell.part is :contact and cell.heading != "contact" }
 
 pub spec fn have_distinct_headings(listed: [ContactName]) -> Bool {
   every j in 0..listed.size {

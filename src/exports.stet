@@ -1,9 +1,9 @@
 // Finds the name, mailbox and phone columns of an export by their headings.
 import unicode
 import ./checks { Checker }
-import ./contact_names { ContactCell }
+import ./name_cells { NameCell, NamePart }
 import ./names
-import ./naming { NameCell, NamePart }
+import ./naming
 import ./sheets { InvalidFile, SheetRow }
 
 // An other field has its heading, in lower case with underscores, so that exports share it.
@@ -19,7 +19,6 @@ pub data Record {
   source: Text,
   check: Text,
   name_cells: List<NameCell>,
-  contact_cells: List<ContactCell>,
   former_name: Text,
   unread_cells: List<Text>,
   cells: List<Cell>,
@@ -86,7 +85,7 @@ fn is_answer(text: Str) -> Bool {
 }
 
 // Where a part of each row's name is found.
-type NameColumn { index: Size, part: NamePart, is_contacts: Bool = false }
+type NameColumn { index: Size, part: NamePart, heading: Text }
 
 // `label` stands for the file in each row's source.
 pub fn parse(label: Str, bytes: [u8]) -> Export {
@@ -100,9 +99,6 @@ pub fn parse(label: Str, bytes: [u8]) -> Export {
   sheet = sheets.parse(bytes)
   var fields = List.filled_by(sheet.headings.size, index => field_for(sheet.headings[index], index))
   var name_columns = find_name_columns(sheet.headings, name_part)
-  contact_columns = name_columns
-    .filter(column => column.part is :contact)
-    .map(column => (column.index, letters_of(sheet.headings[column.index])))
   if not hold_a_name(name_columns) { add_bare_columns(edit name_columns, edit fields) }
   if fields.all(field => field is :other(_))
       and name_columns.all(column => column.part is :prefix) {
@@ -117,9 +113,6 @@ pub fn parse(label: Str, bytes: [u8]) -> Export {
       source: "{label}:{row.number}",
       check: checker.check_of(row.cells),
       name_cells: name_cells_of(row.cells, name_columns),
-      contact_cells: contact_columns
-        .map(((index, heading)) => ContactCell { heading, text: row.cells[index] })
-        .filter(cell => not cell.text.is_empty()),
       former_name: naming.first_release_name(name_cells_of(row.cells, former_columns)),
       unread_cells: unread_columns.map(index => row.cells[index]).filter(could_be_a_name),
       cells: filled_cells(row.cells, fields, sheet.headings),
@@ -166,14 +159,14 @@ fn find_name_columns(headings: [Text], part_for: fn(Str) -> NamePart?) -> List<N
   for index, heading in headings {
     letters = letters_of(heading)
     part = part_for(letters) else continue
-    columns.push(NameColumn { index, part, is_contacts: letters.starts_with("contact") })
+    columns.push(NameColumn { index, part, heading: letters })
   }
 
   columns
 }
 
 fn hold_a_name(columns: [NameColumn]) -> Bool {
-  columns.any(column => naming.holds_a_name(column.part))
+  columns.any(column => name_cells.holds_a_name(column.part))
 }
 
 // The best bare heading becomes the name field. The others name the rows that it leaves blank, and
@@ -183,7 +176,7 @@ fn add_bare_columns(edit name_columns: List<NameColumn>, edit fields: [Field]) {
     is_best = not hold_a_name(name_columns)
     for index, edit field in fields {
       if field != :other(bare.name) { continue }
-      name_columns.push(NameColumn { index, part: bare.part })
+      name_columns.push(NameColumn { index, part: bare.part, heading: bare.name })
       if is_best { field = :name }
     }
   }
@@ -220,7 +213,7 @@ fn name_cells_of(texts: [Text], columns: [NameColumn]) -> List<NameCell> {
 
     // A Title column holds "Mrs" in one export, and "Head of Sales" in another.
     if part is :prefix and not names.is_title(text.trim_suffix(".").lower_ascii()) { continue }
-    cells.push(NameCell { part, text, is_contacts: column.is_contacts })
+    cells.push(NameCell { part, heading: column.heading, text })
   }
 
   cells

@@ -1,9 +1,10 @@
 import csv
 import ./comparing { Agreement }
-import ./contact_names { ContactCell, ContactName }
+import ./contact_names { ContactName }
 import ./exports { Record }
 import ./groups { Mark, Pair, People }
 import ./merging
+import ./name_cells { NameCell }
 import ./names { Name }
 import ./phones { CountryCode }
 import ./rows { Row }
@@ -72,7 +73,7 @@ fn contact_names_from(written: Str) -> List<ContactName> {
   [("contactname", name), ("contactperson", person else "")]
     .filter(((_, text)) => not text.is_empty())
     .map(((heading, text)) => ContactName {
-      cell: ContactCell { heading, text },
+      cell: NameCell { part: :contact, heading, text },
       name: Name.parse(text),
     })
 }

@@ -1,19 +1,10 @@
 // Chooses a row's name from its name cells, one of which may well hold a firm's name.
 import unicode
 import ./folding { look_up }
+import ./name_cells { NameCell, NamePart, holds_a_name, is_placeholder }
 import ./names { Name }
 import ./splicing
 import ./titles
-
-// These are in the order that a name is written. `contact` and `full` are both whole names.
-pub type NamePart = prefix | contact | full | given | middle | family | suffix
-
-// A filled cell of a name column. A row's are in the order of their columns.
-pub data NameCell {
-  part: NamePart,
-  text: Text,
-  is_contacts: Bool = false,  // Whether its heading has Contact in front.
-}
 
 // A row's leftmost cell for each part.
 type NameParts = Map<NamePart, Text>
@@ -70,9 +61,11 @@ fn spell(parts: NameParts, folded: Map<Text, Text>) -> Text {
 // A Billing First Name may be a payer's, whom several contacts share.
 fn preferring_contacts(cells: [NameCell]) -> List<NameCell> {
   cells.filter(cell => {
-    cell.is_contacts or not cells.any(other => other.is_contacts and other.part == cell.part)
+    is_contacts(cell) or not cells.any(other => is_contacts(other) and other.part == cell.part)
   })
 }
+
+fn is_contacts(cell: NameCell) -> Bool { cell.heading.starts_with("contact") }
 
 // A whole name of just Mrs mustn't hide a name in another cell. `titles.add_to` puts it back.
 fn without_lone_titles(cells: [NameCell], folded: Map<Text, Text>) -> List<NameCell> {
@@ -145,17 +138,6 @@ fn different_names(written: [Text], folded: Map<Text, Text>) -> List<Text> {
   firsts.values()
 }
 
-pub fn is_placeholder(cell: NameCell, folded: Map<Text, Text>) -> Bool {
-  text = look_up(folded, cell.text)
-  match (cell.part, cell.text[..]) {
-    // Spelled like this, they may well be a family name and two initials.
-    (:full | :family, "Null") | (:given, "N.A." | "N. A." | "N A") => false
-    // Beside a Surname column, a Name column may hold just the title.
-    (:contact | :full, _) => Name.parse(text).words.is_empty() and not names.is_title(text)
-    (:prefix | :given | :middle | :family | :suffix, _) => Name.parse_part(text) == Name {}
-  }
-}
-
 // A row with no name takes the one in its mailboxes, as in Ann Lee <ann@example.com>.
 fn or_display_name(name: Str, display_names: [Text]) -> Text {
   if name.is_empty() and display_names.size == 1 { display_names[0] } else { name }
@@ -169,9 +151,6 @@ fn or_stand_in(written: Str, display_names: [Text], cells: [NameCell]) -> Text {
   cell = cells.first_where(cell => holds_a_name(cell.part)) else return ""
   put_together(leftmost(cells.filter(each => each.part is :prefix)), cell.text)
 }
-
-// Whether the part is enough for a name, without any other.
-pub fn holds_a_name(part: NamePart) -> Bool { part is :contact | :full | :given | :family }
 
 fn leftmost(cells: [NameCell]) -> NameParts {
   var parts = Map<NamePart, Text>()

@@ -6,8 +6,9 @@ import ./exports { Cell, Field, Record }
 import ./folding { Folding }
 import ./headers { Header, Headers }
 import ./mailboxes
+import ./name_cells { NameCell }
 import ./names { Name }
-import ./naming { Draft, NameCell }
+import ./naming { Draft }
 import ./phones { CountryCode }
 
 // `key` is the form in which a mailbox or a number is compared, and `problem` says why it has none.
@@ -85,7 +86,7 @@ pub fn prepare(records: [Record], country: CountryCode?) -> List<Row> {
   for index, edit row in rows {
     if not row.is_sign_up() { continue }
     row.may_have_name = records[index].unread_cells.any(text => {
-      not naming.is_placeholder(NameCell { part: :full, text }, folded)
+      not name_cells.is_placeholder(NameCell { part: :full, heading: "name", text }, folded)
     })
   }
 
@@ -213,7 +214,7 @@ fn row_of(
     former_names: named.former,
     name: named.name,
     may_have_name: named.may_have_name,
-    contact_names: contact_names.of_cells(record.contact_cells, folded),
+    contact_names: contact_names.of_cells(record.name_cells, folded),
     mailboxes: keys_of(values, :email),
     phones: keys_of(values, :phone),
     values,

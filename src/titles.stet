@@ -1,7 +1,7 @@
 // Gives a name the titles and generations that stand apart from it, in other cells of its row.
 import ./folding { look_up }
+import ./name_cells { NameCell }
 import ./names { Name }
-import ./naming { NameCell }
 
 // Returns the name as it's shown, and as it's compared. `folded` covers it and the cells.
 pub fn add_to(written: Str, cells: [NameCell], folded: Map<Text, Text>) -> (Text, Name) {
