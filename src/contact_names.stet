@@ -1,7 +1,6 @@
 // A row's Contact Name and Contact Person tell it from other rows, whichever name was chosen for
 // it.
 import ./comparing
-import ./folding { look_up }
 import ./name_cells { NameCell }
 import ./names { Name }
 
@@ -15,8 +14,8 @@ pub fn of_cells(cells: [NameCell], folded: Map<Text, Text>) -> List<ContactName>
   for cell in cells {
     if not is_contact_name(cell) { continue }
     if found.any(earlier => earlier.cell.heading == cell.heading) { continue }
-    if name_cells.is_placeholder(cell, folded) { continue }
-    found.push(ContactName { cell, name: Name.parse(look_up(folded, cell.text)) })
+    parsed = cell.parse(folded)
+    if not parsed.is_placeholder { found.push(ContactName { cell, name: take parsed.name }) }
   }
 
   found

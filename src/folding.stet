@@ -7,6 +7,8 @@ pub port Folding {
 }
 
 // Returns the folded form of a name cell, or of a piece of one.
-pub fn look_up(folded: Map<Text, Text>, text: Str) -> Text {
+pub fn look_up(folded: Map<Text, Text>, text: Str) -> Str {
+  from folded
+
   folded.get(text) else panic("every name cell has been folded")
 }

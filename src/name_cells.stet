@@ -15,13 +15,35 @@ pub data NameCell {
   text: Text,
 }
 
-pub fn is_placeholder(cell: NameCell, folded: Map<Text, Text>) -> Bool {
-  text = look_up(folded, cell.text)
-  match (cell.part, cell.text[..]) {
+// A name cell and what it says. A placeholder, such as "n/a", counts as blank.
+pub data ParsedCell {
+  part: NamePart,
+  heading: Str,
+  text: Str,
+  folded: Str,
+  name: Name,
+  is_placeholder: Bool,
+}
+
+pub fn NameCell.parse(self, folded: Map<Text, Text>) -> ParsedCell {
+  form = look_up(folded, @text)
+  name = if @part is :contact | :full { Name.parse(form) } else { Name.parse_part(form) }
+  ParsedCell {
+    part: @part,
+    heading: @heading,
+    text: @text,
+    folded: form,
+    is_placeholder: is_placeholder(@part, @text, form, name),
+    name,
+  }
+}
+
+fn is_placeholder(part: NamePart, text: Str, folded: Str, name: Name) -> Bool {
+  match (part, text) {
     // Spelled like this, they may well be a family name and two initials.
     (:full | :family, "Null") | (:given, "N.A." | "N. A." | "N A") => false
     // Beside a Surname column, a Name column may hold just the title.
-    (:contact | :full, _) => Name.parse(text).words.is_empty() and not names.is_title(text)
-    (:prefix | :given | :middle | :family | :suffix, _) => Name.parse_part(text) == Name {}
+    (:contact | :full, _) => name.words.is_empty() and not names.is_title(folded)
+    (:prefix | :given | :middle | :family | :suffix, _) => name == Name {}
   }
 }

@@ -51,12 +51,6 @@ pub fn Name.parse(folded: Str) -> Name { Name.parse_beside(folded, other_words: 
 // Reads a given or family name that has a cell to itself, such as "smith jr".
 pub fn Name.parse_part(folded: Str) -> Name { Name.parse_beside(folded, other_words: 1) }
 
-// The words of a part that's known not to be a placeholder, even if it's spelled Null.
-pub fn words_of_part(folded: Str) -> List<Text> {
-  words = Name.parse_part(folded).words
-  if words.is_empty() { folded.words().map(word => "{word}") } else { words }
-}
-
 // `other_words` counts the words of the name that aren't in `folded`.
 fn Name.parse_beside(folded: Str, other_words: Size) -> Name {
   require other_words <= 1
@@ -270,14 +264,6 @@ pub fn Name.has(self, part: Name) -> Bool {
   part.words.is_empty() or " {@key()} ".contains(" {part.key()} ")
 }
 
-// Whether the name begins with `given` and ends with `family`, and has any Mrs or Jr that they do.
-pub fn Name.runs_from(self, given: Name, family: Name) -> Bool {
-  @words.starts_with(given.words)
-    and @words.ends_with(family.words)
-    and @has_title_and_generation_of(given)
-    and @has_title_and_generation_of(family)
-}
-
 // Counts the words that `middle` belongs after. It's none if the name lacks a given or a family
 // name, or already has a middle one. `given` and `family` are empty unless they have their own
 // cells.
@@ -297,14 +283,4 @@ pub fn Name.place_for_middle(self, given: [Text], middle: [Text], family: [Text]
     or comparing.middle_names_match(between, middle)
     or comparing.middle_names_match(middle, between)
   if is_middle_name { none } else if given.is_empty() { end } else { start }
-}
-
-// Whether adding `part` would tell nothing new.
-pub fn Name.covers(self, part: Name) -> Bool {
-  not part.words.is_empty() and @has(part) and @has_title_and_generation_of(part)
-}
-
-fn Name.has_title_and_generation_of(self, part: Name) -> Bool {
-  (part.gender is none or part.gender == @gender)
-    and (part.generation is none or part.generation == @generation)
 }

@@ -10,6 +10,7 @@ import ./name_cells { NameCell }
 import ./names { Name }
 import ./naming { Draft }
 import ./phones { CountryCode }
+import ./spelling
 
 // `key` is the form in which a mailbox or a number is compared, and `problem` says why it has none.
 pub data Value { field: Field, written: Text, key: Text? = none, problem: Text? = none }
@@ -86,7 +87,7 @@ pub fn prepare(records: [Record], country: CountryCode?) -> List<Row> {
   for index, edit row in rows {
     if not row.is_sign_up() { continue }
     row.may_have_name = records[index].unread_cells.any(text => {
-      not name_cells.is_placeholder(NameCell { part: :full, heading: "name", text }, folded)
+      not NameCell { part: :full, heading: "name", text }.parse(folded).is_placeholder
     })
   }
 
@@ -137,7 +138,7 @@ spec fn pieces_of(cell: Cell) -> List<Text> {
 // The name cells and the display names.
 fn texts_to_fold(records: [Record], headers: Map<Text, Header>) -> Set<Text> {
   var texts = Set<Text>()
-  for record in records { texts.extend(naming.texts_to_fold(record.name_cells)) }
+  for record in records { texts.extend(spelling.texts_to_fold(record.name_cells)) }
   for _, header in headers {
     texts.extend(header.addresses.map(mailboxes.display_name_of))
   }
