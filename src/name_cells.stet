@@ -1,4 +1,5 @@
 // The cells that a row's name is chosen from, and which of them count as blank.
+import unicode
 import ./folding { look_up }
 import ./names { Name }
 
@@ -47,3 +48,12 @@ fn is_placeholder(part: NamePart, text: Str, folded: Str, name: Name) -> Bool {
     (:prefix | :given | :middle | :family | :suffix, _) => name == Name {}
   }
 }
+
+// Returns a part's text, or nothing if the whole name has it, apart from case, dots and commas.
+pub fn unless_written_in(whole: Str, part: Str) -> Str {
+  if part.is_empty() or spaced(whole).contains(spaced(part)) { "" } else { part }
+}
+
+fn spaced(text: Str) -> Text { " {unicode.lower(text).replace(",", " ").replace(".", "")} " }
+
+pub fn join_filled(texts: [Str]) -> Text { texts.filter(text => not text.is_empty()).join(" ") }

@@ -15,11 +15,8 @@ const placeholders: List<Text> = ["unknown", "n a", "none", "null", "no name"]
 const neutral_titles: List<Text> = ["dr", "doctor", "prof", "professor", "rev", "mx"]
 const generations: List<Text> = ["jr", "sr", "ii", "iii", "iv"]
 
-// The generation of a row whose cells disagree, which conflicts with every other.
-const several_generations = "several"
-
 // These titles and generations are family names too, so they count only in their usual places.
-const also_family_names: List<Text> = ["sir", "dame", "doctor", "ii", "iv"]
+pub const also_family_names: List<Text> = ["sir", "dame", "doctor", "ii", "iv"]
 
 // Folding turns a dot into a space, so each degree has several spellings.
 const degrees: List<Text> = [
@@ -31,7 +28,7 @@ const degrees: List<Text> = [
 // initials.
 const sure_degrees: List<Text> = ["phd", "md", "esq"]
 
-table gender_of_title(word: Str) -> Gender? {
+pub table gender_of_title(word: Str) -> Gender? {
   "mr" or "sir"                     => :male
   "mrs" or "ms" or "miss" or "dame" => :female
   else                              => none
@@ -42,8 +39,6 @@ pub fn is_title(word: Str) -> Bool {
 }
 
 pub fn is_generation(word: Str) -> Bool { generations.has(word) }
-
-pub fn split_words(folded: Str) -> List<Str> { folded.split_in(ascii_set(" ,")).list() }
 
 // Reads a name that came from `Folding.fold`, such as "dr ann lee" or "smith, john, jr".
 pub fn Name.parse(folded: Str) -> Name { Name.parse_beside(folded, other_words: 0) }
@@ -164,85 +159,6 @@ fn Name.take_stray_generation(edit self, edit words: List<Text>) {
     }
   }
 }
-
-// The man's or woman's title in a folded name, as it's usually written. A couple has neither.
-pub fn written_title(folded: Str) -> Text? {
-  name = Name.parse(folded)
-  gender = try name.gender
-  is_couple =
-    name.words.any(word => gender_of_title(word) is not none and not also_family_names.has(word))
-  if is_couple { return none }
-
-  // In "Dame, Ms Ann", the title is the one that isn't part of the name.
-  titles = split_words(folded).filter(word => gender_of_title(word) == gender)
-  usual_spelling(try titles.min_by(title => name.words.has(title)))
-}
-
-// How a folded title or generation is written.
-pub fn usual_spelling(word: Str) -> Text {
-  if word is "ii" | "iii" | "iv" {
-    word.upper_ascii()
-  } else {
-    "{word[..1].upper_ascii()}{word[1..]}"
-  }
-}
-
-// What a title or a generation says by itself.
-pub fn Name.of_detail(word: Str) -> Name {
-  Name { gender: gender_of_title(word), generation: if is_generation(word) { word } else { none } }
-}
-
-// The II of "Lee II" is read as a family name, unless it's known to be the generation.
-pub fn Name.settle_generation(edit self, word: Str) {
-  if @generation is none and is_generation(word) and @words is [_, last] and last == word {
-    @generation = @words.pop()
-  }
-}
-
-// Whether a name that was read from `folded` has this title or generation, or one that means the
-// same. Initials that spell it don't count, but the Mrs of "Mr & Mrs Lee" does.
-pub fn Name.shows(self, word: Str, folded: Str) -> Bool {
-  if is_generation(word) {
-    return @generation == word or (@generation is not none and @words.has(word))
-  }
-
-  gender = gender_of_title(word) else return split_words(folded).has(word)
-  @gender == gender or (@gender is not none and @words.has(word))
-}
-
-// Adds the man's or woman's title and the generation that another cell of the row gives.
-pub fn Name.add_details_of(edit self, other: Name) {
-  claim @words == old @words
-
-  // Nothing is made up, and nothing is lost. What conflicted with either name still conflicts,
-  // unless its own cells disagree.
-  claim @gender == old @gender or other.gender is not none
-  claim @generation == old @generation or other.generation is not none
-  claim every gender in [Gender.male, Gender.female] {
-    if differs(old @gender, gender) or differs(other.gender, gender) { differs(@gender, gender) }
-  }
-
-  claim every generation: Text {
-    if generation != several_generations
-        and (differs(old @generation, generation) or differs(other.generation, generation)) {
-      differs(@generation, generation)
-    }
-  }
-
-  if other.gender is some(gender) {
-    @gender = if @gender is none or @gender == gender { gender } else { :both }
-  }
-
-  if other.generation is some(generation) {
-    @generation = if @generation is none or @generation == generation {
-      generation
-    } else {
-      several_generations
-    }
-  }
-}
-
-spec fn differs<T: Equal>(detail: T?, other: T) -> Bool { detail is some(own) and own != other }
 
 // Names that agree as `:same` have the same key. It's empty for a missing name.
 pub fn Name.key(self) -> Text { @words.join(" ") }

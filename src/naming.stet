@@ -80,8 +80,7 @@ pub fn name_row(
     draft.bare
   }
 
-  var (titled, name) = titles.add_to(written, cells, folded)
-  name.add_details_of(own)
+  (titled, name) = titles.add_to(written, own, cells, folded)
 
   // A title or a generation alone still counts, but doesn't change what's shown.
   chosen = if name.words.is_empty() { or_stand_in(draft.written, displayed, cells) } else { titled }
@@ -114,12 +113,11 @@ fn different_names(written: [Text], folded: Map<Text, Text>) -> List<Text> {
 // The first release never preferred the parts to a whole name.
 pub fn first_release_name(cells: [NameCell]) -> Text {
   Parts {
-    prefix: text_of(cells, :prefix),
+    affixes: titles.Affixes { prefix: text_of(cells, :prefix), suffix: text_of(cells, :suffix) },
     whole: text_of(cells, :full),
     given: text_of(cells, :given),
     middle: text_of(cells, :middle),
     family: text_of(cells, :family),
-    suffix: text_of(cells, :suffix),
   }.put_together()
 }
 

@@ -1,35 +1,33 @@
 // Spells one name from a row's name cells, of which the leftmost for each part counts.
-import unicode
 import ./folding { look_up }
-import ./name_cells { NameCell, NamePart, ParsedCell }
+import ./name_cells { NameCell, NamePart, ParsedCell, join_filled }
 import ./names { Name }
 import ./splicing
+import ./titles { Affixes }
 
 // The texts that a name is put together from. Any of them may be empty.
 pub data Parts {
-  prefix: Str = "",
+  affixes: Affixes,
   whole: Str = "",
   given: Str = "",
   middle: Str = "",
   family: Str = "",
-  suffix: Str = "",
 }
 
 pub fn Parts.of(cells: [ParsedCell]) -> Parts {
   Parts {
-    prefix: text_of(cells, :prefix),
+    affixes: Affixes { prefix: text_of(cells, :prefix), suffix: text_of(cells, :suffix) },
     whole: whole_name(cells)?.text else "",
     given: text_of(cells, :given),
     middle: text_of(cells, :middle),
     family: text_of(cells, :family),
-    suffix: text_of(cells, :suffix),
   }
 }
 
 // A whole name gets only the parts that it lacks. That covers a title in its own column, and the
 // headings Name and Surname, where the first is only the given name.
 pub fn Parts.put_together(self) -> Text {
-  family = unless_written_in(@whole, @family)
+  family = name_cells.unless_written_in(@whole, @family)
   name = if not @whole.is_empty() {
     if @given.is_empty() { join_filled([@whole, family]) } else { "{@whole}" }
   } else if not @given.is_empty() or not @family.is_empty() {
@@ -38,16 +36,8 @@ pub fn Parts.put_together(self) -> Text {
     return ""
   }
 
-  join_filled([unless_written_in(@whole, @prefix), name, unless_written_in(@whole, @suffix)])
+  @affixes.around(name, @whole)
 }
-
-fn join_filled(texts: [Str]) -> Text { texts.filter(text => not text.is_empty()).join(" ") }
-
-fn unless_written_in(whole: Str, part: Str) -> Str {
-  if part.is_empty() or spaced(whole).contains(spaced(part)) { "" } else { part }
-}
-
-fn spaced(text: Str) -> Text { " {unicode.lower(text).replace(",", " ").replace(".", "")} " }
 
 fn leftmost(cells: [ParsedCell], part: NamePart) -> read ParsedCell? {
   cells.first_where(cell => cell.part == part)
@@ -115,15 +105,8 @@ pub fn filled_out(basic: Str, cells: [ParsedCell], folded: Map<Text, Text>) -> T
 fn with_loans(lender: ParsedCell, cells: [ParsedCell]) -> Text {
   own_parts = [NamePart.prefix, :given, :middle, :family, :suffix]
   own = Name.parse(own_parts.filter_map(part => leftmost(cells, part)?.folded).join(" "))
-  title = if own.gender is none { names.written_title(lender.folded) } else { none }
-  generation = if own.generation is none { lender.name.generation } else { none }
   parts = Parts.of(cells)
-  Parts {
-    ..parts,
-    whole: "",
-    prefix: join_filled([parts.prefix, title else ""]),
-    suffix: join_filled([generation.map(word => names.usual_spelling(word)) else "", parts.suffix]),
-  }.put_together()
+  Parts { ..parts, whole: "", affixes: parts.affixes.with_loans(lender, own) }.put_together()
 }
 
 // Returns none if the row has no middle name, or the name has no place for it.
@@ -172,5 +155,5 @@ pub fn or_stand_in(written: Str, display_names: [Text], cells: [NameCell]) -> Te
 
   placeholder = cells.first_where(cell => name_cells.holds_a_name(cell.part)) else return ""
   prefix = cells.first_where(cell => cell.part is :prefix)?.text[..] else ""
-  Parts { prefix, whole: placeholder.text }.put_together()
+  Parts { affixes: Affixes { prefix }, whole: placeholder.text }.put_together()
 }
