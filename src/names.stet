@@ -1,6 +1,5 @@
 // Takes a folded name apart.
 import unicode
-import ./comparing
 
 // A row whose cells disagree is `both`, which conflicts with either.
 pub type Gender = male | female | both
@@ -173,30 +172,4 @@ pub fn Name.is_one_word(self) -> Bool {
 // Chinese, Japanese and Korean write a whole name without a space.
 fn is_cjk(word: Str) -> Bool {
   word.chars.any(char => unicode.script(char) is :han | :bopomofo | :hiragana | :katakana | :hangul)
-}
-
-// Whether the name has these words in a row. Every name has a missing one.
-pub fn Name.has(self, part: Name) -> Bool {
-  part.words.is_empty() or " {@key()} ".contains(" {part.key()} ")
-}
-
-// Counts the words that `middle` belongs after. It's none if the name lacks a given or a family
-// name, or already has a middle one. `given` and `family` are empty unless they have their own
-// cells.
-pub fn Name.place_for_middle(self, given: [Text], middle: [Text], family: [Text]) -> Size? {
-  (start, end) = (max(given.size, 1), @words.size - max(family.size, 1))
-  if start > end { return none }
-
-  // A given name of Mary Ann may have its Ann repeated as the middle name.
-  inner = Name { words: @words[1..@words.size - 1] }
-  if inner.has(Name { words: middle }) { return none }
-  if start == end { return start }
-
-  // If just one end has a cell, these may be the rest of the other, like the van of van Dyke.
-  between = @words[start..end]
-  is_middle_name = given.is_empty() == family.is_empty()
-    or between.any(word => comparing.is_initial(word))
-    or comparing.middle_names_match(between, middle)
-    or comparing.middle_names_match(middle, between)
-  if is_middle_name { none } else if given.is_empty() { end } else { start }
 }

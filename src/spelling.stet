@@ -56,7 +56,7 @@ pub fn basic_name(cells: [ParsedCell]) -> Text {
   if gives_way(whole.name, cells) { return Parts { ..parts, whole: "" }.put_together() }
   match (leftmost(cells, :given), leftmost(cells, :family)) {
     // Beside First name, a Name column often holds just the family name.
-    (some(given), none) if not whole.name.has(given.name) => {
+    (some(given), none) if not splicing.has_in_a_row(whole.name.words, given.name.words) => {
       Parts { ..parts, whole: "{given.text} {whole.text}" }.put_together()
     }
     // Beside Surname, it may hold just the given name, or have the family name already.
@@ -80,7 +80,9 @@ fn gives_way(whole: Name, cells: [ParsedCell]) -> Bool {
 
 // Whether adding `part` would tell nothing new.
 fn covers(whole: Name, part: Name) -> Bool {
-  not part.words.is_empty() and whole.has(part) and has_title_and_generation_of(whole, part)
+  not part.words.is_empty()
+    and splicing.has_in_a_row(whole.words, part.words)
+    and has_title_and_generation_of(whole, part)
 }
 
 fn has_title_and_generation_of(whole: Name, part: Name) -> Bool {
@@ -113,7 +115,8 @@ fn with_loans(lender: ParsedCell, cells: [ParsedCell]) -> Text {
 fn with_middle_name(name: Str, cells: [ParsedCell], folded: Map<Text, Text>) -> Text? {
   middle = try leftmost(cells, :middle)
   read = Name.parse(splicing.pieces_of(name).map(piece => look_up(folded, piece.text)).join(" "))
-  place = try read.place_for_middle(
+  place = try splicing.place_for_middle(
+    read.words,
     words_of(cells, :given),
     words_of(cells, :middle),
     words_of(cells, :family),

@@ -1,4 +1,5 @@
 // Puts a middle name into a written name, and leaves the rest as it was written.
+import ./comparing
 import ./folding { look_up }
 import ./names { Name }
 
@@ -32,6 +33,31 @@ fn add_word(edit pieces: List<Piece>, word: Str, offset: Size) {
       start = at + 1
     }
   }
+}
+
+// Counts the words that `middle` belongs after. It's none if the name lacks a given or a family
+// name, or already has a middle one. `given` and `family` are empty unless they have their own
+// cells.
+pub fn place_for_middle(words: [Text], given: [Text], middle: [Text], family: [Text]) -> Size? {
+  (start, end) = (max(given.size, 1), words.size - max(family.size, 1))
+  if start > end { return none }
+
+  // A given name of Mary Ann may have its Ann repeated as the middle name.
+  if has_in_a_row(words[1..words.size - 1], middle) { return none }
+  if start == end { return start }
+
+  // If just one end has a cell, these may be the rest of the other, like the van of van Dyke.
+  between = words[start..end]
+  is_middle_name = given.is_empty() == family.is_empty()
+    or between.any(word => comparing.is_initial(word))
+    or comparing.middle_names_match(between, middle)
+    or comparing.middle_names_match(middle, between)
+  if is_middle_name { none } else if given.is_empty() { end } else { start }
+}
+
+// Whether a name's words include all of a part's, side by side. Every name has a missing part.
+pub fn has_in_a_row(words: [Text], part: [Text]) -> Bool {
+  part.is_empty() or " {words.join(" ")} ".contains(" {part.join(" ")} ")
 }
 
 // Puts `middle` right after the `given` words, which the name begins with as it's compared.
