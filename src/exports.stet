@@ -3,7 +3,6 @@ import unicode
 import ./checks { Checker }
 import ./name_cells { NameCell, NamePart }
 import ./names
-import ./naming
 import ./sheets { InvalidFile, SheetRow }
 
 // An other field has its heading, in lower case with underscores, so that exports share it.
@@ -12,14 +11,12 @@ pub type Field = name | email | phone | other(Text)
 pub data Cell { field: Field, text: Text }
 
 // One row of an export. `source` is like crm.csv:2, and `cells` leaves out the blank ones.
-// `former_name` is the name that the first release read from its cells, which old marks still use.
 // `unread_cells` are those under unlisted headings that could be a name, unless they're
 // placeholders.
 pub data Record {
   source: Text,
   check: Text,
   name_cells: List<NameCell>,
-  former_name: Text,
   unread_cells: List<Text>,
   cells: List<Cell>,
 }
@@ -33,6 +30,7 @@ const qualifiers: List<Text> = [
   "number", "office", "other", "personal", "primary", "secondary", "value", "work",
 ]
 
+// A new heading here can change a row's former names, which old marks use. See former_names.stet.
 table listed_name_part(letters: Str) -> NamePart? {
   "contactname" or "contactperson" => :contact
   "name" or "fullname" or "displayname" or "customername" or "clientname" => :full
@@ -54,15 +52,6 @@ fn name_part(letters: Str) -> NamePart? {
   }
 
   listed_name_part(letters)
-}
-
-// What a heading meant to the first release.
-fn former_name_part(letters: Str) -> NamePart? {
-  match letters {
-    "contactname" => :full
-    "contactperson" | "clientname" => none
-    else => listed_name_part(letters)
-  }
 }
 
 // These often hold a number, so they're names only in an export that has no other. Best first.
@@ -98,14 +87,13 @@ pub fn parse(label: Str, bytes: [u8]) -> Export {
 
   sheet = sheets.parse(bytes)
   var fields = List.filled_by(sheet.headings.size, index => field_for(sheet.headings[index], index))
-  var name_columns = find_name_columns(sheet.headings, name_part)
+  var name_columns = find_name_columns(sheet.headings)
   if not hold_a_name(name_columns) { add_bare_columns(edit name_columns, edit fields) }
   if fields.all(field => field is :other(_))
       and name_columns.all(column => column.part is :prefix) {
     fail InvalidFile { message: "its header has no name, email or phone column" }
   }
 
-  former_columns = find_name_columns(sheet.headings, former_name_part)
   unread_columns = find_unread_columns(sheet.headings, fields, name_columns)
   checker = Checker.new(sheet.headings.map(heading => letters_of(heading)))
   Export {
@@ -113,7 +101,6 @@ pub fn parse(label: Str, bytes: [u8]) -> Export {
       source: "{label}:{row.number}",
       check: checker.check_of(row.cells),
       name_cells: name_cells_of(row.cells, name_columns),
-      former_name: naming.first_release_name(name_cells_of(row.cells, former_columns)),
       unread_cells: unread_columns.map(index => row.cells[index]).filter(could_be_a_name),
       cells: filled_cells(row.cells, fields, sheet.headings),
     }),
@@ -154,11 +141,11 @@ fn field_for(heading: Str, index: Size) -> Field {
 
 fn carried_under(heading_words: [Text]) -> Field { :other(heading_words.join("_")) }
 
-fn find_name_columns(headings: [Text], part_for: fn(Str) -> NamePart?) -> List<NameColumn> {
+fn find_name_columns(headings: [Text]) -> List<NameColumn> {
   var columns = List<NameColumn>()
   for index, heading in headings {
     letters = letters_of(heading)
-    part = part_for(letters) else continue
+    part = name_part(letters) else continue
     columns.push(NameColumn { index, part, heading: letters })
   }
 

@@ -29,7 +29,6 @@ test "every row becomes a record, even an empty one" {
       source: "crm.csv:2",
       check: "k13b2d0beb7f5",  // Review files keep these, so no release may change them.
       name_cells: [NameCell { part: :full, heading: "name", text: "Ann" }],
-      former_name: "Ann",
       unread_cells: [],
       cells: [Cell { field: :name, text: "Ann" }, Cell { field: :other("city"), text: "Oslo" }],
     },
@@ -37,7 +36,6 @@ test "every row becomes a record, even an empty one" {
       source: "crm.csv:3",
       check: "kef46db3751d8",
       name_cells: [],
-      former_name: "",
       unread_cells: [],
       cells: [],
     },
@@ -60,7 +58,7 @@ test "a given, middle or family name's heading may have an owner in front" {
 test "any space or hyphen may come between a heading's words" {
   spaces = range_of_chars(0, 0x3000).filter(char => char.is_space())
   gap = each(spaces + range_of_chars(0x2010, 0x2015))
-  expect find_name_columns(["First{gap}Name"], name_part)
+  expect find_name_columns(["First{gap}Name"])
     == [NameColumn { index: 0, part: :given, heading: "firstname" }]
   expect field_of("E{gap}mail") == :email
   expect field_of("Post{gap}code") == :other("post_code")

@@ -1,4 +1,4 @@
-// Takes a folded name apart.
+// Takes a folded name apart. The names that old marks use depend on this: see former_names.stet.
 import unicode
 
 // A row whose cells disagree is `both`, which conflicts with either.

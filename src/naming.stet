@@ -1,37 +1,36 @@
-// Chooses a row's name from its name cells, one of which may well hold a firm's name.
+// Chooses a row's name from its name cells, one of which may well hold a firm's name, or else from
+// the display names in its mailboxes.
 import ./folding { look_up }
-import ./name_cells { NameCell, NamePart, ParsedCell }
+import ./name_cells { NameCell, ParsedCell }
 import ./names { Name }
-import ./spelling { Parts, or_display_name, or_stand_in }
+import ./spelling { or_stand_in }
 import ./titles
 
-// What a row's name cells spell. Any of the texts may be empty.
+// What a row's name cells spell, which has to be folded before it can be read. Either may be empty.
 pub data Draft {
   written: Text,
-  bare: Text,         // The same, without the title and suffix columns.
-  previous: Text,     // What `written` was in the previous release.
-  older: List<Text>,  // The row's names in the second and third releases.
+  // Without the Title and Suffix columns. It says whether the cells have a name at all.
+  bare: Text,
 }
 
-// `former` is what earlier releases called the row, which old marks still use.
-pub data Naming { chosen: Text, name: Name, may_have_name: Bool, former: List<Text> }
+// A row's name as it's shown, and as it's compared.
+pub data Naming { chosen: Text, name: Name, may_have_name: Bool }
 
 // `folded` covers `spelling.texts_to_fold`.
 pub fn Draft.of(cells: [NameCell], folded: Map<Text, Text>) -> Draft {
-  var used = cells.map(cell => cell.parse(folded)), older = List<Text>()
-  if used.any(cell => cell.is_placeholder) { older.push(second_release_name(used)) }
+  var used = cells.map(cell => cell.parse(folded))
 
   // If "n/a" hid the names beside it, their rows would have nothing to keep them apart.
   used.retain(cell => not cell.is_placeholder)
-  basic = spelling.basic_name(used)
-  previous = spelling.filled_out(basic, used, folded)
-  if basic != previous { older.push(basic) }
-
   prefer_contact_columns(edit used)
   drop_lone_titles(edit used)
-  written = spelling.filled_out(spelling.basic_name(used), used, folded)
+
+  basic = spelling.basic_name(used)
+  written = spelling.filled_out(basic, used, folded)
+  if not used.any(cell => cell.part is :prefix | :suffix) { return Draft { written, bare: basic } }
+
   used.retain(cell => cell.part is not :prefix | :suffix)
-  Draft { written, bare: spelling.basic_name(used), previous, older }
+  Draft { written, bare: spelling.basic_name(used) }
 }
 
 // A Billing First Name may be a payer's, whom several contacts share.
@@ -66,7 +65,6 @@ fn is_a_name(text: Str, folded: Map<Text, Text>) -> Bool {
 pub fn name_row(
   draft: Draft,
   cells: [NameCell],
-  former_name: Str,
   display_names: [Text],
   folded: Map<Text, Text>,
 ) -> Naming {
@@ -84,13 +82,8 @@ pub fn name_row(
 
   // A title or a generation alone still counts, but doesn't change what's shown.
   chosen = if name.words.is_empty() { or_stand_in(draft.written, displayed, cells) } else { titled }
-  former = [
-    or_display_name(former_name, display_names),
-    or_stand_in(draft.previous, display_names, cells),
-  ] + draft.older
   Naming {
     may_have_name: displayed.size > 1 or displayed.any(text => is_a_name(text, folded)),
-    former: former.filter(each => each != chosen),
     chosen,
     name,
   }
@@ -108,31 +101,4 @@ fn different_names(written: [Text], folded: Map<Text, Text>) -> List<Text> {
   }
 
   firsts.values()
-}
-
-// The first release never preferred the parts to a whole name.
-pub fn first_release_name(cells: [NameCell]) -> Text {
-  Parts {
-    affixes: titles.Affixes { prefix: text_of(cells, :prefix), suffix: text_of(cells, :suffix) },
-    whole: text_of(cells, :full),
-    given: text_of(cells, :given),
-    middle: text_of(cells, :middle),
-    family: text_of(cells, :family),
-  }.put_together()
-}
-
-fn text_of(cells: [NameCell], part: NamePart) -> Str {
-  cell = cells.first_where(cell => cell.part == part) else return ""
-  cell.text
-}
-
-// The second release passed over a placeholder only in Contact Name, and for another whole name.
-fn second_release_name(cells: [ParsedCell]) -> Text {
-  if cells.any(cell => cell.part is :full)
-      and cells.first_where(cell => cell.part is :contact) is some(contact)
-      and contact.is_placeholder {
-    return spelling.basic_name(cells.filter(cell => cell.part is not :contact))
-  }
-
-  spelling.basic_name(cells)
 }

@@ -4,6 +4,7 @@ import ./comparing { Agreement }
 import ./contact_names { ContactName }
 import ./exports { Cell, Field, Record }
 import ./folding { Folding }
+import ./former_names
 import ./headers { Header, Headers }
 import ./mailboxes
 import ./name_cells { NameCell }
@@ -203,7 +204,7 @@ fn row_of(
     values.append(cell_values(cell, headers, country, edit display_names))
   }
 
-  named = naming.name_row(draft, record.name_cells, record.former_name, display_names, folded)
+  named = naming.name_row(draft, record.name_cells, display_names, folded)
   written_name = named.chosen
   name_value = Value { field: :name, written: written_name }
   if not written_name.is_empty() and not values.has(name_value) { values.insert(0, name_value) }
@@ -212,7 +213,7 @@ fn row_of(
     source: record.source,
     check: record.check,
     written_name,
-    former_names: named.former,
+    former_names: former_names.of_row(record.name_cells, display_names, written_name, folded),
     name: named.name,
     may_have_name: named.may_have_name,
     contact_names: contact_names.of_cells(record.name_cells, folded),

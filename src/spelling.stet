@@ -1,4 +1,8 @@
 // Spells one name from a row's name cells, of which the leftmost for each part counts.
+//
+// Careful: former_names.stet spells earlier releases' names with these functions too, and so with
+// the titles, middle names and parsing that they call. Changing what one returns can void the marks
+// in people's review files, so first give former_names.stet a copy of it as it is.
 import ./folding { look_up }
 import ./name_cells { NameCell, NamePart, ParsedCell, join_filled }
 import ./names { Name }
@@ -49,7 +53,7 @@ fn whole_name(cells: [ParsedCell]) -> read ParsedCell? {
   leftmost(cells, :contact) else leftmost(cells, :full)
 }
 
-// Chooses between the whole name and the parts.
+// Chooses between the whole name and the parts. Old marks depend on this: see the top of the file.
 pub fn basic_name(cells: [ParsedCell]) -> Text {
   parts = Parts.of(cells)
   whole = whole_name(cells) else return parts.put_together()
