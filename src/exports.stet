@@ -8,18 +8,14 @@ import ./sheets { InvalidFile, SheetRow }
 // An other field has its heading, in lower case with underscores, so that exports share it.
 pub type Field = name | email | phone | other(Text)
 
-pub data Cell { field: Field, text: Text }
+pub data Cell {
+  field: Field,
+  text: Text,
+  is_in_possible_name_column: Bool = false,  // Such as Billing Name, which isn't read as a name.
+}
 
 // One row of an export. `source` is like crm.csv:2, and `cells` leaves out the blank ones.
-// `unread_cells` are those under unlisted headings that could be a name, unless they're
-// placeholders.
-pub data Record {
-  source: Text,
-  check: Text,
-  name_cells: List<NameCell>,
-  unread_cells: List<Text>,
-  cells: List<Cell>,
-}
+pub data Record { source: Text, check: Text, name_cells: List<NameCell>, cells: List<Cell> }
 
 pub data Export { records: List<Record>, has_name_column: Bool }
 
@@ -69,7 +65,7 @@ table channel(letters: Str) -> Field? {
 }
 
 // Whether a whole cell just says yes or no.
-fn is_answer(text: Str) -> Bool {
+pub fn is_answer(text: Str) -> Bool {
   text.lower_ascii() is "yes" | "no" | "y" | "n" | "true" | "false" | "x" | "1" | "0"
 }
 
@@ -94,15 +90,14 @@ pub fn parse(label: Str, bytes: [u8]) -> Export {
     fail InvalidFile { message: "its header has no name, email or phone column" }
   }
 
-  unread_columns = find_unread_columns(sheet.headings, fields, name_columns)
+  possible_name_columns = find_possible_name_columns(sheet.headings, fields, name_columns)
   checker = Checker.new(sheet.headings.map(heading => letters_of(heading)))
   Export {
     records: sheet.rows.map(row => Record {
       source: "{label}:{row.number}",
       check: checker.check_of(row.cells),
       name_cells: name_cells_of(row.cells, name_columns),
-      unread_cells: unread_columns.map(index => row.cells[index]).filter(could_be_a_name),
-      cells: filled_cells(row.cells, fields, sheet.headings),
+      cells: filled_cells(row.cells, fields, sheet.headings, possible_name_columns),
     }),
     has_name_column: hold_a_name(name_columns),
   }
@@ -169,27 +164,18 @@ fn add_bare_columns(edit name_columns: List<NameColumn>, edit fields: [Field]) {
   }
 }
 
-// The columns with unlisted headings in which a person's name might be.
-fn find_unread_columns(
+// Says of each column whether its heading is unlisted, and a person's name might be under it.
+fn find_possible_name_columns(
   headings: [Text],
   fields: [Field],
   name_columns: [NameColumn],
-) -> List<Size> {
+) -> List<Bool> {
   has_name_column = hold_a_name(name_columns)
-  var columns = List<Size>()
-  for index, heading in headings {
-    if fields[index] is not :other(_) or name_columns.any(column => column.index == index) {
-      continue
-    }
-
-    if not has_name_column or heading.lower_ascii().contains("name") { columns.push(index) }
-  }
-
-  columns
-}
-
-fn could_be_a_name(text: Str) -> Bool {
-  text.chars.any(unicode.is_letter) and not text.chars.any(unicode.is_digit) and not is_answer(text)
+  List.filled_by(headings.size, index => {
+    fields[index] is :other(_)
+      and not name_columns.any(column => column.index == index)
+      and (not has_name_column or headings[index].lower_ascii().contains("name"))
+  })
 }
 
 fn name_cells_of(texts: [Text], columns: [NameColumn]) -> List<NameCell> {
@@ -206,7 +192,12 @@ fn name_cells_of(texts: [Text], columns: [NameColumn]) -> List<NameCell> {
   cells
 }
 
-fn filled_cells(texts: [Text], fields: [Field], headings: [Text]) -> List<Cell> {
+fn filled_cells(
+  texts: [Text],
+  fields: [Field],
+  headings: [Text],
+  possible_name_columns: [Bool],
+) -> List<Cell> {
   claim result.map(cell => cell.text) == texts.filter(text => not text.is_empty())
   claim every cell in result {
     if cell.field is :email | :phone { not is_answer(cell.text) }
@@ -219,7 +210,7 @@ fn filled_cells(texts: [Text], fields: [Field], headings: [Text]) -> List<Cell> 
     // A Yes under No Email or Direct Mail means nothing without its heading.
     is_carried = fields[index] is :email | :phone and is_answer(text)
     field = if is_carried { carried_under(words_of(headings[index])) } else { fields[index] }
-    cells.push(Cell { field, text })
+    cells.push(Cell { field, text, is_in_possible_name_column: possible_name_columns[index] })
   }
 
   cells

@@ -29,16 +29,9 @@ test "every row becomes a record, even an empty one" {
       source: "crm.csv:2",
       check: "k13b2d0beb7f5",  // Review files keep these, so no release may change them.
       name_cells: [NameCell { part: :full, heading: "name", text: "Ann" }],
-      unread_cells: [],
       cells: [Cell { field: :name, text: "Ann" }, Cell { field: :other("city"), text: "Oslo" }],
     },
-    Record {
-      source: "crm.csv:3",
-      check: "kef46db3751d8",
-      name_cells: [],
-      unread_cells: [],
-      cells: [],
-    },
+    Record { source: "crm.csv:3", check: "kef46db3751d8", name_cells: [], cells: [] },
   ]
 }
 

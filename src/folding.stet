@@ -6,9 +6,10 @@ pub port Folding {
   fold(names: [Text]) readonly within forever -> List<Text>
 }
 
-// Returns the folded form of a name cell, or of a piece of one.
+// Returns the folded form of a text that `rows.prepare` has sent to Python: a name cell or a piece
+// of one, a display name, a drafted name, or an unlisted cell that may be a name.
 pub fn look_up(folded: Map<Text, Text>, text: Str) -> Str {
   from folded
 
-  folded.get(text) else panic("every name cell has been folded")
+  folded.get(text) else panic("a text is folded before it's looked up")
 }

@@ -39,6 +39,12 @@ pub fn NameCell.parse(self, folded: Map<Text, Text>) -> ParsedCell {
   }
 }
 
+// Whether a text from some other column would be a placeholder under the heading Name.
+pub fn is_blank_under_name(text: Str, folded: Map<Text, Text>) -> Bool {
+  form = look_up(folded, text)
+  is_placeholder(:full, text, form, Name.parse(form))
+}
+
 fn is_placeholder(part: NamePart, text: Str, folded: Str, name: Name) -> Bool {
   match (part, text) {
     // Spelled like this, they may well be a family name and two initials.

@@ -9,12 +9,11 @@ import ./titles
 // What a row's name cells spell, which has to be folded before it can be read. Either may be empty.
 pub data Draft {
   written: Text,
-  // Without the Title and Suffix columns. It says whether the cells have a name at all.
-  bare: Text,
+  bare: Text,  // The same, without the Title and Suffix columns, which alone make no name.
 }
 
 // A row's name as it's shown, and as it's compared.
-pub data Naming { chosen: Text, name: Name, may_have_name: Bool }
+pub data Naming { chosen: Text, name: Name }
 
 // `folded` covers `spelling.texts_to_fold`.
 pub fn Draft.of(cells: [NameCell], folded: Map<Text, Text>) -> Draft {
@@ -56,10 +55,6 @@ fn is_a_name_alone(cell: ParsedCell) -> Bool {
   name_cells.holds_a_name(cell.part) and not Name.parse(cell.folded).words.is_empty()
 }
 
-fn is_a_name(text: Str, folded: Map<Text, Text>) -> Bool {
-  not Name.parse(look_up(folded, text)).words.is_empty()
-}
-
 // `display_names` come from the row's mailboxes. `folded` covers them, the cells, and the draft's
 // `written` and `bare`.
 pub fn name_row(
@@ -82,11 +77,7 @@ pub fn name_row(
 
   // A title or a generation alone still counts, but doesn't change what's shown.
   chosen = if name.words.is_empty() { or_stand_in(draft.written, displayed, cells) } else { titled }
-  Naming {
-    may_have_name: displayed.size > 1 or displayed.any(text => is_a_name(text, folded)),
-    chosen,
-    name,
-  }
+  Naming { chosen, name }
 }
 
 // The first spelling of each name. Those with no words are passed over, if any has some.

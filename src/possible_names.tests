@@ -1,4 +1,3 @@
-// Which nameless rows may have a name all the same, and so aren't sign-ups.
 import server/scenarios { CommandResult, run_command, write_file }
 import ./command {
   merge_exports, names_by_contact, no_name_column, printed, rows_by_contact, with_tool,

@@ -7,10 +7,10 @@ import ./folding { Folding }
 import ./former_names
 import ./headers { Header, Headers }
 import ./mailboxes
-import ./name_cells { NameCell }
 import ./names { Name }
 import ./naming { Draft }
 import ./phones { CountryCode }
+import ./possible_names { Clues }
 import ./spelling
 
 // `key` is the form in which a mailbox or a number is compared, and `problem` says why it has none.
@@ -20,9 +20,10 @@ pub data Row {
   source: Text,
   check: Text,  // A fingerprint of its filled cells.
   written_name: Text,
-  former_names: List<Text> = [],  // Any other `written_name` that an earlier release gave it.
+  former_names: List<Text> = [],  // What earlier releases showed, which old marks use.
   name: Name,
-  may_have_name: Bool = false,  // This keeps a row with no name from being a sign-up.
+  display_names: List<Text> = [],  // From its readable mailboxes, each spelling once.
+  may_have_name: Bool = false,     // Guessed only for a bare address, which is then no sign-up.
   contact_names: List<ContactName> = [],
   mailboxes: List<Text>,  // These and the phones are keys, each listed once.
   phones: List<Text>,
@@ -35,10 +36,12 @@ pub fn Row.export_label(self) -> Str { @source.cut_last(':').0 }
 // "Unknown" and a lone "Mr" are written, but have no words to compare.
 pub fn Row.has_name(self) -> Bool { not @name.words.is_empty() }
 
-// Whether it's a bare address, as from a newsletter's form.
-pub fn Row.is_sign_up(self) -> Bool {
-  not @mailboxes.is_empty() and @phones.is_empty() and not @has_name() and not @may_have_name
+// Whether it has a mailbox, but no number and no name, as from a newsletter's form.
+fn Row.is_bare_address(self) -> Bool {
+  not @mailboxes.is_empty() and @phones.is_empty() and not @has_name()
 }
+
+pub fn Row.is_sign_up(self) -> Bool { @is_bare_address() and not @may_have_name }
 
 // The chosen names decide, unless the Contact Names conflict.
 pub fn Row.compare_names(self, other: Row) -> Agreement {
@@ -78,20 +81,17 @@ pub fn prepare(records: [Record], country: CountryCode?) -> List<Row> {
     index => row_of(records[index], drafts[index], folded, headers, country),
   )
 
-  // Only a would-be sign-up's unread cells matter, and an export's notes take long to fold.
-  var unread = Set<Text>()
+  // Only a bare address could be a sign-up, so no other row's unlisted cells have to be folded.
+  var clues = List<(Size, Clues)>(), unlisted = Set<Text>()
   for index, row in rows {
-    if row.is_sign_up() { unread.extend(records[index].unread_cells) }
+    if not row.is_bare_address() { continue }
+    found = Clues.of(row.display_names, records[index].cells, folded)
+    unlisted.extend(found.unlisted_cells)
+    clues.push((index, found))
   }
 
-  fold(edit folded, unread)
-  for index, edit row in rows {
-    if not row.is_sign_up() { continue }
-    row.may_have_name = records[index].unread_cells.any(text => {
-      not NameCell { part: :full, heading: "name", text }.parse(folded).is_placeholder
-    })
-  }
-
+  fold(edit folded, unlisted)
+  for (index, found) in clues { rows[index].may_have_name = found.suggest_a_name(folded) }
   rows
 }
 
@@ -215,7 +215,7 @@ fn row_of(
     written_name,
     former_names: former_names.of_row(record.name_cells, display_names, written_name, folded),
     name: named.name,
-    may_have_name: named.may_have_name,
+    display_names,
     contact_names: contact_names.of_cells(record.name_cells, folded),
     mailboxes: keys_of(values, :email),
     phones: keys_of(values, :phone),
