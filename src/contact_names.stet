@@ -24,6 +24,9 @@ pub fn of_cells(cells: [NameCell], folded: Map<Text, Text>) -> List<ContactName>
 // A bare Contact may well hold a number, so it isn't one.
 fn is_contact_name(cell: NameCell) -> Bool { cell.part is :contact and cell.heading != "contact" }
 
+// The names alone, whichever headings they're under and however they're written.
+pub fn as_compared(listed: [ContactName]) -> List<Name> { listed.map(each => each.name) }
+
 pub spec fn have_distinct_headings(listed: [ContactName]) -> Bool {
   every j in 0..listed.size {
     every i in 0..j { listed[i].cell.heading != listed[j].cell.heading }

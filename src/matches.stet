@@ -1,7 +1,7 @@
 // Finds the pairs of rows that have notable evidence, without comparing every row with every other.
 import ./evidence { Census, Evidence, Holders, RareLimit }
 import ./groups { Pair }
-import ./names { Name }
+import ./namesakes
 import ./rows { Row }
 
 pub data Match { pair: Pair, evidence: Evidence }
@@ -46,7 +46,7 @@ fn candidates(rows: [Row], census: Census) -> Set<Pair> {
 fn add_sharing_pairs(edit pairs: Set<Pair>, rows: [Row], census: Census, index: Holders) {
   for _, holders in index {
     if census.frequency(holders.size) is :widespread {
-      add_namesakes(edit pairs, rows, holders)
+      namesakes.add_pairs(edit pairs, rows, holders)
     } else {
       add_all_pairs(edit pairs, holders)
     }
@@ -57,40 +57,4 @@ fn add_all_pairs(edit pairs: Set<Pair>, holders: [Size]) {
   for at, second in holders {
     for first in holders[..at] { pairs.add(Pair { first, second }) }
   }
-}
-
-// Pairs each row with the first one of its name. A thousand rows of "Walk-in customer" then give a
-// reviewer a thousand pairs, and not half a million.
-fn add_namesakes(edit pairs: Set<Pair>, rows: [Row], holders: [Size]) {
-  // The same words may make several names, with Mr or Mrs, or Jr or Sr. Each has a first row.
-  var firsts_by_words = Map<Text, List<Size>>()
-  var firsts_by_contact = Map<(Text, List<Text>), List<Size>>()
-  for row in holders {
-    (name, contacts) = (rows[row].name, contacts_of(rows[row]))
-    edit firsts = firsts_by_words.get_or_insert(name.key(), [])
-    if not firsts.any(first => rows[first].name == name) { firsts.push(row) }
-
-    edit alike = firsts_by_contact.get_or_insert((name.key(), contact_keys(rows[row])), [])
-    if not alike.any(first => rows[first].name == name and contacts_of(rows[first]) == contacts) {
-      alike.push(row)
-    }
-  }
-
-  // If its Contact Name conflicts with the first row's, a row takes the first with its own, or with
-  // none. Trying every other would take a firm's thousand contacts a million steps.
-  for row in holders {
-    key = rows[row].name.key()
-    namesake = find_namesake(rows, row, firsts_by_words[key])
-      else find_namesake(rows, row, firsts_by_contact[(key, contact_keys(rows[row]))])
-      else find_namesake(rows, row, firsts_by_contact.get((key, [])) else [])
-    if namesake is some(first) { pairs.add(Pair.of(first, row)) }
-  }
-}
-
-fn contacts_of(row: Row) -> List<Name> { row.contact_names.map(each => each.name) }
-
-fn contact_keys(row: Row) -> List<Text> { row.contact_names.map(each => each.name.key()) }
-
-fn find_namesake(rows: [Row], row: Size, firsts: [Size]) -> Size? {
-  firsts.first_where(first => first != row and rows[first].compare_names(rows[row]) is :same)
 }

@@ -1,4 +1,5 @@
 // Finds the rows on which an export, such as an order list, repeats one customer.
+import ./contact_names
 import ./groups
 import ./names { Name }
 import ./rows { Row }
@@ -16,7 +17,7 @@ fn Customer.of(row: Row) -> Customer {
   Customer {
     export: row.export_label(),
     name: row.name,
-    contact_names: row.contact_names.map(each => each.name),
+    contact_names: contact_names.as_compared(row.contact_names),
     mailboxes: row.mailboxes.sorted(),
     phones: row.phones.sorted(),
   }
