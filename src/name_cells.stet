@@ -57,9 +57,26 @@ fn is_placeholder(part: NamePart, text: Str, folded: Str, name: Name) -> Bool {
 
 // Returns a part's text, or nothing if the whole name has it, apart from case, dots and commas.
 pub fn unless_written_in(whole: Str, part: Str) -> Str {
-  if part.is_empty() or spaced(whole).contains(spaced(part)) { "" } else { part }
+  // Most rows lack one or the other. An empty name has only a part that's all dots.
+  is_written = if whole.is_empty() or part.is_empty() {
+    part.trim_chars(".").is_empty()
+  } else {
+    spaced(whole).contains(spaced(part))
+  }
+
+  if is_written { "" } else { part }
 }
 
-fn spaced(text: Str) -> Text { " {unicode.lower(text).replace(",", " ").replace(".", "")} " }
+fn spaced(text: Str) -> Text {
+  var spaced_text = " "
+  for char in unicode.lower(text).chars {
+    if char != '.' {
+      spaced_text.push_char(if char == ',' { ' ' } else { char })
+    }
+  }
+
+  spaced_text.push(' ')
+  spaced_text
+}
 
 pub fn join_filled(texts: [Str]) -> Text { texts.filter(text => not text.is_empty()).join(" ") }

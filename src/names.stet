@@ -60,14 +60,15 @@ fn Name.parse_beside(folded: Str, other_words: Size) -> Name {
     words_before = max(words_before + count_after_titles(part), 1)
   }
 
-  var family = parts[0], given = parts[1..].flat_map(part => part)
+  var family = parts.remove(0), given = parts.flat_map(part => part)
   if count_after_titles(given) > 0 {
     // In "Sir Smith II, John", the title and the generation stand around the family name.
     name.take_suffixes(edit family, words_before: 0, words_to_leave: 1)
     name.take_titles(edit family)
   }
 
-  var words = given + family
+  var words = given
+  words.append(family)
   name.take_titles(edit words)
   name.take_stray_generation(edit words)
 
@@ -83,8 +84,13 @@ fn Name.parse_beside(folded: Str, other_words: Size) -> Name {
 fn are_placeholders(words: [Text]) -> Bool {
   var at = 0
   while at < words.size {
-    size = [1, 2].first_where(size => placeholders.has(words[at..].first_items(size).join(" ")))
-    at += size else return false
+    if placeholders.has(words[at]) {
+      at += 1
+    } else if at + 1 < words.size and placeholders.has("{words[at]} {words[at + 1]}") {
+      at += 2
+    } else {
+      return false
+    }
   }
 
   true
@@ -126,6 +132,8 @@ fn count_after_titles(words: [Text]) -> Size {
 
 // A title may be anywhere, since a name is often put together from cells, as in "Jane Mrs Smith".
 fn Name.take_titles(edit self, edit words: List<Text>) {
+  if not words.any(word => is_title(word)) { return }
+
   var kept = List<Text>()
   for index, word in words {
     could_be_title = if index == words.size - 1 {
