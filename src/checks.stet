@@ -5,7 +5,8 @@ import xxh
 // `occurrence` tells apart the columns that have one heading.
 data Column { heading: Text, occurrence: Int, index: Size }
 
-// An export's columns are sorted, so that moving one, or adding a blank one, changes no check.
+// An export's columns are sorted, so that moving one, or adding a blank one, changes no check
+// unless it changes a filled column's `occurrence`.
 pub type Checker { columns: List<Column> }
 
 pub fn Checker.new(headings: [Text]) -> Checker {

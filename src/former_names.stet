@@ -68,7 +68,8 @@ fn first_release_text(cells: [NameCell], part: NamePart) -> Str {
 }
 
 // The second release read today's headings, and chose between the whole name and the parts. It
-// passed over a placeholder only in Contact Name, and for another whole name.
+// passed over a placeholder only in Contact Name, and for another whole name. It could also double
+// a family name, as in "José García GARCIA", which this doesn't. README.md gives that as a limit.
 fn second_release_name(cells: [ParsedCell]) -> Text {
   if cells.any(cell => cell.part is :full)
       and cells.first_where(cell => cell.part is :contact) is some(contact)
